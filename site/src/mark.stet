@@ -1,0 +1,91 @@
+// A mark is what the pen leaves between going down and coming up. Each reversal in it is a tap.
+
+pub const plank_width = 800
+pub const plank_height = 500
+pub const longest_mark_ms = 12_000
+
+// A stroke that's at least this long is a heel stamp.
+pub const heel_length = 110
+
+// Anything shorter is a tremor of the hand, and not a stroke.
+const shortest_stroke = 10.0
+
+// A turn counts as a reversal from about 75 degrees, so that an open zigzag taps too.
+const reversal_cosine = 0.25
+
+// A pen that rests in a corner taps as it sets off, which is at most this long before that shows.
+const longest_turn_ms = 80
+
+pub type Across = Int where 0 <= it <= plank_width
+pub type Down = Int where 0 <= it <= plank_height
+pub type Elapsed = Int where 0 <= it <= longest_mark_ms
+
+pub data Point { x: Across, y: Down, ms: Elapsed }
+
+pub fn Point.distance(self, other: Point) -> F64 { F64(other.x - @x).hypot(F64(other.y - @y)) }
+
+pub type Footfall = heel | toe
+
+// `corner` is the index of the point where the pen turned.
+pub data Tap { corner: Size, ms: Elapsed, footfall: Footfall }
+
+pub type Mark {
+  pub readonly points: List<Point>,
+  pub readonly taps: List<Tap> = [],
+  // The stroke that's being drawn runs between these two points.
+  stroke_start: Size = 0,
+  stroke_tip: Size = 0,
+}
+  claim @stroke_start <= @stroke_tip < @points.size
+  claim every tap in @taps { tap.corner <= @stroke_start }
+  // The taps are in the order that they were drawn.
+  claim every i in 1..@taps.size { @taps[i - 1].corner < @taps[i].corner }
+
+pub fn Mark.new(start: Point) -> Mark { Mark { points: [start] } }
+
+pub fn Mark.last_point(self) -> Point { @points[@points.size - 1] }
+
+// Moves the pen, and returns the tap if this move shows that it has reversed.
+pub fn Mark.extend(edit self, to: Point) -> ignorable Tap? {
+  last = @last_point()
+  if to.x == last.x and to.y == last.y { return none }
+
+  point = Point { ..to, ms: max(to.ms, last.ms) }
+  (corner, start, tip) = (@stroke_tip, @points[@stroke_start], @points[@stroke_tip])
+  @points.push(point)
+
+  if corner == @stroke_start or carries_on(start, tip, point) {
+    @stroke_tip = @points.size - 1
+    return none
+  }
+
+  if tip.distance(point) < shortest_stroke { return none }
+
+  tap = Tap {
+    corner,
+    ms: max(tip.ms, point.ms - longest_turn_ms),
+    footfall: if start.distance(tip) >= F64(heel_length) { :heel } else { :toe },
+  }
+
+  @taps.push(tap)
+  @stroke_start = corner
+  @stroke_tip = @points.size - 1
+  tap
+}
+
+// Whether `next` continues the stroke from `start` to `tip`.
+fn carries_on(start: Point, tip: Point, next: Point) -> Bool {
+  length = start.distance(tip)
+  if length < shortest_stroke { return true }
+
+  ahead = (tip.x - start.x) * (next.x - tip.x) + (tip.y - start.y) * (next.y - tip.y)
+  F64(ahead) > reversal_cosine * length * tip.distance(next)
+}
+
+// The mark that a pen leaves by passing through these points, or none if there aren't any.
+pub fn through(points: [Point]) -> Mark? {
+  var mark = Mark(try points.first())
+  for point in points[1..] { mark.extend(point) }
+
+  mark
+}
