@@ -38,7 +38,10 @@ pub type Mark {
 }
   claim @stroke_start <= @stroke_tip < @points.size
   claim every tap in @taps { tap.corner <= @stroke_start }
+  claim @points[@stroke_tip].ms <= @points[@points.size - 1].ms
+  claim every tap in @taps { tap.ms <= @points[@stroke_tip].ms }
   // The taps are in the order that they were drawn.
+  claim every i in 1..@taps.size { @taps[i - 1].ms <= @taps[i].ms }
   claim every i in 1..@taps.size { @taps[i - 1].corner < @taps[i].corner }
 
 pub fn Mark.new(start: Point) -> Mark { Mark { points: [start] } }

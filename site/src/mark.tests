@@ -17,14 +17,15 @@ pub fn drawn(corners: [(Int, Int, Int)]) -> Mark {
   mark
 }
 
-// Shading whose taps come at just these times, which have to be from 100 ms on.
+// Shading whose taps come at exactly these times, since the pen leaves each corner at once.
 pub fn tapped_at(times: [Int]) -> Mark {
-  var corners: List<(Int, Int, Int)> = [(100, 100, 0)]
-  for i, ms in times + [times[times.size - 1] + 100] {
-    corners.push((100 + i, if i % 2 == 0 { 300 } else { 100 }, ms))
+  var mark = Mark(Point { x: 100, y: 100, ms: 0 })
+  for i, ms in times {
+    mark.extend(Point { x: 100 + i, y: if i % 2 == 0 { 300 } else { 100 }, ms })
+    mark.extend(Point { x: 100 + i, y: 200, ms })
   }
 
-  drawn(corners)
+  mark
 }
 
 test "each reversal is a tap, at the time and place of the turn" {
