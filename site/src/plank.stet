@@ -1,0 +1,68 @@
+// The plank holds the scribbles, and the tempo that they're all danced to.
+import ./bar { Pace, Tempo }
+import ./mark { Mark }
+import ./pulse
+import ./scribble { Hit, Ink, Scribble }
+
+pub type Refusal = no_taps | full
+
+pub type Plank { pub readonly scribbles: List<Scribble> = [], pub tempo: Tempo = 112 }
+  // No two scribbles share an ink, so erasing one can't take another with it.
+  claim every later in 0..@scribbles.size {
+    every earlier in 0..later { @scribbles[earlier].ink != @scribbles[later].ink }
+  }
+
+pub fn Plank.new() -> Plank { Plank {} }
+
+pub fn Plank.has(self, ink: Ink) -> Bool { @scribbles.any(it => it.ink == ink) }
+
+// The ink for the next scribble, or none if the plank is full.
+pub fn Plank.free_ink(self) -> Ink? { Ink.all.first_where(ink => not @has(ink)) }
+
+// Adds a mark that has just been drawn. The first on a bare plank sets the tempo.
+pub fn Plank.add(edit self, take mark: Mark) -> ignorable Ink {
+  claim succeeds == (mark.taps.size > 0 and (old self).free_ink() is not none)
+  claim if fails { identical(self, old self) }
+  claim if succeeds { @scribbles[..@scribbles.size - 1] == old @scribbles }
+
+  if mark.taps.is_empty() { fail Refusal.no_taps }
+  ink = @free_ink() else fail Refusal.full
+  period_ms = pulse.find(mark).period_ms
+  if @scribbles.is_empty() { @tempo = bar.tempo_for(period_ms) }
+  @scribbles.push(Scribble(ink, mark, bar.pace_for(period_ms, @tempo)))
+  ink
+}
+
+// Everything that sounds on a tick of the dance.
+pub fn Plank.hits_at(self, tick: Size) -> List<Hit> { @scribbles.filter_map(it => it.hit_at(tick)) }
+
+pub fn Plank.erase(edit self, ink: Ink) {
+  // On every tick, the erased scribble's taps are gone and all the others are as they were.
+  claim every tick: Size {
+    @hits_at(tick) == (old self).hits_at(tick).filter(hit => hit.ink != ink)
+  }
+
+  claim @scribbles == (old @scribbles).filter(it => it.ink != ink) and @tempo == old @tempo
+
+  prove every tick: Size {
+    hits_of((old @scribbles).filter(it => it.ink != ink), tick)
+      == hits_of(old @scribbles, tick).filter(hit => hit.ink != ink)
+  } by {
+    hits_go_with_their_scribble(@scribbles, ink, tick)
+  }
+
+  @scribbles.retain(it => it.ink != ink)
+}
+
+spec fn hits_of(scribbles: [Scribble], tick: Size) -> [Hit] {
+  scribbles.filter_map(it => it.hit_at(tick))
+}
+
+proof fn hits_go_with_their_scribble(scribbles: [Scribble], ink: Ink, tick: Size) {
+  claim hits_of(scribbles.filter(it => it.ink != ink), tick)
+    == hits_of(scribbles, tick).filter(hit => hit.ink != ink)
+
+  if scribbles.size > 0 {
+    hits_go_with_their_scribble(scribbles[..scribbles.size - 1], ink, tick)
+  }
+}
