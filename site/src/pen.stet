@@ -1,0 +1,67 @@
+// Turns a pointer's gesture on the plank into a mark.
+import widgets/toasts
+import ./mark { Mark, Point, longest_mark_ms, plank_height, plank_width }
+import ./studio
+
+data Gesture { pointer: Int, started_ms: F64, mark: Mark }
+
+var current: Gesture? = none
+
+// The mark that's being drawn.
+pub live wet_mark = @current?.mark
+
+// Where an event happened. The pen stays on the plank even when the pointer leaves it.
+pub fn point_of(event: PointerEvent, elapsed_ms: F64 = 0.0) -> Point {
+  Point {
+    x: (event.x * F64(plank_width) / event.width).round().to_int_clamped(0, plank_width),
+    y: (event.y * F64(plank_height) / event.height).round().to_int_clamped(0, plank_height),
+    ms: elapsed_ms.round().to_int_clamped(0, longest_mark_ms),
+  }
+}
+
+pub fn press(event: PointerEvent) {
+  if event.button != 0 { return }
+  if @current is some(gesture) {
+    // A second finger is ignored, but a gesture whose end was never heard mustn't block the pen.
+    if event.id != gesture.pointer and not is_too_long(gesture, event) { return }
+    finish()
+  }
+
+  if studio.plank.free_ink() is none { return studio.explain(:full) }
+  @current = Gesture {
+    pointer: event.id,
+    started_ms: event.time_stamp,
+    mark: Mark(point_of(event)),
+  }
+}
+
+pub fn move(event: PointerEvent) {
+  edit gesture = @current else return
+  if event.id != gesture.pointer { return }
+  if is_too_long(gesture, event) {
+    toasts.show("A scribble lasts {longest_mark_ms / 1000} seconds at most, so that one ends here.")
+    return finish()
+  }
+
+  gesture.mark.extend(point_of(event, elapsed_ms: event.time_stamp - gesture.started_ms))
+}
+
+pub fn lift(event: PointerEvent) {
+  if @current?.pointer == event.id { finish() }
+}
+
+// The browser has taken the pointer away, as it does when it finds that a touch was a palm.
+pub fn interrupt(event: PointerEvent) {
+  if @current?.pointer == event.id { abandon() }
+}
+
+pub fn abandon() { @current = none }
+
+fn finish() {
+  gesture = @current.take() else return
+  studio.add(gesture.mark)
+}
+
+fn is_too_long(gesture: Gesture, event: PointerEvent) -> Bool {
+  event.time_stamp - gesture.started_ms > F64(longest_mark_ms)
+}

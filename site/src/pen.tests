@@ -1,0 +1,81 @@
+import test_tabs { css, open_tab, wait }
+import ./helpers {
+  inks_on_plank, scribble, scribble_threes, scribble_twos, start_scribble, the_plank,
+}
+
+with test_tabs
+
+test "a scribble stays where it was drawn, and the next has another ink" {
+  tab = open_tab("/")
+  expect tab.is_visible("Scribble to and fro")
+  scribble(tab, 100, 100, [(200, 0, 250), (-100, 40, 250)])
+  expect tab.attribute(css(".scribble .ink"), "points") == "100,100 200,100 300,100 250,120 200,140"
+  expect not tab.is_visible("Scribble to and fro")
+  scribble_threes(tab)
+  expect inks_on_plank(tab) == ["red", "blue"]
+}
+
+test "a line that never turns back isn't kept, and the page says why" {
+  tab = open_tab("/")
+  scribble(tab, 100, 100, [(400, 100, 300)])
+  expect inks_on_plank(tab) == []
+  expect tab.is_visible("That never turned back, so it has no taps. Try going to and fro.")
+}
+
+test "the pen stays on the plank when the pointer leaves it" {
+  tab = open_tab("/")
+  scribble(tab, 100, 20, [(0, -40, 200), (0, 100, 200)])
+  expect tab.attribute(css(".scribble .ink"), "points") == "100,20 100,0 100,30 100,80"
+}
+
+test "Escape abandons a scribble" {
+  tab = open_tab("/")
+  start_scribble(tab, 100, 100, [(200, 0, 250), (-200, 0, 250)])
+  expect tab.count(css(".wet .ripple")) == 1
+  tab.press("escape")
+  tab.pointer_up()
+  expect inks_on_plank(tab) == [] and tab.count(css(".wet")) == 0
+}
+
+test "a touch that's interrupted leaves nothing, and the pen still works" {
+  tab = open_tab("/")
+  tab.finger_down(the_plank(), 100.0, 100.0)
+  tab.finger_move(the_plank(), 300.0, 100.0)
+  tab.finger_move(the_plank(), 100.0, 120.0)
+  tab.cancel_touch()
+  expect inks_on_plank(tab) == [] and tab.count(css(".wet")) == 0
+  scribble_twos(tab)
+  expect inks_on_plank(tab) == ["red"]
+}
+
+test "a second finger neither joins a scribble nor ends it" {
+  tab = open_tab("/")
+  tab.finger_down(the_plank(), 100.0, 100.0)
+  tab.finger_move(the_plank(), 300.0, 100.0)
+  before = tab.attribute(css(".wet .ink"), "points")
+  tab.finger_down(the_plank(), 600.0, 400.0, finger: 2)
+  tab.finger_move(the_plank(), 500.0, 400.0, finger: 2)
+  tab.finger_up(finger: 2)
+  expect tab.attribute(css(".wet .ink"), "points") == before
+  tab.finger_move(the_plank(), 100.0, 120.0)
+  tab.finger_up()
+  expect inks_on_plank(tab) == ["red"]
+}
+
+test "a scribble ends by itself after twelve seconds, and is kept once" {
+  tab = open_tab("/")
+  start_scribble(tab, 100, 100, [(200, 0, 250), (-200, 0, 250)])
+  wait(12s)
+  tab.point_at(the_plank(), 400.0, 400.0)
+  expect tab.is_visible("A scribble lasts 12 seconds at most, so that one ends here.")
+  tab.pointer_up()
+  expect inks_on_plank(tab) == ["red"]
+}
+
+test "a full plank refuses the pen before anything is drawn" {
+  tab = open_tab("/")
+  for _ in 0..8 { scribble(tab, 100, 100, [(200, 0, 20), (-200, 0, 20)]) }
+  start_scribble(tab, 100, 100, [(200, 0, 20), (-200, 0, 20)])
+  expect inks_on_plank(tab).size == 8 and tab.count(css(".wet")) == 0
+  expect tab.is_visible("The plank is full. Erase a scribble to make room.")
+}

@@ -1,0 +1,68 @@
+// Draws the plank, and the marks on it.
+import ./mark { Mark, heel_length, plank_height, plank_width }
+import ./pen
+import ./scribble { Scribble }
+import ./studio
+
+pub view PlankView() {
+  <div class="plank">
+    <svg
+      id="plank"
+      viewBox="0 0 {plank_width} {plank_height}"
+      role="img"
+      aria-label="A plank with {studio.plank.scribbles.size.with_noun("scribble", "scribbles")}"
+      on.pointerdown={pen.press(event)}
+      on.pointermove={pen.move(event)}
+      on.pointerup={pen.lift(event)}
+      on.pointercancel={pen.interrupt(event)}
+    >
+      <Gauge/>
+      for scribble in studio.plank.scribbles { <ScribbleView scribble={scribble}/> }
+      if pen.wet_mark is some(mark) {
+        <g class="wet" style.color={studio.plank.free_ink()?.color else "black"}>
+          <polyline class="ink" points={outline(mark)}/>
+          for i, tap in mark.taps key i {
+            <circle
+              class="ripple"
+              cx={mark.points[tap.corner].x}
+              cy={mark.points[tap.corner].y}
+              r="18"
+            />
+          }
+        </g>
+      } else if studio.plank.scribbles.is_empty() {
+        <Invitation/>
+      }
+    </svg>
+  </div>
+}
+
+fn outline(mark: Mark) -> Text { mark.points.map(point => "{point.x},{point.y}").join(" ") }
+
+view ScribbleView(scribble: Scribble) {
+  live points = outline(scribble.mark)
+
+  <g class="scribble" data-ink={scribble.ink.name} style.color={scribble.ink.color}>
+    <polyline class="ink" points={@points}/>
+  </g>
+}
+
+// A rule that's burned into the corner, as long as the shortest heel stamp.
+view Gauge() {
+  <g class="gauge" transform="translate(28 474)">
+    <path d="M0 -6v12M0 0h{heel_length}m0 -6v12m0 -6h70m-7 -5l7 5l-7 5"/>
+    <text x={heel_length / 2} y="-9">"toe"</text>
+    <text x={heel_length + 35} y="-9">"heel"</text>
+  </g>
+}
+
+view Invitation() {
+  <g class="invitation">
+    <polyline
+      pathLength="1"
+      points="215,250 265,110 260,255 315,105 312,258 366,108 372,205 398,150 408,208 434,152 444,210 500,104 498,256 552,108 550,252 596,122"
+    />
+    <text x="400" y="330">"Scribble to and fro"</text>
+    <text class="aside" x="400" y="368">"Every turn of the pen is a tap."</text>
+  </g>
+}
