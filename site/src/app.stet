@@ -1,6 +1,9 @@
 import widgets/toasts
 import ./pen
 import ./plank_view { PlankView }
+import ./speaker { Speaker, WebSpeaker }
+
+with Speaker = WebSpeaker {}
 
 view Page() {
   <main class="dark" on.keydown.escape={pen.abandon()}>

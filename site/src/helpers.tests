@@ -1,4 +1,17 @@
 import test_tabs { BrowserTab, css, wait }
+import ./scribble { Hit, Ink }
+import ./speaker { Speaker }
+
+// A speaker that makes no sound. A test reads what it was asked to play from the port's calls.
+pub data QuietSpeaker {}
+
+pub QuietSpeaker is Speaker {
+  fn wake(self) {}
+
+  fn play(self, _hit: Hit, _due_ms: F64) {}
+
+  fn hush(self, _ink: Ink) {}
+}
 
 pub fn the_plank() -> Text { css("#plank") }
 

@@ -1,9 +1,11 @@
 // Turns a pointer's gesture on the plank into a mark.
 import widgets/toasts
 import ./mark { Mark, Point, longest_mark_ms, plank_height, plank_width }
+import ./scribble { Ink }
+import ./speaker { Speaker }
 import ./studio
 
-data Gesture { pointer: Int, started_ms: F64, mark: Mark }
+data Gesture { pointer: Int, ink: Ink, started_ms: F64, mark: Mark }
 
 var current: Gesture? = none
 
@@ -27,9 +29,11 @@ pub fn press(event: PointerEvent) {
     finish()
   }
 
-  if studio.plank.free_ink() is none { return studio.explain(:full) }
+  ink = studio.plank.free_ink() else return studio.explain(:full)
+  Speaker.wake()
   @current = Gesture {
     pointer: event.id,
+    ink,
     started_ms: event.time_stamp,
     mark: Mark(point_of(event)),
   }
@@ -43,11 +47,21 @@ pub fn move(event: PointerEvent) {
     return finish()
   }
 
-  gesture.mark.extend(point_of(event, elapsed_ms: event.time_stamp - gesture.started_ms))
+  point = point_of(event, elapsed_ms: event.time_stamp - gesture.started_ms)
+  if gesture.mark.extend(point) is not none {
+    Speaker.play(
+      scribble.hit_of(gesture.mark, gesture.mark.taps.size - 1, gesture.ink),
+      event.time_stamp,
+    )
+  }
 }
 
 pub fn lift(event: PointerEvent) {
-  if @current?.pointer == event.id { finish() }
+  if @current?.pointer != event.id { return }
+
+  // A finger only counts as leave to make sound when it's lifted.
+  Speaker.wake()
+  finish()
 }
 
 // The browser has taken the pointer away, as it does when it finds that a touch was a palm.

@@ -1,9 +1,9 @@
 import test_tabs { css, open_tab, wait }
 import ./helpers {
-  inks_on_plank, scribble, scribble_threes, scribble_twos, start_scribble, the_plank,
+  QuietSpeaker, inks_on_plank, scribble, scribble_threes, scribble_twos, start_scribble, the_plank,
 }
 
-with test_tabs
+with test_tabs, Speaker = QuietSpeaker {}
 
 test "a scribble stays where it was drawn, and the next has another ink" {
   tab = open_tab("/")
@@ -78,4 +78,11 @@ test "a full plank refuses the pen before anything is drawn" {
   start_scribble(tab, 100, 100, [(200, 0, 20), (-200, 0, 20)])
   expect inks_on_plank(tab).size == 8 and tab.count(css(".wet")) == 0
   expect tab.is_visible("The plank is full. Erase a scribble to make room.")
+}
+
+test "each turn of the pen is heard while it's being drawn" {
+  tab = open_tab("/")
+  start_scribble(tab, 100, 100, [(200, 0, 250), (-60, 10, 250), (60, 10, 250), (-200, 10, 250)])
+  expect Speaker.wake.calls.size == 1
+  expect Speaker.play.calls.map(call => call.args.hit.footfall) == [:heel, :toe, :toe]
 }

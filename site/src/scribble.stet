@@ -20,6 +20,10 @@ pub table Ink | color: Literal {
 // One footfall of the dance. `place` is where on the plank the pen turned.
 pub data Hit { ink: Ink, tap: Size, footfall: Footfall, place: Point }
 
+pub fn hit_of(mark: Mark, tap: Size, ink: Ink) -> Hit {
+  Hit { ink, tap, footfall: mark.taps[tap].footfall, place: mark.points[mark.taps[tap].corner] }
+}
+
 pub type Scribble {
   pub readonly key ink: Ink,
   pub readonly mark: Mark,
@@ -56,8 +60,7 @@ pub fn Scribble.hit_at(self, tick: Size) -> Hit? {
 
   in_phrase = tick % @phrase_ticks()
   note = try @rhythm.notes.first_where(it => @tick_of(it) == in_phrase)
-  tap = @mark.taps[note.tap]
-  Hit { ink: @ink, tap: note.tap, footfall: tap.footfall, place: @mark.points[tap.corner] }
+  hit_of(@mark, note.tap, @ink)
 }
 
 // Every kept tap is sounded on its own tick of the phrase, and after those that were drawn before.
