@@ -2,6 +2,7 @@ import widgets/toasts
 import ./pen
 import ./plank_view { PlankView }
 import ./speaker { Speaker, WebSpeaker }
+import ./toolbar { Toolbar }
 
 with Speaker = WebSpeaker {}
 
@@ -12,6 +13,7 @@ view Page() {
       <p>"Shade the plank, and the doll will dance it. Long strokes stamp, and short ones tap."</p>
     </header>
     <PlankView/>
+    <Toolbar/>
     <toasts.ToastList/>
   </main>
 }

@@ -54,3 +54,22 @@ pub fn inks_on_plank(tab: BrowserTab) -> List<Text> {
     .filter(ink => tab.count(css(".scribble[data-ink={ink}]")) == 1)
     .map(ink => Text(ink))
 }
+
+// The hits that the speaker has been sent since the first `count`, with when each was due.
+pub fn heard_since(count: Size) -> List<(Hit, F64)> {
+  Speaker.play.calls[count..].map(call => (call.args.hit, call.args.due_ms))
+}
+
+// Waits, and returns what was heard meanwhile.
+pub fn listen(time: Duration) -> List<(Hit, F64)> {
+  before = Speaker.play.calls.size
+  wait(time)
+  heard_since(before)
+}
+
+// The milliseconds from the first of these hits to each of those in one ink.
+pub fn beat_of(heard: [(Hit, F64)], ink: Ink) -> List<Int> {
+  heard
+    .filter(it => it.0.ink == ink)
+    .map(it => (it.1 - heard[0].1).round().to_int_clamped(0, 100_000))
+}

@@ -1,13 +1,18 @@
 // The plank that's being worked on, and every change that can be made to it.
 import widgets/toasts
+import ./bar { Tempo }
 import ./mark { Mark }
 import ./plank { Plank, Refusal }
+import ./player
 
 pub var plank = Plank()
 
 pub fn add(take mark: Mark) {
-  _ = @plank.add(mark) catch refusal { explain(refusal) }
+  _ = @plank.add(mark) catch refusal { return explain(refusal) }
+  player.play()
 }
+
+pub fn set_tempo(tempo: Tempo) { @plank.tempo = tempo }
 
 pub fn explain(refusal: Refusal) {
   toasts.show(match refusal {

@@ -1,0 +1,61 @@
+// Counts ticks against the clock, and cues each hit a little before it's due. That gives the
+// speaker time to play it exactly, and the doll time to lift its foot.
+import ./bar { Tempo, tick_ms }
+import ./plank { Plank }
+import ./scribble { Hit, Ink }
+
+pub const look_ahead_ms = 200.0
+
+// The pause before the first tick, in which the first strokes start to redraw themselves.
+pub const count_in_ms = 300.0
+
+pub data Cue { hit: Hit, due_ms: F64 }
+
+pub type Conductor {
+  // The first tick that hasn't been cued, and when it's due.
+  next_tick: Size = 0,
+  next_tick_ms: F64,
+  // What has been cued but isn't due yet, with the soonest first.
+  pub readonly waiting: List<Cue> = [],
+}
+
+pub fn Conductor.new(now_ms: F64) -> Conductor { Conductor { next_tick_ms: now_ms + count_in_ms } }
+
+// Cues the hits that will soon be due, and returns them. None is ever returned twice.
+pub fn Conductor.look_ahead(edit self, now_ms: F64, plank: Plank) -> List<Cue> {
+  // After a stall, such as a hidden tab, the dance picks up where it was and doesn't rush to catch
+  // up.
+  if @next_tick_ms < now_ms {
+    @next_tick_ms = now_ms
+    @waiting.clear()
+  }
+
+  var cues = List<Cue>()
+  while @next_tick_ms < now_ms + look_ahead_ms {
+    for hit in plank.hits_at(@next_tick) { cues.push(Cue { hit, due_ms: @next_tick_ms }) }
+    @next_tick += 1
+    @next_tick_ms += tick_ms(plank.tempo)
+  }
+
+  @waiting.extend(cues)
+  cues
+}
+
+// Removes and returns the hits whose time has come.
+pub fn Conductor.take_due(edit self, now_ms: F64) -> List<Hit> {
+  due = @waiting.filter(cue => cue.due_ms <= now_ms).map(cue => cue.hit)
+  @waiting.retain(cue => cue.due_ms > now_ms)
+  due
+}
+
+// Withdraws the cues of a scribble that has been erased.
+pub fn Conductor.withdraw(edit self, ink: Ink) {
+  claim identical(@waiting, (old @waiting).filter(cue => cue.hit.ink != ink))
+
+  @waiting.retain(cue => cue.hit.ink != ink)
+}
+
+// How far the dance has got, in ticks. It's negative during the count-in.
+pub fn Conductor.playhead(self, now_ms: F64, tempo: Tempo) -> F64 {
+  F64(@next_tick) - (@next_tick_ms - now_ms) / tick_ms(tempo)
+}

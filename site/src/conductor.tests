@@ -1,0 +1,44 @@
+import ./plank { even_mark }
+
+// Taps on ticks 0, 6, 12, 18 and 24 of each bar, at 120 beats a minute.
+fn even_plank() -> Plank {
+  var plank = Plank()
+  plank.add(even_mark())
+  plank
+}
+
+fn times(cues: [Cue]) -> Text { cues.map(cue => cue.due_ms.to_fixed(0)).join(" ") }
+
+test "every tap is cued once and on time, however uneven the frames are" (gaps: List<u8>) {
+  plank = even_plank()
+  var conductor = Conductor(0.0), now = 0.0, cued = List<Cue>(), frame = 0
+  while now < 3500.0 {
+    cued.extend(conductor.look_ahead(now, plank))
+    now += 1.0 + F64((gaps.get(frame) else 16) % 199)
+    frame += 1
+  }
+
+  expect times(cued) == "300 550 800 1050 1300 2300 2550 2800 3050 3300"
+}
+
+test "a hit is due once, when its time comes" {
+  var conductor = Conductor(0.0)
+  _ = conductor.look_ahead(150.0, even_plank())
+  expect conductor.take_due(299.0).is_empty()
+  expect conductor.take_due(300.0).map(hit => hit.tap) == [0]
+  expect conductor.take_due(301.0).is_empty()
+}
+
+test "after a minute's stall, the dance goes on from the tap that was next" {
+  var conductor = Conductor(0.0)
+  _ = conductor.look_ahead(200.0, even_plank())
+  expect conductor.look_ahead(60_000.0, even_plank()).map(cue => cue.hit.tap) == [1]
+  expect conductor.take_due(60_000.0).is_empty()
+}
+
+test "the playhead is on a tick when that tick is due" {
+  var conductor = Conductor(0.0)
+  _ = conductor.look_ahead(290.0, even_plank())
+  expect conductor.playhead(50.0, 120).to_fixed(2) == "-6.00"
+  expect conductor.playhead(425.0, 120).to_fixed(2) == "3.00"
+}

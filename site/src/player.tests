@@ -1,0 +1,58 @@
+import test_tabs { css, open_tab, wait }
+import ./helpers {
+  QuietSpeaker, beat_of, heard_since, listen, scribble, scribble_threes, scribble_twos,
+}
+
+with test_tabs, Speaker = QuietSpeaker {}
+
+test "uneven shading is danced evenly, bar after bar" {
+  tab = open_tab("/")
+  expect tab.is_disabled("Dance")
+  scribble(tab, 100, 100, [
+    (200, 0, 250), (-60, 10, 270), (60, 10, 230), (-200, 10, 250), (99, 0, 99),
+  ])
+  heard = listen(3500ms)
+  expect beat_of(heard, :red) == [0, 250, 500, 750, 2000, 2250, 2500, 2750]
+  expect heard[..4].map(it => it.0.footfall) == [:heel, :toe, :toe, :heel]
+  expect tab.is_visible("120 beats a minute")
+}
+
+test "twos and threes share one beat" {
+  tab = open_tab("/")
+  scribble_threes(tab)
+  scribble_twos(tab)
+  tab.click("Stop")
+  tab.click("Dance")
+  heard = listen(2s)
+  expect beat_of(heard, :red) == [0, 400, 600, 1000, 1200]
+  expect beat_of(heard, :blue) == [0, 300, 600, 900]
+}
+
+test "Stop cuts off what was already on its way, and nothing more is played" {
+  tab = open_tab("/")
+  scribble_twos(tab)
+  wait(400ms)
+  tab.click("Stop")
+  expect Speaker.hush.calls.any(call => call.args.ink == :red)
+  expect listen(3s).is_empty()
+}
+
+test "the tempo slider changes the speed" {
+  tab = open_tab("/")
+  scribble_twos(tab)
+  tab.type("Tempo", "60")
+  expect tab.is_visible("60 beats a minute")
+  expect beat_of(listen(3s), :red) == [0, 500, 1000, 1500]
+}
+
+test "a tab that was hidden doesn't play all that it missed at once" {
+  tab = open_tab("/")
+  scribble_twos(tab)
+  wait(400ms)
+  tab.hide()
+  wait(1m)
+  before = Speaker.play.calls.size
+  tab.show()
+  wait(700ms)
+  expect beat_of(heard_since(before), :red) == [0, 250]
+}

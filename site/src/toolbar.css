@@ -1,0 +1,21 @@
+.toolbar {
+  display: flex;
+  flex-wrap: wrap;
+  align-items: center;
+  gap: 0.6rem 1rem;
+  margin-top: 1rem;
+}
+
+.play { min-width: 6.5rem }
+
+.tempo {
+  display: flex;
+  flex: 1;
+  align-items: center;
+  gap: 0.75rem;
+  color: var(--muted-foreground);
+  font-variant-numeric: tabular-nums;
+  white-space: nowrap;
+}
+
+.tempo input { flex: 0 1 9rem; width: 5rem }
