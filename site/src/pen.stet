@@ -1,6 +1,7 @@
 // Turns a pointer's gesture on the plank into a mark.
 import widgets/toasts
 import ./mark { Mark, Point, longest_mark_ms, plank_height, plank_width }
+import ./player
 import ./scribble { Ink }
 import ./speaker { Speaker }
 import ./studio
@@ -49,7 +50,7 @@ pub fn move(event: PointerEvent) {
 
   point = point_of(event, elapsed_ms: event.time_stamp - gesture.started_ms)
   if gesture.mark.extend(point) is not none {
-    Speaker.play(
+    player.strike_now(
       scribble.hit_of(gesture.mark, gesture.mark.taps.size - 1, gesture.ink),
       event.time_stamp,
     )

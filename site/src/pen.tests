@@ -31,7 +31,7 @@ test "the pen stays on the plank when the pointer leaves it" {
 test "Escape abandons a scribble" {
   tab = open_tab("/")
   start_scribble(tab, 100, 100, [(200, 0, 250), (-200, 0, 250)])
-  expect tab.count(css(".wet .ripple")) == 1
+  expect tab.count(css(".ripple")) == 1
   tab.press("escape")
   tab.pointer_up()
   expect inks_on_plank(tab) == [] and tab.count(css(".wet")) == 0

@@ -33,10 +33,11 @@ text {
   text-anchor: middle;
 }
 
-.ink { stroke-width: 4.5 }
+.ink, .redrawn { stroke-width: 4.5 }
+.ink.faded { opacity: 0.24 }
+.nib { fill: currentColor; stroke: #fff8e6; stroke-width: 2.5 }
 
 .ripple {
-  fill: currentColor;
   opacity: 0;
   transform-box: fill-box;
   transform-origin: center;
@@ -68,7 +69,7 @@ text {
 }
 
 @media (width < 700px) {
-  .ink { stroke-width: 7 }
+  .ink, .redrawn { stroke-width: 7 }
   .gauge { font-size: 26px }
   .invitation { font-size: 50px }
   .invitation .aside { font-size: 31px; translate: 0 8px }

@@ -1,6 +1,8 @@
 // Draws the plank, and the marks on it.
 import ./mark { Mark, heel_length, plank_height, plank_width }
 import ./pen
+import ./player
+import ./retrace { Route }
 import ./scribble { Scribble }
 import ./studio
 
@@ -21,17 +23,18 @@ pub view PlankView() {
       if pen.wet_mark is some(mark) {
         <g class="wet" style.color={studio.plank.free_ink()?.color else "black"}>
           <polyline class="ink" points={outline(mark)}/>
-          for i, tap in mark.taps key i {
-            <circle
-              class="ripple"
-              cx={mark.points[tap.corner].x}
-              cy={mark.points[tap.corner].y}
-              r="18"
-            />
-          }
         </g>
       } else if studio.plank.scribbles.is_empty() {
         <Invitation/>
+      }
+      for ripple in player.ripples {
+        <circle
+          class="ripple"
+          fill={ripple.hit.ink.color}
+          cx={ripple.hit.place.x}
+          cy={ripple.hit.place.y}
+          r={if ripple.hit.footfall == :heel { 44 } else { 22 }}
+        />
       }
     </svg>
   </div>
@@ -41,9 +44,19 @@ fn outline(mark: Mark) -> Text { mark.points.map(point => "{point.x},{point.y}")
 
 view ScribbleView(scribble: Scribble) {
   live points = outline(scribble.mark)
+  live route = Route(scribble)
 
   <g class="scribble" data-ink={scribble.ink.name} style.color={scribble.ink.color}>
-    <polyline class="ink" points={@points}/>
+    <polyline class="ink" class.faded={player.is_playing} points={@points}/>
+    if player.playhead is some(playhead) {
+      nib = @route.nib_at(playhead)
+      <polyline
+        class="redrawn"
+        points={@points}
+        stroke-dasharray="{nib.length.to_fixed(1)} 1000000"
+      />
+      if nib.is_down { <circle class="nib" cx={nib.x} cy={nib.y} r="8"/> }
+    }
   </g>
 }
 

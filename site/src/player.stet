@@ -1,8 +1,16 @@
 // Runs the dance, a frame at a time.
 import ./conductor { Conductor }
-import ./scribble { Ink }
+import ./scribble { Hit, Ink }
 import ./speaker { Speaker }
 import ./studio
+
+// More than this many ripples are never visible at once.
+const most_ripples = 24
+
+// The ring that spreads from a corner as its tap sounds.
+pub data Ripple { key number: Int, hit: Hit }
+
+pub var ripples: List<Ripple> = []
 
 pub var is_playing = false
 
@@ -22,8 +30,19 @@ fn keep_time(now_ms: F64) {
   if @timekeeper is none { @timekeeper = Conductor(now_ms) }
   edit conductor = @timekeeper else return
   for cue in conductor.look_ahead(now_ms, studio.plank) { Speaker.play(cue.hit, cue.due_ms) }
-  _ = conductor.take_due(now_ms)
   @playhead = conductor.playhead(now_ms, studio.plank.tempo)
+  for hit in conductor.take_due(now_ms) { show(hit) }
+}
+
+fn show(hit: Hit) {
+  @ripples.push(Ripple { number: (@ripples.last()?.number else 0) + 1, hit })
+  if @ripples.size > most_ripples { _ = @ripples.remove(0) }
+}
+
+// Sounds a tap that the pen has just made.
+pub fn strike_now(hit: Hit, now_ms: F64) {
+  Speaker.play(hit, now_ms)
+  show(hit)
 }
 
 // Starts from the top of the bar, unless the dance is already going.

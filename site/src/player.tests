@@ -1,4 +1,4 @@
-import test_tabs { css, open_tab, wait }
+import test_tabs { BrowserTab, css, open_tab, wait }
 import ./helpers {
   QuietSpeaker, beat_of, heard_since, listen, scribble, scribble_threes, scribble_twos,
 }
@@ -55,4 +55,24 @@ test "a tab that was hidden doesn't play all that it missed at once" {
   tab.show()
   wait(700ms)
   expect beat_of(heard_since(before), :red) == [0, 250]
+}
+
+test "a scribble redraws itself while it's danced, and is whole once it's stopped" {
+  tab = open_tab("/")
+  scribble_twos(tab)
+
+  // The second tap is due 550 ms in, and the third 250 ms later, at the other end of a short
+  // stroke.
+  wait(690ms)
+  expect tab.count(css(".ink.faded")) == 1 and tab.count(css(".nib")) == 1
+  expect 261.0 < redrawn_length(tab) < 322.0
+  wait(900ms)
+  expect redrawn_length(tab) == 622.4 and tab.count(css(".nib")) == 0
+  tab.click("Stop")
+  expect tab.count(css(".ink")) == 1 and tab.count(css(".faded, .redrawn")) == 0
+}
+
+fn redrawn_length(tab: BrowserTab) -> F64 {
+  dashes = tab.attribute(css(".redrawn"), "stroke-dasharray") else ""
+  dashes.cut(' ').0.to_float() else panic("a dash pattern begins with a number")
 }

@@ -1,0 +1,81 @@
+// Works out how a scribble redraws itself. The nib reaches each kept corner just as its tap sounds,
+// and in between it speeds up and slows down as the hand did.
+import ./mark { Point }
+import ./scribble { Scribble }
+
+// On this tick of the phrase, the nib is at this one of the mark's points.
+data Waypoint { tick: F64, point: Size }
+
+pub type Route {
+  points: List<Point>,
+  // How much ink has been laid at each point.
+  lengths: List<F64>,
+  waypoints: List<Waypoint>,
+  phrase_ticks: F64,
+}
+
+// `length` is how much of the mark has been redrawn.
+pub data Nib { x: F64, y: F64, length: F64, is_down: Bool }
+
+pub fn Route.new(scribble: Scribble) -> Route {
+  points = scribble.mark.points
+  var lengths: List<F64> = [0.0]
+  for i in 1..points.size {
+    lengths.push(lengths[i - 1] + points[i - 1].distance(points[i]))
+  }
+
+  Route {
+    points,
+    lengths,
+    waypoints: waypoints_of(scribble),
+    phrase_ticks: F64(scribble.phrase_ticks()),
+  }
+}
+
+// The strokes before the first tap and after the last one share the rest at the end of the phrase.
+fn waypoints_of(scribble: Scribble) -> List<Waypoint> {
+  corners = scribble.rhythm.notes.map(note => {
+    Waypoint { tick: F64(scribble.tick_of(note)), point: scribble.mark.taps[note.tap].corner }
+  })
+
+  last_tick = corners[corners.size - 1].tick
+  margin = min(F64(scribble.step_ticks()), (F64(scribble.phrase_ticks()) - last_tick) / 2.0)
+  start = Waypoint { tick: -margin, point: 0 }
+  end = Waypoint { tick: last_tick + margin, point: scribble.mark.points.size - 1 }
+  [start] + corners + [end]
+}
+
+pub fn Route.nib_at(self, playhead: F64) -> Nib {
+  start = @waypoints[0].tick
+  if playhead < start { return Nib { ..@nib_on(0), is_down: false } }
+
+  tick = playhead - ((playhead - start) / @phrase_ticks).floor() * @phrase_ticks
+  next = max(1, @waypoints.partition_point(it => it.tick <= tick))
+  if next == @waypoints.size { return Nib { ..@nib_on(@points.size - 1), is_down: false } }
+
+  (from, to) = (@waypoints[next - 1], @waypoints[next])
+  @nib_between(from.point, to.point, (tick - from.tick) / (to.tick - from.tick))
+}
+
+// Where the hand was when this share of the time from one point to another had passed.
+fn Route.nib_between(self, from: Size, to: Size, share: F64) -> Nib {
+  ms = mix(F64(@points[from].ms), F64(@points[to].ms), share)
+  next = from + @points[from..to].partition_point(it => F64(it.ms) < ms)
+  if next == from { return @nib_on(from) }
+
+  (a, b) = (@nib_on(next - 1), @nib_on(next))
+  (a_ms, b_ms) = (F64(@points[next - 1].ms), F64(@points[next].ms))
+  along = (ms - a_ms) / max(b_ms - a_ms, 1.0)
+  Nib {
+    x: mix(a.x, b.x, along),
+    y: mix(a.y, b.y, along),
+    length: mix(a.length, b.length, along),
+    is_down: true,
+  }
+}
+
+fn Route.nib_on(self, index: Size) -> Nib {
+  Nib { x: F64(@points[index].x), y: F64(@points[index].y), length: @lengths[index], is_down: true }
+}
+
+fn mix(from: F64, to: F64, share: F64) -> F64 { from + (to - from) * share }

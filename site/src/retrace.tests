@@ -1,0 +1,32 @@
+import ./mark { drawn, through }
+
+// Strokes of 200, 100, 100 and 50 units, whose taps are tidied onto ticks 0, 6 and 12.
+fn example() -> Route {
+  mark = drawn([(100, 50, 0), (300, 50, 250), (200, 50, 520), (300, 50, 750), (250, 50, 850)])
+  Route(Scribble(:red, mark, :steady))
+}
+
+test "the nib follows the mark in the tidied time, and starts again each bar" {
+  bar = each(0.0, 48.0, 480.0)
+  route = example()
+  lengths =
+    [-6.0, -3.0, 0.0, 3.0, 6.0, 12.0, 15.0, 30.0].map(tick => route.nib_at(bar + tick).length)
+  expect lengths == [0.0, 100.0, 200.0, 250.0, 300.0, 400.0, 425.0, 450.0]
+}
+
+test "the nib is lifted during the count-in and the rest" {
+  expect example().nib_at(-9.0) == Nib { x: 100.0, y: 50.0, length: 0.0, is_down: false }
+  expect example().nib_at(30.0) == Nib { x: 250.0, y: 50.0, length: 450.0, is_down: false }
+}
+
+test "whenever a tap sounds, the nib is in the corner that made it" (points: List<Point>) {
+  mark = through(points) else return
+  if mark.taps.is_empty() { return }
+  scribble = Scribble(:red, mark, each(:quick, :steady, :slow))
+  route = Route(scribble)
+  for tick in 0..2 * scribble.phrase_ticks() {
+    hit = scribble.hit_at(tick) else continue
+    nib = route.nib_at(F64(tick))
+    expect (nib.x, nib.y) == (F64(hit.place.x), F64(hit.place.y))
+  }
+}
