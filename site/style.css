@@ -29,6 +29,7 @@ main {
   margin: auto;
   padding: 1rem 1.25rem 2rem;
   outline: none;
+  background: none;
 }
 
 .masthead {
@@ -40,3 +41,10 @@ main {
 
 .masthead h1 { font-size: 2.1rem; font-style: italic; color: #f6c969 }
 .masthead p { color: var(--muted-foreground) }
+
+/* The columns are in the proportion of the two drawings, so they come out the same height. */
+.scene {
+  display: grid;
+  grid-template-columns: 360fr 800fr;
+  align-items: end;
+}

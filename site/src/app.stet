@@ -1,4 +1,5 @@
 import widgets/toasts
+import ./doll_view { Stage }
 import ./pen
 import ./plank_view { PlankView }
 import ./speaker { Speaker, WebSpeaker }
@@ -12,7 +13,7 @@ view Page() {
       <h1>"Scribble a Jig"</h1>
       <p>"Shade the plank, and the doll will dance it. Long strokes stamp, and short ones tap."</p>
     </header>
-    <PlankView/>
+    <div class="scene"><Stage/><PlankView/></div>
     <Toolbar/>
     <toasts.ToastList/>
   </main>

@@ -1,4 +1,5 @@
 .plank {
+  position: relative;
   border-radius: 14px;
   background: url(/grain.svg) center / 100% 100%, linear-gradient(160deg, #f8e4b8, #efcf96);
   box-shadow:

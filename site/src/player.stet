@@ -1,5 +1,6 @@
 // Runs the dance, a frame at a time.
 import ./conductor { Conductor }
+import ./doll { Doll }
 import ./scribble { Hit, Ink }
 import ./speaker { Speaker }
 import ./studio
@@ -10,6 +11,7 @@ const most_ripples = 24
 // The ring that spreads from a corner as its tap sounds.
 pub data Ripple { key number: Int, hit: Hit }
 
+pub var dancer = Doll {}
 pub var ripples: List<Ripple> = []
 
 pub var is_playing = false
@@ -21,9 +23,15 @@ pub var playhead: F64? = none
 var timekeeper: Conductor? = none
 
 task run_frames {
-  run while @is_playing
+  run while @is_playing or not @dancer.is_still()
 
-  loop { keep_time(await Window.next_frame()) }
+  var last_ms = await Window.next_frame()
+  loop {
+    now_ms = await Window.next_frame()
+    @dancer.advance((now_ms - last_ms) / 1000.0, now_ms, @timekeeper?.waiting else [])
+    if @is_playing { keep_time(now_ms) }
+    last_ms = now_ms
+  }
 }
 
 fn keep_time(now_ms: F64) {
@@ -35,6 +43,7 @@ fn keep_time(now_ms: F64) {
 }
 
 fn show(hit: Hit) {
+  @dancer.strike(hit)
   @ripples.push(Ripple { number: (@ripples.last()?.number else 0) + 1, hit })
   if @ripples.size > most_ripples { _ = @ripples.remove(0) }
 }

@@ -1,4 +1,4 @@
-import test_tabs { BrowserTab, css, open_tab, wait }
+import test_tabs { BrowserTab, becomes_true, css, open_tab, wait }
 import ./helpers {
   QuietSpeaker, beat_of, heard_since, listen, scribble, scribble_threes, scribble_twos,
 }
@@ -75,4 +75,15 @@ test "a scribble redraws itself while it's danced, and is whole once it's stoppe
 fn redrawn_length(tab: BrowserTab) -> F64 {
   dashes = tab.attribute(css(".redrawn"), "stroke-dasharray") else ""
   dashes.cut(' ').0.to_float() else panic("a dash pattern begins with a number")
+}
+
+test "the doll's feet move while it dances, and it stands as it began once it's stopped" {
+  tab = open_tab("/")
+  tab.set_frame_rate(20)
+  standing = tab.bounding_boxes(css(".foot")).map(box => box.y.round())
+  scribble_twos(tab)
+  expect becomes_true(1s, () => tab.bounding_boxes(css(".foot"))[0].y < standing[0] - 30.0)
+  tab.click("Stop")
+  wait(6s)
+  expect tab.bounding_boxes(css(".foot")).map(box => box.y.round()) == standing
 }
