@@ -2,6 +2,7 @@ import widgets/toasts
 import ./doll_view { Stage }
 import ./pen
 import ./plank_view { PlankView }
+import ./score_view { Score }
 import ./speaker { Speaker, WebSpeaker }
 import ./toolbar { Toolbar }
 
@@ -15,6 +16,7 @@ view Page() {
     </header>
     <div class="scene"><Stage/><PlankView/></div>
     <Toolbar/>
+    <Score/>
     <toasts.ToastList/>
   </main>
 }

@@ -1,0 +1,33 @@
+.score {
+  display: grid;
+  grid-template-columns: repeat(auto-fill, minmax(min(19rem, 100%), 1fr));
+  gap: 0.75rem;
+  margin: 0;
+  padding: 0;
+  list-style: none;
+  outline: none;
+}
+
+li {
+  display: grid;
+  gap: 0.2rem;
+  margin: 0;
+  padding: 0.45rem 0.8rem 0.6rem;
+  border-radius: var(--radius);
+  background: #faf0d9;
+  box-shadow: 0 3px 10px #0005;
+  color: #5d4426;
+}
+
+header { display: flex; align-items: center; gap: 0.75rem; min-height: 2rem; white-space: nowrap }
+h2 { font-size: 1.25rem; font-style: italic; color: var(--ink) }
+p, span { font-size: 0.82rem; font-variant-numeric: tabular-nums }
+
+svg { width: 100%; overflow: visible; fill: none }
+
+.step { stroke: #ddc9a1 }
+.step.beat { stroke: #9b7c4f; stroke-width: 1.5 }
+.nudge { stroke: var(--ink); stroke-linecap: round; opacity: 0.65 }
+.heel { fill: var(--ink) }
+.toe { fill: #faf0d9; stroke: var(--ink); stroke-width: 2.2 }
+.playhead { stroke: #e59a12; stroke-width: 2.5; stroke-linecap: round }

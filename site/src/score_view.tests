@@ -1,0 +1,53 @@
+import test_tabs { BrowserTab, css, open_tab, wait }
+import ./helpers { QuietSpeaker, scribble, scribble_threes }
+import ./speaker { Speaker }
+
+with test_tabs, Speaker = QuietSpeaker {}
+
+fn has_note(tab: BrowserTab, footfall: Str, tick: Int) -> Bool {
+  tab.count(css(".score .{footfall}[cx='{tick * 7}']")) == 1
+}
+
+test "a card shows the meter, where each tap went, and how far they moved" {
+  tab = open_tab("/")
+  expect tab.count(css(".score li")) == 0
+
+  // The second tap is at 55% of the pulse. That's 5% from a half and 11.7% from two thirds.
+  scribble(tab, 100, 100, [(200, 0, 250), (-60, 0, 275), (60, 0, 225), (-200, 0, 99)])
+  expect tab.texts(css(".score li"))
+    == ["In twos 3 taps Nudged 1.7% of a pulse, against 3.9% in threes."]
+  expect has_note(tab, "heel", 0) and has_note(tab, "toe", 6) and has_note(tab, "toe", 12)
+  expect tab.count(css(".score circle")) == 3 and tab.count(css(".step")) == 9
+  expect tab.count(css(".nudge[d='M46.2 1v4L42 14v6']")) == 1
+  expect tab.name_of(css(".score li > svg")) == "The red scribble: heel, toe, toe"
+}
+
+test "a card in threes has twelve steps to the bar" {
+  tab = open_tab("/")
+  scribble_threes(tab)
+  expect tab.texts(css(".score li"))
+    == ["In threes 5 taps Nudged 0.0% of a pulse, against 6.7% in twos."]
+  expect [0, 8, 12, 20, 24].all(tick => has_note(tab, "toe", tick))
+  expect tab.count(css(".step")) == 13
+}
+
+test "a card says when taps were too close to keep, and when the meters tie" {
+  tab = open_tab("/")
+  scribble(tab, 100, 100, [(200, 0, 250), (-200, 0, 250)])
+  expect tab.texts(css(".score li")) == ["In twos 1 tap Nudged 0.0% of a pulse, as in threes."]
+  gaps = [250, 250, 250, 250, 250, 20, 230, 250, 250, 250]
+  scribble(tab, 100, 200, List.filled_by(10, i => (if i % 2 == 0 { 50 } else { -50 }, 0, gaps[i])))
+  expect tab.texts(css("[data-ink=blue] .count")) == ["8 of 9 taps kept"]
+}
+
+test "a long scribble's card turns to each bar as it's danced" {
+  tab = open_tab("/")
+  tab.set_frame_rate(10)
+  scribble(tab, 100, 200, List.filled_by(11, i => (if i % 2 == 0 { 50 } else { -50 }, 0, 250)))
+  expect tab.texts(css(".bar")) == ["bar 1 of 2"] and tab.count(css(".score circle")) == 8
+  wait(3s)
+  expect tab.texts(css(".bar")) == ["bar 2 of 2"] and tab.count(css(".score circle")) == 2
+  expect has_note(tab, "toe", 0) and has_note(tab, "toe", 6)
+  wait(2s)
+  expect tab.texts(css(".bar")) == ["bar 1 of 2"]
+}
