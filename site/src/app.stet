@@ -1,15 +1,45 @@
+import widgets/shortcuts { Command }
 import widgets/toasts
+import widgets/tooltips
 import ./doll_view { Stage }
+import ./eraser
 import ./pen
+import ./player
 import ./plank_view { PlankView }
 import ./score_view { Score }
 import ./speaker { Speaker, WebSpeaker }
+import ./studio
 import ./toolbar { Toolbar }
 
 with Speaker = WebSpeaker {}
 
+type Shortcut = play | erase | undo | redo | cancel
+
+const commands: List<Command<Shortcut>> = [
+  Command { id: :play, label: "Dance or stop", keys: "p" },
+  Command { id: :erase, label: "Pick up the eraser, or put it down", keys: "e" },
+  Command { id: :undo, label: "Undo", keys: "mod+z" },
+  Command { id: :redo, label: "Redo", keys: "mod+shift+z" },
+  Command { id: :cancel, label: "Abandon a scribble", keys: "escape" },
+]
+
+fn run(shortcut: Shortcut) {
+  match shortcut {
+    :play => player.toggle()
+    :erase => eraser.toggle()
+    :undo => studio.undo()
+    :redo => studio.redo()
+    :cancel => {
+      pen.abandon()
+      eraser.put_down()
+    }
+  }
+}
+
 view Page() {
-  <main class="dark" on.keydown.escape={pen.abandon()}>
+  var listener = shortcuts.Listener()
+
+  <main class="dark" on.keydown={if @listener.press(event, commands) is some(id) { run(id) }}>
     <header class="masthead">
       <h1>"Scribble a Jig"</h1>
       <p>"Shade the plank, and the doll will dance it. Long strokes stamp, and short ones tap."</p>
@@ -18,5 +48,6 @@ view Page() {
     <Toolbar/>
     <Score/>
     <toasts.ToastList/>
+    <tooltips.Tooltips/>
   </main>
 }

@@ -85,6 +85,23 @@ fn carries_on(start: Point, tip: Point, next: Point) -> Bool {
   F64(ahead) > reversal_cosine * length * tip.distance(next)
 }
 
+// How far a point is from the nearest part of the line.
+pub fn Mark.distance_to(self, point: Point) -> F64 {
+  var nearest = @points[0].distance(point)
+  for i in 1..@points.size {
+    nearest = min(nearest, distance_to_segment(point, @points[i - 1], @points[i]))
+  }
+
+  nearest
+}
+
+fn distance_to_segment(point: Point, from: Point, to: Point) -> F64 {
+  (across, down) = (F64(to.x - from.x), F64(to.y - from.y))
+  (x, y) = (F64(point.x - from.x), F64(point.y - from.y))
+  share = ((x * across + y * down) / max(across * across + down * down, 1.0)).clamp(0.0, 1.0)
+  (x - share * across).hypot(y - share * down)
+}
+
 // The mark that a pen leaves by passing through these points, or none if there aren't any.
 pub fn through(points: [Point]) -> Mark? {
   var mark = Mark(try points.first())

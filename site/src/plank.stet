@@ -1,8 +1,11 @@
 // The plank holds the scribbles, and the tempo that they're all danced to.
 import ./bar { Pace, Tempo }
-import ./mark { Mark }
+import ./mark { Mark, Point }
 import ./pulse
 import ./scribble { Hit, Ink, Scribble }
+
+// How far from a line the eraser can be and still catch it.
+const eraser_reach = 28.0
 
 pub type Refusal = no_taps | full
 
@@ -18,6 +21,20 @@ pub fn Plank.has(self, ink: Ink) -> Bool { @scribbles.any(it => it.ink == ink) }
 
 // The ink for the next scribble, or none if the plank is full.
 pub fn Plank.free_ink(self) -> Ink? { Ink.all.first_where(ink => not @has(ink)) }
+
+// The scribble that's nearest to a point, if any is in reach. A tie goes to the one on top.
+pub fn Plank.ink_near(self, point: Point) -> Ink? {
+  var found: Ink? = none, nearest = eraser_reach
+  for scribble in @scribbles {
+    distance = scribble.mark.distance_to(point)
+    if distance <= nearest {
+      found = scribble.ink
+      nearest = distance
+    }
+  }
+
+  found
+}
 
 // Adds a mark that has just been drawn. The first on a bare plank sets the tempo.
 pub fn Plank.add(edit self, take mark: Mark) -> ignorable Ink {

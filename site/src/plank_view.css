@@ -20,6 +20,8 @@ svg {
   will-change: transform;
 }
 
+svg.erasing { cursor: url(/eraser.svg) 7 25, pointer }
+
 polyline, path {
   fill: none;
   stroke: currentColor;
@@ -36,6 +38,7 @@ text {
 
 .ink, .redrawn { stroke-width: 4.5 }
 .ink.faded { opacity: 0.24 }
+.halo { stroke: #fff; stroke-width: 20; opacity: 0.8 }
 .nib { fill: currentColor; stroke: #fff8e6; stroke-width: 2.5 }
 
 .ripple {

@@ -1,4 +1,5 @@
 // Draws the plank, and the marks on it.
+import ./eraser
 import ./mark { Mark, heel_length, plank_height, plank_width }
 import ./pen
 import ./player
@@ -13,8 +14,10 @@ pub view PlankView() {
       viewBox="0 0 {plank_width} {plank_height}"
       role="img"
       aria-label="A plank with {studio.plank.scribbles.size.with_noun("scribble", "scribbles")}"
-      on.pointerdown={pen.press(event)}
-      on.pointermove={pen.move(event)}
+      class.erasing={eraser.is_held}
+      on.pointerdown={if eraser.is_held { eraser.press(event) } else { pen.press(event) }}
+      on.pointermove={if eraser.is_held { eraser.hover(event) } else { pen.move(event) }}
+      on.pointerleave={eraser.aim_at(none)}
       on.pointerup={pen.lift(event)}
       on.pointercancel={pen.interrupt(event)}
     >
@@ -47,6 +50,7 @@ view ScribbleView(scribble: Scribble) {
   live route = Route(scribble)
 
   <g class="scribble" data-ink={scribble.ink.name} style.color={scribble.ink.color}>
+    if eraser.target == scribble.ink { <polyline class="halo" points={@points}/> }
     <polyline class="ink" class.faded={player.is_playing} points={@points}/>
     if player.playhead is some(playhead) {
       nib = @route.nib_at(playhead)

@@ -70,3 +70,10 @@ pub fn stop() {
 pub fn toggle() {
   if @is_playing { stop() } else { play() }
 }
+
+// Silences one scribble, including the hits that it has already cued.
+pub fn silence(ink: Ink) {
+  Speaker.hush(ink)
+  if edit @timekeeper is some(conductor) { conductor.withdraw(ink) }
+  @ripples.retain(ripple => ripple.hit.ink != ink)
+}

@@ -23,7 +23,11 @@ header { display: flex; align-items: center; gap: 0.75rem; min-height: 2rem; whi
 h2 { font-size: 1.25rem; font-style: italic; color: var(--ink) }
 p, span { font-size: 0.82rem; font-variant-numeric: tabular-nums }
 
-svg { width: 100%; overflow: visible; fill: none }
+button { margin-inline: auto -0.4rem; color: inherit }
+button:hover { background: #ecdab2 }
+button:focus-visible { outline-color: var(--ink) }
+
+li > svg { width: 100%; overflow: visible; fill: none }
 
 .step { stroke: #ddc9a1 }
 .step.beat { stroke: #9b7c4f; stroke-width: 1.5 }

@@ -1,5 +1,7 @@
 // The score has a card for each scribble, which shows what its taps were tidied into.
+import icons { Icon }
 import ./bar { bar_ticks, beat_ticks }
+import ./eraser
 import ./player
 import ./pulse { pulse_parts }
 import ./rhythm { Note }
@@ -26,6 +28,15 @@ view Card(scribble: Scribble) {
       if scribble.bars() > 1 {
         <span class="bar">"bar {@bar + 1} of {scribble.bars()}"</span>
       }
+      <button
+        class="ghost icon small"
+        aria-label="Erase the {scribble.ink.name} scribble"
+        on.click={studio.erase(scribble.ink)}
+        on.pointerenter={eraser.aim_at(scribble.ink)}
+        on.pointerleave={eraser.aim_at(none)}
+      >
+        <Icon name={icons.x}/>
+      </button>
     </header>
     <svg viewBox="-14 0 356 40" role="img" aria-label={spoken(scribble, @bar)}>
       <Stave scribble={scribble} bar={@bar}/>

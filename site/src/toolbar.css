@@ -19,3 +19,6 @@
 }
 
 .tempo input { flex: 0 1 9rem; width: 5rem }
+
+.tools { display: flex; gap: 0.25rem }
+.tools [aria-pressed="true"] { background: var(--foreground); color: var(--background) }

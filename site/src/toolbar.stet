@@ -1,6 +1,7 @@
 // The controls under the plank.
 import icons { Icon }
 import ./bar { quickest_tempo, slowest_tempo }
+import ./eraser
 import ./player
 import ./studio
 
@@ -28,6 +29,39 @@ pub view Toolbar() {
       <span>
         if @is_bare { "You set the pace" } else { "{studio.plank.tempo} beats a minute" }
       </span>
+    </div>
+    <div class="tools">
+      <button
+        class="ghost"
+        aria-pressed={eraser.is_held}
+        disabled={@is_bare}
+        data-tip="Then press a scribble to erase it"
+        data-tip-keys="E"
+        on.click={eraser.toggle()}
+      >
+        <Icon name={icons.eraser}/>"Eraser"
+      </button>
+      <button
+        class="ghost icon"
+        aria-label="Undo"
+        data-tip="Undo"
+        disabled={not studio.history.can_undo()}
+        on.click={studio.undo()}
+      >
+        <Icon name={icons.undo_2}/>
+      </button>
+      <button
+        class="ghost icon"
+        aria-label="Redo"
+        data-tip="Redo"
+        disabled={not studio.history.can_redo()}
+        on.click={studio.redo()}
+      >
+        <Icon name={icons.redo_2}/>
+      </button>
+      <button class="ghost" disabled={@is_bare} on.click={studio.clear()}>
+        <Icon name={icons.brush_cleaning}/>"Clear"
+      </button>
     </div>
   </div>
 }

@@ -1,0 +1,32 @@
+// The eraser takes off one whole scribble at a press.
+import ./pen
+import ./scribble { Ink }
+import ./studio
+
+pub var is_held = false
+
+// The scribble that a press would erase, either on the plank or by its card's button.
+pub var target: Ink? = none
+
+pub fn pick_up() {
+  pen.abandon()
+  @is_held = not studio.plank.scribbles.is_empty()
+}
+
+pub fn put_down() {
+  @is_held = false
+  @target = none
+}
+
+pub fn toggle() {
+  if @is_held { put_down() } else { pick_up() }
+}
+
+pub fn aim_at(ink: Ink?) { @target = ink }
+
+pub fn hover(event: PointerEvent) { @target = studio.plank.ink_near(pen.point_of(event)) }
+
+pub fn press(event: PointerEvent) {
+  if event.button != 0 { return }
+  if studio.plank.ink_near(pen.point_of(event)) is some(ink) { studio.erase(ink) }
+}

@@ -1,0 +1,82 @@
+import test_tabs { css, open_tab, wait }
+import ./helpers {
+  QuietSpeaker, beat_of, heard_since, inks_on_plank, listen, scribble_threes, scribble_twos,
+  the_plank,
+}
+import ./speaker { Speaker }
+
+with test_tabs, Speaker = QuietSpeaker {}
+
+test "erasing a scribble in mid-bar silences it, and the other doesn't miss a tap" {
+  tab = open_tab("/")
+  scribble_threes(tab)
+  scribble_twos(tab)
+  tab.click("Stop")
+  tab.click("Dance")
+  (played, hushed) = (Speaker.play.calls.size, Speaker.hush.calls.size)
+
+  // By now red's second tap has been cued, but it isn't due for another 100 ms.
+  wait(620ms)
+  tab.click("Erase the red scribble")
+  expect Speaker.hush.calls[hushed..].map(call => call.args.ink) == [:red]
+  wait(3200ms)
+  expect beat_of(heard_since(played), :red) == [0, 400]
+  expect beat_of(heard_since(played), :blue) == [0, 300, 600, 900, 2400, 2700, 3000, 3300]
+  expect tab.count(css(".ripple[fill='#c2301c']")) == 0
+  expect inks_on_plank(tab) == ["blue"] and tab.texts(css(".score h2")) == ["In twos"]
+}
+
+test "the eraser takes the scribble that it's on, and misses bare wood" {
+  tab = open_tab("/")
+  scribble_twos(tab)
+  scribble_threes(tab)
+  tab.click("Eraser")
+  tab.point_at(the_plank(), 400.0, 250.0)
+  tab.pointer_down()
+  tab.pointer_up()
+  expect inks_on_plank(tab) == ["red", "blue"] and tab.count(css(".halo")) == 0
+  tab.point_at(the_plank(), 150.0, 85.0)
+  expect tab.count(css("[data-ink=red] .halo")) == 1
+  tab.pointer_down()
+  tab.pointer_up()
+  expect inks_on_plank(tab) == ["blue"]
+}
+
+test "erasing the last scribble stops the dance, and gives back the pen" {
+  tab = open_tab("/")
+  scribble_twos(tab)
+  tab.press("e")
+  tab.point_at(the_plank(), 150.0, 100.0)
+  tab.pointer_down()
+  tab.pointer_up()
+  expect tab.is_disabled("Dance") and listen(1s).is_empty()
+  scribble_threes(tab)
+  expect inks_on_plank(tab) == ["red"] and tab.is_visible("100 beats a minute")
+}
+
+test "Undo and Redo step through drawing, erasing and clearing" {
+  tab = open_tab("/")
+  expect tab.is_disabled("Undo") and tab.is_disabled("Redo")
+  scribble_twos(tab)
+  scribble_threes(tab)
+  tab.click("Erase the red scribble")
+  tab.click("Clear")
+  tab.click("Undo")
+  expect inks_on_plank(tab) == ["blue"] and tab.is_visible("120 beats a minute")
+  tab.press("ctrl+z")
+  expect inks_on_plank(tab) == ["red", "blue"]
+  tab.press("p")
+  tab.press("ctrl+z")
+  expect Speaker.hush.calls.last()?.args.ink == :blue
+  expect listen(1s).map(it => it.0.ink) == [:red, :red, :red, :red]
+  tab.click("Redo")
+  expect inks_on_plank(tab) == ["red", "blue"]
+}
+
+test "a slide of the tempo is undone in one step" {
+  tab = open_tab("/")
+  scribble_twos(tab)
+  for tempo in ["130", "140", "150"] { tab.type("Tempo", tempo) }
+  tab.click("Undo")
+  expect tab.is_visible("120 beats a minute") and inks_on_plank(tab) == ["red"]
+}
