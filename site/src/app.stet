@@ -6,6 +6,7 @@ import ./eraser
 import ./pen
 import ./player
 import ./plank_view { PlankView }
+import ./sample_view { Samples }
 import ./score_view { Score }
 import ./speaker { Speaker, WebSpeaker }
 import ./studio
@@ -47,6 +48,7 @@ view Page() {
     <div class="scene"><Stage/><PlankView/></div>
     <Toolbar/>
     <Score/>
+    <Samples/>
     <toasts.ToastList/>
     <tooltips.Tooltips/>
   </main>

@@ -22,6 +22,15 @@ pub type Elapsed = Int where 0 <= it <= longest_mark_ms
 
 pub data Point { x: Across, y: Down, ms: Elapsed }
 
+// The closest that a mark can come to this place and time.
+pub fn Point.near(x: F64, y: F64, ms: F64) -> Point {
+  Point {
+    x: x.round().to_int_clamped(0, plank_width),
+    y: y.round().to_int_clamped(0, plank_height),
+    ms: ms.round().to_int_clamped(0, longest_mark_ms),
+  }
+}
+
 pub fn Point.distance(self, other: Point) -> F64 { F64(other.x - @x).hypot(F64(other.y - @y)) }
 
 pub type Footfall = heel | toe

@@ -1,6 +1,6 @@
 // Turns a pointer's gesture on the plank into a mark.
 import widgets/toasts
-import ./mark { Mark, Point, longest_mark_ms, plank_height, plank_width }
+import ./mark { Mark, Point, longest_mark_ms, plank_width }
 import ./player
 import ./scribble { Ink }
 import ./speaker { Speaker }
@@ -15,11 +15,8 @@ pub live wet_mark = @current?.mark
 
 // Where an event happened. The pen stays on the plank even when the pointer leaves it.
 pub fn point_of(event: PointerEvent, elapsed_ms: F64 = 0.0) -> Point {
-  Point {
-    x: (event.x * F64(plank_width) / event.width).round().to_int_clamped(0, plank_width),
-    y: (event.y * F64(plank_height) / event.height).round().to_int_clamped(0, plank_height),
-    ms: elapsed_ms.round().to_int_clamped(0, longest_mark_ms),
-  }
+  scale = F64(plank_width) / event.width
+  Point.near(event.x * scale, event.y * scale, elapsed_ms)
 }
 
 pub fn press(event: PointerEvent) {

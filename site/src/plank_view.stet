@@ -43,7 +43,7 @@ pub view PlankView() {
   </div>
 }
 
-fn outline(mark: Mark) -> Text { mark.points.map(point => "{point.x},{point.y}").join(" ") }
+pub fn outline(mark: Mark) -> Text { mark.points.map(point => "{point.x},{point.y}").join(" ") }
 
 view ScribbleView(scribble: Scribble) {
   live points = outline(scribble.mark)

@@ -8,6 +8,8 @@
   outline: none;
 }
 
+.score:not(:has(li)) { display: none }
+
 li {
   display: grid;
   gap: 0.2rem;
