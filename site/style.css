@@ -5,6 +5,10 @@
 :root {
   --font-heading: "Iowan Old Style", "Palatino Linotype", Palatino, Georgia, serif;
   --radius: 10px;
+}
+
+/* The page is always dark, like a theater. */
+.dark {
   --background: #132c2e;
   --foreground: #f8eed8;
   --card: #1b3a3c;
@@ -13,7 +17,6 @@
   --accent: #2b5254;
   --border: #35595a;
   --muted-foreground: #b7ccc3;
-  color-scheme: dark;
 }
 
 body {
@@ -29,7 +32,6 @@ main {
   margin: auto;
   padding: 1rem 1.25rem 2rem;
   outline: none;
-  background: none;
 }
 
 .masthead {

@@ -40,7 +40,7 @@ fn run(shortcut: Shortcut) {
 view Page() {
   var listener = shortcuts.Listener()
 
-  <main class="dark" on.keydown={if @listener.press(event, commands) is some(id) { run(id) }}>
+  <main on.keydown={if @listener.press(event, commands) is some(id) { run(id) }}>
     <header class="masthead">
       <h1>"Scribble a Jig"</h1>
       <p>"Shade the plank, and the doll will dance it. Long strokes stamp, and short ones tap."</p>

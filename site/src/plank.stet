@@ -50,6 +50,13 @@ pub fn Plank.add(edit self, take mark: Mark) -> ignorable Ink {
   ink
 }
 
+// Puts back a scribble that was saved. Returns false if its ink is already in use.
+pub fn Plank.restore(edit self, take scribble: Scribble) -> Bool {
+  if @has(scribble.ink) { return false }
+  @scribbles.push(scribble)
+  true
+}
+
 // Everything that sounds on a tick of the dance.
 pub fn Plank.hits_at(self, tick: Size) -> List<Hit> { @scribbles.filter_map(it => it.hit_at(tick)) }
 

@@ -1,9 +1,12 @@
 // The plank that's being worked on, and every change that can be made to it.
+import router
+import storage
 import extra/undo { History }
 import widgets/toasts
 import ./bar { Tempo }
 import ./eraser
 import ./mark { Mark }
+import ./packing
 import ./plank { Plank, Refusal }
 import ./player
 import ./scribble { Ink }
@@ -13,6 +16,39 @@ pub var history = History<Plank>.new(max_steps: 60)
 
 // A slide of the tempo is a single step to undo, however many values it passes through.
 var is_sliding_tempo = false
+
+live saved = storage.slot("plank", "", on.outside_change: load())
+
+task open { load() }
+
+// The history is forgotten, or Undo could throw away what was drawn in another tab.
+fn load() {
+  @history.clear()
+  show(packing.unpack(@saved.value) else Plank())
+}
+
+// A friend's jig isn't saved until it's changed, so just looking at it doesn't cost you your own.
+task open_link {
+  restart on router.fragment()
+
+  if router.fragment().is_empty() { return }
+  shared = packing.unpack(router.fragment())
+    else return toasts.show("That link is damaged, so its jig couldn't be opened.", kind: :error)
+
+  if shared == @plank { return }
+  way_back = if @plank.scribbles.is_empty() { "" } else { " Undo brings back your own." }
+  toasts.show("Someone has sent you a jig. Press Dance to hear it.{way_back}", duration: 10s)
+  player.stop()
+  @history.record(@plank)
+  show(shared)
+}
+
+fn save() {
+  @saved.set(packing.pack(@plank))
+
+  // Otherwise a reload would bring back the link's jig.
+  if not router.fragment().is_empty() { router.replace("/") }
+}
 
 pub fn add(take mark: Mark) {
   var next = @plank
@@ -33,22 +69,28 @@ pub fn set_tempo(tempo: Tempo) {
   if not @is_sliding_tempo { @history.record(@plank) }
   @is_sliding_tempo = true
   @plank.tempo = tempo
+  save()
 }
 
 pub fn undo() {
   var earlier = @plank
-  if @history.undo(edit earlier) { show(earlier) }
+  if @history.undo(edit earlier) { keep(earlier) }
 }
 
 pub fn redo() {
   var later = @plank
-  if @history.redo(edit later) { show(later) }
+  if @history.redo(edit later) { keep(later) }
 }
 
 fn change_to(take next: Plank) {
   if next == @plank { return }
   @history.record(@plank)
+  keep(next)
+}
+
+fn keep(take next: Plank) {
   show(next)
+  save()
 }
 
 // Every change to the scribbles comes through here, so whatever leaves the plank falls silent.

@@ -80,3 +80,62 @@ test "a slide of the tempo is undone in one step" {
   tab.click("Undo")
   expect tab.is_visible("120 beats a minute") and inks_on_plank(tab) == ["red"]
 }
+
+test "a reload keeps the plank and its tempo, and waits to be asked before it dances" {
+  tab = open_tab("/")
+  for title in ["Stomp", "Skip", "Shading"] { tab.click("Borrow {title}") }
+  tab.click("Erase the blue scribble")
+  tab.type("Tempo", "88")
+  cards = tab.texts(css(".score li"))
+  tab.reload()
+  expect inks_on_plank(tab) == ["red", "green"] and tab.texts(css(".score li")) == cards
+  expect tab.is_visible("88 beats a minute") and tab.is_enabled("Dance")
+}
+
+test "two tabs share a plank, and erasing in one silences the other" {
+  (first, second) = (open_tab("/"), open_tab("/"))
+  first.click("Borrow Stomp")
+  second.click("Borrow Skip")
+  expect inks_on_plank(first) == ["red", "blue"] and first.is_disabled("Undo")
+  second.click("Stop")
+  second.click("Erase the red scribble")
+  expect Set.of(listen(2s).map(it => it.0.ink)) == Set.of([Ink.blue])
+}
+
+// The part after the "#" in a link to a jig that's just the Triangles sample.
+fn a_friends_jig() -> Text {
+  tab = open_tab("/", browser: "friend")
+  tab.click("Borrow Triangles")
+  tab.click("Share")
+  expect tab.is_visible("A link to this jig has been copied.")
+  link = tab.copied() else ""
+  tab.close()
+  link.cut('#').1 else panic("the link has a fragment")
+}
+
+test "a link opens a friend's jig, and looking at it doesn't lose your own" {
+  jig = a_friends_jig()
+  tab = open_tab("/")
+  tab.click("Borrow Stomp")
+  tab.close()
+  opened = open_tab("/#{jig}")
+  expect opened.texts(css(".count")) == ["9 taps"] and opened.is_enabled("Dance")
+  expect open_tab("/").texts(css(".count")) == ["4 taps"]
+  opened.click("Undo")
+  expect opened.texts(css(".count")) == ["4 taps"]
+}
+
+test "a friend's jig becomes your own once you add to it" {
+  tab = open_tab("/#{a_friends_jig()}")
+  tab.click("Borrow Stomp")
+  tab.reload()
+  expect tab.texts(css(".count")) == ["9 taps", "4 taps"] and tab.address() == "/"
+}
+
+test "a damaged link says so, and damaged storage gives a bare plank" {
+  tab = open_tab("/#gNmAgIKJk3")
+  expect tab.is_visible("That link is damaged, so its jig couldn't be opened.")
+  tab.store(:local, "plank", `"rubbish"`)
+  tab.reload()
+  expect tab.is_visible("Scribble to and fro")
+}

@@ -1,9 +1,23 @@
 // The controls under the plank.
+import browser
 import icons { Icon }
+import widgets/toasts
 import ./bar { quickest_tempo, slowest_tempo }
 import ./eraser
+import ./packing
 import ./player
 import ./studio
+
+action share() {
+  skip if running
+
+  link = "{window.location.origin}{window.location.pathname}#{packing.pack(studio.plank)}"
+  if await Clipboard.write(link) {
+    toasts.show("A link to this jig has been copied.", kind: :success)
+  } else {
+    toasts.show("This browser wouldn't copy the link.", kind: :error)
+  }
+}
 
 pub view Toolbar() {
   live is_bare = studio.plank.scribbles.is_empty()
@@ -61,6 +75,14 @@ pub view Toolbar() {
       </button>
       <button class="ghost" disabled={@is_bare} on.click={studio.clear()}>
         <Icon name={icons.brush_cleaning}/>"Clear"
+      </button>
+      <button
+        class="ghost"
+        disabled={@is_bare}
+        data-tip="Copy a link to this jig"
+        on.click={share()}
+      >
+        <Icon name={icons.link}/>"Share"
       </button>
     </div>
   </div>

@@ -1,0 +1,86 @@
+// Packs a plank into text that fits in a link. Only the pen's movements are packed, and unpacking
+// tidies them afresh, so no link can hold a rhythm that breaks the rules.
+//
+// The text is base64 of a list of numbers: the version, the tempo, and then for each scribble its
+// ink, its pace, its count of points, and each point's difference from the one before.
+import codec
+import ./bar { Pace, Tempo }
+import ./mark { Across, Down, Elapsed, Point }
+import ./plank { Plank }
+import ./scribble { Ink, Scribble }
+
+const version = 1
+const origin = Point { x: 0, y: 0, ms: 0 }
+
+pub fn pack(plank: Plank) -> Text {
+  var bytes = List<u8>()
+  put(edit bytes, version)
+  put(edit bytes, plank.tempo)
+  for scribble in plank.scribbles {
+    for number in [Int(scribble.ink), Int(scribble.pace), scribble.mark.points.size] {
+      put(edit bytes, number)
+    }
+
+    var last = origin
+    for point in scribble.mark.points {
+      for number in [point.x - last.x, point.y - last.y, point.ms - last.ms] {
+        put(edit bytes, number)
+      }
+
+      last = point
+    }
+  }
+
+  codec.base64_url(bytes)
+}
+
+// Gives none for text that's damaged, or isn't a plank at all.
+pub fn unpack(text: Str) -> Plank? {
+  var reader = Reader { bytes: try codec.from_base64_exact(text, codec.base64_url_safe) }
+  if reader.number() != version { return none }
+
+  var plank = Plank()
+  plank.tempo = try Tempo.of(try reader.number())
+  while reader.at < reader.bytes.size {
+    if not plank.restore(try reader.scribble()) { return none }
+  }
+
+  plank
+}
+
+// Most numbers are small, and take one byte. The others take two more, after this marker.
+const long_marker = 255
+
+fn put(edit bytes: List<u8>, number: Int) {
+  if -127 <= number <= 127 { return bytes.push(u8(number + 127)) }
+  bytes.push(long_marker)
+  bytes.put_be16(u16(number + 1000))
+}
+
+type Reader { bytes: List<u8>, at: Size = 0 }
+
+fn Reader.number(edit self) -> Int? {
+  first = try @bytes.get(@at)
+  @at += 1
+  if first != long_marker { return Int(first) - 127 }
+
+  long = try @bytes.be16(@at)
+  @at += 2
+  Int(long) - 1000
+}
+
+fn Reader.scribble(edit self) -> Scribble? {
+  ink = try Ink.all.get(try @number())
+  pace = try Pace.all.get(try @number())
+  var points = List<Point>()
+  for _ in 0..try @number() { points.push(try @point_after(points.last() else origin)) }
+
+  drawing = try mark.through(points)
+  if drawing.taps.is_empty() { none } else { Scribble(ink, drawing, pace) }
+}
+
+fn Reader.point_after(edit self, last: Point) -> Point? {
+  x = try Across.of(last.x + try @number())
+  y = try Down.of(last.y + try @number())
+  Point { x, y, ms: try Elapsed.of(last.ms + try @number()) }
+}

@@ -1,0 +1,54 @@
+import ./mark { through }
+import ./plank { even_mark, lopsided_mark }
+
+fn packed(numbers: [Int]) -> Text {
+  var bytes = List<u8>()
+  for number in numbers { put(edit bytes, number) }
+
+  codec.base64_url(bytes)
+}
+
+test "any plank comes back as it was packed" (
+  drawings: List<List<Point>>,
+  erased: Ink,
+  tempo: Tempo,
+) {
+  var plank = Plank()
+  for points in drawings {
+    _ = plank.add(through(points) else continue) catch _ { continue }
+  }
+
+  plank.erase(erased)
+  plank.tempo = tempo
+  expect unpack(pack(plank)) == plank
+}
+
+test "the format doesn't change, since people keep links" {
+  // A blue V at a steady pace, with the tempo at 90.
+  text = packed([1, 90, 1, 1, 3, 10, 20, 0, 200, 0, 100, -200, 5, 100])
+  expect text == "gNmAgIKJk3__BLB_4_8DIITj"
+  plank = unpack(text) else panic("it's a valid plank")
+  expect plank.tempo == 90 and plank.scribbles.map(it => (it.ink, it.pace)) == [(:blue, :steady)]
+  expect plank.hits_at(0).map(hit => hit.place) == [Point { x: 210, y: 20, ms: 100 }]
+}
+
+test "text that breaks a rule is refused" {
+  vee: List<Int> = [0, 1, 3, 10, 20, 0, 200, 0, 100, -200, 5, 100]
+  expect unpack(packed([1, 90] + vee)) is not none
+  expect unpack(packed([2, 90] + vee)) is none
+  expect unpack(packed([1, 0] + vee)) is none
+  expect unpack(packed([1, 90] + vee + vee)) is none
+  expect unpack(packed([1, 90] + vee[..11])) is none
+  expect unpack(packed([1, 90, 0, 1, 2, 10, 20, 0, 200, 0, 100])) is none
+  expect unpack(packed([1, 90, 0, 1, 3, 10, 20, 0, 900, 0, 100, -200, 5, 100])) is none
+  expect unpack("") is none and unpack("not a jig!") is none
+}
+
+test "a damaged link never panics" (at: u8, byte: u8) {
+  var plank = Plank()
+  plank.add(even_mark())
+  plank.add(lopsided_mark())
+  var bytes = codec.from_base64_exact(pack(plank), codec.base64_url_safe) else panic("it's base64")
+  bytes[Int(at) % bytes.size] = byte
+  if unpack(codec.base64_url(bytes)) is some(damaged) { _ = damaged.hits_at(0) }
+}
