@@ -50,3 +50,11 @@ main {
   grid-template-columns: 360fr 800fr;
   align-items: end;
 }
+
+/* On a phone the stage stands on top of the plank. */
+@media (width < 700px) {
+  main { gap: 0.75rem; padding: 0.75rem 0.75rem 2rem }
+  .masthead { justify-content: center; text-align: center }
+  .masthead h1 { font-size: 1.7rem }
+  .scene { grid-template-columns: 1fr }
+}

@@ -30,3 +30,20 @@
 .cheek { fill: #ea8566; stroke: none }
 .nose { fill: #dfa262; stroke-width: 1.2 }
 .smile { fill: none }
+
+.sparks {
+  /* The inks are chosen for pale wood, so they're lightened for the dark stage. */
+  stroke: color-mix(in oklch, currentColor 55%, white);
+  stroke-width: 5;
+  opacity: 0;
+  animation: fly 0.25s ease-out;
+}
+
+@keyframes fly {
+  from { opacity: 1; scale: 0.5 }
+  50% { opacity: 1 }
+}
+
+@media (width < 700px) {
+  .stage { justify-self: center; width: auto; height: min(30svh, 17rem); clip-path: inset(0 2.9%) }
+}

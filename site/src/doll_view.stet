@@ -3,6 +3,7 @@ import math { pi }
 import ./doll { Doll, Limbs }
 import ./leg { bone_length }
 import ./player
+import ./scribble { Hit }
 
 const board_top = 440.0
 const standing_hip_height = 132.0
@@ -28,8 +29,19 @@ pub view Stage() {
         <path class="board" d="M-122 0H200v17H-122a8 8 0 0 1 0-17z"/>
         <path class="board-edge" d="M-127 13H200v5H-121z"/>
       </g>
+      for ripple in player.ripples { <Sparks hit={ripple.hit}/> }
     </g>
   </svg>
+}
+
+// Sparks fly from the foot that has landed, in the ink of the scribble that it's dancing.
+view Sparks(hit: Hit) {
+  size = if hit.footfall == :heel { 1.0 } else { 0.6 }
+  side = if doll.side_of(hit) == 0 { 1.0 } else { -1.0 }
+
+  <g transform="translate({52.0 * side} -2) scale({size * side} {size})">
+    <path class="sparks" style.color={hit.ink.color} d="M30-4l26-6M26-20l22-17M14-32l10-22"/>
+  </g>
 }
 
 view Backdrop() {

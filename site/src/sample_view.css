@@ -1,4 +1,8 @@
-h2 { margin-bottom: 0.5rem; font-size: 1.05rem; font-style: italic; font-weight: normal; color: var(--muted-foreground) }
+h2 {
+  margin-block: 0.5rem;
+  font: italic 1.2rem var(--font-heading);
+  color: var(--muted-foreground);
+}
 
 .samples {
   display: grid;
@@ -9,6 +13,7 @@ h2 { margin-bottom: 0.5rem; font-size: 1.05rem; font-style: italic; font-weight:
 button {
   display: flex;
   align-items: center;
+  justify-content: start;
   gap: 0.9rem;
   padding: 0.7rem 0.9rem;
   border: 1px dashed #5b8382;

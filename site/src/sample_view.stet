@@ -6,7 +6,7 @@ import ./studio
 
 pub view Samples() {
   <section aria-labelledby="ideas">
-    <h2 id="ideas">"Copy one of these, or press it to borrow it"</h2>
+    <h2 id="ideas">"Try drawing one of these, or press it to borrow it"</h2>
     <div class="samples">
       for sample in Sample.all { <SampleButton sample={sample}/> }
     </div>

@@ -1,6 +1,6 @@
 .score {
   display: grid;
-  grid-template-columns: repeat(auto-fill, minmax(min(19rem, 100%), 1fr));
+  grid-template-columns: repeat(auto-fill, minmax(min(16rem, 100%), 1fr));
   gap: 0.75rem;
   margin: 0;
   padding: 0;
@@ -21,8 +21,9 @@ li {
   color: #5d4426;
 }
 
-header { display: flex; align-items: center; gap: 0.75rem; min-height: 2rem; white-space: nowrap }
-h2 { font-size: 1.25rem; font-style: italic; color: var(--ink) }
+header { display: flex; align-items: center; gap: 0 0.6rem; min-height: 2rem; white-space: nowrap }
+h2 { margin: 0; font-family: var(--font-heading); font-size: 1.25rem; font-style: italic; color: var(--ink) }
+.facts { display: flex; flex-wrap: wrap; gap: 0 0.5rem; line-height: 1.15 }
 p, span { font-size: 0.82rem; font-variant-numeric: tabular-nums }
 
 button { margin-inline: auto -0.4rem; color: inherit }

@@ -24,10 +24,12 @@ view Card(scribble: Scribble) {
   <li data-ink={scribble.ink.name} style.--ink={scribble.ink.color}>
     <header>
       <h2>"In {scribble.rhythm.meter.name}"</h2>
-      <span class="count">{tap_count(scribble)}</span>
-      if scribble.bars() > 1 {
-        <span class="bar">"bar {@bar + 1} of {scribble.bars()}"</span>
-      }
+      <div class="facts">
+        <span class="count">{tap_count(scribble)}</span>
+        if scribble.bars() > 1 {
+          <span class="bar">"bar {@bar + 1} of {scribble.bars()}"</span>
+        }
+      </div>
       <button
         class="ghost icon small"
         aria-label="Erase the {scribble.ink.name} scribble"

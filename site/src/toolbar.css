@@ -22,3 +22,9 @@
 
 .tools { display: flex; gap: 0.25rem }
 .tools [aria-pressed="true"] { background: var(--foreground); color: var(--background) }
+
+@media (width < 700px) {
+  .tempo input { flex: 1 }
+  .tools { flex-basis: 100%; justify-content: space-between; gap: 0 }
+  .tools button { padding-inline: 0.5rem }
+}
