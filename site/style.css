@@ -5,6 +5,8 @@
 :root {
   --font-heading: "Iowan Old Style", "Palatino Linotype", Palatino, Georgia, serif;
   --radius: 10px;
+  /* The plank mustn't jump aside when the score grows long enough to scroll. */
+  scrollbar-gutter: stable;
 }
 
 /* The page is always dark, like a theater. */

@@ -64,7 +64,7 @@ text {
 }
 
 @media (prefers-reduced-motion: no-preference) {
-  .invitation polyline { animation: invite 4s linear infinite }
+  .invitation polyline { animation: invite 4s linear 5 }
 }
 
 @keyframes invite {
