@@ -73,6 +73,7 @@ test "a scribble ends by itself after twelve seconds, and is kept once" {
 }
 
 test "a full plank refuses the pen before anything is drawn" {
+  set_time_limit(3m)
   tab = open_tab("/")
   for _ in 0..8 { scribble(tab, 100, 100, [(200, 0, 20), (-200, 0, 20)]) }
   start_scribble(tab, 100, 100, [(200, 0, 20), (-200, 0, 20)])

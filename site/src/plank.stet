@@ -60,6 +60,7 @@ pub fn Plank.restore(edit self, take scribble: Scribble) -> Bool {
 // Everything that sounds on a tick of the dance.
 pub fn Plank.hits_at(self, tick: Size) -> List<Hit> { @scribbles.filter_map(it => it.hit_at(tick)) }
 
+// Takes a scribble off the plank. The tempo stays, even if that scribble set it.
 pub fn Plank.erase(edit self, ink: Ink) {
   // On every tick, the erased scribble's taps are gone and all the others are as they were.
   claim every tick: Size {
@@ -82,6 +83,7 @@ spec fn hits_of(scribbles: [Scribble], tick: Size) -> [Hit] {
   scribbles.filter_map(it => it.hit_at(tick))
 }
 
+// Each hit carries its scribble's ink, so the induction only has to add one scribble at a time.
 proof fn hits_go_with_their_scribble(scribbles: [Scribble], ink: Ink, tick: Size) {
   claim hits_of(scribbles.filter(it => it.ink != ink), tick)
     == hits_of(scribbles, tick).filter(hit => hit.ink != ink)

@@ -55,6 +55,13 @@ pub fn Scribble.phrase_ticks(self) -> Int { @bars() * bar_ticks }
 pub fn Scribble.hit_at(self, tick: Size) -> Hit? {
   claim if result is some(hit) { hit.ink == @ink }
 
+  // It sounds nothing but its kept taps.
+  claim if result is some(hit) {
+    any note in @rhythm.notes {
+      note.tap == hit.tap and @tick_of(note) == tick % @phrase_ticks()
+    }
+  }
+
   // It only ever sounds on a whole subdivision of the bar.
   claim if result is not none { tick % bar_ticks % @step_ticks() == 0 }
 

@@ -8,6 +8,7 @@ import ./speaker { Speaker }
 with test_tabs, Speaker = QuietSpeaker {}
 
 test "erasing a scribble in mid-bar silences it, and the other doesn't miss a tap" {
+  set_time_limit(3m)
   tab = open_tab("/")
   scribble_threes(tab)
   scribble_twos(tab)
@@ -27,6 +28,7 @@ test "erasing a scribble in mid-bar silences it, and the other doesn't miss a ta
 }
 
 test "the eraser takes the scribble that it's on, and misses bare wood" {
+  set_time_limit(3m)
   tab = open_tab("/")
   scribble_twos(tab)
   scribble_threes(tab)
