@@ -57,7 +57,7 @@ pub fn move(event: PointerEvent) {
 pub fn lift(event: PointerEvent) {
   if @current?.pointer != event.id { return }
 
-  // A finger only counts as leave to make sound when it's lifted.
+  // A browser only lets a touch start sound once the finger has lifted.
   Speaker.wake()
   finish()
 }

@@ -1,6 +1,7 @@
 import test_tabs { BrowserTab, becomes_true, css, open_tab, wait }
 import ./helpers {
   QuietSpeaker, beat_of, heard_since, listen, scribble, scribble_threes, scribble_twos,
+  start_scribble, the_plank,
 }
 
 with test_tabs, Speaker = QuietSpeaker {}
@@ -66,10 +67,15 @@ test "a scribble redraws itself while it's danced, and is whole once it's stoppe
   wait(690ms)
   expect tab.count(css(".ink.faded")) == 1 and tab.count(css(".nib")) == 1
   expect 261.0 < redrawn_length(tab) < 322.0
+  expect 240.0 < nib_place(tab, "cx") < 300.0 and 110.0 < nib_place(tab, "cy") < 120.0
   wait(900ms)
   expect redrawn_length(tab) == 622.4 and tab.count(css(".nib")) == 0
   tab.click("Stop")
   expect tab.count(css(".ink")) == 1 and tab.count(css(".faded, .redrawn")) == 0
+}
+
+fn nib_place(tab: BrowserTab, axis: Str) -> F64 {
+  tab.attribute(css(".nib"), axis)?.to_float() else panic("the nib has a place")
 }
 
 fn redrawn_length(tab: BrowserTab) -> F64 {
@@ -86,4 +92,13 @@ test "the doll's feet move while it dances, and it stands as it began once it's 
   tab.click("Stop")
   wait(6s)
   expect tab.bounding_boxes(css(".foot")).map(box => box.y.round()) == standing
+}
+
+test "while the pen draws, the doll's toe goes up for a long stroke and down for a short one" {
+  tab = open_tab("/")
+  start_scribble(tab, 100, 100, [(200, 0, 250)])
+  tab.point_at(the_plank(), 240.0, 100.0)
+  expect tab.count(css(".foot[transform$='rotate(-34.4)']")) == 1
+  tab.point_at(the_plank(), 300.0, 100.0)
+  expect tab.count(css(".foot[transform$='rotate(43.0)']")) == 1
 }

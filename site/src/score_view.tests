@@ -51,3 +51,15 @@ test "a long scribble's card turns to each bar as it's danced" {
   wait(2s)
   expect tab.texts(css(".bar")) == ["bar 1 of 2"]
 }
+
+test "the playhead is halfway along the bar after two beats" {
+  tab = open_tab("/")
+  tab.click("Borrow Stomp")
+  tab.type("Tempo", "60")
+  wait(2300ms)
+  line = tab.attribute(css(".playhead"), "d") else ""
+  x = line[1..].cut(' ').0.to_float() else panic("the line begins with its place")
+
+  // The dance starts a frame or two after the press, and a tick is 7 units wide.
+  expect 23.0 * 7.0 < x <= 24.0 * 7.0
+}
