@@ -17,6 +17,14 @@ pub fn drawn(corners: [(Int, Int, Int)]) -> Mark {
   mark
 }
 
+// Goes round these corners, and round again, for this many strokes of `ms` apiece.
+pub fn round_and_round(corners: [(Int, Int)], strokes: Int, ms: Int) -> Mark {
+  drawn(List.filled_by(strokes + 1, i => {
+    (x, y) = corners[i % corners.size]
+    (x, y, i * ms)
+  }))
+}
+
 // Shading whose taps come at exactly these times, since the pen leaves each corner at once.
 pub fn tapped_at(times: [Int]) -> Mark {
   var mark = Mark(Point { x: 100, y: 100, ms: 0 })

@@ -1,4 +1,5 @@
-import ./mark { Point, drawn, tapped_at, through }
+import ./mark { Point, drawn, round_and_round, tapped_at, through }
+import ./rhythm { Meter }
 
 // Five taps in twos, to a pulse of 500 ms.
 pub fn even_mark() -> Mark { tapped_at([100, 350, 600, 850, 1100]) }
@@ -66,4 +67,66 @@ test "any mark's taps are heard in the order drawn, the same each time round" (
   heard = List.filled_by(2 * phrase, tick => plank.hits_at(tick).map(hit => hit.tap))
   expect heard[..phrase].flat_map(taps => taps) == scribble.rhythm.notes.map(note => note.tap)
   expect heard[..phrase] == heard[phrase..]
+}
+
+const square: List<(Int, Int)> = [(200, 100), (320, 100), (320, 220), (200, 220)]
+const star: List<(Int, Int)> = [(400, 100), (488, 371), (257, 204), (543, 204), (312, 371)]
+const triangle: List<(Int, Int)> = [(100, 200), (200, 200), (150, 110)]
+
+// How a mark is danced on a bare plank. The times are from its first tap.
+data Dance { meter: Meter, tempo: Tempo, taps_ms: List<Int>, repeats_ms: Int }
+
+fn dance_of(mark: Mark) -> Dance {
+  var plank = Plank()
+  ink = plank.add(mark)
+  phrase = plank.scribbles[0].phrase_ticks()
+  ticks_a_minute = plank.tempo * bar.beat_ticks
+  Dance {
+    meter: plank.scribbles[0].rhythm.meter,
+    tempo: plank.tempo,
+    taps_ms: ticks_of(plank, ink, phrase).map(tick => tick * 60_000 / ticks_a_minute),
+    repeats_ms: phrase * 60_000 / ticks_a_minute,
+  }
+}
+
+fn evenly(taps: Int, gap_ms: Int) -> List<Int> { List.filled_by(taps, i => i * gap_ms) }
+
+test "a square and an oblong at an even pace fall in twos" {
+  oblong: List<(Int, Int)> = [(200, 100), (200, 220), (400, 220), (400, 100)]
+  box = round_and_round(each(square, oblong), 9, 250)
+  expect dance_of(box)
+    == Dance { meter: :twos, tempo: 120, taps_ms: evenly(8, 250), repeats_ms: 2000 }
+  expect box.taps.all(tap => tap.footfall == :heel)
+}
+
+test "an oblong whose long sides take twice as long keeps its skip" {
+  corners = List.filled_by(10, i => {
+    ([200, 200, 440, 440][i % 4], [100, 220, 220, 100][i % 4], i / 2 * 600 + i % 2 * 200)
+  })
+
+  taps_ms: List<Int> = [0, 400, 600, 1000, 1200, 1600, 1800, 2200]
+  expect dance_of(drawn(corners)) == Dance { meter: :threes, tempo: 100, taps_ms, repeats_ms: 2400 }
+}
+
+test "a square spiral falls in twos" {
+  var corners: List<(Int, Int, Int)> = [(400, 250, 0)]
+  for i in 0..13 {
+    (x, y, ms) = corners[i]
+    length = 120 + 12 * i
+    corners.push((x + [1, 0, -1, 0][i % 4] * length, y + [0, 1, 0, -1][i % 4] * length, ms + 200))
+  }
+
+  expect dance_of(drawn(corners))
+    == Dance { meter: :twos, tempo: 150, taps_ms: evenly(12, 200), repeats_ms: 3200 }
+}
+
+test "a star falls in twos" {
+  expect dance_of(round_and_round(star, 11, 250))
+    == Dance { meter: :twos, tempo: 120, taps_ms: evenly(10, 250), repeats_ms: 4000 }
+}
+
+test "a triangle falls in threes, either way round" {
+  taps_ms: List<Int> = [0, 150, 300, 451, 601, 751, 902, 1052, 1203]
+  expect dance_of(round_and_round(each(triangle, triangle.reversed()), 10, 150))
+    == Dance { meter: :threes, tempo: 133, taps_ms, repeats_ms: 1804 }
 }

@@ -3,6 +3,7 @@ import ./helpers {
   QuietSpeaker, beat_of, heard_since, inks_on_plank, listen, scribble_threes, scribble_twos,
   the_plank,
 }
+import ./packing { old_square_link }
 import ./speaker { Speaker }
 
 with test_tabs, Speaker = QuietSpeaker {}
@@ -132,6 +133,17 @@ test "a friend's jig becomes your own once you add to it" {
   tab.click("Borrow Stomp")
   tab.reload()
   expect tab.texts(css(".count")) == ["9 taps", "4 taps"] and tab.address() == "/"
+}
+
+test "a square in an old link or an old saved plank is in twos, at the tempo that it had" {
+  linked = open_tab("/#{old_square_link}")
+  returning = open_tab("/", browser: "returning")
+  returning.store(:local, "plank", "\"{old_square_link}\"")
+  returning.reload()
+  for tab in [linked, returning] {
+    expect inks_on_plank(tab) == ["red"] and tab.is_visible("160 beats a minute")
+    expect tab.texts(css(".count")) == ["8 taps"] and tab.texts(css(".score h2")) == ["In twos"]
+  }
 }
 
 test "a damaged link says so, and damaged storage gives a bare plank" {
