@@ -12,7 +12,7 @@ It's written in Stet, whose pages are experimental. It has only been tried in Ch
 ## Using it
 
 - **Long strokes are heel stamps, and short ones are toe taps.** The rule in the plank's corner shows where one becomes the other. Taps sound higher toward the top of the plank.
-- **Even strokes fall in twos.** Slow out and quick back falls in threes, and so do triangles. The four samples show how, and pressing one borrows it.
+- **Even strokes fall in twos.** That goes for boxes, stars and circles too. Slow out and quick back falls in threes, and so do triangles. The four samples show how, and pressing one borrows it.
 - **Each scribble has a card,** with its meter, its bar and how far its taps were moved on average. A filled dot is a heel and a hollow one is a toe. The thread above it starts where the tap was drawn.
 - **To erase a scribble,** press the cross on its card, or pick up the eraser and press the scribble.
 - **The plank is saved in the browser,** and Share copies a link that holds the whole jig. A jig that you open from a link only replaces your saved one once you change it.
@@ -23,6 +23,15 @@ It's written in Stet, whose pages are experimental. It has only been tried in Ch
 1. Every kept tap falls on a whole subdivision of the bar, in the order it was drawn.
 2. The meter that moves the taps least is chosen.
 3. Erasing a scribble silences exactly the taps that came from it.
+4. Only a figure that comes round again after three strokes is heard as a triangle. Any other shape gets the meter, tempo and steps of a zigzag whose turns come at the same times. So strokes at an even pace fall in twos, unless they go round in triangles.
+
+A triangle may be rough, tilted, drawn either way round, or travel across the plank. One that's too short or too rough to tell is heard as a zigzag, and these are the limits.
+
+- It needs five taps, which is twice round, and all three corners have to be sharp enough to tap.
+- Each run of five taps is a round, and more than half of the rounds have to pass. In one that does, the pen turns the same way three times, and its fourth stroke differs from its first by no more than half the length of the longer. That allows about 30 degrees, or corners that are 10 units out on sides of 100.
+- None of a round's three sides may bow by more than 18% of their average length. So a hexagon or a trapezoid isn't a triangle, though it taps three times on the way round.
+
+**An open question.** Zigzags were to stay as they are, but a few even ones fall in threes, against rule 4, because a pulse only lasts from 80 ms to 2.4 s. They're those with strokes of 32 ms or less, and some with just two or three taps that are 1.4 s or more apart. Any shape with those times does the same. Should they change?
 
 The brief left some things open, and these are the choices that were made.
 
@@ -43,7 +52,7 @@ Proved, for every input on which the code returns:
 
 Only tested:
 
-- Finding the reversals, telling heels from toes, and finding the pulse.
+- Finding the reversals, telling heels from toes, telling a triangle from other figures, and finding the pulse.
 - Turning ticks into times for the speaker, and cutting off an erased scribble's taps that were already on their way. These tests listen through a fake speaker. The real one is only tested for running without a fault, and nobody has yet judged the sound by ear.
 - The redrawing, the doll, the cards, the gestures, undo, saving and links.
 
@@ -53,7 +62,7 @@ It's all in site/src, with each file's tests beside it.
 
 | Part | Files |
 |-|-|
-| From a pen to a rhythm | mark, pulse, rhythm, bar, scribble, plank |
+| From a pen to a rhythm | mark, triangle, pulse, rhythm, bar, scribble, plank |
 | Other plain logic | conductor, retrace, doll, leg, wood, sample, packing |
 | State | studio, player, pen, eraser, speaker |
 | Views | app, toolbar, and those that end in `_view` |

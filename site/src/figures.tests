@@ -106,6 +106,11 @@ test "any figure but a triangle is heard as a zigzag whose turns come at the sam
   if not mark.taps.is_empty() { expect is_heard_as_a_zigzag(mark) }
 }
 
+test "a small house whose eaves are unusually shallow isn't taken for a triangle" {
+  var rng = random.new(3_570_282_191)
+  expect is_heard_as_a_zigzag(by_hand(corners_of(:house, edit rng), [100], 5.0, 0.03, edit rng))
+}
+
 test "boxes, spirals and stars at an even pace fall in twos" (seed: u32, line_ms: LineMs) {
   var rng = random.new(seed)
   corners = corners_of(each(Figure.box, :spiral, :star), edit rng)

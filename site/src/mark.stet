@@ -104,6 +104,17 @@ pub fn Mark.distance_to(self, point: Point) -> F64 {
   nearest
 }
 
+// How far the pen strays from a straight line between this tap and the next.
+pub fn Mark.bow_after(self, tap: Size) -> F64 {
+  (from, to) = (@taps[tap].corner, @taps[tap + 1].corner)
+  var bow = 0.0
+  for point in @points[from..to] {
+    bow = max(bow, distance_to_segment(point, @points[from], @points[to]))
+  }
+
+  bow
+}
+
 fn distance_to_segment(point: Point, from: Point, to: Point) -> F64 {
   (across, down) = (F64(to.x - from.x), F64(to.y - from.y))
   (x, y) = (F64(point.x - from.x), F64(point.y - from.y))

@@ -1,3 +1,4 @@
+import random
 import ./mark { Point, drawn, round_and_round, tapped_at, through }
 import ./rhythm { Meter }
 
@@ -129,4 +130,21 @@ test "a triangle falls in threes, either way round" {
   taps_ms: List<Int> = [0, 150, 300, 451, 601, 751, 902, 1052, 1203]
   expect dance_of(round_and_round(each(triangle, triangle.reversed()), 10, 150))
     == Dance { meter: :threes, tempo: 133, taps_ms, repeats_ms: 1804 }
+}
+
+test "an unsteady star is still in twos, and an unsteady triangle in threes" (seed: u32) {
+  var rng = random.new(seed)
+  (corners, strokes, ms, slip, meter) = each(
+    (star, 11, 250, 5, Meter.twos),
+    (triangle, 10, 150, 10, Meter.threes),
+    (triangle.reversed(), 10, 150, 10, Meter.threes),
+  )
+
+  var unsteady = List<(Int, Int)>()
+  for i in 0..=strokes {
+    (x, y) = corners[i % corners.size]
+    unsteady.push((x + rng.between(-slip, slip), y + rng.between(-slip, slip)))
+  }
+
+  expect dance_of(round_and_round(unsteady, strokes, ms)).meter == meter
 }

@@ -2,7 +2,8 @@
 //
 // A hand speeds up and slows down, so the pulse follows it, as an accompanist would. Each tap is
 // then given a position, which says how far it lies through the pulses that were followed.
-import ./mark { Mark, Point }
+import ./mark { Mark }
+import ./triangle { is_triangle }
 
 // A pulse has this many parts, which both two and three divide.
 pub const pulse_parts = 600
@@ -55,24 +56,9 @@ fn spans(times: [Int], strokes: Int) -> List<Int> {
   List.filled_by(times.size - strokes, i => times[i + strokes] - times[i]).sorted()
 }
 
-// Shading comes round again after two strokes, and a triangle after three.
+// A triangle comes round again after three strokes. Anything else is heard as a zigzag, in pairs.
 fn strokes_in_a_cycle(mark: Mark) -> Int {
-  corners = mark.taps.map(tap => mark.points[tap.corner])
-  if corners.size >= 5 and mismatch(corners, 3) < mismatch(corners, 2) { 3 } else { 2 }
-}
-
-// How unlike a stroke is, on average, to the one that comes `lag` strokes later.
-fn mismatch(corners: [Point], lag: Int) -> F64 {
-  var total = 0.0
-  for i in lag + 1..corners.size {
-    (from, to) = (corners[i - 1], corners[i])
-    (earlier_from, earlier_to) = (corners[i - 1 - lag], corners[i - lag])
-    across = (to.x - from.x) - (earlier_to.x - earlier_from.x)
-    down = (to.y - from.y) - (earlier_to.y - earlier_from.y)
-    total += F64(across).hypot(F64(down))
-  }
-
-  total / F64(corners.size - lag - 1)
+  if is_triangle(mark) { 3 } else { 2 }
 }
 
 // Counts pulses from the first tap until after the last. A pulse lands on a tap that's within a

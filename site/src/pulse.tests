@@ -1,4 +1,4 @@
-import ./mark { drawn, tapped_at, through }
+import ./mark { Point, drawn, tapped_at, through }
 
 test "even shading has a pulse for each trip there and back" {
   pulse = find(tapped_at([100, 300, 500, 700, 900]))
