@@ -1,5 +1,6 @@
-import ./mark { through }
+import ./mark { round_and_round, through }
 import ./plank { even_mark, lopsided_mark }
+import ./sample { Sample }
 
 // A link in version 1, to a square that was drawn at 250 ms a side and set the tempo to 160.
 pub const old_square_link = "gP8EiH-Bkv8EsON_u39_u3__BOJ_u39_u_8E4kN_f0N__wTif0N_f0P_BOK7f3-7f_8E"
@@ -34,6 +35,41 @@ test "the format doesn't change, since people keep links" {
   plank = unpack(text) else panic("it's a valid plank")
   expect plank.tempo == 90 and plank.scribbles.map(it => (it.ink, it.pace)) == [(:blue, :steady)]
   expect plank.hits_at(0).map(hit => hit.place) == [Point { x: 210, y: 20, ms: 100 }]
+}
+
+// A link in version 1, to a zigzag and then that square, each drawn at 250 ms a stroke.
+const old_zigzag_and_square_link = "gPd_gJL_Barjf4m7f4m7_wTiiUN_iUP_BOKJu3-Ju_8E4olDf4lD_wTiibt_ibv"
+  + "_BOKJQ3-JQ_8E4om7f4m7_wTiiUN_iUP_BOKJu3-Ju_8E4oCBkv8EsON_u39_u3__BOJ_u39_u_8E4kN_f0N__wTif0N_f"
+  + "0P_BOK7f3-7f_8E4n-7f3-7_wTiQ39_Q3__BOJ_Q39_Q_8E4rt_f7t__wTi"
+
+test "a square in an old link is danced together with a zigzag that was drawn at the same pace" {
+  plank = unpack(old_zigzag_and_square_link) else panic("it's a valid plank")
+  expect plank.tempo == 120
+  for tick in 0..96 {
+    inks: List<Ink> = if tick % 6 == 0 { [:red, :blue] } else { [] }
+    expect plank.hits_at(tick).map(hit => hit.ink) == inks
+  }
+}
+
+test "whatever the tempo has been slid to, only a box in an old link has its pace chosen afresh" (
+  tempo: Tempo,
+  pace: Pace,
+) {
+  box = round_and_round([(200, 100), (320, 100), (320, 220), (200, 220)], 9, 250)
+  var plank = Plank()
+  plank.tempo = tempo
+  for i, drawing in Sample.all.map(it => it.mark()) + [box] {
+    expect plank.restore(Scribble(Ink.all[i], drawing, pace))
+  }
+
+  expect unpack(pack(plank)) == plank
+
+  // The versions are laid out alike.
+  var bytes = codec.from_base64_exact(pack(plank), codec.base64_url_safe) else panic("it's base64")
+  bytes[0] = 127 + 1
+  opened = unpack(codec.base64_url(bytes)) else panic("it's a valid plank")
+  expect opened.tempo == tempo and opened.scribbles[..4] == plank.scribbles[..4]
+  expect opened.scribbles[4] == Scribble(:black, box, bar.pace_for(500, tempo))
 }
 
 test "text that breaks a rule is refused" {
