@@ -40,6 +40,7 @@ The brief left some things open, and these are the choices that were made.
 - They share a bar of four beats. The first scribble sets the tempo, and each one's pulse is danced as half a beat, one beat or two, whichever was closest to its own speed.
 - A scribble that's too long for one bar runs on, and repeats after a whole number of bars.
 - The pulse follows a hand that speeds up or slows down. So a tap's movement is measured as a share of that pulse, and not in milliseconds. It's added up over all the taps that were drawn, and a tie goes to twos.
+- A link or a saved plank is tidied afresh when it's opened, and keeps its tempo. If one from before rule 4 has a box that was taken for a triangle, that's danced as if it had just been drawn at that tempo.
 - If two taps land on the same subdivision, the first is kept. The card then says how many were kept.
 
 ## What's proved, and what's only tested

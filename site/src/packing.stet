@@ -5,11 +5,14 @@
 // ink, its pace, its count of points, and each point's difference from the one before.
 import codec
 import ./bar { Pace, Tempo }
-import ./mark { Across, Down, Elapsed, Point }
+import ./mark { Across, Down, Elapsed, Mark, Point }
 import ./plank { Plank }
+import ./pulse
 import ./scribble { Ink, Scribble }
+import ./triangle { is_triangle }
 
-const version = 1
+// Version 1 is laid out in the same way, but its paces were chosen by another rule for triangles.
+const version = 2
 const origin = Point { x: 0, y: 0, ms: 0 }
 
 pub fn pack(plank: Plank) -> Text {
@@ -37,15 +40,44 @@ pub fn pack(plank: Plank) -> Text {
 // Gives none for text that's damaged, or isn't a plank at all.
 pub fn unpack(text: Str) -> Plank? {
   var reader = Reader { bytes: try codec.from_base64_exact(text, codec.base64_url_safe) }
-  if reader.number() != version { return none }
+  packed_version = try reader.number()
+  if not 1 <= packed_version <= version { return none }
 
   var plank = Plank()
   plank.tempo = try Tempo.of(try reader.number())
   while reader.at < reader.bytes.size {
-    if not plank.restore(try reader.scribble()) { return none }
+    var saved = try reader.scribble()
+    if packed_version == 1 { saved = upgraded(saved, plank.tempo) }
+    if not plank.restore(saved) { return none }
   }
 
   plank
+}
+
+// A pace that was chosen for a pulse that's no longer heard is chosen afresh. Any other is kept,
+// since the tempo may have been slid after it was chosen.
+fn upgraded(take saved: Scribble, tempo: Tempo) -> Scribble {
+  if was_triangle_in_version_1(saved.mark) == is_triangle(saved.mark) { return saved }
+  Scribble(saved.ink, saved.mark, bar.pace_for(pulse.find(saved.mark).period_ms, tempo))
+}
+
+fn was_triangle_in_version_1(drawing: Mark) -> Bool {
+  corners = drawing.taps.map(tap => drawing.points[tap.corner])
+  corners.size >= 5 and mismatch(corners, 3) < mismatch(corners, 2)
+}
+
+// How unlike a stroke is, on average, to the one that comes `lag` strokes later.
+fn mismatch(corners: [Point], lag: Int) -> F64 {
+  var total = 0.0
+  for i in lag + 1..corners.size {
+    (from, to) = (corners[i - 1], corners[i])
+    (earlier_from, earlier_to) = (corners[i - 1 - lag], corners[i - lag])
+    across = (to.x - from.x) - (earlier_to.x - earlier_from.x)
+    down = (to.y - from.y) - (earlier_to.y - earlier_from.y)
+    total += F64(across).hypot(F64(down))
+  }
+
+  total / F64(corners.size - lag - 1)
 }
 
 // Most numbers are small, and take one byte. The others take two more, after this marker.

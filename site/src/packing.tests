@@ -75,7 +75,8 @@ test "whatever the tempo has been slid to, only a box in an old link has its pac
 test "text that breaks a rule is refused" {
   vee: List<Int> = [0, 1, 3, 10, 20, 0, 200, 0, 100, -200, 5, 100]
   expect unpack(packed([1, 90] + vee)) is not none
-  expect unpack(packed([2, 90] + vee)) is none
+  expect unpack(packed([2, 90] + vee)) == unpack(packed([1, 90] + vee))
+  expect unpack(packed([0, 90] + vee)) is none and unpack(packed([3, 90] + vee)) is none
   expect unpack(packed([1, 0] + vee)) is none
   expect unpack(packed([1, 90] + vee + vee)) is none
   expect unpack(packed([1, 90] + vee[..11])) is none
