@@ -49,11 +49,13 @@ Proved, for every input on which the code returns:
 
 - A scribble sounds each of its kept taps, in the order they were drawn, and nothing else. It only sounds on a whole subdivision of the bar (scribble.stet, bar.stet).
 - Given where the taps lie in the pulse, each kept one is on its nearest subdivision, and the other meter wouldn't move them less in all. A tap is only left out if an earlier one has already reached its subdivision (rhythm.stet).
+- Two figures that aren't taken for triangles, and whose taps come at the same times, get the same pulse, with each tap at the same place in it (pulse.stet). Which figures are taken for triangles is only tested.
 - After an erase, each tick of the dance has just the taps that it had before, less those of the erased scribble (plank.stet).
 
 Only tested:
 
-- Finding the reversals, telling heels from toes, telling a triangle from other figures, and finding the pulse.
+- Finding the reversals, telling heels from toes, and finding the pulse.
+- Telling a triangle from other figures, and that even strokes fall in twos. figures.tests draws whole families of shapes with an unsteady hand.
 - Turning ticks into times for the speaker, and cutting off an erased scribble's taps that were already on their way. These tests listen through a fake speaker. The real one is only tested for running without a fault, and nobody has yet judged the sound by ear.
 - The redrawing, the doll, the cards, the gestures, undo, saving and links.
 

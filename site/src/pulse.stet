@@ -33,6 +33,14 @@ pub fn find(mark: Mark) -> Pulse {
   Pulse { period_ms: best.period_ms, positions: times.map(ms => position_of(ms, best.times)) }
 }
 
+// A figure that isn't a triangle has the same pulse as any other whose taps come at the same times,
+// such as a zigzag.
+pub proof fn only_a_triangle_is_heard_by_its_shape(figure: Mark, other: Mark) {
+  require figure.taps.size > 0 and not is_triangle(figure) and not is_triangle(other)
+  require figure.taps.map(tap => tap.ms) == other.taps.map(tap => tap.ms)
+  claim if find(figure) returns one and find(other) returns another { one == another }
+}
+
 // The pulse is usually the time that the pen takes to come round again. In a figure such as "long,
 // short, short" it's the long stroke, so that's used if it keeps much better time.
 fn steadiest_following(times: [Int], cycle: Int) -> Following {
