@@ -117,6 +117,13 @@ test "boxes, spirals and stars at an even pace fall in twos" (seed: u32, line_ms
   expect meter_of(by_hand(corners, [line_ms], 5.0, 0.0, edit rng)) == :twos
 }
 
+test "circles at an even pace fall in twos" (seed: u32) {
+  var rng = random.new(seed)
+  (moves, radius) = (rng.between(15, 80), F64(rng.between(40, 200)))
+  places = List.filled_by(rng.between(2, 8) * moves, i => on_circle(F64(i) / F64(moves), radius))
+  expect meter_of(by_hand(places, [16], 1.0, 0.0, edit rng)) == :twos
+}
+
 test "a rough, tilted or traveling triangle at an even pace falls in threes" (
   seed: u32,
   line_ms: LineMs,
