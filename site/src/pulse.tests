@@ -1,4 +1,4 @@
-import ./mark { Point, drawn, tapped_at, through }
+import ./mark { Point, drawn, longest_mark_ms, tapped_at, through }
 
 test "even shading has a pulse for each trip there and back" {
   pulse = find(tapped_at([100, 300, 500, 700, 900]))
@@ -45,4 +45,11 @@ test "taps at one instant, or a whole mark apart, still get a pulse" {
 test "any mark that has a tap has a pulse" (points: List<Point>) {
   mark = through(points) else return
   if not mark.taps.is_empty() { expect find(mark).positions.size == mark.taps.size }
+}
+
+test "the pulse keeps its count to the end of the longest mark" {
+  gap_ms = each(40, 100, 250, 1200)
+  count = longest_mark_ms / gap_ms + 1
+  expect find(tapped_at(List.filled_by(count, i => i * gap_ms)))
+    == Pulse { period_ms: 2 * gap_ms, positions: List.filled_by(count, i => i * 300) }
 }
