@@ -26,6 +26,13 @@ test "a scribble that's too long for one bar repeats after two" {
   expect ticks_of(plank, :red, 103) == [0, 6, 12, 18, 24, 30, 36, 42, 48, 96, 102]
 }
 
+test "twelve seconds of quick shading are danced to the last tap" {
+  var plank = Plank()
+  plank.add(tapped_at(evenly(97, 125)))
+  expect plank.tempo == 120
+  expect ticks_of(plank, :red, 340) == List.filled_by(97, i => i * 3) + [336, 339]
+}
+
 test "quick shading is danced in double time" {
   var plank = Plank()
   plank.add(even_mark())

@@ -28,6 +28,8 @@ pub fn nearest_step(position: Position, meter: Meter) -> Size {
 
 // How far this meter moves the taps in all, in parts of a pulse.
 pub fn total_nudge(positions: [Position], meter: Meter) -> Int {
+  claim never panics
+  claim terminates
   claim result == positions.sum(it => distance(it, meter, nearest_step(it, meter)))
 
   positions.sum(it => (it - nearest_step(it, meter) * meter.spacing()).abs())
@@ -54,6 +56,8 @@ pub type Rhythm {
   claim every meter: Meter {
     total_nudge(@positions, @meter) <= total_nudge(@positions, meter)
   }
+  // A tie goes to twos.
+  claim @meter == :twos or total_nudge(@positions, :threes) < total_nudge(@positions, :twos)
   // Each note is a tap that was drawn, on the step that's nearest to it.
   claim every note in @notes {
     note.tap < @positions.size and note.step == nearest_step(@positions[note.tap], @meter)
@@ -64,17 +68,16 @@ pub type Rhythm {
       @notes[earlier].tap < @notes[later].tap and @notes[earlier].step < @notes[later].step
     }
   }
+  // A tap is only left out if an earlier one has already reached its step.
+  claim every tap, position in @positions {
+    any note in @notes {
+      note.tap <= tap and note.step >= nearest_step(position, @meter)
+    }
+  }
 
 pub fn tidy(take positions: List<Position>) -> Rhythm {
   claim result.positions == positions
   claim result.notes.is_empty() == positions.is_empty()
-
-  // A tap is only left out if an earlier one has already reached its step.
-  claim every tap, position in positions {
-    any note in result.notes {
-      note.tap <= tap and note.step >= nearest_step(position, result.meter)
-    }
-  }
 
   meter = choose_meter(positions)
   var notes = List<Note>()

@@ -3,7 +3,7 @@
 import ./bar { Pace, bar_ticks }
 import ./mark { Footfall, Mark, Point }
 import ./pulse
-import ./rhythm { Note, Rhythm }
+import ./rhythm { Note, Rhythm, nearest_step }
 
 // Each scribble on the plank has an ink of its own, which is also its name.
 pub table Ink | color: Literal {
@@ -31,6 +31,8 @@ pub type Scribble {
   pub readonly pace: Pace,
 }
   claim @rhythm.positions.size == @mark.taps.size and @rhythm.notes.size > 0
+  // The rhythm is that of this mark, and of all of it.
+  claim @rhythm.positions == pulse.find(@mark).positions
 
 pub fn Scribble.new(ink: Ink, take mark: Mark, pace: Pace) -> Scribble {
   require mark.taps.size > 0
@@ -38,6 +40,29 @@ pub fn Scribble.new(ink: Ink, take mark: Mark, pace: Pace) -> Scribble {
 
   rhythm = rhythm.tidy(pulse.find(mark).positions)
   Scribble { ink, mark, rhythm, pace }
+}
+
+// A tap is kept exactly when it's the first to be drawn of those that are nearest to its step.
+pub proof fn first_tap_on_each_step_is_kept(scribble: Scribble, tap: Size) {
+  require tap < scribble.mark.taps.size
+
+  spec positions = pulse.find(scribble.mark).positions
+  spec meter = scribble.rhythm.meter
+  claim scribble.rhythm.notes.any(note => note.tap == tap) == every earlier in 0..tap {
+    nearest_step(positions[earlier], meter) != nearest_step(positions[tap], meter)
+  }
+}
+
+// Tidying only thins out taps that are crowded. One that comes a whole period after the tap before
+// it is always kept, however late in the mark that is.
+pub proof fn uncrowded_tap_is_kept(scribble: Scribble, tap: Size) {
+  require tap < scribble.mark.taps.size
+  require tap == 0
+    or scribble.mark.taps[tap].ms - scribble.mark.taps[tap - 1].ms
+      >= pulse.find(scribble.mark).period_ms
+  claim scribble.rhythm.notes.any(note => note.tap == tap)
+
+  first_tap_on_each_step_is_kept(scribble, tap)
 }
 
 pub fn Scribble.step_ticks(self) -> Int { bar.step_ticks(@rhythm.meter, @pace) }
