@@ -1,5 +1,5 @@
 import random
-import ./mark { Point, drawn, round_and_round, tapped_at, through }
+import ./mark { Footfall, Point, drawn, round_and_round, tapped_at, through }
 import ./rhythm { Meter }
 
 // Five taps in twos, to a pulse of 500 ms.
@@ -46,6 +46,20 @@ test "a hit has the footfall and the place of its tap" {
   first = Hit { ink: :red, tap: 0, footfall: :heel, place: Point { x: 300, y: 60, ms: 250 } }
   second = Hit { ink: :red, tap: 1, footfall: :toe, place: Point { x: 250, y: 70, ms: 500 } }
   expect plank.hits_at(0) == [first] and plank.hits_at(6) == [second]
+}
+
+test "each hit of a long scribble has its own footfall and place, a million times round too" {
+  // Every third stroke is a long one, so the pen creeps along the plank.
+  corners = List.filled_by(42, i => (100 + 15 * i, [100, 260, 200, 260, 100, 160][i % 6], i * 250))
+  scribble = Scribble(:red, drawn(corners), :steady)
+  expect scribble.phrase_ticks() == 5 * 48
+  round = each(0, 20, 1_000_000)
+  for tap in 0..40 {
+    (x, y, ms) = corners[tap + 1]
+    footfall: Footfall = if tap % 3 == 0 { :heel } else { :toe }
+    expect scribble.hit_at(round * 5 * 48 + tap * 6)
+      == Hit { ink: :red, tap, footfall, place: Point { x, y, ms } }
+  }
 }
 
 test "erasing the scribble that set the tempo leaves the other as it was, and frees its ink" {

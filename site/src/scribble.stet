@@ -20,7 +20,19 @@ pub table Ink | color: Literal {
 // One footfall of the dance. `place` is where on the plank the pen turned.
 pub data Hit { ink: Ink, tap: Size, footfall: Footfall, place: Point }
 
+// Whether a hit is this very tap, with the footfall of its own stroke and the place of its own
+// turn.
+pub spec fn is_hit_of(hit: Hit, mark: Mark, tap: Int, ink: Ink) -> Bool {
+  0 <= tap < mark.taps.size
+    and hit.tap == tap
+    and hit.ink == ink
+    and hit.footfall == mark.taps[tap].footfall
+    and hit.place == mark.points[mark.taps[tap].corner]
+}
+
 pub fn hit_of(mark: Mark, tap: Size, ink: Ink) -> Hit {
+  claim is_hit_of(result, mark, tap, ink)
+
   Hit { ink, tap, footfall: mark.taps[tap].footfall, place: mark.points[mark.taps[tap].corner] }
 }
 
@@ -65,20 +77,39 @@ pub proof fn uncrowded_tap_is_kept(scribble: Scribble, tap: Size) {
   first_tap_on_each_step_is_kept(scribble, tap)
 }
 
-pub fn Scribble.step_ticks(self) -> Int { bar.step_ticks(@rhythm.meter, @pace) }
+pub fn Scribble.step_ticks(self) -> Int {
+  claim result * @rhythm.meter.steps == @pace.pulse_ticks
+
+  bar.step_ticks(@rhythm.meter, @pace)
+}
 
 // When a note comes, from the start of the phrase.
-pub fn Scribble.tick_of(self, note: Note) -> Int { note.step * @step_ticks() }
+pub fn Scribble.tick_of(self, note: Note) -> Int {
+  claim result * @rhythm.meter.steps == note.step * @pace.pulse_ticks
+
+  note.step * @step_ticks()
+}
 
 pub fn Scribble.bars(self) -> Int {
   @tick_of(@rhythm.notes[@rhythm.notes.size - 1]) / bar_ticks + 1
 }
 
-pub fn Scribble.phrase_ticks(self) -> Int { @bars() * bar_ticks }
+pub fn Scribble.phrase_ticks(self) -> Int {
+  // It's the fewest whole bars that hold every note.
+  claim result % bar_ticks == 0 and every note in @rhythm.notes { @tick_of(note) < result }
+  claim any note in @rhythm.notes { @tick_of(note) >= result - bar_ticks }
+
+  @bars() * bar_ticks
+}
 
 // What this scribble sounds on a tick of the dance, if anything.
 pub fn Scribble.hit_at(self, tick: Size) -> Hit? {
-  claim if result is some(hit) { hit.ink == @ink }
+  claim if result is some(hit) { is_hit_of(hit, @mark, hit.tap, @ink) }
+
+  // Every kept tap sounds, each time round the phrase.
+  claim every note in @rhythm.notes {
+    if @tick_of(note) == tick % @phrase_ticks() { result?.tap == note.tap }
+  }
 
   // It sounds nothing but its kept taps.
   claim if result is some(hit) {
@@ -95,13 +126,15 @@ pub fn Scribble.hit_at(self, tick: Size) -> Hit? {
   hit_of(@mark, note.tap, @ink)
 }
 
-// Every kept tap is sounded on its own tick of the phrase, and after those that were drawn before.
-pub proof fn kept_taps_sound_in_order(scribble: Scribble, index: Size) {
+// Each time round, every kept tap is sounded on its own tick of the phrase, and after those that
+// were drawn before.
+pub proof fn kept_taps_sound_in_order(scribble: Scribble, index: Size, round: Size, tick: Size) {
   require index < scribble.rhythm.notes.size
+  require tick == round * scribble.phrase_ticks() + scribble.tick_of(scribble.rhythm.notes[index])
 
   spec note = scribble.rhythm.notes[index]
   claim scribble.tick_of(note) < scribble.phrase_ticks()
-  claim scribble.hit_at(scribble.tick_of(note))?.tap == note.tap
+  claim scribble.hit_at(tick)?.tap == note.tap
   claim every earlier in scribble.rhythm.notes[..index] {
     earlier.tap < note.tap and scribble.tick_of(earlier) < scribble.tick_of(note)
   }
