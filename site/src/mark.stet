@@ -35,6 +35,15 @@ pub fn Point.distance(self, other: Point) -> F64 { F64(other.x - @x).hypot(F64(o
 
 pub type Footfall = heel | toe
 
+fn footfall_of(from: Point, to: Point) -> Footfall {
+  (across, down) = (to.x - from.x, to.y - from.y)
+  if across * across + down * down >= heel_length * heel_length { :heel } else { :toe }
+}
+
+spec fn is_long(from: Point, to: Point) -> Bool {
+  (to.x - from.x) * (to.x - from.x) + (to.y - from.y) * (to.y - from.y) >= heel_length * heel_length
+}
+
 // `corner` is the index of the point where the pen turned.
 pub data Tap { corner: Size, ms: Elapsed, footfall: Footfall }
 
@@ -52,6 +61,17 @@ pub type Mark {
   // The taps are in the order that they were drawn.
   claim every i in 1..@taps.size { @taps[i - 1].ms <= @taps[i].ms }
   claim every i in 1..@taps.size { @taps[i - 1].corner < @taps[i].corner }
+  // Each stroke starts where the one before it turned, and a long one ends in a heel stamp.
+  claim @stroke_start == corner_before(@taps, @taps.size)
+  claim every i, tap in @taps {
+    (tap.footfall == :heel) == is_long(@points[corner_before(@taps, i)], @points[tap.corner])
+  }
+  // A tap is never earlier than its turn.
+  claim every tap in @taps { @points[tap.corner].ms <= tap.ms }
+
+spec fn corner_before(taps: [Tap], index: Int) -> Int {
+  if 0 < index <= taps.size { taps[index - 1].corner } else { 0 }
+}
 
 pub fn Mark.new(start: Point) -> Mark { Mark { points: [start] } }
 
@@ -59,6 +79,10 @@ pub fn Mark.last_point(self) -> Point { @points[@points.size - 1] }
 
 // Moves the pen, and returns the tap if this move shows that it has reversed.
 pub fn Mark.extend(edit self, to: Point) -> ignorable Tap? {
+  // What has been drawn stays as it was.
+  claim @points[..(old @points).size] == old @points
+  claim @taps == old @taps + if result is some(tap) { [tap] } else { [] }
+
   last = @last_point()
   if to.x == last.x and to.y == last.y { return none }
 
@@ -76,7 +100,7 @@ pub fn Mark.extend(edit self, to: Point) -> ignorable Tap? {
   tap = Tap {
     corner,
     ms: max(tip.ms, point.ms - longest_turn_ms),
-    footfall: if start.distance(tip) >= F64(heel_length) { :heel } else { :toe },
+    footfall: footfall_of(start, tip),
   }
 
   @taps.push(tap)

@@ -48,6 +48,11 @@ test "a heel stamp starts at 110 units" {
   expect mark.taps.map(tap => tap.footfall) == [:heel, :toe]
 }
 
+test "a slanting stroke is measured along its slant" {
+  mark = drawn([(0, 0, 0), (66, 88, 100), (1, 0, 200), (50, 50, 300)])
+  expect mark.taps.map(tap => tap.footfall) == [:heel, :toe]
+}
+
 test "a line, a gentle bend and a tremor make no taps" {
   expect drawn([(0, 0, 0), (700, 400, 900)]).taps.is_empty()
   expect drawn([(0, 100, 0), (200, 100, 200), (400, 250, 400)]).taps.is_empty()

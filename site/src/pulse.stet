@@ -68,8 +68,9 @@ pub fn find(mark: Mark) -> Pulse {
 
   times: List<Elapsed> = mark.taps.map(tap => tap.ms)
   best = steadiest_following(times, strokes_in_a_cycle(mark))
-  positions: List<Position> = times.map(ms => position_of(ms, best.times))
   prove are_in_order(times)
+  prove every ms in times { best.times[0] <= ms < best.times[best.times.size - 1] }
+  positions: List<Position> = times.map(ms => position_of(ms, best.times))
   prove every i in 0..times.size { lies_at(times[i], best.times, positions[i]) }
   prove every later in 0..times.size {
     every earlier in 0..later {
@@ -167,7 +168,10 @@ fn follow(taps: [Elapsed], guess_ms: Int) -> Following {
   Following { period_ms, times, unsteadiness: missed_by / max(judged, 1) }
 }
 
-fn position_of(ms: Int, pulses: [Int]) -> Position {
+fn position_of(ms: Elapsed, pulses: [Int]) -> Position {
+  proved require 1 < pulses.size <= furthest_position / pulse_parts and are_in_order(pulses)
+  proved require 0 <= pulses[0] <= ms < pulses[pulses.size - 1]
+  claim never panics
   claim lies_at(ms, pulses, result)
 
   index = pulses.partition_point(time => time <= ms) - 1
