@@ -23,6 +23,13 @@ pub fn Conductor.new(now_ms: F64) -> Conductor { Conductor { next_tick_ms: now_m
 
 // Cues the hits that will soon be due, and returns them. None is ever returned twice.
 pub fn Conductor.look_ahead(edit self, now_ms: F64, plank: Plank) -> List<Cue> {
+  // It goes on from the tick that was next, and cues all that sounds on each tick, in order.
+  claim @next_tick >= old @next_tick
+  claim result.map(cue => cue.hit) == hits_between(plank, old @next_tick, @next_tick)
+
+  // It stops only when it has looked far enough.
+  claim not @next_tick_ms < now_ms + look_ahead_ms
+
   // After a stall, such as a hidden tab, the dance picks up where it was and doesn't rush to catch
   // up.
   if @next_tick_ms < now_ms {
@@ -39,6 +46,10 @@ pub fn Conductor.look_ahead(edit self, now_ms: F64, plank: Plank) -> List<Cue> {
 
   @waiting.extend(cues)
   cues
+}
+
+spec fn hits_between(plank: Plank, from: Size, to: Size) -> [Hit] {
+  range_list(from, to).flat_map(tick => plank.hits_at(tick))
 }
 
 // Removes and returns the hits whose time has come.

@@ -1,4 +1,4 @@
-import ./plank { even_mark }
+import ./plank { even_mark, lopsided_mark }
 
 // Taps on ticks 0, 6, 12, 18 and 24 of each bar, at 120 beats a minute.
 fn even_plank() -> Plank {
@@ -19,6 +19,33 @@ test "every tap is cued once and on time, however uneven the frames are" (gaps: 
   }
 
   expect times(cued) == "300 550 800 1050 1300 2300 2550 2800 3050 3300"
+}
+
+test "five minutes of twos against threes stay on the bar's subdivisions, at any tempo" (
+  tempo: Tempo,
+  gaps: List<u8>,
+) {
+  var plank = even_plank()
+  plank.add(lopsided_mark())
+  plank.tempo = tempo
+  var conductor = Conductor(0.0), now = 0.0, cued = List<Cue>(), frame = 0
+  while now < 305_000.0 {
+    cued.extend(conductor.look_ahead(now, plank))
+    _ = conductor.take_due(now)
+    now += 199.0 - F64((gaps.get(frame % max(gaps.size, 1)) else 0) % 150)
+    frame += 1
+  }
+
+  // Where each scribble's five taps come, in beats from the start of the bar.
+  beats = [[0.0, 0.5, 1.0, 1.5, 2.0], [0.0, 2.0 / 3.0, 1.0, 5.0 / 3.0, 2.0]]
+  for ink in [Ink.red, :blue] {
+    heard = cued.filter(cue => cue.hit.ink == ink)
+    expect heard.size >= 5 * (5 * tempo / 4)
+    for i, cue in heard {
+      due_ms = 300.0 + (F64(i / 5 * 4) + beats[Int(ink)][i % 5]) * 60_000.0 / F64(tempo)
+      expect cue.hit.tap == i % 5 and (cue.due_ms - due_ms).abs() < 0.001
+    }
+  }
 }
 
 test "a hit is due once, when its time comes" {

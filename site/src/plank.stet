@@ -17,10 +17,22 @@ pub type Plank { pub readonly scribbles: List<Scribble> = [], pub tempo: Tempo =
 
 pub fn Plank.new() -> Plank { Plank {} }
 
-pub fn Plank.has(self, ink: Ink) -> Bool { @scribbles.any(it => it.ink == ink) }
+pub fn Plank.has(self, ink: Ink) -> Bool {
+  claim result == any scribble in @scribbles { scribble.ink == ink }
+
+  @scribbles.any(it => it.ink == ink)
+}
 
 // The ink for the next scribble, or none if the plank is full.
-pub fn Plank.free_ink(self) -> Ink? { Ink.all.first_where(ink => not @has(ink)) }
+pub fn Plank.free_ink(self) -> Ink? {
+  claim if result is some(ink) {
+    not @has(ink)
+  } else {
+    every ink: Ink { @has(ink) }
+  }
+
+  Ink.all.first_where(ink => not @has(ink))
+}
 
 // The scribble that's nearest to a point, if any is in reach. A tie goes to the one on top.
 pub fn Plank.ink_near(self, point: Point) -> Ink? {
@@ -41,6 +53,12 @@ pub fn Plank.add(edit self, take mark: Mark) -> ignorable Ink {
   claim succeeds == (mark.taps.size > 0 and (old self).free_ink() is not none)
   claim if fails { identical(self, old self) }
   claim if succeeds { @scribbles[..@scribbles.size - 1] == old @scribbles }
+  claim if succeeds {
+    @scribbles.last() is some(added) and added.mark == mark and added.ink == result
+  }
+
+  // The scribbles that are there already go on at the same speed.
+  claim (old @scribbles).is_empty() or @tempo == old @tempo
 
   if mark.taps.is_empty() { fail Refusal.no_taps }
   ink = @free_ink() else fail Refusal.full
@@ -52,13 +70,29 @@ pub fn Plank.add(edit self, take mark: Mark) -> ignorable Ink {
 
 // Puts back a scribble that was saved. Returns false if its ink is already in use.
 pub fn Plank.restore(edit self, take scribble: Scribble) -> Bool {
+  claim result == not (old self).has(scribble.ink)
+  claim @scribbles == old @scribbles + (if result { [scribble] } else { [] })
+    and @tempo == old @tempo
+
   if @has(scribble.ink) { return false }
   @scribbles.push(scribble)
   true
 }
 
 // Everything that sounds on a tick of the dance.
-pub fn Plank.hits_at(self, tick: Size) -> List<Hit> { @scribbles.filter_map(it => it.hit_at(tick)) }
+pub fn Plank.hits_at(self, tick: Size) -> List<Hit> {
+  // Each scribble's hit is heard once, and nothing else is.
+  claim every scribble in @scribbles {
+    if scribble.hit_at(tick) is some(hit) { result.has(hit) }
+  }
+
+  claim result.size == @scribbles.count(it => it.hit_at(tick) is not none)
+  claim every hit in result {
+    any scribble in @scribbles { scribble.hit_at(tick) == hit }
+  }
+
+  @scribbles.filter_map(it => it.hit_at(tick))
+}
 
 // Takes a scribble off the plank. The tempo stays, even if that scribble set it.
 pub fn Plank.erase(edit self, ink: Ink) {
