@@ -14,6 +14,9 @@ import ./toolbar { Toolbar }
 
 with Speaker = WebSpeaker {}
 
+claim never uses Speaker.play except [player.keep_time, player.strike_now]
+claim never uses Speaker.hush except [player.silence, player.stop]
+
 type Shortcut = play | erase | undo | redo | cancel
 
 const commands: List<Command<Shortcut>> = [

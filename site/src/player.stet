@@ -1,5 +1,5 @@
 // Runs the dance, a frame at a time.
-import ./conductor { Conductor }
+import ./conductor { Conductor, Cue }
 import ./doll { Doll }
 import ./scribble { Hit, Ink }
 import ./speaker { Speaker }
@@ -35,6 +35,14 @@ task run_frames {
 }
 
 fn keep_time(now_ms: F64) {
+  // The speaker gets just what the conductor cues, in order, and with the times that it gave.
+  claim every Conductor.look_ahead(_, _, _) returned cues {
+    identical(
+      Speaker.play.calls.map(call => Cue { hit: call.args.hit, due_ms: call.args.due_ms }),
+      cues,
+    )
+  }
+
   if @timekeeper is none { @timekeeper = Conductor(now_ms) }
   edit conductor = @timekeeper else return
   for cue in conductor.look_ahead(now_ms, studio.plank) { Speaker.play(cue.hit, cue.due_ms) }
@@ -61,6 +69,8 @@ pub fn play() {
 }
 
 pub fn stop() {
+  claim every ink: Ink { Speaker.hush(ink) called }
+
   for ink in Ink.all { Speaker.hush(ink) }
   @is_playing = false
   @playhead = none
@@ -73,6 +83,8 @@ pub fn toggle() {
 
 // Silences one scribble, including the hits that it has already cued.
 pub fn silence(ink: Ink) {
+  claim Speaker.hush.calls.map(call => call.args.ink) == [ink]
+
   Speaker.hush(ink)
   if edit @timekeeper is some(conductor) { conductor.withdraw(ink) }
   @ripples.retain(ripple => ripple.hit.ink != ink)

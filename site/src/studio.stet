@@ -10,6 +10,7 @@ import ./packing
 import ./plank { Plank, Refusal }
 import ./player
 import ./scribble { Ink }
+import ./speaker { Speaker }
 
 pub var plank = Plank()
 pub var history = History<Plank>.new(max_steps: 60)
@@ -95,13 +96,26 @@ fn keep(take next: Plank) {
 
 // Every change to the scribbles comes through here, so whatever leaves the plank falls silent.
 fn show(take next: Plank) {
+  // The speaker is hushed for just the scribbles that have gone, unless the whole dance stops.
+  claim if next.scribbles.is_empty() {
+    every ink: Ink { Speaker.hush(ink) called }
+  } else {
+    Speaker.hush.calls.map(call => call.args.ink)
+      == (old @plank).scribbles.filter(it => not next.scribbles.has(it)).map(it => it.ink)
+  }
+
+  is_bare = next.scribbles.is_empty()
   gone = @plank.scribbles.filter(it => not next.scribbles.has(it))
-  for scribble in gone { player.silence(scribble.ink) }
+  for done, scribble in gone {
+    invariant Speaker.hush.calls.map(call => call.args.ink) == gone[..done].map(it => it.ink)
+
+    player.silence(scribble.ink)
+  }
 
   @plank = next
   @is_sliding_tempo = false
   eraser.aim_at(none)
-  if @plank.scribbles.is_empty() {
+  if is_bare {
     player.stop()
     eraser.put_down()
   }
