@@ -1,5 +1,6 @@
 // Plays knocks through the browser's Web Audio. It's behind a port so that tests can listen.
 import browser
+import ./audio_clock { AudioClock }
 import ./scribble { Hit, Ink }
 import ./wood
 
@@ -21,8 +22,7 @@ var rig: Rig? = none
 // Each ink's knocks pass through a channel of their own, so that they can be cut off together.
 var channels = Map<Ink, GainNode>()
 
-// How many seconds the audio clock is ahead of the frames' clock.
-var clock_gap = 0.0
+var clock = AudioClock()
 
 pub data WebSpeaker {}
 
@@ -96,17 +96,9 @@ fn play_knock(hit: Hit, due_ms: F64) {
   panner = StereoPannerNode(context, pan: wood.pan_at(hit.place))
   knock.connect(panner)
   panner.connect(@channels[hit.ink])
-  knock.start(audio_time(context, due_ms))
+  knock.start(@clock.start_time(due_ms, window.performance.now(), context.current_time))
 }
 
 fn cut_channel(ink: Ink) {
   if @channels.swap_remove(ink) is some(channel) { channel.disconnect() }
-}
-
-// The audio clock advances in jumps, so measuring the gap for each knock would make the beat
-// uneven. The gap is only corrected once the clocks have really drifted apart.
-fn audio_time(context: AudioContext, due_ms: F64) -> F64 {
-  measured = context.current_time - window.performance.now() / 1000.0
-  if (measured - @clock_gap).abs() > 0.04 { @clock_gap = measured }
-  max(context.current_time, due_ms / 1000.0 + @clock_gap)
 }
