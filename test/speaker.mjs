@@ -52,9 +52,12 @@ const blue = [
   [780, 480, 1500],
 ]
 
-async function listen(link, ...steps) {
-  const all = [{ click: "Dance" }, ...steps]
-  return knocksIn(await site.evaluate(link, recorder, `record(${JSON.stringify(all)})`))
+// Opens the link, presses Dance, and takes the steps, which recorder.js describes.
+function listen(link, ...steps) { return listenWithBuffer(1024, link, ...steps) }
+
+async function listenWithBuffer(samples, link, ...steps) {
+  const all = JSON.stringify([{ click: "Dance" }, ...steps])
+  return knocksIn(await site.evaluate(link, recorder, `record(${all}, ${samples})`))
 }
 
 // Each knock as its ms since the first, its footfall and its side. Two at once are in the middle.
@@ -127,6 +130,11 @@ test("after the audio device has slept, it skips what it missed and is back in t
   assert.deepEqual(describe(knocks.slice(0, 6)), barOfBoth(0))
   assert.deepEqual(describe(knocks.slice(6)), barOfBoth(0))
   assert.ok(Math.abs(knocks[6].ms - knocks[0].ms - 2400) < 40, `It came at ${knocks[6].ms} ms.`)
+})
+
+test("the beat is as even on a device whose audio clock jumps 85 ms at a time", async () => {
+  const knocks = await listenWithBuffer(4096, linkTo(red, blue), { waitMs: 4000 })
+  assert.deepEqual(describe(knocks), [...barOfBoth(0), ...barOfBoth(2400)])
 })
 
 test("a toe at the top of the plank is an octave above one at the bottom", async () => {

@@ -1,4 +1,4 @@
-type BufferMs = Int where 1 <= it <= 39
+type BufferMs = Int where 1 <= it <= 180
 
 test "an audio clock that advances in jumps doesn't make the beat uneven" (
   buffer_ms: BufferMs,
@@ -9,7 +9,8 @@ test "an audio clock that advances in jumps doesn't make the beat uneven" (
   var clock = AudioClock(), starts = List<F64>()
   for ms in 0..20_000 by 50 {
     now_ms = start_ms + F64(ms)
-    starts.push(clock.start_time(now_ms + 190.0, now_ms, F64(ms - ms % buffer_ms) / 1000.0))
+    audio_now = F64(ms - ms % buffer_ms) / 1000.0
+    starts.push(clock.start_time(now_ms + 190.0, now_ms, audio_now, F64(buffer_ms) / 1000.0))
   }
 
   for i, start in starts { expect (start - 0.19 - 0.05 * F64(i)).abs() < 0.000001 }
@@ -22,7 +23,7 @@ test "the quickest taps stay in order for ten minutes, while one clock gains on 
   // No two steps of one scribble are closer than 50 ms.
   for ms in 0..600_000 by 50 {
     audio_now = F64(ms) * speed / 1000.0
-    start = clock.start_time(F64(ms) + 5190.0, F64(ms) + 5000.0, audio_now)
+    start = clock.start_time(F64(ms) + 5190.0, F64(ms) + 5000.0, audio_now, 0.01)
     expect start > last and 0.149 < start - audio_now < 0.231
     last = start
   }
@@ -30,5 +31,5 @@ test "the quickest taps stay in order for ten minutes, while one clock gains on 
 
 test "an overdue knock starts at once" {
   var clock = AudioClock()
-  expect clock.start_time(4000.0, 5000.0, 2.0) == 2.0
+  expect clock.start_time(4000.0, 5000.0, 2.0, 0.01) == 2.0
 }

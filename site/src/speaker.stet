@@ -96,7 +96,8 @@ fn play_knock(hit: Hit, due_ms: F64) {
   panner = StereoPannerNode(context, pan: wood.pan_at(hit.place))
   knock.connect(panner)
   panner.connect(@channels[hit.ink])
-  knock.start(@clock.start_time(due_ms, window.performance.now(), context.current_time))
+  now_ms = window.performance.now()
+  knock.start(@clock.start_time(due_ms, now_ms, context.current_time, context.base_latency))
 }
 
 fn cut_channel(ink: Ink) {

@@ -5,9 +5,6 @@
   const sampleRate = 48_000
   const frameMs = 16
 
-  // A sound card's clock advances a buffer at a time.
-  const bufferSeconds = 1024 / sampleRate
-
   // The page has been open for an hour, so its clock is far from the audio clock.
   let nowMs = 3_600_000
   performance.now = () => nowMs
@@ -50,8 +47,9 @@
   }
 
   // A step is { click: label }, { waitMs } or { sleepMs }, which is a wait during which the audio
-  // device is asleep. Gives the left and right channels' samples, in base64.
-  window.record = async steps => {
+  // device is asleep. Its clock advances a buffer at a time. Gives each channel, in base64.
+  window.record = async (steps, bufferSamples) => {
+    const bufferSeconds = bufferSamples / sampleRate
     const framesIn = ms => Math.round((ms ?? 0) / frameMs)
     const frames = steps.reduce((total, step) => total + framesIn(step.waitMs), 0)
     const length = (frames + 1) * frameMs * sampleRate / 1000
@@ -60,6 +58,7 @@
     let seconds = 0, state = "suspended", rendering
     Object.defineProperties(context, {
       state: { get: () => state },
+      baseLatency: { value: bufferSeconds },
       currentTime: { get: () => Math.floor(seconds / bufferSeconds) * bufferSeconds },
       resume: { value: async () => { state = "running" } },
     })
