@@ -31,7 +31,7 @@ A triangle may be rough, tilted, drawn either way round, or travel across the pl
 - Each run of five taps is a round, and more than half of the rounds have to pass. In one that does, the pen turns the same way three times, and its fourth stroke differs from its first by no more than half the length of the longer. That allows about 30 degrees, or corners that are 10 units out on sides of 100.
 - None of a round's three sides may bow by more than 18% of their average length. So a hexagon or a trapezoid isn't a triangle, though it taps three times on the way round.
 
-**An open question.** Zigzags were to stay as they are, but a few even ones fall in threes, against rule 4, because a pulse only lasts from 80 ms to 2.4 s. They're those with strokes of 32 ms or less, and some with just two or three taps that are 1.4 s or more apart. Any shape with those times does the same. Should they change?
+**An open question.** Zigzags were to stay as they are, but a few even ones fall in threes, against rule 4, because a pulse only lasts from 80 ms to 2.4 s. They're some with strokes of 33 ms or less, some with just two taps that are 1.4 s or more apart, and some with three or four that are 3 s or more apart. Any shape with those times does the same. Should they change?
 
 The brief left some things open, and these are the choices that were made.
 
