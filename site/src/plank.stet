@@ -60,6 +60,12 @@ pub fn Plank.add(edit self, take mark: Mark) -> ignorable Ink {
   // The scribbles that are there already go on at the same speed.
   claim (old @scribbles).is_empty() or @tempo == old @tempo
 
+  // The new one's speed depends on nothing about it but its pulse.
+  claim if succeeds {
+    @scribbles.last()?.pace == bar.pace_for(pulse.find(mark).period_ms, @tempo)
+      and (not (old @scribbles).is_empty() or @tempo == bar.tempo_for(pulse.find(mark).period_ms))
+  }
+
   if mark.taps.is_empty() { fail Refusal.no_taps }
   ink = @free_ink() else fail Refusal.full
   period_ms = pulse.find(mark).period_ms

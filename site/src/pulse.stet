@@ -96,7 +96,7 @@ pub fn find(mark: Mark) -> Pulse {
 pub proof fn only_a_triangle_is_heard_by_its_shape(figure: Mark, other: Mark) {
   require figure.taps.size > 0 and not is_triangle(figure) and not is_triangle(other)
   require figure.taps.map(tap => tap.ms) == other.taps.map(tap => tap.ms)
-  claim if find(figure) returns one and find(other) returns another { one == another }
+  claim find(figure) == find(other)
 }
 
 // The pulse is usually the time that the pen takes to come round again. In a figure such as "long,

@@ -4,6 +4,7 @@ import ./bar { Pace, bar_ticks }
 import ./mark { Footfall, Mark, Point }
 import ./pulse
 import ./rhythm { Note, Rhythm, nearest_step }
+import ./triangle { is_triangle }
 
 // Each scribble on the plank has an ink of its own, which is also its name.
 pub table Ink | color: Literal {
@@ -75,6 +76,17 @@ pub proof fn uncrowded_tap_is_kept(scribble: Scribble, tap: Size) {
   claim scribble.rhythm.notes.any(note => note.tap == tap)
 
   first_tap_on_each_step_is_kept(scribble, tap)
+}
+
+// Unless one is a triangle, figures whose taps come at the same times get the same meter and steps.
+pub proof fn only_a_triangle_is_danced_by_its_shape(figure: Mark, other: Mark, ink: Ink, pace: Pace) {
+  require figure.taps.size > 0 and not is_triangle(figure) and not is_triangle(other)
+  require figure.taps.map(tap => tap.ms) == other.taps.map(tap => tap.ms)
+  claim if Scribble(ink, figure, pace) returns one and Scribble(ink, other, pace) returns another {
+    one.rhythm == another.rhythm
+  }
+
+  pulse.only_a_triangle_is_heard_by_its_shape(figure, other)
 }
 
 pub fn Scribble.step_ticks(self) -> Int {

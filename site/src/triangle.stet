@@ -13,16 +13,41 @@ data Stroke { across: Int, down: Int }
 
 // Each tap starts a round, and most of those have to be triangles, so one slip needn't spoil it.
 pub fn is_triangle(mark: Mark) -> Bool {
+  // Whatever else it does, a triangle has to come round again after three strokes, most of the
+  // time.
+  claim if result {
+    mark.taps.size >= 5
+      and 2 * range_list(0, mark.taps.size - 4).count(tap => is_back_on_course(mark, tap))
+        > mark.taps.size - 4
+  }
+
   rounds = max(mark.taps.size - taps_in_a_round + 1, 0)
-  triangles = List
-    .filled_by(rounds, tap => tap)
-    .count(tap => comes_round(mark, tap) and has_straight_sides(mark, tap))
+  var triangles = 0
+  for tap in 0..rounds {
+    invariant triangles <= range_list(0, tap).count(it => is_back_on_course(mark, it))
+
+    if comes_round(mark, tap) and has_straight_sides(mark, tap) { triangles += 1 }
+  }
+
   2 * triangles > rounds
 }
+
+// Whether the stroke after this tap comes again three strokes later, to within half the longer one.
+spec fn is_back_on_course(mark: Mark, tap: Int) -> Bool {
+  if not 0 <= tap < mark.taps.size - 4 { return false }
+  (a, b) = (mark.points[mark.taps[tap].corner], mark.points[mark.taps[tap + 1].corner])
+  (c, d) = (mark.points[mark.taps[tap + 3].corner], mark.points[mark.taps[tap + 4].corner])
+  4 * squared(b.x - a.x - (d.x - c.x), b.y - a.y - (d.y - c.y))
+    <= max(squared(b.x - a.x, b.y - a.y), squared(d.x - c.x, d.y - c.y))
+}
+
+spec fn squared(across: Int, down: Int) -> Int { across * across + down * down }
 
 // Whether the pen turns the same way three times, and then repeats the stroke that it began with.
 // This compares strokes and not places, so the figure is free to travel.
 fn comes_round(mark: Mark, tap: Size) -> Bool {
+  claim if result { is_back_on_course(mark, tap) }
+
   (first, second) = (stroke_after(mark, tap), stroke_after(mark, tap + 1))
   (third, fourth) = (stroke_after(mark, tap + 2), stroke_after(mark, tap + 3))
   turns = [turn(first, second), turn(second, third), turn(third, fourth)]
