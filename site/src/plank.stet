@@ -87,6 +87,8 @@ pub fn Plank.restore(edit self, take scribble: Scribble) -> Bool {
 
 // Everything that sounds on a tick of the dance.
 pub fn Plank.hits_at(self, tick: Size) -> List<Hit> {
+  claim result == hits_of(@scribbles, tick)
+
   // Each scribble's hit is heard once, and nothing else is.
   claim every scribble in @scribbles {
     if scribble.hit_at(tick) is some(hit) { result.has(hit) }
