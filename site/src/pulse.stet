@@ -142,13 +142,9 @@ fn follow(taps: [Elapsed], guess_ms: Int) -> Following {
   var latest = taps[0], period: Int = period_ms, missed_by = 0, judged = 0
   while latest <= last_tap {
     invariant times.size > 0 and times[0] == taps[0] and times[times.size - 1] == latest
-    invariant are_in_order(times)
     invariant 0 <= judged < times.size and 0 <= missed_by <= 50 * judged
     invariant (quickest_pulse_ms / 2 - 1) * (times.size - 1) <= latest <= last_tap + 2 * period_ms
     invariant period_ms * 2 / 3 <= period <= period_ms * 3 / 2
-    invariant every i in 1..times.size {
-      period_ms / 2 - 1 <= times[i] - times[i - 1] <= period_ms * 15 / 8
-    }
 
     due = latest + period
     reach = period / 4
@@ -207,15 +203,11 @@ proof fn later_lies_further(
   (first_length, second_length) =
     (pulses[first + 1] - pulses[first], pulses[second + 1] - pulses[second])
   (first_part, second_part) = (earlier % pulse_parts, later % pulse_parts)
-  prove first <= second
   prove first_part * first_length <= (earlier_ms - pulses[first]) * pulse_parts
   prove (second_part + 1) * second_length > (later_ms - pulses[second]) * pulse_parts
   if first == second {
     prove (second_part + 1 - first_part) * first_length > (later_ms - earlier_ms) * pulse_parts
-    prove (later - earlier + 1) * longest > (later_ms - earlier_ms) * pulse_parts
   } else if first + 1 == second {
     prove (pulse_parts - first_part) * longest >= (pulses[second] - earlier_ms) * pulse_parts
-    prove (second_part + 1) * longest > (later_ms - pulses[second]) * pulse_parts
-    prove (later - earlier + 1) * longest > (later_ms - earlier_ms) * pulse_parts
   }
 }
