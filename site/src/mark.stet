@@ -82,6 +82,12 @@ pub fn Mark.extend(edit self, to: Point) -> ignorable Tap? {
   // What has been drawn stays as it was.
   claim @points[..(old @points).size] == old @points
   claim @taps == old @taps + if result is some(tap) { [tap] } else { [] }
+  claim @last_point().x == to.x and @last_point().y == to.y
+
+  // A tap comes at its turn, or as the pen sets off again if it rested there.
+  claim if result is some(tap) {
+    tap.ms == max(@points[tap.corner].ms, max(to.ms, (old self).last_point().ms) - longest_turn_ms)
+  }
 
   last = @last_point()
   if to.x == last.x and to.y == last.y { return none }
@@ -148,8 +154,17 @@ fn distance_to_segment(point: Point, from: Point, to: Point) -> F64 {
 
 // The mark that a pen leaves by passing through these points, or none if there aren't any.
 pub fn through(points: [Point]) -> Mark? {
+  claim (result is none) == points.is_empty()
+  claim if result is some(whole) {
+    every point in points { whole.passes(point) }
+  }
+
   var mark = Mark(try points.first())
   for point in points[1..] { mark.extend(point) }
 
   mark
+}
+
+spec fn Mark.passes(self, place: Point) -> Bool {
+  any point in @points { point.x == place.x and point.y == place.y }
 }

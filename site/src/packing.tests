@@ -28,6 +28,16 @@ test "any plank comes back as it was packed" (
   expect unpack(pack(plank)) == plank
 }
 
+test "a full plank of the longest scribbles comes back whole" {
+  var plank = Plank()
+  for i in 0..8 {
+    plank.add(round_and_round([(100, 50 * i), (700, 50 * i)], 150, 80))
+  }
+
+  expect plank.scribbles.all(it => it.mark.points.size == 1501 and it.rhythm.notes.size == 149)
+  expect unpack(pack(plank)) == plank
+}
+
 test "the format doesn't change, since people keep links" {
   // A blue V at a steady pace, with the tempo at 90.
   text = packed([1, 90, 1, 1, 3, 10, 20, 0, 200, 0, 100, -200, 5, 100])

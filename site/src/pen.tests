@@ -1,6 +1,7 @@
 import test_tabs { css, open_tab, wait }
 import ./helpers {
-  QuietSpeaker, inks_on_plank, scribble, scribble_threes, scribble_twos, start_scribble, the_plank,
+  QuietSpeaker, beat_of, heard_since, inks_on_plank, listen, scribble, scribble_threes,
+  scribble_twos, start_scribble, the_plank,
 }
 
 with test_tabs, Speaker = QuietSpeaker {}
@@ -72,6 +73,17 @@ test "a scribble ends by itself after twelve seconds, and is kept once" {
   expect inks_on_plank(tab) == ["red"]
 }
 
+test "the end of a long scribble is timed like its start, and its card turns to its last bar" {
+  set_time_limit(3m)
+  tab = open_tab("/")
+  tab.set_frame_rate(6)
+  scribble(tab, 100, 100, List.filled_by(12, i => ([200, -200][i % 2], 10, 1000)))
+  expect tab.texts(css(".count")) == ["11 taps"] and tab.is_visible("60 beats a minute")
+  expect beat_of(listen(11s), :red) == List.filled_by(11, i => i * 1000)
+  expect tab.texts(css(".bar")) == ["bar 3 of 3"] and tab.count(css(".score circle")) == 3
+  expect [0, 12, 24].all(tick => tab.count(css(".score .heel[cx='{tick * 7}']")) == 1)
+}
+
 test "a full plank refuses the pen before anything is drawn" {
   set_time_limit(3m)
   tab = open_tab("/")
@@ -86,4 +98,13 @@ test "each turn of the pen is heard while it's being drawn" {
   start_scribble(tab, 100, 100, [(200, 0, 250), (-60, 10, 250), (60, 10, 250), (-200, 10, 250)])
   expect Speaker.wake.calls.size == 1
   expect Speaker.play.calls.map(call => call.args.hit.footfall) == [:heel, :toe, :toe]
+}
+
+test "a second scribble is heard in its own ink while it's being drawn" {
+  tab = open_tab("/")
+  scribble_twos(tab)
+  tab.click("Stop")
+  before = Speaker.play.calls.size
+  start_scribble(tab, 100, 300, [(200, 0, 250), (-60, 10, 250), (60, 10, 250)])
+  expect heard_since(before).map(it => (it.0.ink, it.0.place.x)) == [(:blue, 300), (:blue, 240)]
 }
