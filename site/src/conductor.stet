@@ -27,6 +27,9 @@ pub fn Conductor.look_ahead(edit self, now_ms: F64, plank: Plank) -> List<Cue> {
   claim @next_tick >= old @next_tick
   claim result.map(cue => cue.hit) == hits_between(plank, old @next_tick, @next_tick)
 
+  // Each cue then waits for the doll, behind the earlier ones unless there was a stall.
+  claim identical(@waiting, (if old @next_tick_ms < now_ms { [] } else { old @waiting }) + result)
+
   // It stops only when it has looked far enough.
   claim not @next_tick_ms < now_ms + look_ahead_ms
 

@@ -75,7 +75,11 @@ spec fn corner_before(taps: [Tap], index: Int) -> Int {
 
 pub fn Mark.new(start: Point) -> Mark { Mark { points: [start] } }
 
-pub fn Mark.last_point(self) -> Point { @points[@points.size - 1] }
+pub fn Mark.last_point(self) -> Point {
+  claim result == @points.last()
+
+  @points[@points.size - 1]
+}
 
 // Moves the pen, and returns the tap if this move shows that it has reversed.
 pub fn Mark.extend(edit self, to: Point) -> ignorable Tap? {

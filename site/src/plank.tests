@@ -72,6 +72,16 @@ test "erasing the scribble that set the tempo leaves the other as it was, and fr
   expect plank.free_ink() == :red
 }
 
+test "the eraser catches the nearest scribble within 28 units, or of two as near, the one on top" {
+  var plank = Plank()
+  for y in [100, 120] {
+    plank.add(drawn([(100, y, 0), (300, y, 250), (200, y, 500)]))
+  }
+
+  expect [71, 72, 109, 110, 111, 148, 149].map(y => plank.ink_near(Point { x: 150, y, ms: 0 }))
+    == [none, :red, :red, :blue, :blue, :blue, none]
+}
+
 test "a straight line is refused, and so is a ninth scribble" {
   var plank = Plank()
   expect plank.add(drawn([(0, 0, 0), (500, 0, 300)])) fails Refusal.no_taps

@@ -79,7 +79,12 @@ pub proof fn uncrowded_tap_is_kept(scribble: Scribble, tap: Size) {
 }
 
 // Unless one is a triangle, figures whose taps come at the same times get the same meter and steps.
-pub proof fn only_a_triangle_is_danced_by_its_shape(figure: Mark, other: Mark, ink: Ink, pace: Pace) {
+pub proof fn only_a_triangle_is_danced_by_its_shape(
+  figure: Mark,
+  other: Mark,
+  ink: Ink,
+  pace: Pace,
+) {
   require figure.taps.size > 0 and not is_triangle(figure) and not is_triangle(other)
   require figure.taps.map(tap => tap.ms) == other.taps.map(tap => tap.ms)
   claim if Scribble(ink, figure, pace) returns one and Scribble(ink, other, pace) returns another {

@@ -59,6 +59,11 @@ pub fn add(take mark: Mark) {
 }
 
 pub fn erase(ink: Ink) {
+  claim change_to called
+  claim before change_to(next) {
+    next.scribbles == (old @plank).scribbles.filter(it => it.ink != ink)
+  }
+
   var next = @plank
   next.erase(ink)
   change_to(next)

@@ -3,6 +3,7 @@ import ./helpers {
   QuietSpeaker, beat_of, heard_since, inks_on_plank, listen, scribble_threes, scribble_twos,
   the_plank,
 }
+import ./mark { tapped_at }
 import ./packing { old_square_link }
 import ./speaker { Speaker }
 
@@ -26,6 +27,43 @@ test "erasing a scribble in mid-bar silences it, and the other doesn't miss a ta
   expect beat_of(heard_since(played), :blue) == [0, 300, 600, 900, 2400, 2700, 3000, 3300]
   expect tab.count(css(".ripple[fill='#c2301c']")) == 0
   expect inks_on_plank(tab) == ["blue"] and tab.texts(css(".score h2")) == ["In twos"]
+}
+
+test "a full plank is erased card by card, and each time just the others play on" {
+  set_time_limit(3m)
+  var full = Plank()
+  for _ in Ink.all {
+    full.add(tapped_at([0, 200, 400, 600, 800, 1000, 1200, 1400]))
+  }
+
+  tab = open_tab("/#{packing.pack(full)}")
+  tab.set_frame_rate(15)
+  tab.click("Dance")
+
+  // Taps are cued at 100 ms, 300 ms and so on, so each erase comes halfway between two.
+  wait(600ms)
+  var left = List.filled_by(8, i => Ink.all[i])
+  for ink in [Ink.black, :brown, :red, :green, :pink, :blue, :teal] {
+    hushed = Speaker.hush.calls.size
+    tab.click("Erase the {ink.name} scribble")
+    left.retain(it => it != ink)
+    expect Speaker.hush.calls[hushed..].map(call => call.args.ink) == [ink]
+
+    // Each scribble taps every 200 ms.
+    expect listen(200ms).map(it => it.0.ink) == left
+  }
+}
+
+test "undoing a friend's jig cuts off its red scribble, though your own is red too" {
+  jig = a_friends_jig()
+  tab = open_tab("/")
+  tab.click("Borrow Stomp")
+  tab.visit("/#{jig}")
+  tab.click("Dance")
+  hushed = Speaker.hush.calls.size
+  tab.click("Undo")
+  expect Speaker.hush.calls[hushed..].map(call => call.args.ink) == [:red]
+  expect tab.texts(css(".count")) == ["4 taps"]
 }
 
 test "the eraser takes the scribble that it's on, and misses bare wood" {
