@@ -4,10 +4,10 @@ Shade or zigzag on the plank, and every turn of your pen makes a wooden tap. Whe
 
 It's written in Stet, whose pages are experimental. It has only been tried in Chromium.
 
-    stet run --watch    # serves it at http://127.0.0.1:8080 (needs Node 22.15 or later)
-    stet test           # runs the tests
-    stet prove          # proves the claims
-    stet release        # writes the site to site/dist
+    stet run --watch       # serves it at http://127.0.0.1:8080 (needs Node 22.15 or later)
+    stet test --scripts    # runs the tests, and listens to the real speaker (needs Chromium)
+    stet prove             # proves the claims
+    stet release --scripts # writes the site to site/dist
 
 ## Using it
 
@@ -45,28 +45,65 @@ The brief left some things open, and these are the choices that were made.
 
 ## What's proved, and what's only tested
 
-Proved, for every input on which the code returns:
+The proofs cover every input on which the code returns. Finding the pulse is also proved to return, for any mark that has a tap. Elsewhere, an index or a sum that isn't proved safe is checked at run time. None of the four rules relies on a check at run time.
 
-- A scribble sounds each of its kept taps, in the order they were drawn, and nothing else. It only sounds on a whole subdivision of the bar (scribble.stet, bar.stet).
-- Given where the taps lie in the pulse, each kept one is on its nearest subdivision, and the other meter wouldn't move them less in all. A tap is only left out if an earlier one has already reached its subdivision (rhythm.stet).
-- Two figures that aren't taken for triangles, and whose taps come at the same times, get the same pulse, with each tap at the same place in it (pulse.stet). Which figures are taken for triangles is only tested.
+### Rule 1: on a subdivision, in the order drawn
+
+Proved:
+
+- A mark's taps are in the order that they were drawn. Each is timed by its own turn, and is a heel stamp exactly when its own stroke is long (mark.stet).
+- The pulse keeps the taps in that order (pulse.stet).
+- Of the taps that are nearest to one subdivision, the first is kept and no other. A tap that comes a pulse or more after the one before is always kept, however long the scribble (scribble.stet).
+- Each time round its phrase, a scribble sounds each kept tap in order, with that tap's own footfall and place, and nothing else. It only sounds on a whole subdivision, and its phrase is the fewest bars that hold it (scribble.stet, bar.stet).
+- The plank sounds each scribble's hit once. The conductor cues the ticks in order, without skipping or repeating one, and the speaker is handed just those cues, with their times (plank.stet, conductor.stet, player.stet).
+- A knock's start on the audio clock is within 40 ms of when it's due, or 10 ms more than the device's buffer if that's longer. While the two clocks keep together, all knocks that are cued in time are moved by the same amount, so the beat is exact. This is for clocks that have run for under a year (audio_clock.stet).
+
+Only tested: which turns of the pen count as reversals, the time that the conductor gives each tick, that it's asked at every frame, and that the speaker plays the right sound at the time that was worked out.
+
+If the two clocks drift further apart than that, the speaker catches up in one jump, so one gap in the beat is too long or too short. Two taps that are closer together than the jump could then change places.
+
+### Rule 2: the meter that moves the taps least
+
+Proved:
+
+- A scribble's rhythm is made from the pulse of its own mark, with a position for every tap, whether it was drawn, borrowed or opened from a link (scribble.stet).
+- Each kept tap is on its nearest subdivision. The other meter wouldn't move the taps less in all, and a tie goes to twos (rhythm.stet).
+
+Only tested: that the pulse is the one that a listener would hear.
+
+### Rule 3: erasing silences exactly its own taps
+
+Proved:
+
 - After an erase, each tick of the dance has just the taps that it had before, less those of the erased scribble (plank.stet).
+- When the page shows another plank, after an erase, an undo, a link or another tab's change, the speaker is told to hush exactly the scribbles that have gone. If the plank is left bare, or the dance is stopped, it's told to hush every ink (studio.stet, player.stet).
+- Only the dance and the pen can ask the speaker to play (app.stet).
 
-Only tested:
+Only tested: which scribble the eraser or a card's cross picks, that the erased plank is the one that's then shown, and that a hush really cuts off the taps that were on their way. The room's echo of a tap that has already sounded isn't cut off, and dies away within half a second.
 
-- Finding the reversals, telling heels from toes, and finding the pulse.
-- Telling a triangle from other figures, and that even strokes fall in twos. figures.tests draws whole families of shapes with an unsteady hand.
-- Turning ticks into times for the speaker, and cutting off an erased scribble's taps that were already on their way. These tests listen through a fake speaker. The real one is only tested for running without a fault, and nobody has yet judged the sound by ear.
-- The redrawing, the doll, the cards, the gestures, undo, saving and links.
+### Rule 4: only a triangle is heard by its shape
+
+Proved:
+
+- Two figures that aren't taken for triangles, and whose taps come at the same times, get the same pulse, meter and steps. A new scribble's tempo and pace depend on nothing about it but its pulse (pulse.stet, scribble.stet, plank.stet).
+- A figure is only taken for a triangle if it has five taps, and in more than half of its rounds the fourth stroke repeats the first (triangle.stet).
+
+Only tested: the limits on turning and bowing, that real triangles are taken for triangles, which tempo and pace a pulse gets, and that even strokes fall in twos. figures.tests draws whole families of shapes with an unsteady hand, and rhythm.tests tries every even zigzag with strokes of 33 ms or more.
+
+### The real speaker, and the rest
+
+No proof reaches the calls to Web Audio in speaker.stet, and the page tests listen through a fake speaker. So test/speaker.mjs plays the built page through Chromium's Web Audio, and picks the knocks out of the samples. It checks their times, footfalls, sides and pitch, through erasing, undoing and stopping. It only runs with `--scripts`, and is skipped if it can't find Chromium. Its audio device is simulated, including one that sleeps and one with a long buffer. Nobody has yet judged the sound by ear.
+
+The redrawing, the doll, the cards, the gestures, undo, saving and links are only tested. The proofs about studio.stet, player.stet and app.stet rely on Stet's model of a page, which is experimental.
 
 ## The code
 
-It's all in site/src, with each file's tests beside it.
+It's all in site/src, with each file's tests beside it. The test of the real speaker is in test/.
 
 | Part | Files |
 |-|-|
 | From a pen to a rhythm | mark, triangle, pulse, rhythm, bar, scribble, plank |
-| Other plain logic | conductor, retrace, doll, leg, wood, sample, packing |
+| Other plain logic | conductor, audio_clock, retrace, doll, leg, wood, sample, packing |
 | State | studio, player, pen, eraser, speaker |
 | Views | app, toolbar, and those that end in `_view` |
 

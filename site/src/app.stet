@@ -14,6 +14,7 @@ import ./toolbar { Toolbar }
 
 with Speaker = WebSpeaker {}
 
+// Only the dance and the pen make a sound, and only an erase or a stop cuts one off.
 claim never uses Speaker.play except [player.keep_time, player.strike_now]
 claim never uses Speaker.hush except [player.silence, player.stop]
 
