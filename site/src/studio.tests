@@ -166,6 +166,28 @@ test "a link opens a friend's jig, and looking at it doesn't lose your own" {
   expect opened.texts(css(".count")) == ["4 taps"]
 }
 
+test "stepping back to a friend's jig with Redo doesn't save it over your own" {
+  jig = a_friends_jig()
+  tab = open_tab("/")
+  tab.click("Borrow Stomp")
+  tab.visit("/#{jig}")
+  tab.click("Undo")
+  tab.click("Redo")
+  expect tab.texts(css(".count")) == ["9 taps"]
+  expect open_tab("/").texts(css(".count")) == ["4 taps"]
+}
+
+test "going back from a friend's link, and drawing, adds to your own jig" {
+  jig = a_friends_jig()
+  tab = open_tab("/")
+  tab.click("Borrow Stomp")
+  tab.visit("/#{jig}")
+  tab.back()
+  tab.click("Borrow Skip")
+  tab.reload()
+  expect tab.texts(css(".count")) == ["4 taps", "16 taps"]
+}
+
 test "a friend's jig becomes your own once you add to it" {
   tab = open_tab("/#{a_friends_jig()}")
   tab.click("Borrow Stomp")
