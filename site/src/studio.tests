@@ -1,3 +1,4 @@
+import random
 import test_tabs { css, open_tab, wait }
 import ./helpers {
   QuietSpeaker, beat_of, heard_since, inks_on_plank, listen, scribble_threes, scribble_twos,
@@ -5,6 +6,7 @@ import ./helpers {
 }
 import ./mark { tapped_at }
 import ./packing { old_square_link }
+import ./sample { Sample }
 import ./speaker { Speaker }
 
 with test_tabs, Speaker = QuietSpeaker {}
@@ -186,6 +188,43 @@ test "going back from a friend's link, and drawing, adds to your own jig" {
   tab.click("Borrow Skip")
   tab.reload()
   expect tab.texts(css(".count")) == ["4 taps", "16 taps"]
+}
+
+fn jig_of(sample: Sample) -> Text {
+  var jig = Plank()
+  _ = jig.add(sample.mark()) catch _ { panic("a sample has taps") }
+  packing.pack(jig)
+}
+
+// The ways to move between jigs without changing any.
+type Move = open_link | undo | redo | back | reload
+
+test "however you wander among links, your own jig stays saved, and the address says what shows" {
+  var rng = random.new(each(0..20)), pages_behind = 0
+  own = "\"{jig_of(:stomp)}\""
+  tab = open_tab("/")
+  tab.store(:local, "plank", own)
+  for _ in 0..16 {
+    match Move.all[rng.below(Move.all.size)] {
+      :open_link => {
+        link = "/#{jig_of(Sample.all[rng.below(Sample.all.size)])}"
+        if link != tab.address() { pages_behind += 1 }
+        tab.visit(link)
+      }
+      :undo => tab.press("ctrl+z")
+      :redo => tab.press("ctrl+shift+z")
+      :back => {
+        if pages_behind == 0 { continue }
+        pages_behind -= 1
+        tab.back()
+      }
+      :reload => tab.reload()
+    }
+
+    expect tab.stored(:local, "plank") == own
+    tab.click("Share")
+    expect tab.copied()?.cut('#').1 == (tab.address().cut('#').1 else jig_of(:stomp))
+  }
 }
 
 test "a friend's jig becomes your own once you add to it" {
