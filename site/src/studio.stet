@@ -13,7 +13,16 @@ import ./scribble { Ink }
 import ./speaker { Speaker }
 
 pub var plank = Plank()
-pub var history = History<Plank>.new(max_steps: 60)
+
+// Your own jig, while the plank shows one from a link that you haven't changed.
+var set_aside: Plank? = none
+
+// Undo and Redo bring back both, so a friend's jig is still theirs when you come back to it.
+pub data Step { plank: Plank, set_aside: Plank? = none }
+
+pub var history = History<Step>.new(max_steps: 60)
+
+fn this_step() -> Step { Step { plank: @plank, set_aside: @set_aside } }
 
 // A slide of the tempo is a single step to undo, however many values it passes through.
 var is_sliding_tempo = false
@@ -25,6 +34,7 @@ task open { load() }
 // The history is forgotten, or Undo could throw away what was drawn in another tab.
 fn load() {
   @history.clear()
+  @set_aside = none
   show(packing.unpack(@saved.value) else Plank())
 }
 
@@ -32,23 +42,38 @@ fn load() {
 task open_link {
   restart on router.fragment()
 
-  if router.fragment().is_empty() { return }
+  if router.fragment().is_empty() {
+    if @set_aside is some(own) { turn_to(Step { plank: own }) }
+    return
+  }
+
   shared = packing.unpack(router.fragment())
     else return toasts.show("That link is damaged, so its jig couldn't be opened.", kind: :error)
 
   if shared == @plank { return }
-  way_back = if @plank.scribbles.is_empty() { "" } else { " Undo brings back your own." }
+  own = @set_aside else @plank
+  way_back = if own.scribbles.is_empty() { "" } else { " Undo brings back your own." }
   toasts.show("Someone has sent you a jig. Press Dance to hear it.{way_back}", duration: 10s)
+  turn_to(Step { plank: shared, set_aside: own })
+}
+
+// Follows the address to another jig, and saves nothing.
+fn turn_to(take step: Step) {
   player.stop()
-  @history.record(@plank)
-  show(shared)
+  @history.record(this_step())
+  @set_aside = step.set_aside
+  show(step.plank)
 }
 
 fn save() {
-  @saved.set(packing.pack(@plank))
+  @saved.set(packing.pack(@set_aside else @plank))
 
-  // Otherwise a reload would bring back the link's jig.
-  if not router.fragment().is_empty() { router.replace("/") }
+  // The address has to agree, or a reload would show another jig.
+  if @set_aside is not none {
+    router.replace("/#{packing.pack(@plank)}")
+  } else if not router.fragment().is_empty() {
+    router.replace("/")
+  }
 }
 
 pub fn add(take mark: Mark) {
@@ -72,30 +97,32 @@ pub fn erase(ink: Ink) {
 pub fn clear() { change_to(Plank()) }
 
 pub fn set_tempo(tempo: Tempo) {
-  if not @is_sliding_tempo { @history.record(@plank) }
+  if not @is_sliding_tempo { @history.record(this_step()) }
   @is_sliding_tempo = true
   @plank.tempo = tempo
+  @set_aside = none
   save()
 }
 
 pub fn undo() {
-  var earlier = @plank
+  var earlier = this_step()
   if @history.undo(edit earlier) { keep(earlier) }
 }
 
 pub fn redo() {
-  var later = @plank
+  var later = this_step()
   if @history.redo(edit later) { keep(later) }
 }
 
 fn change_to(take next: Plank) {
   if next == @plank { return }
-  @history.record(@plank)
-  keep(next)
+  @history.record(this_step())
+  keep(Step { plank: next })
 }
 
-fn keep(take next: Plank) {
-  show(next)
+fn keep(take step: Step) {
+  @set_aside = step.set_aside
+  show(step.plank)
   save()
 }
 

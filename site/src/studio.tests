@@ -234,6 +234,17 @@ test "a friend's jig becomes your own once you add to it" {
   expect tab.texts(css(".count")) == ["9 taps", "4 taps"] and tab.address() == "/"
 }
 
+test "undoing a change to a friend's jig saves your own again" {
+  tab = open_tab("/")
+  tab.click("Borrow Stomp")
+  tab.visit("/#{jig_of(:triangles)}")
+  tab.type("Tempo", "90")
+  expect open_tab("/").texts(css(".count")) == ["9 taps"]
+  tab.click("Undo")
+  expect tab.texts(css(".count")) == ["9 taps"]
+  expect open_tab("/").texts(css(".count")) == ["4 taps"]
+}
+
 test "a square in an old link or an old saved plank is in twos, at the tempo that it had" {
   linked = open_tab("/#{old_square_link}")
   returning = open_tab("/", browser: "returning")
