@@ -263,3 +263,14 @@ test "a damaged link says so, and damaged storage gives a bare plank" {
   tab.reload()
   expect tab.is_visible("Scribble to and fro")
 }
+
+test "a jig that a later version of the page saved isn't silently written over" {
+  // The first two characters hold the version, which is 3 here.
+  later = "\"gv{jig_of(:stomp)[2..]}\""
+  tab = open_tab("/")
+  tab.store(:local, "plank", later)
+  tab.reload()
+  expect tab.is_visible("Your saved jig couldn't be opened.")
+  tab.click("Borrow Skip")
+  expect tab.stored(:local, "plank.unread") == later
+}
