@@ -1,3 +1,4 @@
+import json
 import random
 import test_tabs { css, open_tab, wait }
 import ./helpers {
@@ -273,4 +274,16 @@ test "a jig that a later version of the page saved isn't silently written over" 
   expect tab.is_visible("Your saved jig couldn't be opened.")
   tab.click("Borrow Skip")
   expect tab.stored(:local, "plank.unread") == later
+}
+
+test "whatever is saved either opens, or is reported and kept" (at: u16, damage: Text) {
+  whole = jig_of(:stomp)
+  text = whole[..Int(at) % whole.size] + damage
+  tab = open_tab("/")
+  tab.store(:local, "plank", json.encode(text))
+  if each(true, false) { tab.reload() }
+  is_damaged = packing.unpack(text) is none
+  expect tab.is_visible("Your saved jig couldn't be opened.") == is_damaged
+  tab.click("Borrow Skip")
+  expect (tab.stored(:local, "plank.unread") == json.encode(text)) == is_damaged
 }
