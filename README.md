@@ -15,7 +15,7 @@ It's written in Stet, whose pages are experimental. It has only been tried in Ch
 - **Even strokes fall in twos.** That goes for boxes, stars and circles too. Slow out and quick back falls in threes, and so do triangles. The four samples show how, and pressing one borrows it.
 - **Each scribble has a card,** with its meter, its bar and how far its taps were moved on average. A filled dot is a heel and a hollow one is a toe. The thread above it starts where the tap was drawn.
 - **To erase a scribble,** press the cross on its card, or pick up the eraser and press the scribble.
-- **The plank is saved in the browser,** and Share copies a link that holds the whole jig. A jig that you open from a link only replaces your saved one once you change it, and undoing that change saves your own again. Undo or the browser's Back returns to your own.
+- **The plank is saved in the browser,** and Share copies a link that holds the whole jig. A jig that you open from a link only replaces your saved one once you change it, and undoing that change saves your own again. Undo or the browser's Back returns to your own. If what's saved can't be read, the page says so, and keeps a copy in the browser's storage, as `plank.unread`.
 - **Keys:** P dances or stops, E picks up the eraser, Ctrl+Z and Ctrl+Shift+Z undo and redo, and Escape abandons a scribble.
 
 ## The rules

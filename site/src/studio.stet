@@ -1,4 +1,5 @@
 // The plank that's being worked on, and every change that can be made to it.
+import json
 import router
 import storage
 import extra/undo { History }
@@ -27,7 +28,19 @@ fn this_step() -> Step { Step { plank: @plank, set_aside: @set_aside } }
 // A slide of the tempo is a single step to undo, however many values it passes through.
 var is_sliding_tempo = false
 
-live saved = storage.slot("plank", "", on.outside_change: load())
+live saved = storage.slot("plank", "", from_text: readable, on.outside_change: load())
+
+// If this refuses what's saved, the slot copies it to "plank.unread" before saving over it.
+fn readable(text: Str) -> Text? {
+  packed = try json.try_decode<Text>(text)
+  if packing.unpack(packed) is none { none } else { packed }
+}
+
+task report_unreadable {
+  run while @saved.is_unreadable
+
+  toasts.show("Your saved jig couldn't be opened.", kind: :error)
+}
 
 task open { load() }
 

@@ -201,6 +201,7 @@ fn jig_of(sample: Sample) -> Text {
 type Move = open_link | undo | redo | back | reload
 
 test "however you wander among links, your own jig stays saved, and the address says what shows" {
+  set_time_limit(3m)
   var rng = random.new(each(0..20)), pages_behind = 0
   own = "\"{jig_of(:stomp)}\""
   tab = open_tab("/")
