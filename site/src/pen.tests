@@ -38,6 +38,14 @@ test "Escape abandons a scribble" {
   expect inks_on_plank(tab) == [] and tab.count(css(".wet")) == 0
 }
 
+test "picking up the eraser in mid-stroke keeps what has been drawn" {
+  tab = open_tab("/")
+  start_scribble(tab, 100, 100, [(200, 0, 250), (-200, 0, 250), (200, 0, 250)])
+  tab.press("e")
+  tab.pointer_up()
+  expect tab.texts(css(".count")) == ["2 taps"] and tab.count(css("#plank.erasing")) == 1
+}
+
 test "a touch that's interrupted leaves nothing, and the pen still works" {
   tab = open_tab("/")
   tab.finger_down(the_plank(), 100.0, 100.0)
