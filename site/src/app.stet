@@ -18,6 +18,9 @@ with Speaker = WebSpeaker {}
 claim never uses Speaker.play except [player.keep_time, player.strike_now]
 claim never uses Speaker.hush except [player.silence, player.stop]
 
+// A scribble that's being drawn is only abandoned by Escape, or if the browser takes the pointer.
+claim never uses pen.abandon except [cancel, pen.interrupt]
+
 type Shortcut = play | erase | undo | redo | cancel
 
 const commands: List<Command<Shortcut>> = [
@@ -34,11 +37,13 @@ fn run(shortcut: Shortcut) {
     :erase => eraser.toggle()
     :undo => studio.undo()
     :redo => studio.redo()
-    :cancel => {
-      pen.abandon()
-      eraser.put_down()
-    }
+    :cancel => cancel()
   }
+}
+
+fn cancel() {
+  pen.abandon()
+  eraser.put_down()
 }
 
 view Page() {
