@@ -9,7 +9,7 @@ pub var is_held = false
 pub var target: Ink? = none
 
 pub fn pick_up() {
-  pen.abandon()
+  pen.finish()
   @is_held = not studio.plank.scribbles.is_empty()
 }
 

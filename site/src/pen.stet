@@ -69,7 +69,8 @@ pub fn interrupt(event: PointerEvent) {
 
 pub fn abandon() { @current = none }
 
-fn finish() {
+// Puts the mark that's being drawn, if there is one, on the plank.
+pub fn finish() {
   gesture = @current.take() else return
   studio.add(gesture.mark)
 }
