@@ -116,3 +116,14 @@ test "a second scribble is heard in its own ink while it's being drawn" {
   start_scribble(tab, 100, 300, [(200, 0, 250), (-60, 10, 250), (60, 10, 250)])
   expect heard_since(before).map(it => (it.0.ink, it.0.place.x)) == [(:blue, 300), (:blue, 240)]
 }
+
+test "the pen gives up its ink to a scribble that Redo brings back in mid-stroke" {
+  tab = open_tab("/")
+  tab.click("Borrow Skip")
+  tab.click("Undo")
+  start_scribble(tab, 100, 100, [(200, 0, 250)])
+  tab.press("ctrl+shift+z")
+  before = Speaker.play.calls.size
+  tab.point_at(the_plank(), 100.0, 100.0)
+  expect inks_on_plank(tab) == ["red"] and heard_since(before).map(it => it.0.ink) == [:blue]
+}
