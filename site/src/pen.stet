@@ -2,11 +2,11 @@
 import widgets/toasts
 import ./mark { Mark, Point, longest_mark_ms, plank_width }
 import ./player
-import ./scribble { Ink }
+import ./scribble
 import ./speaker { Speaker }
 import ./studio
 
-data Gesture { pointer: Int, ink: Ink, started_ms: F64, mark: Mark }
+data Gesture { pointer: Int, started_ms: F64, mark: Mark }
 
 var current: Gesture? = none
 
@@ -27,11 +27,10 @@ pub fn press(event: PointerEvent) {
     finish()
   }
 
-  ink = studio.plank.free_ink() else return studio.explain(:full)
+  if studio.plank.free_ink() is none { return studio.explain(:full) }
   Speaker.wake()
   @current = Gesture {
     pointer: event.id,
-    ink,
     started_ms: event.time_stamp,
     mark: Mark(point_of(event)),
   }
@@ -50,8 +49,10 @@ pub fn move(event: PointerEvent) {
 
   point = point_of(event, elapsed_ms: event.time_stamp - gesture.started_ms)
   if gesture.mark.extend(point) is not none {
+    // Redo or another tab may have changed the plank since the pen went down, or even filled it.
+    ink = studio.plank.free_ink() else return
     player.strike_now(
-      scribble.hit_of(gesture.mark, gesture.mark.taps.size - 1, gesture.ink),
+      scribble.hit_of(gesture.mark, gesture.mark.taps.size - 1, ink),
       event.time_stamp,
     )
   }
