@@ -63,3 +63,17 @@ test "the playhead is halfway along the bar after two beats" {
   // The dance starts a frame or two after the press, and a tick is 7 units wide.
   expect 23.0 * 7.0 < x <= 24.0 * 7.0
 }
+
+test "a card's cross shows which scribble it would erase, to a keyboard as to a mouse" {
+  tab = open_tab("/")
+  for title in ["Stomp", "Skip"] { tab.click("Borrow {title}") }
+  has_mouse = each(true, false)
+  for ink in ["red", "blue"] {
+    cross = "Erase the {ink} scribble"
+    if has_mouse { tab.hover(cross) } else { tab.focus(cross) }
+    expect tab.count(css(".halo")) == 1 and tab.count(css("[data-ink={ink}] .halo")) == 1
+  }
+
+  if has_mouse { tab.hover("Share") } else { tab.focus("Share") }
+  expect tab.count(css(".halo")) == 0
+}
