@@ -36,6 +36,8 @@ view Card(scribble: Scribble) {
         on.click={studio.erase(scribble.ink)}
         on.pointerenter={eraser.aim_at(scribble.ink)}
         on.pointerleave={eraser.aim_at(none)}
+        on.focus={eraser.aim_at(scribble.ink)}
+        on.blur={eraser.aim_at(none)}
       >
         <Icon name={icons.x}/>
       </button>
