@@ -57,11 +57,9 @@ test "the playhead is halfway along the bar after two beats" {
   tab.click("Borrow Stomp")
   tab.type("Tempo", "60")
   wait(2300ms)
-  line = tab.attribute(css(".playhead"), "d") else ""
-  x = line[1..].cut(' ').0.to_float() else panic("the line begins with its place")
 
   // The dance starts a frame or two after the press, and a tick is 7 units wide.
-  expect 23.0 * 7.0 < x <= 24.0 * 7.0
+  expect 23.0 * 7.0 < playhead_place(tab) <= 24.0 * 7.0
 }
 
 test "a card's cross shows which scribble it would erase, to a keyboard as to a mouse" {
@@ -76,4 +74,20 @@ test "a card's cross shows which scribble it would erase, to a keyboard as to a 
 
   if has_mouse { tab.hover("Share") } else { tab.focus("Share") }
   expect tab.count(css(".halo")) == 0
+}
+
+test "the playhead doesn't jump back when the tempo is raised" {
+  tab = open_tab("/")
+  tab.click("Borrow Stomp")
+  tab.type("Tempo", "60")
+  wait(2300ms)
+  before = playhead_place(tab)
+  tab.type("Tempo", "200")
+  wait(20ms)
+  expect before < playhead_place(tab) < before + 7.0
+}
+
+fn playhead_place(tab: BrowserTab) -> F64 {
+  line = tab.attribute(css(".playhead"), "d") else ""
+  line[1..].cut(' ').0.to_float() else panic("the line begins with its place")
 }
