@@ -69,3 +69,18 @@ test "the playhead is on a tick when that tick is due" {
   expect conductor.playhead(50.0, 120).to_fixed(2) == "-6.00"
   expect conductor.playhead(425.0, 120).to_fixed(2) == "3.00"
 }
+
+test "however the tempo changes, the playhead passes each tap in the frame when it sounds" (
+  tempos: List<Tempo>,
+) {
+  var plank = even_plank(), conductor = Conductor(0.0), sounded = 0
+  for frame in 0..240 {
+    now = F64(frame) * 16.6667
+    if tempos.get(frame / 5) is some(tempo) { plank.tempo = tempo }
+    _ = conductor.look_ahead(now, plank)
+    sounded += conductor.take_due(now).size
+    playhead = conductor.playhead(now, plank.tempo)
+    expect List.filled_by(30, i => F64(i / 5 * 48 + i % 5 * 6)).count(it => it <= playhead)
+      == sounded
+  }
+}
