@@ -11,12 +11,17 @@ pub const count_in_ms = 300.0
 
 pub data Cue { hit: Hit, due_ms: F64 }
 
+// A tick lasts for as long as the tempo said when it was cued.
+data Span { tick: Size, from_ms: F64, length_ms: F64 }
+
 pub type Conductor {
   // The first tick that hasn't been cued, and when it's due.
   next_tick: Size = 0,
   next_tick_ms: F64,
   // What has been cued but isn't due yet, with the soonest first.
   pub readonly waiting: List<Cue> = [],
+  // The ticks that have been cued and weren't over at the last look ahead, in order.
+  spans: List<Span> = [],
 }
 
 pub fn Conductor.new(now_ms: F64) -> Conductor { Conductor { next_tick_ms: now_ms + count_in_ms } }
@@ -43,10 +48,12 @@ pub fn Conductor.look_ahead(edit self, now_ms: F64, plank: Plank) -> List<Cue> {
   var cues = List<Cue>()
   while @next_tick_ms < now_ms + look_ahead_ms {
     for hit in plank.hits_at(@next_tick) { cues.push(Cue { hit, due_ms: @next_tick_ms }) }
+    @spans.push(Span { tick: @next_tick, from_ms: @next_tick_ms, length_ms: tick_ms(plank.tempo) })
     @next_tick += 1
     @next_tick_ms += tick_ms(plank.tempo)
   }
 
+  @spans.retain(span => now_ms < span.from_ms + span.length_ms)
   @waiting.extend(cues)
   cues
 }
@@ -69,7 +76,9 @@ pub fn Conductor.withdraw(edit self, ink: Ink) {
   @waiting.retain(cue => cue.hit.ink != ink)
 }
 
-// How far the dance has got, in ticks. It's negative during the count-in.
+// How far the dance has got, in ticks, just after looking ahead. It's negative during the count-in.
 pub fn Conductor.playhead(self, now_ms: F64, tempo: Tempo) -> F64 {
-  F64(@next_tick) - (@next_tick_ms - now_ms) / tick_ms(tempo)
+  span = @spans.first()
+    else Span { tick: @next_tick, from_ms: @next_tick_ms, length_ms: tick_ms(tempo) }
+  F64(span.tick) + (now_ms - span.from_ms) / span.length_ms
 }
