@@ -17,13 +17,16 @@ const recorder = readFileSync(new URL("support/recorder.js", import.meta.url), "
 const site = await openSite(chromium, process.env.SITE)
 after(() => site.close())
 
+const [version, quickPace, steadyPace] = [2, 0, 1]
+
 // A link to these scribbles at 100 beats a minute, so a beat lasts 600 ms and a bar 2400. Each is a
 // list of corners, as [x, y, ms]. packing.stet describes the format.
-function linkTo(...scribbles) {
-  const [version, tempo, steadyPace] = [2, 100, 1]
+function linkTo(...scribbles) { return linkAt(100, steadyPace, scribbles) }
+
+function linkAt(tempo, pace, scribbles) {
   const numbers = [version, tempo]
   scribbles.map(pointsThrough).forEach((points, ink) => {
-    numbers.push(ink, steadyPace, points.length)
+    numbers.push(ink, pace, points.length)
     points.forEach((point, i) => {
       numbers.push(...point.map((it, axis) => it - (points[i - 1]?.[axis] ?? 0)))
     })
@@ -62,10 +65,10 @@ async function listenWithBuffer(samples, link, ...steps) {
 
 // Each knock as its ms since the first, its footfall and its side. Two at once are in the middle.
 function describe(knocks) {
-  return knocks.map(({ ms, hertz, side }) => {
-    return `${Math.round(ms - knocks[0].ms)} ${hertz < 450 ? "heel" : "toe"} ${side}`
-  })
+  return knocks.map(it => `${Math.round(it.ms - knocks[0].ms)} ${footfallOf(it)} ${it.side}`)
 }
+
+function footfallOf(knock) { return knock.hertz < 450 ? "heel" : "toe" }
 
 function barOfBoth(start) {
   return [
@@ -130,6 +133,16 @@ test("after the audio device has slept, it skips what it missed and is back in t
   assert.deepEqual(describe(knocks.slice(0, 6)), barOfBoth(0))
   assert.deepEqual(describe(knocks.slice(6)), barOfBoth(0))
   assert.ok(Math.abs(knocks[6].ms - knocks[0].ms - 2400) < 40, `It came at ${knocks[6].ms} ms.`)
+})
+
+test("a tap doesn't overtake the one before it when the audio device gets stuck", async () => {
+  // A toe and then a heel, 75 ms apart, in a bar of 1200 ms.
+  const pair = [[0, 480, 0], [80, 480, 300], [0, 20, 600], [80, 20, 900]]
+
+  // It's stuck while the second bar's pair is being cued, so that one's second tap is missed.
+  const steps = [{ waitMs: 1264 }, { stallMs: 176 }, { waitMs: 1700 }]
+  const knocks = await listenWithBuffer(4096, linkAt(200, quickPace, [pair]), ...steps)
+  assert.deepEqual(knocks.map(footfallOf), ["toe", "heel", "toe", "toe", "heel"])
 })
 
 test("the beat is as even on a device whose audio clock jumps 85 ms at a time", async () => {

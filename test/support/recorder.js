@@ -46,8 +46,9 @@
     return btoa(Array.from(new Uint8Array(samples.buffer), it => String.fromCharCode(it)).join(""))
   }
 
-  // A step is { click: label }, { waitMs } or { sleepMs }, which is a wait during which the audio
-  // device is asleep. Its clock advances a buffer at a time. Gives each channel, in base64.
+  // A step is { click: label }, { waitMs }, { sleepMs } or { stallMs }. The last two are waits during
+  // which the audio device is asleep, or stuck while it says that it's running. Its clock advances a
+  // buffer at a time. Gives each channel, in base64.
   window.record = async (steps, bufferSamples) => {
     const bufferSeconds = bufferSamples / sampleRate
     const framesIn = ms => Math.round((ms ?? 0) / frameMs)
@@ -74,10 +75,11 @@
       await reached
     }
 
-    for (const { click, waitMs, sleepMs } of steps) {
+    for (const { click, waitMs, sleepMs, stallMs } of steps) {
       if (click) (await findButton(click)).click()
       await settle()
       for (let i = 0; i < framesIn(waitMs); i++) await renderFrame().then(runFrame)
+      for (let i = 0; i < framesIn(stallMs); i++) await runFrame()
       if (sleepMs) {
         state = "suspended"
         for (let i = 0; i < framesIn(sleepMs); i++) await runFrame()
