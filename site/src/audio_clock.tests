@@ -33,3 +33,17 @@ test "an overdue knock starts at once" {
   var clock = AudioClock()
   expect clock.start_time(4000.0, 5000.0, 2.0, 0.01) == 2.0
 }
+
+test "however the audio clock sticks and lurches, a scribble's knocks come one after another" (
+  buffer_ms: BufferMs,
+  moves: List<(u8, u8)>,
+) {
+  var clock = AudioClock(), now_ms = 5000.0, audio_now = 0.0, last = 0.0
+  for (page_ms, audio_ms) in moves {
+    now_ms += 50.0 + F64(page_ms)
+    audio_now += F64(audio_ms) / 1000.0
+    start = clock.start_time(now_ms + 190.0, now_ms, audio_now, F64(buffer_ms) / 1000.0)
+    expect start >= last + 0.01
+    last = start
+  }
+}
