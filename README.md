@@ -57,10 +57,11 @@ Proved:
 - Each time round its phrase, a scribble sounds each kept tap in order, with that tap's own footfall and place, and nothing else. It only sounds on a whole subdivision, and its phrase is the fewest bars that hold it (scribble.stet, bar.stet).
 - The plank sounds each scribble's hit once. The conductor cues the ticks in order, without skipping or repeating one, and the speaker is handed just those cues, with their times (plank.stet, conductor.stet, player.stet).
 - A knock's start on the audio clock is within 40 ms of when it's due, or 10 ms more than the device's buffer if that's longer. While the two clocks keep together, all knocks that are cued in time are moved by the same amount, so the beat is exact. This is for clocks that have run for under a year (audio_clock.stet).
+- However the clocks behave, a knock starts at least 5 ms after the last one in its ink, and is only skipped if it wouldn't (audio_clock.stet).
 
 Only tested: which turns of the pen count as reversals, the time that the conductor gives each tick, that it's asked at every frame, and that the speaker plays the right sound at the time that was worked out.
 
-If the two clocks drift further apart than that, the speaker catches up in one jump, so one gap in the beat is too long or too short. Two taps that are closer together than the jump could then change places.
+If the two clocks drift further apart than that, the speaker catches up in one jump, so one gap in the beat is too long or too short. A tap that would then overtake its scribble's last one is skipped. Two different scribbles' taps can still change places.
 
 ### Rule 2: the meter that moves the taps least
 

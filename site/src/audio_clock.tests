@@ -10,7 +10,8 @@ test "an audio clock that advances in jumps doesn't make the beat uneven" (
   for ms in 0..20_000 by 50 {
     now_ms = start_ms + F64(ms)
     audio_now = F64(ms - ms % buffer_ms) / 1000.0
-    starts.push(clock.start_time(now_ms + 190.0, now_ms, audio_now, F64(buffer_ms) / 1000.0))
+    start = clock.schedule(:red, now_ms + 190.0, now_ms, audio_now, F64(buffer_ms) / 1000.0)
+    starts.push(start else panic("a steady clock skips nothing"))
   }
 
   for i, start in starts { expect (start - 0.19 - 0.05 * F64(i)).abs() < 0.000001 }
@@ -23,7 +24,8 @@ test "the quickest taps stay in order for ten minutes, while one clock gains on 
   // No two steps of one scribble are closer than 50 ms.
   for ms in 0..600_000 by 50 {
     audio_now = F64(ms) * speed / 1000.0
-    start = clock.start_time(F64(ms) + 5190.0, F64(ms) + 5000.0, audio_now, 0.01)
+    start = clock.schedule(:red, F64(ms) + 5190.0, F64(ms) + 5000.0, audio_now, 0.01)
+      else panic("a slow drift skips nothing")
     expect start > last and 0.149 < start - audio_now < 0.231
     last = start
   }
@@ -42,8 +44,9 @@ test "however the audio clock sticks and lurches, a scribble's knocks come one a
   for (page_ms, audio_ms) in moves {
     now_ms += 50.0 + F64(page_ms)
     audio_now += F64(audio_ms) / 1000.0
-    start = clock.start_time(now_ms + 190.0, now_ms, audio_now, F64(buffer_ms) / 1000.0)
-    expect start >= last + 0.01
+    start =
+      clock.schedule(:red, now_ms + 190.0, now_ms, audio_now, F64(buffer_ms) / 1000.0) else continue
+    expect start >= last + 0.005
     last = start
   }
 }

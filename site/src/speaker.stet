@@ -85,6 +85,9 @@ fn play_knock(hit: Hit, due_ms: F64) {
   // Knocks that were sent to a sleeping context would all come at once when it woke.
   if context.state != :running { return }
 
+  now_ms = window.performance.now()
+  start = @clock.schedule(hit.ink, due_ms, now_ms, context.current_time, context.base_latency) else return
+
   if not @channels.has(hit.ink) {
     channel = GainNode(context)
     channel.connect(mix)
@@ -96,10 +99,10 @@ fn play_knock(hit: Hit, due_ms: F64) {
   panner = StereoPannerNode(context, pan: wood.pan_at(hit.place))
   knock.connect(panner)
   panner.connect(@channels[hit.ink])
-  now_ms = window.performance.now()
-  knock.start(@clock.start_time(due_ms, now_ms, context.current_time, context.base_latency))
+  knock.start(start)
 }
 
 fn cut_channel(ink: Ink) {
   if @channels.swap_remove(ink) is some(channel) { channel.disconnect() }
+  @clock.forget(ink)
 }
