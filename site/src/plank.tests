@@ -140,6 +140,11 @@ test "an oblong whose long sides take twice as long keeps its skip" {
   expect dance_of(drawn(corners)) == Dance { meter: :threes, tempo: 100, taps_ms, repeats_ms: 2400 }
 }
 
+test "three slow sides of a box fall in twos" {
+  expect dance_of(round_and_round(square, 3, 1500))
+    == Dance { meter: :twos, tempo: 60, taps_ms: [0, 1000], repeats_ms: 4000 }
+}
+
 test "a square spiral falls in twos" {
   var corners: List<(Int, Int, Int)> = [(400, 250, 0)]
   for i in 0..13 {
