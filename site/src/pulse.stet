@@ -3,6 +3,7 @@
 // A hand speeds up and slows down, so the pulse follows it, as an accompanist would. Each tap is
 // then given a position, which says how far it lies through the pulses that were followed.
 import ./mark { Elapsed, Mark }
+import ./rhythm { choose_meter }
 import ./triangle { is_triangle }
 
 // A pulse has this many parts, which both two and three divide.
@@ -49,6 +50,15 @@ spec fn Following.covers(self, taps: [Int]) -> Bool {
     }
 }
 
+// No stroke takes over a quarter longer than another.
+pub spec fn has_even_pace(mark: Mark) -> Bool {
+  every i in 1..mark.taps.size {
+    every j in 1..mark.taps.size {
+      0 < 4 * (mark.taps[i].ms - mark.taps[i - 1].ms) <= 5 * (mark.taps[j].ms - mark.taps[j - 1].ms)
+    }
+  }
+}
+
 pub fn find(mark: Mark) -> Pulse {
   require mark.taps.size > 0
   claim never panics
@@ -65,6 +75,9 @@ pub fn find(mark: Mark) -> Pulse {
         >= least_gap(mark.taps[later].ms - mark.taps[earlier].ms, result.period_ms)
     }
   }
+
+  // Strokes at an even pace fall in twos, unless they go round in triangles.
+  claim if has_even_pace(mark) and not is_triangle(mark) { choose_meter(result.positions) == :twos }
 
   times: List<Elapsed> = mark.taps.map(tap => tap.ms)
   best = steadiest_following(times, strokes_in_a_cycle(mark))

@@ -62,24 +62,13 @@ test "a shaky hand is still heard as it meant" {
   expect steps(lopsided) == List.filled_by(16, i => i / 2 * 3 + i % 2 * 2)
 }
 
-// The even zigzags from 33 ms up that fall in threes, against rule 4. README.md asks whether they
-// should change, and until then no more may join them.
-table is_known_to_fall_in_threes(taps: Int, gap_ms: Int) -> Bool {
-  2 | 33 or 1404..=1799 or 3001..=3399 or 3804..=4199 or 5401..=5799 or 6204..=6599 => true
-  2 | 7801..=8199 or 8604..=8999 or 10_201..=10_599 or 11_004..=11_399 => true
-  3 | 3002..=3399 or 3804..=4199 or 5402..=5799 => true
-  4 | 3002..=3299 or 3901..=4000                => true
-  _ | _                                         => false
-}
-
-test "even shading of any length falls in twos, unless it's too quick or too slow for any pulse" {
+test "even shading of any length and speed falls in twos" {
   set_time_limit(3m)
-  for gap_ms in 33..=longest_mark_ms {
-    for taps in 1..=longest_mark_ms / gap_ms + 1 {
+  for gap_ms in 1..=longest_mark_ms {
+    for taps in 1..=min(longest_mark_ms / gap_ms + 1, 400) {
       meter = tidy(pulse.find(tapped_at(List.filled_by(taps, i => i * gap_ms))).positions).meter
-      expected: Meter = if is_known_to_fall_in_threes(taps, gap_ms) { :threes } else { :twos }
       expect "{taps} taps, {gap_ms} ms apart: {meter.name}"
-        == "{taps} taps, {gap_ms} ms apart: {expected.name}"
+        == "{taps} taps, {gap_ms} ms apart: twos"
     }
   }
 }
