@@ -31,7 +31,7 @@ A triangle may be rough, tilted, drawn either way round, or travel across the pl
 - Each run of five taps is a round, and more than half of the rounds have to pass. In one that does, the pen turns the same way three times, and its fourth stroke differs from its first by no more than half the length of the longer. That allows about 30 degrees, or corners that are 10 units out on sides of 100.
 - None of a round's three sides may bow by more than 18% of their average length. So a hexagon or a trapezoid isn't a triangle, though it taps three times on the way round.
 
-**An open question.** Zigzags were to stay as they are, but a few even ones fall in threes, against rule 4, because a pulse only lasts from 80 ms to 2.4 s. They're some with strokes of 33 ms or less, some with just two taps that are 1.4 s or more apart, and some with three or four that are 3 s or more apart. Any shape with those times does the same. Should they change?
+Strokes are at an even pace if none takes over a quarter longer than another. A pulse only lasts from 80 ms to 2.4 s, so even strokes that are quicker or slower than that could land in threes by chance. Those that would are spaced evenly in twos, and their card shows no nudge.
 
 The brief left some things open, and these are the choices that were made.
 
@@ -88,8 +88,9 @@ Proved:
 
 - Two figures that aren't taken for triangles, and whose taps come at the same times, get the same pulse, meter and steps. A new scribble's tempo and pace depend on nothing about it but its pulse (pulse.stet, scribble.stet, plank.stet).
 - A figure is only taken for a triangle if it has five taps, and in more than half of its rounds the fourth stroke repeats the first (triangle.stet).
+- Strokes at an even pace fall in twos, at any speed, unless they're taken for a triangle (pulse.stet, rhythm.stet).
 
-Only tested: the limits on turning and bowing, that real triangles are taken for triangles, which tempo and pace a pulse gets, and that even strokes fall in twos. figures.tests draws whole families of shapes with an unsteady hand, and rhythm.tests tries every even zigzag with strokes of 33 ms or more.
+Only tested: the limits on turning and bowing, that real triangles are taken for triangles, that they and lopsided strokes fall in threes, and which tempo and pace a pulse gets. figures.tests draws whole families of shapes with an unsteady hand.
 
 ### The real speaker, and the rest
 

@@ -2,7 +2,7 @@
 //
 // A hand speeds up and slows down, so the pulse follows it, as an accompanist would. Each tap is
 // then given a position, which says how far it lies through the pulses that were followed.
-import ./mark { Elapsed, Mark }
+import ./mark { Elapsed, Mark, longest_mark_ms }
 import ./rhythm { choose_meter }
 import ./triangle { is_triangle }
 
@@ -15,8 +15,10 @@ const slowest_pulse_ms = 2400
 // A single tap has no pace of its own.
 const lone_tap_pulse_ms = 500
 
-// This is further than the longest mark can reach at the quickest pulse.
-const furthest_position = 1_000_000
+const half_pulse = pulse_parts / 2
+
+// The longest mark would reach this far if it took a step in twos at every millisecond.
+const furthest_position = longest_mark_ms * half_pulse
 
 pub type Period = Int where quickest_pulse_ms <= it <= slowest_pulse_ms
 pub type Position = Int where 0 <= it <= furthest_position
@@ -51,10 +53,10 @@ spec fn Following.covers(self, taps: [Int]) -> Bool {
 }
 
 // No stroke takes over a quarter longer than another.
-pub spec fn has_even_pace(mark: Mark) -> Bool {
-  every i in 1..mark.taps.size {
-    every j in 1..mark.taps.size {
-      0 < 4 * (mark.taps[i].ms - mark.taps[i - 1].ms) <= 5 * (mark.taps[j].ms - mark.taps[j - 1].ms)
+pub spec fn are_even(times: [Elapsed]) -> Bool {
+  every i in 1..times.size {
+    every j in 1..times.size {
+      0 < 4 * (times[i] - times[i - 1]) <= 5 * (times[j] - times[j - 1])
     }
   }
 }
@@ -77,10 +79,13 @@ pub fn find(mark: Mark) -> Pulse {
   }
 
   // Strokes at an even pace fall in twos, unless they go round in triangles.
-  claim if has_even_pace(mark) and not is_triangle(mark) { choose_meter(result.positions) == :twos }
+  claim if are_even(mark.taps.map(tap => tap.ms)) and not is_triangle(mark) {
+    choose_meter(result.positions) == :twos
+  }
 
   times: List<Elapsed> = mark.taps.map(tap => tap.ms)
-  best = steadiest_following(times, strokes_in_a_cycle(mark))
+  cycle = strokes_in_a_cycle(mark)
+  best = steadiest_following(times, cycle)
   prove are_in_order(times)
   prove every ms in times { best.times[0] <= ms < best.times[best.times.size - 1] }
   positions: List<Position> = times.map(ms => position_of(ms, best.times))
@@ -101,7 +106,53 @@ pub fn find(mark: Mark) -> Pulse {
     )
   }
 
+  // Even strokes that are too slow or too quick for any pulse can land near its thirds by chance.
+  if cycle == 2 and is_even(times) and choose_meter(positions) == :threes {
+    return Pulse { period_ms: best.period_ms, positions: evenly_spaced(times, best.period_ms) }
+  }
+
   Pulse { period_ms: best.period_ms, positions }
+}
+
+fn is_even(times: [Elapsed]) -> Bool {
+  claim result == are_even(times)
+
+  var quickest = longest_mark_ms, slowest = 0
+  for i in 1..times.size {
+    invariant every k in 1..i { quickest <= times[k] - times[k - 1] <= slowest }
+    invariant quickest == longest_mark_ms or any k in 1..i { quickest == times[k] - times[k - 1] }
+    invariant slowest == 0 or any k in 1..i { slowest == times[k] - times[k - 1] }
+
+    quickest = min(quickest, times[i] - times[i - 1])
+    slowest = max(slowest, times[i] - times[i - 1])
+  }
+
+  quickest > 0 and 4 * slowest <= 5 * quickest
+}
+
+// Gives each of some even strokes the whole number of half pulses that's nearest to the first.
+fn evenly_spaced(times: [Elapsed], period_ms: Period) -> List<Position> {
+  proved require times.size > 1 and are_even(times)
+  claim never panics
+  claim result.size == times.size and result.first() == 0
+  claim every position in result { position % half_pulse == 0 }
+  claim every later in 0..result.size {
+    every earlier in 0..later { result[later] - result[earlier] >= half_pulse }
+  }
+
+  stroke_ms = times[1] - times[0]
+  halves = max(1, (2 * stroke_ms + period_ms / 2) / period_ms)
+  prove halves <= max(1, stroke_ms / 2)
+  prove every i in 1..times.size { times[i] - times[i - 1] >= halves }
+  prove every i in 0..times.size { i * halves <= times[i] } by { strokes_add_up(times, halves, i) }
+  List.filled_by(times.size, i => i * halves * half_pulse)
+}
+
+proof fn strokes_add_up(times: [Elapsed], least_ms: Int, strokes: Size) {
+  require strokes < times.size and every i in 1..times.size { times[i] - times[i - 1] >= least_ms }
+  claim strokes * least_ms <= times[strokes]
+
+  if strokes > 0 { strokes_add_up(times, least_ms, strokes - 1) }
 }
 
 // A figure that isn't a triangle has the same pulse as any other whose taps come at the same times,

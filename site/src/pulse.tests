@@ -42,6 +42,11 @@ test "taps at one instant, or a whole mark apart, still get a pulse" {
   expect find(tapped_at([100, 11_900])).period_ms == 2400
 }
 
+test "even strokes that no pulse can follow each take the nearest number of half pulses" {
+  expect find(tapped_at([100, 133])) == Pulse { period_ms: 80, positions: [0, 300] }
+  expect find(tapped_at([0, 3200, 6400])) == Pulse { period_ms: 2400, positions: [0, 900, 1800] }
+}
+
 test "any mark that has a tap has a pulse" (points: List<Point>) {
   mark = through(points) else return
   if not mark.taps.is_empty() { expect find(mark).positions.size == mark.taps.size }

@@ -37,9 +37,13 @@ pub fn total_nudge(positions: [Position], meter: Meter) -> Int {
 
 // A tie goes to twos, which is the plainer reading.
 pub fn choose_meter(positions: [Position]) -> Meter {
+  claim never panics
+  claim terminates
   claim every meter: Meter {
     total_nudge(positions, result) <= total_nudge(positions, meter)
   }
+
+  claim if every position in positions { position % (pulse_parts / 2) == 0 } { result == :twos }
 
   if total_nudge(positions, :threes) < total_nudge(positions, :twos) { :threes } else { :twos }
 }
@@ -75,8 +79,22 @@ pub type Rhythm {
     }
   }
 
+pub proof fn first_on_each_step_is_kept(rhythm: Rhythm, tap: Size) {
+  require tap < rhythm.positions.size
+  require every earlier in 0..tap { rhythm.positions[earlier] <= rhythm.positions[tap] }
+  claim rhythm.notes.any(note => note.tap == tap) == every earlier in 0..tap {
+    nearest_step(rhythm.positions[earlier], rhythm.meter)
+      != nearest_step(rhythm.positions[tap], rhythm.meter)
+  }
+
+  prove every earlier in 0..tap {
+    nearest_step(rhythm.positions[earlier], rhythm.meter)
+      <= nearest_step(rhythm.positions[tap], rhythm.meter)
+  }
+}
+
 pub fn tidy(take positions: List<Position>) -> Rhythm {
-  claim result.positions == positions
+  claim result.positions == positions and result.meter == choose_meter(positions)
   claim result.notes.is_empty() == positions.is_empty()
 
   meter = choose_meter(positions)

@@ -46,6 +46,7 @@ pub type Scribble {
   claim @rhythm.positions.size == @mark.taps.size and @rhythm.notes.size > 0
   // The rhythm is that of this mark, and of all of it.
   claim @rhythm.positions == pulse.find(@mark).positions
+  claim @rhythm.positions == @rhythm.positions.sorted()
 
 pub fn Scribble.new(ink: Ink, take mark: Mark, pace: Pace) -> Scribble {
   require mark.taps.size > 0
@@ -59,11 +60,13 @@ pub fn Scribble.new(ink: Ink, take mark: Mark, pace: Pace) -> Scribble {
 pub proof fn first_tap_on_each_step_is_kept(scribble: Scribble, tap: Size) {
   require tap < scribble.mark.taps.size
 
-  spec positions = pulse.find(scribble.mark).positions
+  spec positions = scribble.rhythm.positions
   spec meter = scribble.rhythm.meter
   claim scribble.rhythm.notes.any(note => note.tap == tap) == every earlier in 0..tap {
     nearest_step(positions[earlier], meter) != nearest_step(positions[tap], meter)
   }
+
+  rhythm.first_on_each_step_is_kept(scribble.rhythm, tap)
 }
 
 // Tidying only thins out taps that are crowded. One that comes a whole period after the tap before

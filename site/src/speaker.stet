@@ -86,7 +86,8 @@ fn play_knock(hit: Hit, due_ms: F64) {
   if context.state != :running { return }
 
   now_ms = window.performance.now()
-  start = @clock.schedule(hit.ink, due_ms, now_ms, context.current_time, context.base_latency) else return
+  start =
+    @clock.schedule(hit.ink, due_ms, now_ms, context.current_time, context.base_latency) else return
 
   if not @channels.has(hit.ink) {
     channel = GainNode(context)
