@@ -77,10 +77,11 @@ Only tested: that the pulse is the one that a listener would hear.
 Proved:
 
 - After an erase, each tick of the dance has just the taps that it had before, less those of the erased scribble (plank.stet).
+- The erased plank is the one that the page is then told to show (studio.stet).
 - When the page shows another plank, after an erase, an undo, a link or another tab's change, the speaker is told to hush exactly the scribbles that have gone. If the plank is left bare, or the dance is stopped, it's told to hush every ink (studio.stet, player.stet).
 - Only the dance and the pen can ask the speaker to play (app.stet).
 
-Only tested: which scribble the eraser or a card's cross picks, that the erased plank is the one that's then shown, and that a hush really cuts off the taps that were on their way. The room's echo of a tap that has already sounded isn't cut off, and dies away within half a second.
+Only tested: which scribble the eraser or a card's cross picks, that the conductor is given the plank that's showing, and that a hush really cuts off the taps that were on their way. The room's echo of a tap that has already sounded isn't cut off, and dies away within half a second.
 
 ### Rule 4: only a triangle is heard by its shape
 

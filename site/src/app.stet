@@ -16,7 +16,9 @@ with Speaker = WebSpeaker {}
 
 // Only the dance and the pen make a sound, and only an erase or a stop cuts one off.
 claim never uses Speaker.play except [player.keep_time, player.strike_now]
+claim never uses player.strike_now except [pen.move]
 claim never uses Speaker.hush except [player.silence, player.stop]
+claim never uses player.silence except [studio.show]
 
 // A scribble that's being drawn is only abandoned by Escape, or if the browser takes the pointer.
 claim never uses pen.abandon except [cancel, pen.interrupt]

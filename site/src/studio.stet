@@ -128,6 +128,9 @@ pub fn redo() {
 }
 
 fn change_to(take next: Plank) {
+  claim next == old @plank or show called
+  claim before show(shown) { shown == next }
+
   if next == @plank { return }
   @history.record(this_step())
   keep(Step { plank: next })
@@ -149,6 +152,8 @@ fn show(take next: Plank) {
       == (old @plank).scribbles.filter(it => not next.scribbles.has(it)).map(it => it.ink)
   }
 
+  claim @plank == next
+
   is_bare = next.scribbles.is_empty()
   gone = @plank.scribbles.filter(it => not next.scribbles.has(it))
   for done, scribble in gone {
@@ -157,13 +162,14 @@ fn show(take next: Plank) {
     player.silence(scribble.ink)
   }
 
-  @plank = next
   @is_sliding_tempo = false
   eraser.aim_at(none)
   if is_bare {
     player.stop()
     eraser.put_down()
   }
+
+  @plank = next
 }
 
 pub fn explain(refusal: Refusal) {
