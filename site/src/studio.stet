@@ -65,7 +65,12 @@ task open_link {
 
   if shared == @plank { return }
   own = @set_aside else @plank
-  way_back = if own.scribbles.is_empty() { "" } else { " Undo brings back your own." }
+  way_back = if own.scribbles.is_empty() {
+    ""
+  } else {
+    " Changing it will replace your own, so press Undo to go back."
+  }
+
   toasts.show("Someone has sent you a jig. Press Dance to hear it.{way_back}", duration: 10s)
   turn_to(Step { plank: shared, set_aside: own })
 }

@@ -164,6 +164,7 @@ test "a link opens a friend's jig, and looking at it doesn't lose your own" {
   tab.close()
   opened = open_tab("/#{jig}")
   expect opened.texts(css(".count")) == ["9 taps"] and opened.is_enabled("Dance")
+  expect opened.has_text(css("body"), "Changing it will replace your own")
   expect open_tab("/").texts(css(".count")) == ["4 taps"]
   opened.click("Undo")
   expect opened.texts(css(".count")) == ["4 taps"]
