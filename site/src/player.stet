@@ -44,7 +44,7 @@ fn keep_time(now_ms: F64) {
   }
 
   if @timekeeper is none { @timekeeper = Conductor(now_ms) }
-  edit conductor = @timekeeper else return
+  edit conductor = @timekeeper else panic("it has just been made")
   for cue in conductor.look_ahead(now_ms, studio.plank) { Speaker.play(cue.hit, cue.due_ms) }
   @playhead = conductor.playhead(now_ms, studio.plank.tempo)
   for hit in conductor.take_due(now_ms) { show(hit) }

@@ -212,7 +212,7 @@ fn follow(taps: [Elapsed], guess_ms: Int) -> Following {
 
     due = latest + period
     reach = period / 4
-    nearest = taps.min_by(ms => (ms - due).abs()) else due
+    nearest = taps.min_by(ms => (ms - due).abs()) else panic("there's a tap")
     miss = (nearest - due).abs()
     if due - reach <= last_tap {
       missed_by += min(miss, 2 * reach) * 100 / period
