@@ -9,12 +9,20 @@ It's written in Stet, whose pages are experimental. It has only been tried in Ch
     stet prove             # proves the claims
     stet release --scripts # writes the site to site/dist
 
+## Open questions
+
+1. **Should changing a friend's jig replace your own?** The browser saves one jig, so even a nudge of a link's tempo replaces yours. The page warns of that, and Undo mends it, but not after a reload, a change in another tab or 60 more steps. It could keep both instead, with a way to switch.
+2. **Should very slow triangles and skips fall in threes?** A pulse lasts 2.4 s at most. So a triangle falls in twos from about 850 ms a side, and "slow out and quick back" can from about 3 s a trip. Longer pulses would mend that, but would change how slow zigzags and some old links are danced.
+3. **Should an erase cut off the room's echo too?** The echo of a tap that has already sounded is left, about 30 dB below the tap, for up to half a second. Cutting it off would take an echo for each ink.
+4. **Should a keyboard be able to make a rhythm of its own?** It can only borrow the four samples. A key for the heel and one for the toe could draw a zigzag.
+5. **Should a save outlast a crash?** A browser that's killed can lose the last minute's changes. Stet's `:unsent` storage would keep them, but the jigs that are already saved would have to be moved there.
+
 ## Using it
 
 - **Long strokes are heel stamps, and short ones are toe taps.** The rule in the plank's corner shows where one becomes the other. Taps sound higher toward the top of the plank.
-- **Even strokes fall in twos.** That goes for boxes, stars and circles too. Slow out and quick back falls in threes, and so do triangles. The four samples show how, and pressing one borrows it.
+- **Even strokes fall in twos.** That goes for boxes, stars and circles too. Slow out and quick back falls in threes, and so do triangles, unless they're very slow. The four samples show how, and pressing one borrows it.
 - **Each scribble has a card,** with its meter, its bar and how far its taps were moved on average. A filled dot is a heel and a hollow one is a toe. The thread above it starts where the tap was drawn.
-- **To erase a scribble,** press the cross on its card, or pick up the eraser and press the scribble.
+- **To erase a scribble,** press the cross on its card, which lights it up first, or pick up the eraser and press the scribble.
 - **The plank is saved in the browser,** and Share copies a link that holds the whole jig. A jig that you open from a link only replaces your saved one once you change it, and undoing that change saves your own again. Undo or the browser's Back returns to your own. If what's saved can't be read, the page says so, and keeps a copy in the browser's storage, as `plank.unread`.
 - **Keys:** P dances or stops, E picks up the eraser, Ctrl+Z and Ctrl+Shift+Z undo and redo, and Escape abandons a scribble.
 
@@ -45,7 +53,7 @@ The brief left some things open, and these are the choices that were made.
 
 ## What's proved, and what's only tested
 
-The proofs cover every input on which the code returns. Finding the pulse is also proved to return, for any mark that has a tap. Elsewhere, an index or a sum that isn't proved safe is checked at run time. None of the four rules relies on a check at run time.
+The proofs cover every input on which the code returns. Finding the pulse is also proved to end without a panic, for any mark that has a tap. Elsewhere, an index or a sum that isn't proved safe is checked at run time. None of the four rules relies on a check at run time.
 
 ### Rule 1: on a subdivision, in the order drawn
 
@@ -79,7 +87,7 @@ Proved:
 - After an erase, each tick of the dance has just the taps that it had before, less those of the erased scribble (plank.stet).
 - The erased plank is the one that the page is then told to show (studio.stet).
 - When the page shows another plank, after an erase, an undo, a link or another tab's change, the speaker is told to hush exactly the scribbles that have gone. If the plank is left bare, or the dance is stopped, it's told to hush every ink (studio.stet, player.stet).
-- Only the dance and the pen can ask the speaker to play (app.stet).
+- Only the dance and the pen can ask the speaker to play, and the pen never sounds in the ink of a scribble that's on the plank (app.stet, pen.stet).
 
 Only tested: which scribble the eraser or a card's cross picks, that the conductor is given the plank that's showing, and that a hush really cuts off the taps that were on their way. The room's echo of a tap that has already sounded isn't cut off, and dies away within half a second.
 
@@ -95,9 +103,9 @@ Only tested: the limits on turning and bowing, that real triangles are taken for
 
 ### The real speaker, and the rest
 
-No proof reaches the calls to Web Audio in speaker.stet, and the page tests listen through a fake speaker. So test/speaker.mjs plays the built page through Chromium's Web Audio, and picks the knocks out of the samples. It checks their times, footfalls, sides and pitch, through erasing, undoing and stopping. It only runs with `--scripts`, and is skipped if it can't find Chromium. Its audio device is simulated, including one that sleeps and one with a long buffer. Nobody has yet judged the sound by ear.
+No proof reaches the calls to Web Audio in speaker.stet, and the page tests listen through a fake speaker. So test/speaker.mjs plays the built page through Chromium's Web Audio, and picks the knocks out of the samples. It checks their times, footfalls, sides and pitch, through erasing, undoing and stopping. It only runs with `--scripts`, and is skipped if it can't find Chromium. Its audio device is simulated, including one that sleeps, one that sticks and one with a long buffer. Nobody has yet judged the sound by ear.
 
-The redrawing, the doll, the cards, the gestures, undo, saving and links are only tested. The proofs about studio.stet, player.stet and app.stet rely on Stet's model of a page, which is experimental.
+The compiler checks that only Escape, or the browser taking the pointer away, abandons a scribble. Otherwise the redrawing, the doll, the cards, the gestures, undo, saving and links are only tested. The proofs about studio.stet, player.stet, pen.stet and app.stet rely on Stet's model of a page, which is experimental.
 
 ## The code
 
