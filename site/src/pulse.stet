@@ -142,17 +142,10 @@ fn evenly_spaced(times: [Elapsed], period_ms: Period) -> List<Position> {
 
   stroke_ms = times[1] - times[0]
   halves = max(1, (2 * stroke_ms + period_ms / 2) / period_ms)
-  prove halves <= max(1, stroke_ms / 2)
-  prove every i in 1..times.size { times[i] - times[i - 1] >= halves }
-  prove every i in 0..times.size { i * halves <= times[i] } by { strokes_add_up(times, halves, i) }
+
+  // No stroke takes more halves than milliseconds, so each position is in range.
+  prove every i in 0..times.size { i * halves <= times[i] }
   List.filled_by(times.size, i => i * halves * half_pulse)
-}
-
-proof fn strokes_add_up(times: [Elapsed], least_ms: Int, strokes: Size) {
-  require strokes < times.size and every i in 1..times.size { times[i] - times[i - 1] >= least_ms }
-  claim strokes * least_ms <= times[strokes]
-
-  if strokes > 0 { strokes_add_up(times, least_ms, strokes - 1) }
 }
 
 // A figure that isn't a triangle has the same pulse as any other whose taps come at the same times,

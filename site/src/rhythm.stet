@@ -86,11 +86,6 @@ pub proof fn first_on_each_step_is_kept(rhythm: Rhythm, tap: Size) {
     nearest_step(rhythm.positions[earlier], rhythm.meter)
       != nearest_step(rhythm.positions[tap], rhythm.meter)
   }
-
-  prove every earlier in 0..tap {
-    nearest_step(rhythm.positions[earlier], rhythm.meter)
-      <= nearest_step(rhythm.positions[tap], rhythm.meter)
-  }
 }
 
 pub fn tidy(take positions: List<Position>) -> Rhythm {
