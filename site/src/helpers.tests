@@ -1,4 +1,7 @@
 import test_tabs { BrowserTab, css, wait }
+import ./packing
+import ./plank { Plank }
+import ./sample { Sample }
 import ./scribble { Hit, Ink }
 import ./speaker { Speaker }
 
@@ -53,6 +56,13 @@ pub fn inks_on_plank(tab: BrowserTab) -> List<Text> {
   ["red", "blue", "green", "purple", "black", "teal", "pink", "brown"]
     .filter(ink => tab.count(css(".scribble[data-ink={ink}]")) == 1)
     .map(ink => Text(ink))
+}
+
+// The part after the "#" in a link to a jig that's just this sample.
+pub fn jig_of(sample: Sample) -> Text {
+  var jig = Plank()
+  _ = jig.add(sample.mark()) catch _ { panic("a sample has taps") }
+  packing.pack(jig)
 }
 
 // The hits that the speaker has been sent since the first `count`, with when each was due.

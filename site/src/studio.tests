@@ -2,7 +2,7 @@ import json
 import random
 import test_tabs { css, open_tab, wait }
 import ./helpers {
-  QuietSpeaker, beat_of, heard_since, inks_on_plank, listen, scribble_threes, scribble_twos,
+  QuietSpeaker, beat_of, heard_since, inks_on_plank, jig_of, listen, scribble_threes, scribble_twos,
   the_plank,
 }
 import ./mark { tapped_at }
@@ -190,12 +190,6 @@ test "going back from a friend's link, and drawing, adds to your own jig" {
   tab.click("Borrow Skip")
   tab.reload()
   expect tab.texts(css(".count")) == ["4 taps", "16 taps"]
-}
-
-fn jig_of(sample: Sample) -> Text {
-  var jig = Plank()
-  _ = jig.add(sample.mark()) catch _ { panic("a sample has taps") }
-  packing.pack(jig)
 }
 
 // The ways to move between jigs without changing any.
