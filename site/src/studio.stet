@@ -115,6 +115,11 @@ pub fn erase(ink: Ink) {
 pub fn clear() { change_to(Plank()) }
 
 pub fn set_tempo(tempo: Tempo) {
+  // Changing a friend's jig leaves your own as it was, unless yours is bare.
+  claim if old @set_aside is some(own) and own.scribbles.size > 0 {
+    @set_aside == own and Storage.set never called
+  }
+
   if not @is_sliding_tempo { @history.record(this_step()) }
   @is_sliding_tempo = true
   @plank.tempo = tempo
@@ -133,6 +138,11 @@ pub fn redo() {
 }
 
 fn change_to(take next: Plank) {
+  // Changing a friend's jig leaves your own as it was, unless yours is bare.
+  claim if old @set_aside is some(own) and own.scribbles.size > 0 {
+    @set_aside == own and Storage.set never called
+  }
+
   claim next == old @plank or show called
   claim before show(shown) { shown == next }
 

@@ -1,0 +1,132 @@
+// Uses the page at random, and compares it after each move with a plain model of README.md's rules
+// for your own jig and a friend's.
+import json
+import random
+import test_tabs { BrowserTab, css, open_blank_tab }
+import ./bar { Tempo }
+import ./helpers { QuietSpeaker }
+import ./packing
+import ./plank { Plank }
+import ./sample { Sample }
+import ./speaker { Speaker }
+
+with test_tabs, Speaker = QuietSpeaker {}
+
+data Jigs { own: Plank, friends: Plank? = none }
+
+data Model {
+  now: Jigs,
+  earlier: List<Jigs> = [],
+  later: List<Jigs> = [],
+  // The friend's jig, if any, at each address that the browser's Back leads to.
+  pages_behind: List<Plank?> = [],
+}
+
+fn Model.shown(self) -> Plank { @now.friends else @now.own }
+
+fn Model.has_two_jigs(self) -> Bool { @now.friends is not none and @now.own.scribbles.size > 0 }
+
+fn Model.step_to(edit self, take next: Jigs) {
+  @earlier.push(@now)
+  @later.clear()
+  @now = next
+}
+
+fn Model.change_to(edit self, take next: Plank) {
+  @step_to(if @has_two_jigs() { Jigs { own: @now.own, friends: next } } else { Jigs { own: next } })
+}
+
+fn Model.turn_to(edit self, take friends: Plank?) {
+  if friends != @now.friends { @step_to(Jigs { own: @now.own, friends }) }
+}
+
+fn with_sample(take jig: Plank, sample: Sample) -> Plank {
+  _ = jig.add(sample.mark()) catch _ { panic("a sample has taps, and there's room for all four") }
+  jig
+}
+
+type Move = open_link | borrow | erase | clear | slide | undo | redo | back | reload
+
+// Makes the move on both, unless the page wouldn't offer it.
+fn make(move: Move, sample: Sample, tab: BrowserTab, edit model: Model) {
+  var jig = model.shown()
+  match move {
+    :open_link => {
+      linked = with_sample(Plank(), sample)
+      if linked == model.now.friends { return }
+      tab.visit("/#{packing.pack(linked)}")
+      model.pages_behind.push(model.now.friends)
+      model.turn_to(linked)
+    }
+    :borrow => {
+      if jig.scribbles.any(it => it.mark == sample.mark()) { return }
+      tab.click("Borrow {sample.title}")
+      model.change_to(with_sample(jig, sample))
+    }
+    :erase => {
+      ink = jig.scribbles.first()?.ink else return
+      tab.click("Erase the {ink.name} scribble")
+      jig.erase(ink)
+      model.change_to(jig)
+    }
+    :clear => {
+      if jig.scribbles.is_empty() { return }
+      tab.click("Clear")
+      model.change_to(Plank())
+    }
+    :slide => {
+      // Two slides in a row are undone as one.
+      last = model.earlier.last().map(it => it.friends else it.own)
+      if jig.scribbles.is_empty() or last?.scribbles == jig.scribbles { return }
+      jig.tempo = Tempo.of(jig.tempo + 7) else 60
+      tab.type("Tempo", "{jig.tempo}")
+      model.change_to(jig)
+    }
+    :undo => {
+      tab.press("ctrl+z")
+      earlier = model.earlier.pop() else return
+      model.later.push(replace(edit model.now, earlier))
+    }
+    :redo => {
+      tab.press("ctrl+shift+z")
+      later = model.later.pop() else return
+      model.earlier.push(replace(edit model.now, later))
+    }
+    :back => {
+      friends = model.pages_behind.pop() else return
+      tab.back()
+      model.turn_to(friends)
+    }
+    :reload => {
+      tab.reload()
+      model.earlier = if model.now.friends is none { [] } else { [Jigs { own: model.now.own }] }
+      model.later.clear()
+    }
+  }
+}
+
+fn expect_agreement(tab: BrowserTab, model: Model) {
+  expect tab.stored(:local, "plank") == json.encode(packing.pack(model.now.own))
+  expect tab.address() == (model.now.friends.map(jig => "/#{packing.pack(jig)}") else "/")
+  expect tab.is_enabled("Undo") == (model.earlier.size > 0)
+  expect tab.is_enabled("Redo") == (model.later.size > 0)
+  expect tab.count(css(".count")) == model.shown().scribbles.size
+  if model.shown().scribbles.is_empty() { return }
+  tab.click("Share")
+  expect tab.copied()?.cut('#').1 == packing.pack(model.shown())
+}
+
+test "whatever you do, each change goes to the jig that it was made to, and no other" {
+  set_time_limit(3m)
+  var rng = random.new(each(0..12))
+  var model = Model { now: Jigs { own: with_sample(Plank(), :stomp) } }
+  tab = open_blank_tab()
+  tab.store(:local, "plank", json.encode(packing.pack(model.now.own)))
+  tab.visit("/")
+  tab.set_frame_rate(2)
+  for _ in 0..40 {
+    (move, sample) = (Move.all[rng.below(Move.all.size)], Sample.all[rng.below(Sample.all.size)])
+    make(move, sample, tab, edit model)
+    expect_agreement(tab, model)
+  }
+}
