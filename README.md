@@ -11,11 +11,10 @@ It's written in Stet, whose pages are experimental. It has only been tried in Ch
 
 ## Open questions
 
-1. **Should changing a friend's jig replace your own?** The browser saves one jig, so even a nudge of a link's tempo replaces yours. The page warns of that, and Undo mends it, but not after a reload, a change in another tab or 60 more steps. It could keep both instead, with a way to switch.
-2. **Should very slow triangles and skips fall in threes?** A pulse lasts 2.4 s at most. So a triangle falls in twos from about 850 ms a side, and "slow out and quick back" can from about 3 s a trip. Longer pulses would mend that, but would change how slow zigzags and some old links are danced.
-3. **Should an erase cut off the room's echo too?** The echo of a tap that has already sounded is left, about 30 dB below the tap, for up to half a second. Cutting it off would take an echo for each ink.
-4. **Should a keyboard be able to make a rhythm of its own?** It can only borrow the four samples. A key for the heel and one for the toe could draw a zigzag.
-5. **Should a save outlast a crash?** A browser that's killed can lose the last minute's changes. Stet's `:unsent` storage would keep them, but the jigs that are already saved would have to be moved there.
+1. **Should very slow triangles and skips fall in threes?** A pulse lasts 2.4 s at most. So a triangle falls in twos from about 850 ms a side, and "slow out and quick back" can from about 3 s a trip. Longer pulses would mend that, but would change how slow zigzags and some old links are danced.
+2. **Should an erase cut off the room's echo too?** The echo of a tap that has already sounded is left, about 30 dB below the tap, for up to half a second. Cutting it off would take an echo for each ink.
+3. **Should a keyboard be able to make a rhythm of its own?** It can only borrow the four samples. A key for the heel and one for the toe could draw a zigzag.
+4. **Should a save outlast a crash?** A browser that's killed can lose the last minute's changes. Stet's `:unsent` storage would keep them, but the jigs that are already saved would have to be moved there.
 
 ## Using it
 
@@ -23,7 +22,8 @@ It's written in Stet, whose pages are experimental. It has only been tried in Ch
 - **Even strokes fall in twos.** That goes for boxes, stars and circles too. Slow out and quick back falls in threes, and so do triangles, unless they're very slow. The four samples show how, and pressing one borrows it.
 - **Each scribble has a card,** with its meter, its bar and how far its taps were moved on average. A filled dot is a heel and a hollow one is a toe. The thread above it starts where the tap was drawn.
 - **To erase a scribble,** press the cross on its card, which lights it up first, or pick up the eraser and press the scribble.
-- **The plank is saved in the browser,** and Share copies a link that holds the whole jig. A jig that you open from a link only replaces your saved one once you change it, and undoing that change saves your own again. Undo or the browser's Back returns to your own. If what's saved can't be read, the page says so, and keeps a copy in the browser's storage, as `plank.unread`.
+- **The plank is saved in the browser,** and Share copies a link that holds the whole jig. If what's saved can't be read, the page says so, and keeps a copy in the browser's storage, as `plank.unread`.
+- **A link opens as "A friend's jig",** even if it's just like yours. Your changes to it are kept in that tab's address, so a reload and Share have them, and your own jig stays as it was. Undo or the browser's Back returns to your own. If your saved plank is bare, your first change makes the friend's jig yours.
 - **Keys:** P dances or stops, E picks up the eraser, Ctrl+Z and Ctrl+Shift+Z undo and redo, and Escape abandons a scribble.
 
 ## The rules

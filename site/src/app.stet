@@ -3,6 +3,7 @@ import widgets/toasts
 import widgets/tooltips
 import ./doll_view { Stage }
 import ./eraser
+import ./friend_view { FriendsJig }
 import ./pen
 import ./player
 import ./plank_view { PlankView }
@@ -22,6 +23,10 @@ claim never uses player.silence except [studio.show]
 
 // A scribble that's being drawn is only abandoned by Escape, or if the browser takes the pointer.
 claim never uses pen.abandon except [cancel, pen.interrupt]
+
+// Your own jig is only saved by a change to the plank, or by undoing or redoing one.
+claim never uses Storage.set except [studio.save]
+claim never uses studio.save except [studio.keep_change, studio.undo, studio.redo]
 
 type Shortcut = play | erase | undo | redo | cancel
 
@@ -55,6 +60,7 @@ view Page() {
     <header class="masthead">
       <h1>"Scribble a Jig"</h1>
       <p>"Shade the plank, and the doll will dance it. Long strokes stamp, and short ones tap."</p>
+      <FriendsJig/>
     </header>
     <div class="scene"><Stage/><PlankView/></div>
     <Toolbar/>

@@ -29,7 +29,7 @@ test "changing a friend's jig leaves your own, and a reload and Share have the c
   tab.type("Tempo", "90")
   tab.click("Borrow Skip")
   tab.reload()
-  expect jig_in(tab) == "9 taps, 16 taps, 90 beats a minute"
+  expect jig_in(tab) == "9 taps, 16 taps, 90 beats a minute" and tab.is_visible("A friend's jig")
   tab.click("Share")
   shared = open_tab("/#{tab.copied()?.cut('#').1 else ""}", browser: "friend")
   expect jig_in(shared) == "9 taps, 16 taps, 90 beats a minute"
@@ -40,6 +40,17 @@ test "clearing a friend's jig leaves your own" {
   tab = open_link_over_own()
   tab.click("Clear")
   tab.reload()
-  expect jig_in(tab) == "You set the pace"
+  expect jig_in(tab) == "You set the pace" and tab.is_visible("A friend's jig")
+  expect jig_in(open_tab("/")) == "4 taps, 119 beats a minute"
+}
+
+test "a friend's jig is still theirs when it has been made just like your own" {
+  open_own().close()
+  tab = open_tab("/#{jig_of(:stomp)}")
+  tab.click("Borrow Skip")
+  tab.click("Erase the blue scribble")
+  tab.reload()
+  expect jig_in(tab) == "4 taps, 119 beats a minute" and tab.is_visible("A friend's jig")
+  tab.click("Clear")
   expect jig_in(open_tab("/")) == "4 taps, 119 beats a minute"
 }

@@ -15,11 +15,19 @@ import ./speaker { Speaker }
 
 pub var plank = Plank()
 
-// Your own jig, while the plank shows one from a link that you haven't changed.
+// Your own jig, while the plank shows a friend's. Yours is saved in the browser, and theirs is only
+// kept in the address.
 var set_aside: Plank? = none
+
+pub live is_friends = @set_aside is not none
+
+// If your own jig is bare, there's nothing to lose, so a friend's isn't kept apart from it.
+pub live has_two_jigs = @set_aside is some(own) and own.scribbles.size > 0
 
 // Undo and Redo bring back both, so a friend's jig is still theirs when you come back to it.
 pub data Step { plank: Plank, set_aside: Plank? = none }
+
+fn Step.own(self) -> Plank { @set_aside else @plank }
 
 pub var history = History<Step>.new(max_steps: 60)
 
@@ -51,7 +59,7 @@ fn load() {
   show(packing.unpack(@saved.value) else Plank())
 }
 
-// A friend's jig isn't saved until it's changed, so just looking at it doesn't cost you your own.
+// Any link opens as a friend's jig, even one that's just like your own.
 task open_link {
   restart on router.fragment()
 
@@ -60,19 +68,11 @@ task open_link {
     return
   }
 
+  if @is_friends and router.fragment() == packing.pack(@plank) { return }
   shared = packing.unpack(router.fragment())
     else return toasts.show("That link is damaged, so its jig couldn't be opened.", kind: :error)
 
-  if shared == @plank { return }
-  own = @set_aside else @plank
-  way_back = if own.scribbles.is_empty() {
-    ""
-  } else {
-    " Changing it will replace your own, so press Undo to go back."
-  }
-
-  toasts.show("Someone has sent you a jig. Press Dance to hear it.{way_back}", duration: 10s)
-  turn_to(Step { plank: shared, set_aside: own })
+  turn_to(Step { plank: shared, set_aside: this_step().own() })
 }
 
 // Follows the address to another jig, and saves nothing.
@@ -83,11 +83,11 @@ fn turn_to(take step: Step) {
   show(step.plank)
 }
 
-fn save() {
-  @saved.set(packing.pack(@set_aside else @plank))
+fn save(own: Plank) { @saved.set(packing.pack(own)) }
 
-  // The address has to agree, or a reload would show another jig.
-  if @set_aside is not none {
+// The address has to agree with the plank, or a reload would show another jig.
+fn update_address() {
+  if @is_friends {
     router.replace("/#{packing.pack(@plank)}")
   } else if not router.fragment().is_empty() {
     router.replace("/")
@@ -115,16 +115,10 @@ pub fn erase(ink: Ink) {
 pub fn clear() { change_to(Plank()) }
 
 pub fn set_tempo(tempo: Tempo) {
-  // Changing a friend's jig leaves your own as it was, unless yours is bare.
-  claim if old @set_aside is some(own) and own.scribbles.size > 0 {
-    @set_aside == own and Storage.set never called
-  }
-
   if not @is_sliding_tempo { @history.record(this_step()) }
   @is_sliding_tempo = true
   @plank.tempo = tempo
-  @set_aside = none
-  save()
+  keep_change()
 }
 
 pub fn undo() {
@@ -138,23 +132,36 @@ pub fn redo() {
 }
 
 fn change_to(take next: Plank) {
-  // Changing a friend's jig leaves your own as it was, unless yours is bare.
-  claim if old @set_aside is some(own) and own.scribbles.size > 0 {
-    @set_aside == own and Storage.set never called
-  }
-
   claim next == old @plank or show called
   claim before show(shown) { shown == next }
 
   if next == @plank { return }
   @history.record(this_step())
-  keep(Step { plank: next })
+  show(next)
+  keep_change()
+}
+
+// Keeps what has just been done to the plank, in whichever jig that belongs to.
+fn keep_change() {
+  // Changing a friend's jig leaves your own as it was, unless yours is bare.
+  claim if old @set_aside is some(own) and own.scribbles.size > 0 { Storage.set never called }
+  claim before update_address() {
+    if old @set_aside is some(own) and own.scribbles.size > 0 { @set_aside == own }
+  }
+
+  if not @has_two_jigs {
+    @set_aside = none
+    save(@plank)
+  }
+
+  update_address()
 }
 
 fn keep(take step: Step) {
+  if step.own() != this_step().own() { save(step.own()) }
   @set_aside = step.set_aside
   show(step.plank)
-  save()
+  update_address()
 }
 
 // Every change to the scribbles comes through here, so whatever leaves the plank falls silent.

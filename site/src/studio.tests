@@ -164,7 +164,7 @@ test "a link opens a friend's jig, and looking at it doesn't lose your own" {
   tab.close()
   opened = open_tab("/#{jig}")
   expect opened.texts(css(".count")) == ["9 taps"] and opened.is_enabled("Dance")
-  expect opened.has_text(css("body"), "Changing it will replace your own")
+  expect opened.is_visible("A friend's jig")
   expect open_tab("/").texts(css(".count")) == ["4 taps"]
   opened.click("Undo")
   expect opened.texts(css(".count")) == ["4 taps"]
@@ -224,22 +224,20 @@ test "however you wander among links, your own jig stays saved, and the address 
   }
 }
 
-test "a friend's jig becomes your own once you add to it" {
+test "if you have no jig, a friend's becomes your own once you add to it" {
   tab = open_tab("/#{a_friends_jig()}")
   tab.click("Borrow Stomp")
   tab.reload()
   expect tab.texts(css(".count")) == ["9 taps", "4 taps"] and tab.address() == "/"
 }
 
-test "undoing a change to a friend's jig saves your own again" {
-  tab = open_tab("/")
-  tab.click("Borrow Stomp")
-  tab.visit("/#{jig_of(:triangles)}")
+test "undoing the change that made a friend's jig your own makes it theirs again" {
+  tab = open_tab("/#{jig_of(:triangles)}")
   tab.type("Tempo", "90")
   expect open_tab("/").texts(css(".count")) == ["9 taps"]
   tab.click("Undo")
-  expect tab.texts(css(".count")) == ["9 taps"]
-  expect open_tab("/").texts(css(".count")) == ["4 taps"]
+  expect tab.texts(css(".count")) == ["9 taps"] and tab.is_visible("A friend's jig")
+  expect open_tab("/").is_visible("Scribble to and fro")
 }
 
 test "a square in an old link or an old saved plank is in twos, at the tempo that it had" {

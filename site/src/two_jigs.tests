@@ -108,6 +108,7 @@ fn make(move: Move, sample: Sample, tab: BrowserTab, edit model: Model) {
 fn expect_agreement(tab: BrowserTab, model: Model) {
   expect tab.stored(:local, "plank") == json.encode(packing.pack(model.now.own))
   expect tab.address() == (model.now.friends.map(jig => "/#{packing.pack(jig)}") else "/")
+  expect tab.is_visible("A friend's jig") == (model.now.friends is not none)
   expect tab.is_enabled("Undo") == (model.earlier.size > 0)
   expect tab.is_enabled("Redo") == (model.later.size > 0)
   expect tab.count(css(".count")) == model.shown().scribbles.size
