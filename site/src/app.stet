@@ -24,9 +24,9 @@ claim never uses player.silence except [studio.show]
 // A scribble that's being drawn is only abandoned by Escape, or if the browser takes the pointer.
 claim never uses pen.abandon except [cancel, pen.interrupt]
 
-// Your own jig is only saved by a change to the plank, or by undoing or redoing one.
+// Your own jig is only saved by a change to the plank or a replacement, or by Undo or Redo.
 claim never uses Storage.set except [studio.save]
-claim never uses studio.save except [studio.keep_change, studio.undo, studio.redo]
+claim never uses studio.save except [studio.keep_change, studio.replace_own, studio.undo, studio.redo]
 
 type Shortcut = play | erase | undo | redo | cancel
 

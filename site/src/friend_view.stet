@@ -1,8 +1,16 @@
-// Says when the plank shows a friend's jig.
+// Says when the plank shows a friend's jig, and offers the ways to your own.
 import ./studio
 
 pub view FriendsJig() {
   if studio.is_friends {
-    <div class="friend"><strong role="status">"A friend's jig"</strong></div>
+    <div class="friend">
+      <strong role="status">"A friend's jig"</strong>
+      if studio.has_two_jigs {
+        <div class="row">
+          <button class="small" on.click={studio.back_to_own()}>"Back to mine"</button>
+          <button class="small" on.click={studio.replace_own()}>"Replace mine with this"</button>
+        </div>
+      }
+    </div>
   }
 }

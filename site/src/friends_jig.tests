@@ -1,5 +1,5 @@
-import test_tabs { BrowserTab, css, open_tab }
-import ./helpers { QuietSpeaker, jig_of }
+import test_tabs { BrowserTab, css, open_tab, wait }
+import ./helpers { QuietSpeaker, jig_of, listen }
 import ./speaker { Speaker }
 
 with test_tabs, Speaker = QuietSpeaker {}
@@ -24,6 +24,10 @@ fn jig_in(tab: BrowserTab) -> Text {
   (tab.texts(css(".count")) + tab.texts(css(".tempo span"))).join(", ")
 }
 
+const all_choices: List<Text> = ["A friend's jig", "Back to mine", "Replace mine with this"]
+
+fn choices_in(tab: BrowserTab) -> List<Text> { all_choices.filter(it => tab.is_visible(it)) }
+
 test "changing a friend's jig leaves your own, and a reload and Share have the changes" {
   tab = open_link_over_own()
   tab.type("Tempo", "90")
@@ -34,6 +38,8 @@ test "changing a friend's jig leaves your own, and a reload and Share have the c
   shared = open_tab("/#{tab.copied()?.cut('#').1 else ""}", browser: "friend")
   expect jig_in(shared) == "9 taps, 16 taps, 90 beats a minute"
   expect jig_in(open_tab("/")) == "4 taps, 119 beats a minute"
+  tab.click("Back to mine")
+  expect jig_in(tab) == "4 taps, 119 beats a minute" and tab.address() == "/"
 }
 
 test "clearing a friend's jig leaves your own" {
@@ -41,6 +47,10 @@ test "clearing a friend's jig leaves your own" {
   tab.click("Clear")
   tab.reload()
   expect jig_in(tab) == "You set the pace" and tab.is_visible("A friend's jig")
+  tab.click("Back to mine")
+  expect jig_in(tab) == "4 taps, 119 beats a minute" and choices_in(tab) == []
+  tab.click("Undo")
+  expect jig_in(tab) == "You set the pace" and choices_in(tab) == all_choices
   expect jig_in(open_tab("/")) == "4 taps, 119 beats a minute"
 }
 
@@ -53,4 +63,47 @@ test "a friend's jig is still theirs when it has been made just like your own" {
   expect jig_in(tab) == "4 taps, 119 beats a minute" and tab.is_visible("A friend's jig")
   tab.click("Clear")
   expect jig_in(open_tab("/")) == "4 taps, 119 beats a minute"
+}
+
+test "replacing your own jig saves the friend's, and Undo saves yours again" {
+  tab = open_link_over_own()
+  tab.click("Replace mine with this")
+  expect choices_in(tab) == [] and tab.address() == "/"
+  expect jig_in(open_tab("/")) == "9 taps, 119 beats a minute"
+  tab.click("Undo")
+  expect jig_in(tab) == "9 taps, 119 beats a minute" and choices_in(tab) == all_choices
+  expect jig_in(open_tab("/")) == "4 taps, 119 beats a minute"
+}
+
+test "with nothing saved there are no buttons, and the first change makes a friend's jig yours" {
+  tab = open_tab(friends_link())
+  expect choices_in(tab) == ["A friend's jig"]
+  tab.click("Borrow Stomp")
+  expect choices_in(tab) == []
+  expect jig_in(open_tab("/")) == "9 taps, 4 taps, 119 beats a minute"
+}
+
+test "going back to your own jig cuts off the friend's, and waits to be asked before it dances" {
+  tab = open_link_over_own()
+  tab.click("Dance")
+  wait(400ms)
+  hushed = Speaker.hush.calls.size
+  if each(true, false) { tab.click("Back to mine") } else { tab.visit("/#") }
+  expect Speaker.hush.calls[hushed..].any(call => call.args.ink == :red)
+  expect listen(1s).is_empty() and tab.is_enabled("Dance")
+}
+
+test "the words and both buttons are in sight, and cover nothing" {
+  tab = open_link_over_own()
+  (width, height) = each((390, 800), (340, 640), (720, 800), (1280, 800))
+  tab.resize(width, height)
+  boxes = tab.bounding_boxes(css(".friend strong, .friend button"))
+  expect boxes.size == 3
+  others = tab.bounding_boxes(css("h1, .masthead > p, .scene, .toolbar"))
+  for i, box in boxes {
+    expect box.y >= 0.0 and box.y + box.height <= F64(height)
+    expect not (boxes[..i] + others).any(it => it.overlaps(box))
+  }
+
+  expect not tab.overflows_horizontally(css("html")) and tab.count(css(".toast")) == 0
 }

@@ -63,11 +63,7 @@ fn load() {
 task open_link {
   restart on router.fragment()
 
-  if router.fragment().is_empty() {
-    if @set_aside is some(own) { turn_to(Step { plank: own }) }
-    return
-  }
-
+  if router.fragment().is_empty() { return back_to_own() }
   if @is_friends and router.fragment() == packing.pack(@plank) { return }
   shared = packing.unpack(router.fragment())
     else return toasts.show("That link is damaged, so its jig couldn't be opened.", kind: :error)
@@ -75,7 +71,18 @@ task open_link {
   turn_to(Step { plank: shared, set_aside: this_step().own() })
 }
 
-// Follows the address to another jig, and saves nothing.
+pub fn back_to_own() {
+  own = @set_aside else return
+  turn_to(Step { plank: own })
+  update_address()
+}
+
+pub fn replace_own() {
+  @history.record(this_step())
+  keep(Step { plank: @plank })
+}
+
+// Switches to another jig, and saves nothing.
 fn turn_to(take step: Step) {
   player.stop()
   @history.record(this_step())

@@ -45,7 +45,18 @@ fn with_sample(take jig: Plank, sample: Sample) -> Plank {
   jig
 }
 
-type Move = open_link | borrow | erase | clear | slide | undo | redo | back | reload
+type Move =
+  | open_link
+  | borrow
+  | erase
+  | clear
+  | slide
+  | back_to_mine
+  | replace_mine
+  | undo
+  | redo
+  | back
+  | reload
 
 // Makes the move on both, unless the page wouldn't offer it.
 fn make(move: Move, sample: Sample, tab: BrowserTab, edit model: Model) {
@@ -82,6 +93,14 @@ fn make(move: Move, sample: Sample, tab: BrowserTab, edit model: Model) {
       tab.type("Tempo", "{jig.tempo}")
       model.change_to(jig)
     }
+    :back_to_mine => if model.has_two_jigs() {
+      tab.click("Back to mine")
+      model.turn_to(none)
+    }
+    :replace_mine => if model.has_two_jigs() {
+      tab.click("Replace mine with this")
+      model.step_to(Jigs { own: jig })
+    }
     :undo => {
       tab.press("ctrl+z")
       earlier = model.earlier.pop() else return
@@ -109,6 +128,8 @@ fn expect_agreement(tab: BrowserTab, model: Model) {
   expect tab.stored(:local, "plank") == json.encode(packing.pack(model.now.own))
   expect tab.address() == (model.now.friends.map(jig => "/#{packing.pack(jig)}") else "/")
   expect tab.is_visible("A friend's jig") == (model.now.friends is not none)
+  expect tab.is_visible("Back to mine") == model.has_two_jigs()
+  expect tab.is_visible("Replace mine with this") == model.has_two_jigs()
   expect tab.is_enabled("Undo") == (model.earlier.size > 0)
   expect tab.is_enabled("Redo") == (model.later.size > 0)
   expect tab.count(css(".count")) == model.shown().scribbles.size
