@@ -107,3 +107,49 @@ test "the words and both buttons are in sight, and cover nothing" {
 
   expect not tab.overflows_horizontally(css("html")) and tab.count(css(".toast")) == 0
 }
+
+// Your own jig gains Skip in the first tab, while the second dances the friend's at 90.
+fn change_own_behind_link() -> (BrowserTab, BrowserTab) {
+  (first, second) = (open_own(), open_tab(friends_link()))
+  second.type("Tempo", "90")
+  second.click("Dance")
+  first.click("Borrow Skip")
+  first.click("Stop")
+  (first, second)
+}
+
+test "a friend's jig dances on when another tab changes yours, and Undo leads to the newer one" {
+  (first, second) = change_own_behind_link()
+  expect jig_in(second) == "9 taps, 90 beats a minute" and second.is_visible("Stop")
+  expect listen(2600ms).map(it => it.0.tap) == [0, 1, 2, 3, 4, 5, 6, 7, 8]
+  second.click("Undo")
+  expect jig_in(second) == "9 taps, 119 beats a minute"
+  second.click("Undo")
+  expect jig_in(second) == "4 taps, 16 taps, 119 beats a minute" and second.is_disabled("Undo")
+  expect jig_in(first) == "4 taps, 16 taps, 119 beats a minute"
+  first.reload()
+  expect jig_in(first) == "4 taps, 16 taps, 119 beats a minute"
+}
+
+test "going back to your own jig shows it as another tab has left it" {
+  (_, second) = change_own_behind_link()
+  second.click("Back to mine")
+  expect jig_in(second) == "4 taps, 16 taps, 119 beats a minute"
+}
+
+test "undoing a replacement doesn't save over what another tab has done since" {
+  tab = open_link_over_own()
+  tab.click("Replace mine with this")
+  open_tab("/").click("Borrow Skip")
+  tab.click("Undo")
+  expect jig_in(tab) == "9 taps, 119 beats a minute" and choices_in(tab) == all_choices
+  expect jig_in(open_tab("/")) == "9 taps, 16 taps, 119 beats a minute"
+}
+
+test "a friend's jig doesn't take the place of one that was saved while its tab was frozen" {
+  tab = open_tab(friends_link())
+  tab.store(:local, "plank", "\"{jig_of(:stomp)}\"", is_heard: false)
+  tab.click("Borrow Skip")
+  expect choices_in(tab) == all_choices
+  expect jig_in(open_tab("/")) == "4 taps, 119 beats a minute"
+}
