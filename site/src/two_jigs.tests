@@ -40,6 +40,21 @@ fn Model.turn_to(edit self, take friends: Plank?) {
   if friends != @now.friends { @step_to(Jigs { own: @now.own, friends }) }
 }
 
+// Undo keeps the friends' jigs and the ways between them and yours, but no older jig of your own.
+fn Model.saved_elsewhere(edit self, own: Plank) {
+  steps = @earlier + [@now]
+  @earlier.clear()
+  for i in 1..steps.size {
+    friends = steps[i - 1].friends
+    if friends is not none or steps[i].friends is not none { @earlier.push(Jigs { own, friends }) }
+  }
+
+  @later.clear()
+  @now.own = own
+}
+
+fn stored_text(jig: Plank) -> Text { json.encode(packing.pack(jig)) }
+
 fn with_sample(take jig: Plank, sample: Sample) -> Plank {
   _ = jig.add(sample.mark()) catch _ { panic("a sample has taps, and there's room for all four") }
   jig
@@ -57,6 +72,7 @@ type Move =
   | redo
   | back
   | reload
+  | other_tab
 
 // Makes the move on both, unless the page wouldn't offer it.
 fn make(move: Move, sample: Sample, tab: BrowserTab, edit model: Model) {
@@ -121,11 +137,17 @@ fn make(move: Move, sample: Sample, tab: BrowserTab, edit model: Model) {
       model.earlier = if model.now.friends is none { [] } else { [Jigs { own: model.now.own }] }
       model.later.clear()
     }
+    :other_tab => {
+      own = if sample == :triangles { Plank() } else { with_sample(Plank(), sample) }
+      if own == model.now.own { return }
+      tab.store(:local, "plank", stored_text(own))
+      model.saved_elsewhere(own)
+    }
   }
 }
 
 fn expect_agreement(tab: BrowserTab, model: Model) {
-  expect tab.stored(:local, "plank") == json.encode(packing.pack(model.now.own))
+  expect tab.stored(:local, "plank") == stored_text(model.now.own)
   expect tab.address() == (model.now.friends.map(jig => "/#{packing.pack(jig)}") else "/")
   expect tab.is_visible("A friend's jig") == (model.now.friends is not none)
   expect tab.is_visible("Back to mine") == model.has_two_jigs()
@@ -138,17 +160,39 @@ fn expect_agreement(tab: BrowserTab, model: Model) {
   expect tab.copied()?.cut('#').1 == packing.pack(model.shown())
 }
 
+fn open_stomp() -> (BrowserTab, Model) {
+  own = with_sample(Plank(), :stomp)
+  tab = open_blank_tab()
+  tab.store(:local, "plank", stored_text(own))
+  tab.visit("/")
+  tab.set_frame_rate(2)
+  (tab, Model { now: Jigs { own } })
+}
+
 test "whatever you do, each change goes to the jig that it was made to, and no other" {
   set_time_limit(3m)
   var rng = random.new(each(0..12))
-  var model = Model { now: Jigs { own: with_sample(Plank(), :stomp) } }
-  tab = open_blank_tab()
-  tab.store(:local, "plank", json.encode(packing.pack(model.now.own)))
-  tab.visit("/")
-  tab.set_frame_rate(2)
+  var (tab, model) = open_stomp()
   for _ in 0..40 {
     (move, sample) = (Move.all[rng.below(Move.all.size)], Sample.all[rng.below(Sample.all.size)])
     make(move, sample, tab, edit model)
     expect_agreement(tab, model)
   }
+}
+
+test "a tab that missed another's save acts on the newer jig all the same" {
+  set_time_limit(3m)
+  var (tab, model) = open_stomp()
+  make(:open_link, :stomp, tab, edit model)
+  make(each(Move.slide, :back_to_mine, :replace_mine), :stomp, tab, edit model)
+
+  newer = with_sample(model.now.own, :skip)
+  tab.store(:local, "plank", stored_text(newer), is_heard: false)
+  model.saved_elsewhere(newer)
+  for move in [each(Move.all), :undo] {
+    make(move, :shading, tab, edit model)
+    expect tab.stored(:local, "plank") == stored_text(model.now.own)
+  }
+
+  expect_agreement(tab, model)
 }
