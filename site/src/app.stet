@@ -26,7 +26,13 @@ claim never uses pen.abandon except [cancel, pen.interrupt]
 
 // Your own jig is only saved by a change to the plank or a replacement, or by Undo or Redo.
 claim never uses Storage.set except [studio.save]
-claim never uses studio.save except [studio.keep_change, studio.replace_own, studio.undo, studio.redo]
+
+claim never uses studio.save except [
+  studio.keep_change,
+  studio.replace_own,
+  studio.undo,
+  studio.redo,
+]
 
 type Shortcut = play | erase | undo | redo | cancel
 

@@ -37,9 +37,6 @@ pub fn press(event: PointerEvent) {
 }
 
 pub fn move(event: PointerEvent) {
-  // The pen never sounds in a scribble's ink, or erasing that one would silence the pen too.
-  claim before player.strike_now(hit, _) { not studio.plank.has(hit.ink) }
-
   edit gesture = @current else return
   if event.id != gesture.pointer { return }
   if is_too_long(gesture, event) {

@@ -58,6 +58,9 @@ fn show(hit: Hit) {
 
 // Sounds a tap that the pen has just made.
 pub fn strike_now(hit: Hit, now_ms: F64) {
+  // The pen never sounds in a scribble's ink, or erasing that one would silence the pen too.
+  proved require not studio.plank.has(hit.ink)
+
   Speaker.play(hit, now_ms)
   show(hit)
 }

@@ -52,12 +52,37 @@ task report_unreadable {
 
 task open { load() }
 
-// The history is forgotten, or Undo could throw away what was drawn in another tab.
+// Takes in your own jig as it's now saved. If a friend's is showing, that stays.
 fn load() {
-  @history.clear()
-  @set_aside = none
-  show(packing.unpack(@saved.value) else Plank())
+  claim Storage.set never called
+  claim if old @set_aside is not none { show never called }
+
+  is_showing_own = @set_aside is none
+  own = packing.unpack(@saved.value) else Plank()
+  forget_older_than(own)
+  if is_showing_own { show(own) } else { @set_aside = own }
 }
+
+// Undo mustn't throw away what was drawn in another tab. So it keeps only the steps to, from and
+// within a friend's jig, and wherever those had your own jig, they now have this one.
+fn forget_older_than(own: Plank) {
+  var step = this_step(), kept = List<Step>()
+  loop {
+    ends_at_friends = step.set_aside is not none
+    if not @history.undo(edit step) { break }
+    if step.set_aside is not none {
+      kept.push(Step { plank: step.plank, set_aside: own })
+    } else if ends_at_friends {
+      kept.push(Step { plank: own })
+    }
+  }
+
+  @history.clear()
+  for earlier in reverse kept { @history.record(earlier) }
+}
+
+// A tab that was frozen can miss another's save, so each change first looks for one, and loads it.
+fn catch_up() { @saved.read_again() }
 
 // Any link opens as a friend's jig, even one that's just like your own.
 task open_link {
@@ -68,16 +93,19 @@ task open_link {
   shared = packing.unpack(router.fragment())
     else return toasts.show("That link is damaged, so its jig couldn't be opened.", kind: :error)
 
+  catch_up()
   turn_to(Step { plank: shared, set_aside: this_step().own() })
 }
 
 pub fn back_to_own() {
+  catch_up()
   own = @set_aside else return
   turn_to(Step { plank: own })
   update_address()
 }
 
 pub fn replace_own() {
+  catch_up()
   @history.record(this_step())
   keep(Step { plank: @plank })
 }
@@ -102,6 +130,7 @@ fn update_address() {
 }
 
 pub fn add(take mark: Mark) {
+  catch_up()
   var next = @plank
   _ = next.add(mark) catch refusal { return explain(refusal) }
   change_to(next)
@@ -109,6 +138,13 @@ pub fn add(take mark: Mark) {
 }
 
 pub fn erase(ink: Ink) {
+  claim take_off(ink) called
+
+  catch_up()
+  take_off(ink)
+}
+
+fn take_off(ink: Ink) {
   claim change_to called
   claim before change_to(next) {
     next.scribbles == (old @plank).scribbles.filter(it => it.ink != ink)
@@ -119,9 +155,13 @@ pub fn erase(ink: Ink) {
   change_to(next)
 }
 
-pub fn clear() { change_to(Plank()) }
+pub fn clear() {
+  catch_up()
+  change_to(Plank())
+}
 
 pub fn set_tempo(tempo: Tempo) {
+  catch_up()
   if not @is_sliding_tempo { @history.record(this_step()) }
   @is_sliding_tempo = true
   @plank.tempo = tempo
@@ -129,11 +169,13 @@ pub fn set_tempo(tempo: Tempo) {
 }
 
 pub fn undo() {
+  catch_up()
   var earlier = this_step()
   if @history.undo(edit earlier) { keep(earlier) }
 }
 
 pub fn redo() {
+  catch_up()
   var later = this_step()
   if @history.redo(edit later) { keep(later) }
 }
