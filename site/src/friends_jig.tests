@@ -1,5 +1,5 @@
 import test_tabs { BrowserTab, css, open_tab, wait }
-import ./helpers { QuietSpeaker, jig_of, listen }
+import ./helpers { QuietSpeaker, jig_of, listen, start_scribble }
 import ./speaker { Speaker }
 
 with test_tabs, Speaker = QuietSpeaker {}
@@ -151,5 +151,14 @@ test "a friend's jig doesn't take the place of one that was saved while its tab 
   tab.store(:local, "plank", "\"{jig_of(:stomp)}\"", is_heard: false)
   tab.click("Borrow Skip")
   expect choices_in(tab) == all_choices
+  expect jig_in(open_tab("/")) == "4 taps, 119 beats a minute"
+}
+
+test "a scribble that's begun on a friend's jig doesn't land on yours if you leave in mid-stroke" {
+  tab = open_own()
+  tab.visit(friends_link())
+  start_scribble(tab, 100, 100, [(200, 0, 250), (-200, 0, 250), (200, 0, 250)])
+  tab.press("ctrl+z")
+  tab.pointer_up()
   expect jig_in(open_tab("/")) == "4 taps, 119 beats a minute"
 }
