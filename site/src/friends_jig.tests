@@ -154,11 +154,38 @@ test "a friend's jig doesn't take the place of one that was saved while its tab 
   expect jig_in(open_tab("/")) == "4 taps, 119 beats a minute"
 }
 
-test "a scribble that's begun on a friend's jig doesn't land on yours if you leave in mid-stroke" {
+type WayBack = undo | redo | browser | button
+
+test "a scribble that's begun on a friend's jig stays there, however you leave in mid-stroke" {
+  set_time_limit(3m)
+  way = each(WayBack.all)
   tab = open_own()
   tab.visit(friends_link())
+  if way == :redo {
+    tab.click("Back to mine")
+    tab.click("Undo")
+  }
+
   start_scribble(tab, 100, 100, [(200, 0, 250), (-200, 0, 250), (200, 0, 250)])
-  tab.press("ctrl+z")
+  match way {
+    :undo => tab.press("ctrl+z")
+    :redo => tab.press("ctrl+shift+z")
+    :browser => tab.back()
+    :button => tab.press_in("Back to mine", "enter")
+  }
+
   tab.pointer_up()
   expect jig_in(open_tab("/")) == "4 taps, 119 beats a minute"
+
+  // The scribble isn't lost, either.
+  match way {
+    :undo => tab.click("Redo")
+    :redo => {}
+    :browser | :button => {
+      expect jig_in(tab) == "4 taps, 119 beats a minute" and tab.address() == "/"
+      tab.click("Undo")
+    }
+  }
+
+  expect jig_in(tab) == "9 taps, 2 taps, 119 beats a minute" and choices_in(tab) == all_choices
 }
