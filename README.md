@@ -24,7 +24,7 @@ It's written in Stet, whose pages are experimental. It has only been tried in Ch
 - **To erase a scribble,** press the cross on its card, which lights it up first, or pick up the eraser and press the scribble.
 - **The plank is saved in the browser,** and Share copies a link that holds the whole jig. If what's saved can't be read, the page says so, and keeps a copy in the browser's storage, as `plank.unread`.
 - **A link opens as "A friend's jig",** even if it's just like yours. Your changes to it are kept in that tab's address, so a reload and Share have them, and your own jig stays as it was.
-- **"Back to mine" shows your own jig,** as Undo and the browser's Back also do, and **"Replace mine with this"** saves the friend's in its place. Each is one step for Undo, and undoing a replacement saves your old jig again. If your saved plank is bare, the buttons don't show, and your first change makes the friend's jig yours.
+- **"Back to mine" shows your own jig,** as Undo and the browser's Back also do, and **"Replace mine with this"** saves the friend's in its place. Each is one step for Undo, and undoing a replacement saves your old jig again. Going back, Undo or Redo first ends a scribble that you're drawing on the friend's jig, so that it can't land on yours. If your saved plank is bare, the buttons don't show, and your first change makes the friend's jig yours.
 - **Tabs share your own jig.** When one changes it, the others take that in, and a friend's jig that's showing stays and dances on. There Undo keeps only the steps to, from and within a friend's jig, so it never brings back an older jig of yours, and Redo is forgotten.
 - **Keys:** P dances or stops, E picks up the eraser, Ctrl+Z and Ctrl+Shift+Z undo and redo, and Escape abandons a scribble.
 

@@ -8,6 +8,7 @@ import ./bar { Tempo }
 import ./eraser
 import ./mark { Mark }
 import ./packing
+import ./pen
 import ./plank { Plank, Refusal }
 import ./player
 import ./scribble { Ink }
@@ -99,6 +100,7 @@ task open_link {
 
 pub fn back_to_own() {
   catch_up()
+  finish_friends_scribble()
   own = @set_aside else return
   turn_to(Step { plank: own })
   update_address()
@@ -108,6 +110,11 @@ pub fn replace_own() {
   catch_up()
   @history.record(this_step())
   keep(Step { plank: @plank })
+}
+
+// A scribble that's being drawn on a friend's jig mustn't be carried over to your own.
+fn finish_friends_scribble() {
+  if @has_two_jigs { pen.finish() }
 }
 
 // Switches to another jig, and saves nothing.
@@ -170,12 +177,14 @@ pub fn set_tempo(tempo: Tempo) {
 
 pub fn undo() {
   catch_up()
+  finish_friends_scribble()
   var earlier = this_step()
   if @history.undo(edit earlier) { keep(earlier) }
 }
 
 pub fn redo() {
   catch_up()
+  finish_friends_scribble()
   var later = this_step()
   if @history.redo(edit later) { keep(later) }
 }
