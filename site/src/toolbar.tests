@@ -1,0 +1,38 @@
+import test_tabs { BrowserTab, css, open_tab }
+import ./helpers { QuietSpeaker }
+import ./speaker { Speaker }
+
+with test_tabs, Speaker = QuietSpeaker {}
+
+// Stomp has 4 taps, and sets the tempo to 119.
+fn open_stomp() -> BrowserTab {
+  tab = open_tab("/")
+  tab.click("Borrow Stomp")
+  tab.click("Stop")
+  tab
+}
+
+const thumb_width = 16.0
+
+// Presses the slider at the first of these tempos, and lets go at the last.
+fn drag_tempo(tab: BrowserTab, tempos: [Int]) {
+  box = tab.bounding_box("Tempo")
+  for i, tempo in tempos {
+    share = F64(tempo - slowest_tempo) / F64(quickest_tempo - slowest_tempo)
+    tab.point_at("Tempo", thumb_width / 2.0 + share * (box.width - thumb_width), box.height / 2.0)
+    if i == 0 { tab.pointer_down() }
+  }
+
+  tab.pointer_up()
+}
+
+test "each drag of the tempo is a step of its own" {
+  tab = open_stomp()
+  drag_tempo(tab, [119, 100, 90])
+  drag_tempo(tab, [90, 120, 150])
+  expect tab.is_visible("150 beats a minute")
+  tab.click("Undo")
+  expect tab.is_visible("90 beats a minute")
+  tab.click("Undo")
+  expect tab.is_visible("119 beats a minute")
+}
