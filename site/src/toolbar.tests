@@ -1,5 +1,5 @@
 import test_tabs { BrowserTab, css, open_tab }
-import ./helpers { QuietSpeaker }
+import ./helpers { QuietSpeaker, jig_of }
 import ./speaker { Speaker }
 
 with test_tabs, Speaker = QuietSpeaker {}
@@ -35,4 +35,30 @@ test "each drag of the tempo is a step of its own" {
   expect tab.is_visible("90 beats a minute")
   tab.click("Undo")
   expect tab.is_visible("119 beats a minute")
+}
+
+type Gesture = drag | arrows | arrows_after_leaving
+
+test "whichever way of setting the tempo follows which, Undo takes them back one by one" {
+  set_time_limit(3m)
+  tab = open_stomp()
+  if each(false, true) { tab.visit("/#{jig_of(:triangles)}") }
+
+  var tempos = List<Text>(), last = Gesture.drag
+  for gesture in Gesture.all.flat_map(first => Gesture.all.flat_map(second => [first, second])) {
+    if gesture != :arrows or last == :drag { tempos.push(tab.value("Tempo")) }
+    if gesture == :arrows_after_leaving { tab.focus("Dance") }
+    if gesture == :drag {
+      drag_tempo(tab, [200, 150, 60 + 5 * tempos.size])
+    } else {
+      for _ in 0..2 { tab.press_in("Tempo", "right") }
+    }
+
+    last = gesture
+  }
+
+  for tempo in reverse tempos {
+    tab.press("ctrl+z")
+    expect tab.value("Tempo") == tempo
+  }
 }
