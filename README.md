@@ -22,6 +22,7 @@ It's written in Stet, whose pages are experimental. It has only been tried in Ch
 - **Even strokes fall in twos.** That goes for boxes, stars and circles too. Slow out and quick back falls in threes, and so do triangles, unless they're very slow. The four samples show how, and pressing one borrows it.
 - **Each scribble has a card,** with its meter, its bar and how far its taps were moved on average. A filled dot is a heel and a hollow one is a toe. The thread above it starts where the tap was drawn.
 - **To erase a scribble,** press the cross on its card, which lights it up first, or pick up the eraser and press the scribble.
+- **Each drag of the tempo is one step for Undo,** from press to release. Arrow keys count as one step until the slider loses the focus, or something else changes the plank.
 - **The plank is saved in the browser,** and Share copies a link that holds the whole jig. If what's saved can't be read, the page says so, and keeps a copy in the browser's storage, as `plank.unread`.
 - **A link opens as "A friend's jig",** even if it's just like yours. Your changes to it are kept in that tab's address, so a reload and Share have them, and your own jig stays as it was.
 - **"Back to mine" shows your own jig,** as Undo and the browser's Back also do, and **"Replace mine with this"** saves the friend's in its place. Each is one step for Undo, and undoing a replacement saves your old jig again. Going back, Undo or Redo first ends a scribble that you're drawing on the friend's jig, so that it can't land on yours. If your saved plank is bare, the buttons don't show, and your first change makes the friend's jig yours.

@@ -175,6 +175,8 @@ pub fn set_tempo(tempo: Tempo) {
   keep_change()
 }
 
+pub fn end_slide() { @is_sliding_tempo = false }
+
 pub fn undo() {
   catch_up()
   finish_friends_scribble()

@@ -39,6 +39,9 @@ pub view Toolbar() {
         disabled={@is_bare}
         value={studio.plank.tempo}
         on.input={studio.set_tempo(value)}
+        on.pointerdown={studio.end_slide()}
+        on.pointerup={studio.end_slide()}
+        on.blur={studio.end_slide()}
       />
       <span>
         if @is_bare { "You set the pace" } else { "{studio.plank.tempo} beats a minute" }

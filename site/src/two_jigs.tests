@@ -102,11 +102,10 @@ fn make(move: Move, sample: Sample, tab: BrowserTab, edit model: Model) {
       model.change_to(Plank())
     }
     :slide => {
-      // Two slides in a row are undone as one.
-      last = model.earlier.last().map(it => it.friends else it.own)
-      if jig.scribbles.is_empty() or last?.scribbles == jig.scribbles { return }
+      if jig.scribbles.is_empty() { return }
       jig.tempo = Tempo.of(jig.tempo + 7) else 60
       tab.type("Tempo", "{jig.tempo}")
+      tab.focus("Share")
       model.change_to(jig)
     }
     :back_to_mine => if model.has_two_jigs() {
