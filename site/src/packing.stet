@@ -16,6 +16,9 @@ const version = 2
 const origin = Point { x: 0, y: 0, ms: 0 }
 
 pub fn pack(plank: Plank) -> Text {
+  // Every plank can be packed.
+  claim never panics
+
   var bytes = List<u8>()
   put(edit bytes, version)
   put(edit bytes, plank.tempo)
