@@ -46,7 +46,7 @@ Strokes are at an even pace if none takes over a quarter longer than another. A 
 
 The brief left some things open, and these are the choices that were made.
 
-- A scribble is all that's drawn before the pen lifts, and lasts up to 12 seconds. One that never turns back isn't kept. The plank holds eight.
+- A scribble is all that's drawn before the pen lifts, and ends by itself after 12 seconds or 12,000 points, which are the places that the pen has moved to. A link or a saved jig may hold older scribbles of up to 64,535 points. One that never turns back isn't kept. The plank holds eight.
 - Each scribble has its own pulse and meter, so twos can play against threes, and erasing one never moves another's taps.
 - They share a bar of four beats. The first scribble sets the tempo, and each one's pulse is danced as half a beat, one beat or two, whichever was closest to its own speed.
 - A scribble that's too long for one bar runs on, and repeats after a whole number of bars.

@@ -14,31 +14,47 @@ if (!chromium) {
 const site = await openSite(chromium, process.env.SITE)
 after(() => site.close())
 
-// This runs in the page. It shades to and fro, with all of the moves in eleven seconds.
-async function shade(moves) {
-  const pause = () => new Promise(resolve => setTimeout(resolve, 50))
-  while (!document.querySelector("#plank")) await pause()
+// These two run in the page. Each move is a long one across and down, which takes the most room to
+// save, and each scribble takes eleven seconds.
+async function shade(scribbles, moves) {
+  while (!document.querySelector("#plank")) await new Promise(resolve => setTimeout(resolve, 10))
   const plank = document.querySelector("#plank"), box = plank.getBoundingClientRect()
-  for (let i = 0; i <= moves; i++) {
-    const type = i === 0 ? "pointerdown" : i === moves ? "pointerup" : "pointermove"
-    const clientX = box.x + 100 + 2 * Math.abs(i % 400 - 200)
-    const event = new PointerEvent(type, { bubbles: true, clientX, clientY: box.y + 100 })
-    Object.defineProperty(event, "timeStamp", { value: 11_000 * i / moves })
-    plank.dispatchEvent(event)
-  }
-
-  await pause()
-  return {
-    points: [...document.querySelectorAll(".scribble .ink")].map(it => it.points.length),
-    isSaved: localStorage.getItem("plank") !== null,
-    notices: [...document.querySelectorAll(".toast")].map(it => it.innerText.trim()),
+  for (let scribble = 0; scribble < scribbles; scribble++) {
+    for (let i = 0; i <= moves; i++) {
+      const type = i === 0 ? "pointerdown" : i === moves ? "pointerup" : "pointermove"
+      const [clientX, clientY] = [box.x + box.width * (i % 2), box.y + box.height * (i % 2)]
+      const event = new PointerEvent(type, { bubbles: true, clientX, clientY })
+      Object.defineProperty(event, "timeStamp", { value: 11_000 * i / moves })
+      plank.dispatchEvent(event)
+    }
   }
 }
 
+async function look() {
+  for (let tries = 0; tries < 3000 && !document.querySelector(".scribble"); tries++) {
+    await new Promise(resolve => setTimeout(resolve, 10))
+  }
+
+  return {
+    points: [...document.querySelectorAll(".scribble .ink")].map(it => it.points.length),
+    notices: [...document.querySelectorAll(".toast")].map(it => it.innerText.split("\n")[0]),
+    saved: JSON.parse(localStorage.getItem("plank")),
+  }
+}
+
+function draw(scribbles, moves) {
+  return site.evaluate("/", "", `(${shade})(${scribbles}, ${moves}).then(${look})`)
+}
+
 test("a scribble with too many points to save ends at the limit, and says so", async () => {
-  assert.deepEqual(await site.evaluate("/", "", `(${shade})(64_536)`), {
-    points: [12_000],
-    isSaved: true,
-    notices: ["A scribble has 12,000 points at most, so that one ends here."],
-  })
+  const { points, notices, saved } = await draw(1, 64_536)
+  assert.deepEqual(points, [12_000])
+  assert.deepEqual(notices, ["A scribble has 12,000 points at most, so that one ends here."])
+  assert.ok(saved)
+})
+
+test("a full plank of the largest scribbles is saved, and opens from a link", async () => {
+  const { saved } = await draw(8, 12_001)
+  const { points } = await site.evaluate(`/#${saved}`, "", `(${look})()`)
+  assert.deepEqual(points, Array(8).fill(12_000))
 })

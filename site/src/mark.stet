@@ -4,6 +4,9 @@ pub const plank_width = 800
 pub const plank_height = 500
 pub const longest_mark_ms = 12_000
 
+// No more than this can be packed.
+const most_points = 64_535
+
 // A stroke that's at least this long is a heel stamp.
 pub const heel_length = 110
 
@@ -54,7 +57,8 @@ pub type Mark {
   stroke_start: Size = 0,
   stroke_tip: Size = 0,
 }
-  claim @stroke_start <= @stroke_tip < @points.size
+  claim @stroke_start <= @stroke_tip < @points.size <= most_points
+  claim every i in 1..@points.size { @points[i - 1].ms <= @points[i].ms }
   claim every tap in @taps { tap.corner <= @stroke_start }
   claim @points[@stroke_tip].ms <= @points[@points.size - 1].ms
   claim every tap in @taps { tap.ms <= @points[@stroke_tip].ms }
@@ -83,6 +87,8 @@ pub fn Mark.last_point(self) -> Point {
 
 // Moves the pen, and returns the tap if this move shows that it has reversed.
 pub fn Mark.extend(edit self, to: Point) -> ignorable Tap? {
+  require @points.size < most_points
+
   // What has been drawn stays as it was.
   claim @points[..(old @points).size] == old @points
   claim @taps == old @taps + if result is some(tap) { [tap] } else { [] }
@@ -158,6 +164,7 @@ fn distance_to_segment(point: Point, from: Point, to: Point) -> F64 {
 
 // The mark that a pen leaves by passing through these points, or none if there aren't any.
 pub fn through(points: [Point]) -> Mark? {
+  require points.size <= most_points
   claim (result is none) == points.is_empty()
   claim if result is some(whole) {
     every point in points { whole.passes(point) }

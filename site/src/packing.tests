@@ -38,6 +38,16 @@ test "a full plank of the longest scribbles comes back whole" {
   expect unpack(pack(plank)) == plank
 }
 
+test "an old link's scribble may have more points than the pen now draws" {
+  var numbers: List<Int> = [2, 90, 0, 1, 64_535, 10, 20, 0, 200, 0, 100]
+  for i in 2..64_535 {
+    numbers += [if i == 2 { -100 } else { [-1, 1][i % 2] }, 0, 0]
+  }
+
+  plank = unpack(packed(numbers)) else panic("it's a valid plank")
+  expect plank.scribbles[0].mark.points.size == 64_535 and pack(plank) == packed(numbers)
+}
+
 test "the format doesn't change, since people keep links" {
   // A blue V at a steady pace, with the tempo at 90.
   text = packed([1, 90, 1, 1, 3, 10, 20, 0, 200, 0, 100, -200, 5, 100])

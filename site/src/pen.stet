@@ -6,6 +6,10 @@ import ./scribble
 import ./speaker { Speaker }
 import ./studio
 
+// That's a point for each millisecond. A full plank of such scribbles still fits in the browser's
+// storage, and in the address, where a friend's jig is kept.
+const most_drawn_points = 12_000
+
 data Gesture { pointer: Int, started_ms: F64, mark: Mark }
 
 var current: Gesture? = none
@@ -41,6 +45,11 @@ pub fn move(event: PointerEvent) {
   if event.id != gesture.pointer { return }
   if is_too_long(gesture, event) {
     toasts.show("A scribble lasts {longest_mark_ms / 1000} seconds at most, so that one ends here.")
+    return finish()
+  }
+
+  if gesture.mark.points.size >= most_drawn_points {
+    toasts.show("A scribble has {most_drawn_points.with_commas()} points at most, so that one ends here.")
     return finish()
   }
 
