@@ -49,7 +49,9 @@ pub fn move(event: PointerEvent) {
   }
 
   if gesture.mark.points.size >= most_drawn_points {
-    toasts.show("A scribble has {most_drawn_points.with_commas()} points at most, so that one ends here.")
+    toasts.show(
+      "A scribble has {most_drawn_points.with_commas()} points at most, so that one ends here."
+    )
     return finish()
   }
 

@@ -209,6 +209,9 @@ fn keep_change() {
     if old @set_aside is some(own) and own.scribbles.size > 0 { @set_aside == own }
   }
 
+  // Every change to your own is saved, even one that leaves it bare.
+  claim if old @set_aside is none { save(old @plank) called }
+
   if not @has_two_jigs {
     @set_aside = none
     save(@plank)
@@ -217,6 +220,7 @@ fn keep_change() {
   update_address()
 }
 
+// Goes to a step, and only saves if that changes your own jig.
 fn keep(take step: Step) {
   if step.own() != this_step().own() { save(step.own()) }
   @set_aside = step.set_aside
@@ -236,6 +240,9 @@ fn show(take next: Plank) {
 
   claim @plank == next
 
+  // It ends any slide of the tempo, so that undoing the next one can't take this change with it.
+  claim not @is_sliding_tempo
+
   is_bare = next.scribbles.is_empty()
   gone = @plank.scribbles.filter(it => not next.scribbles.has(it))
   for done, scribble in gone {
@@ -244,13 +251,13 @@ fn show(take next: Plank) {
     player.silence(scribble.ink)
   }
 
-  @is_sliding_tempo = false
   eraser.aim_at(none)
   if is_bare {
     player.stop()
     eraser.put_down()
   }
 
+  end_slide()
   @plank = next
 }
 

@@ -62,3 +62,21 @@ test "whichever way of setting the tempo follows which, Undo takes them back one
     expect tab.value("Tempo") == tempo
   }
 }
+
+test "what you clear stays cleared, as does a last scribble that you erase" {
+  tab = open_stomp()
+  tab.click(each("Clear", "Erase the red scribble"))
+  tab.reload()
+  expect tab.count(css(".count")) == 0 and tab.is_visible("Scribble to and fro")
+}
+
+test "undoing a slide doesn't take back a change that came between it and the one before" {
+  tab = open_stomp()
+  tab.type("Tempo", "90")
+
+  // Some browsers leave the focus on the slider when a button is pressed.
+  if each(true, false) { tab.click("Borrow Skip") } else { tab.fire_event("Borrow Skip", "click") }
+  tab.type("Tempo", "150")
+  tab.click("Undo")
+  expect tab.texts(css(".count")) == ["4 taps", "16 taps"] and tab.is_visible("90 beats a minute")
+}
