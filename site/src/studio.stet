@@ -119,6 +119,10 @@ fn finish_friends_scribble() {
 
 // Switches to another jig, and saves nothing.
 fn turn_to(take step: Step) {
+  // The jig that's left falls silent, and the other is shown just as it is.
+  claim every ink: Ink { Speaker.hush(ink) called }
+  claim @plank == step.plank
+
   player.stop()
   @history.record(this_step())
   @set_aside = step.set_aside
