@@ -5,16 +5,9 @@ Shade or zigzag on the plank, and every turn of your pen makes a wooden tap. Whe
 It's written in Stet, whose pages are experimental. It has only been tried in Chromium.
 
     stet run --watch       # serves it at http://127.0.0.1:8080 (needs Node 22.15 or later)
-    stet test --scripts    # runs the tests, and listens to the real speaker (needs Chromium)
+    stet test --scripts    # runs the tests, and tries the built page too (needs Chromium)
     stet prove             # proves the claims
     stet release --scripts # writes the site to site/dist
-
-## Open questions
-
-1. **Should very slow triangles and skips fall in threes?** A pulse lasts 2.4 s at most. So a triangle falls in twos from about 850 ms a side, and "slow out and quick back" can from about 3 s a trip. Longer pulses would mend that, but would change how slow zigzags and some old links are danced.
-2. **Should an erase cut off the room's echo too?** The echo of a tap that has already sounded is left, about 30 dB below the tap, for up to half a second. Cutting it off would take an echo for each ink.
-3. **Should a keyboard be able to make a rhythm of its own?** It can only borrow the four samples. A key for the heel and one for the toe could draw a zigzag.
-4. **Should a save outlast a crash?** A browser that's killed can lose the last minute's changes. Stet's `:unsent` storage would keep them, but the jigs that are already saved would have to be moved there.
 
 ## Using it
 
@@ -31,10 +24,12 @@ It's written in Stet, whose pages are experimental. It has only been tried in Ch
 
 ## The rules
 
-1. Every kept tap falls on a whole subdivision of the bar, in the order it was drawn.
+1. Every kept tap falls on a whole subdivision of the bar, in the order it was drawn within its scribble.
 2. The meter that moves the taps least is chosen.
 3. Erasing a scribble silences exactly the taps that came from it.
 4. Only a figure that comes round again after three strokes is heard as a triangle. Any other shape gets the meter, tempo and steps of a zigzag whose turns come at the same times. So strokes at an even pace fall in twos, unless they go round in triangles.
+5. A saved jig of yours that has scribbles changes only when you change that jig itself, or press "Replace mine with this", or undo or redo one of those.
+6. Switching jigs silences the one that you left, and neither jig's taps, meter or tempo change. A link, "Back to mine" and the browser's Back stop the dance. After Undo or Redo it goes on with the jig that now shows, so a scribble that's in both plays on.
 
 A triangle may be rough, tilted, drawn either way round, or travel across the plank. One that's too short or too rough to tell is heard as a zigzag, and these are the limits.
 
@@ -46,7 +41,7 @@ Strokes are at an even pace if none takes over a quarter longer than another. A 
 
 The brief left some things open, and these are the choices that were made.
 
-- A scribble is all that's drawn before the pen lifts, and ends by itself after 12 seconds or 12,000 points, which are the places that the pen has moved to. A link or a saved jig may hold older scribbles of up to 64,535 points. One that never turns back isn't kept. The plank holds eight.
+- A scribble is all that's drawn before the pen lifts, or it reaches a limit below. One that never turns back isn't kept. The plank holds eight.
 - Each scribble has its own pulse and meter, so twos can play against threes, and erasing one never moves another's taps.
 - They share a bar of four beats. The first scribble sets the tempo, and each one's pulse is danced as half a beat, one beat or two, whichever was closest to its own speed.
 - A scribble that's too long for one bar runs on, and repeats after a whole number of bars.
@@ -54,9 +49,19 @@ The brief left some things open, and these are the choices that were made.
 - A link or a saved plank is tidied afresh when it's opened, and keeps its tempo. If one from before rule 4 has a box that was taken for a triangle, that's danced as if it had just been drawn at that tempo.
 - If two taps land on the same subdivision, the first is kept. The card then says how many were kept.
 
+## Limits
+
+- **Very slow triangles and skips may fall in twos.** A pulse lasts 2.4 s at most. So a triangle falls in twos from about 850 ms a side, and "slow out and quick back" can from about 3 s a trip.
+- **An erase leaves the room's echo** of a tap that has already sounded, about 30 dB below the tap, for up to half a second.
+- **A keyboard only borrows** the four samples, and can't make a rhythm of its own.
+- **A browser that's killed may lose the last minute's changes.**
+- **Two scribbles' taps can change places after the audio device stalls.** Rule 1 is about the order within one scribble.
+- **A scribble ends by itself after 12 seconds or 12,000 points,** and the page says so. A point is each place that the pen has moved to. An old link or saved jig may have up to 64,535 in a scribble, and still opens.
+- **Your changes to a friend's jig are only in that tab's address and its Undo.** To keep them, use Share or "Replace mine with this". After a long drag of the tempo, the address can take half a second to catch up.
+
 ## What's proved, and what's only tested
 
-The proofs cover every input on which the code returns. Finding the pulse is also proved to end without a panic, for any mark that has a tap. Elsewhere, an index or a sum that isn't proved safe is checked at run time. None of the four rules relies on a check at run time.
+The proofs cover every input on which the code returns. Finding the pulse is also proved to end without a panic, for any mark that has a tap. Elsewhere, an index or a sum that isn't proved safe is checked at run time. None of rules 1 to 4 relies on a check at run time.
 
 ### Rule 1: on a subdivision, in the order drawn
 
@@ -90,7 +95,7 @@ Proved:
 - After an erase, each tick of the dance has just the taps that it had before, less those of the erased scribble (plank.stet).
 - The erased plank is the one that the page is then told to show (studio.stet).
 - When the page shows another plank, after an erase, an undo, a link or another tab's change, the speaker is told to hush exactly the scribbles that have gone. If the plank is left bare, or the dance is stopped, it's told to hush every ink (studio.stet, player.stet).
-- Only the dance and the pen can ask the speaker to play, and the pen never sounds in the ink of a scribble that's on the plank (app.stet, pen.stet).
+- Only the dance and the pen can ask the speaker to play, and the pen never sounds in the ink of a scribble that's on the plank (app.stet, player.stet).
 
 Only tested: which scribble the eraser or a card's cross picks, that the conductor is given the plank that's showing, and that a hush really cuts off the taps that were on their way. The room's echo of a tap that has already sounded isn't cut off, and dies away within half a second.
 
@@ -104,15 +109,27 @@ Proved:
 
 Only tested: the limits on turning and bowing, that real triangles are taken for triangles, that they and lopsided strokes fall in threes, and which tempo and pace a pulse gets. figures.tests draws whole families of shapes with an unsteady hand.
 
+### Rules 5 and 6: your own jig and a friend's
+
+Proved:
+
+- Nothing saves but a change to the plank, "Replace mine with this", Undo and Redo (app.stet).
+- A change isn't saved while your own jig is set aside for a friend's, unless yours is bare. One to your own jig is always handed on to be saved (studio.stet).
+- Taking in another tab's change saves nothing, and doesn't put your jig in place of a friend's (studio.stet).
+- The switch that a link or going back makes tells the speaker to hush every ink, and shows the jig that it's given, unchanged (studio.stet). Rule 3 covers Undo and Redo.
+- Packing a plank for a save or a link never panics (packing.stet).
+
+Only tested: that the right jig is set aside and switched to, what a replacement, Undo and Redo save, that a save reaches the browser and unpacks as it was, and that the address follows a friend's jig. two_jigs.tests checks those against a plain model, through random moves and another tab's saves. test/longest.mjs draws the largest scribbles on the built page, and checks that the pen stops at its limit and that a full plank still fits in a link.
+
 ### The real speaker, and the rest
 
 No proof reaches the calls to Web Audio in speaker.stet, and the page tests listen through a fake speaker. So test/speaker.mjs plays the built page through Chromium's Web Audio, and picks the knocks out of the samples. It checks their times, footfalls, sides and pitch, through erasing, undoing and stopping. It only runs with `--scripts`, and is skipped if it can't find Chromium. Its audio device is simulated, including one that sleeps, one that sticks and one with a long buffer. Nobody has yet judged the sound by ear.
 
-The compiler checks that only Escape, or the browser taking the pointer away, abandons a scribble. Otherwise the redrawing, the doll, the cards, the gestures, undo, saving and links are only tested. The proofs about studio.stet, player.stet, pen.stet and app.stet rely on Stet's model of a page, which is experimental.
+The compiler checks that only Escape, or the browser taking the pointer away, abandons a scribble. It's proved that showing another plank ends a slide of the tempo. Otherwise the redrawing, the doll, the cards, the gestures and undo are only tested. The proofs about studio.stet, player.stet, pen.stet and app.stet rely on Stet's model of a page, which is experimental.
 
 ## The code
 
-It's all in site/src, with each file's tests beside it. The test of the real speaker is in test/.
+It's all in site/src, with each file's tests beside it. The tests of the built page are in test/.
 
 | Part | Files |
 |-|-|
