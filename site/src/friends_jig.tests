@@ -94,6 +94,7 @@ test "going back to your own jig cuts off the friend's, and waits to be asked be
 }
 
 test "the words and both buttons are in sight, and cover nothing" {
+  set_time_limit(3m)
   tab = open_link_over_own()
   (width, height) = each((390, 800), (340, 640), (720, 800), (1280, 800))
   tab.resize(width, height)

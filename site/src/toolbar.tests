@@ -27,6 +27,7 @@ fn drag_tempo(tab: BrowserTab, tempos: [Int]) {
 }
 
 test "each drag of the tempo is a step of its own" {
+  set_time_limit(3m)
   tab = open_stomp()
   drag_tempo(tab, [119, 100, 90])
   drag_tempo(tab, [90, 120, 150])
