@@ -13,7 +13,10 @@ It's written in Stet, whose pages are experimental. It has only been tried in Ch
 
 - **Long strokes are heel stamps, and short ones are toe taps.** The rule in the plank's corner shows where one becomes the other. Taps sound higher toward the top of the plank.
 - **Even strokes fall in twos.** That goes for boxes, stars and circles too. Slow out and quick back falls in threes, and so do triangles, unless they're very slow. The four samples show how, and pressing one borrows it.
-- **Each scribble has a card,** with its meter, its bar and how far its taps were moved on average. A filled dot is a heel and a hollow one is a toe. The thread above it starts where the tap was drawn.
+- **Draw along with the dance,** and the scribble comes in where you made its first tap. That place in its phrase is its *entry*.
+- **Each scribble has a card,** which gives its meter and its entry, and says whether that meter fits better than the other. Press those words to see how far its taps were moved on average. While the dance is stopped, it shows the bar that has the entry.
+- **A card's dots stand where they sound.** A filled dot is a heel and a hollow one is a toe, and an arrowhead marks the first tap. The thread above a dot starts where the tap was drawn.
+- **To move an entry,** press "Earlier", "Later" or "To beat one", or drag the dots sideways. The drawn bar's width is one bar. Each press or drag is one step for Undo, unless it moves nothing. A move is heard within a quarter of a second, and doesn't start or stop the dance.
 - **To erase a scribble,** press the cross on its card, which lights it up first, or pick up the eraser and press the scribble.
 - **Each drag of the tempo is one step for Undo,** from press to release. Arrow keys count as one step until the slider loses the focus, or something else changes the plank.
 - **The plank is saved in the browser,** and Share copies a link that holds the whole jig. If what's saved can't be read, the page says so, and keeps a copy in the browser's storage, as `plank.unread`.
@@ -24,12 +27,20 @@ It's written in Stet, whose pages are experimental. It has only been tried in Ch
 
 ## The rules
 
-1. Every kept tap falls on a whole subdivision of the bar, in the order it was drawn within its scribble.
+1. Whatever the entries, every kept tap falls on a whole subdivision of the bar, in the order it was drawn within its scribble. Half beats in twos, and thirds of a beat in threes, count as whole subdivisions even for a slow scribble.
 2. The meter that moves the taps least is chosen.
 3. Erasing a scribble silences exactly the taps that came from it.
 4. Only a figure that comes round again after three strokes is heard as a triangle. Any other shape gets the meter, tempo and steps of a zigzag whose turns come at the same times. So strokes at an even pace fall in twos, unless they go round in triangles.
 5. A saved jig of yours that has scribbles changes only when you change that jig itself, or press "Replace mine with this", or undo or redo one of those.
 6. Switching jigs silences the one that you left, and neither jig's taps, meter or tempo change. A link, "Back to mine" and the browser's Back stop the dance. After Undo or Redo it goes on with the jig that now shows, so a scribble that's in both plays on.
+7. Moving a scribble shifts all its taps alike. Each time round, it has the same taps, order, spacing and meter, and no other scribble changes.
+
+An entry is on a half beat in twos, and on a third of a beat in threes. The other taps follow at their usual distances, and any that pass the phrase's end come round to its start.
+
+- All phrases count from the start of the dance, and a scribble is then silent until its entry. Once it has come in, a move doesn't make it wait again.
+- If the dance is going at a scribble's first tap, and doesn't stop before the pen lifts, its entry is the one nearest to where the dance was when the pen turned. A tie goes to the later.
+- Any other scribble enters on beat one: one that's borrowed, one from a link or a save that's older than entries, and one whose first tap came while stopped or in the pause before the first beat.
+- A drag is seen and heard as it goes, and is saved when you let go. It's dropped if the browser takes the finger to scroll, or if something else changes the scribbles first.
 
 A triangle may be rough, tilted, drawn either way round, or travel across the plank. One that's too short or too rough to tell is heard as a zigzag, and these are the limits.
 
@@ -43,15 +54,18 @@ The brief left some things open, and these are the choices that were made.
 
 - A scribble is all that's drawn before the pen lifts, or it reaches a limit below. One that never turns back isn't kept. The plank holds eight.
 - Each scribble has its own pulse and meter, so twos can play against threes, and erasing one never moves another's taps.
-- They share a bar of four beats. The first scribble sets the tempo, and each one's pulse is danced as half a beat, one beat or two, whichever was closest to its own speed.
+- They share a bar of four beats. The first scribble sets the tempo, and each one's pulse is danced as half a beat, one beat, two or four, whichever was closest to its own speed.
 - A scribble that's too long for one bar runs on, and repeats after a whole number of bars.
 - The pulse follows a hand that speeds up or slows down. So a tap's movement is measured as a share of that pulse, and not in milliseconds. It's added up over all the taps that were drawn, and a tie goes to twos.
-- A link or a saved plank is tidied afresh when it's opened, and keeps its tempo. If one from before rule 4 has a box that was taken for a triangle, that's danced as if it had just been drawn at that tempo.
+- A link or a saved plank is tidied afresh when it's opened, and keeps its tempo. If one from before rule 4 has a box that was taken for a triangle, that's danced as if it had just been drawn at that tempo, but with a pulse of two beats at most.
 - If two taps land on the same subdivision, the first is kept. The card then says how many were kept.
 
 ## Limits
 
 - **Very slow triangles and skips may fall in twos.** A pulse lasts 2.4 s at most. So a triangle falls in twos from about 850 ms a side, and "slow out and quick back" can from about 3 s a trip.
+- **Only the first tap decides the entry.** If that one is early or late, the others are too.
+- **The delay of wireless headphones isn't allowed for,** so a scribble that's drawn along with them may come in late.
+- **A scribble may repeat or miss taps at the moment when it's moved.**
 - **An erase leaves the room's echo** of a tap that has already sounded, about 30 dB below the tap, for up to half a second.
 - **A keyboard only borrows** the four samples, and can't make a rhythm of its own.
 - **A browser that's killed may lose the last minute's changes.**
