@@ -13,17 +13,20 @@ pub type Tempo = Int where slowest_tempo <= it <= quickest_tempo
 
 pub fn tick_ms(tempo: Tempo) -> F64 { 60_000.0 / F64(tempo * beat_ticks) }
 
-// A scribble's pulse is danced as half a beat, one beat or two.
+// A scribble's pulse is danced as half a beat, one beat, two or four.
 pub table Pace | pulse_ticks: Int {
   quick        | 6
   steady       | 12
   slow         | 24
+  stately      | 48
 }
 
 // The pace that keeps a scribble closest to the speed at which it was drawn.
 pub fn pace_for(period_ms: Period, tempo: Tempo) -> Pace {
   beats = F64(period_ms * tempo) / 60_000.0
-  if beats < 0.71 { :quick } else if beats < 1.41 { :steady } else { :slow }
+  if beats < 0.71 { return :quick }
+  if beats < 1.41 { return :steady }
+  if beats < 2.83 { :slow } else { :stately }
 }
 
 // A tempo at which this pulse can be danced as it was drawn, or as nearly as there is.
@@ -52,6 +55,7 @@ pub fn step_ticks(meter: Meter, pace: Pace) -> Int {
 expect tempo_for(500) == 120 and pace_for(500, 120) == :steady
 expect tempo_for(250) == 120 and pace_for(250, 120) == :quick
 expect tempo_for(1000) == 120 and pace_for(1000, 120) == :slow
+expect pace_for(1400, 120) == :slow and pace_for(1420, 120) == :stately
 expect tempo_for(80) == 200 and tempo_for(2400) == 60
 
 test "a pulse from 150 ms to 2 s is danced at the speed it was drawn, if it sets the tempo" {

@@ -61,7 +61,10 @@ pub fn unpack(text: Str) -> Plank? {
 // since the tempo may have been slid after it was chosen.
 fn upgraded(take saved: Scribble, tempo: Tempo) -> Scribble {
   if was_triangle_in_version_1(saved.mark) == is_triangle(saved.mark) { return saved }
-  Scribble(saved.ink, saved.mark, bar.pace_for(pulse.find(saved.mark).period_ms, tempo))
+
+  // These links were danced before a pulse could be four beats, and have to sound as they did.
+  pace = bar.pace_for(pulse.find(saved.mark).period_ms, tempo)
+  Scribble(saved.ink, saved.mark, if pace == :stately { :slow } else { pace })
 }
 
 fn was_triangle_in_version_1(drawing: Mark) -> Bool {

@@ -92,6 +92,17 @@ test "whatever the tempo has been slid to, only a box in an old link has its pac
   expect opened.scribbles[4] == Scribble(:black, box, bar.pace_for(500, tempo))
 }
 
+test "a slow box in an old link isn't slowed to a pulse of four beats" {
+  // Its pulse of a second is over three beats at this tempo.
+  var numbers: List<Int> = [1, 200, 0, 1, 19, 200, 100, 0]
+  for i in 0..9 {
+    (across, down) = [(60, 0), (0, 60), (-60, 0), (0, -60)][i % 4]
+    numbers += [across, down, 0, across, down, 500]
+  }
+
+  expect unpack(packed(numbers))?.scribbles.map(it => it.pace) == [:slow]
+}
+
 test "text that breaks a rule is refused" {
   vee: List<Int> = [0, 1, 3, 10, 20, 0, 200, 0, 100, -200, 5, 100]
   expect unpack(packed([1, 90] + vee)) is not none

@@ -40,6 +40,13 @@ test "quick shading is danced in double time" {
   expect ticks_of(plank, :blue, 48) == [0, 3, 6, 9]
 }
 
+test "two taps a second apart stay a second apart, with a pulse of four beats" {
+  var plank = Plank()
+  plank.add(even_mark())
+  plank.add(tapped_at([100, 1100]))
+  expect ticks_of(plank, :blue, 96) == [0, 24, 48, 72]
+}
+
 test "a hit has the footfall and the place of its tap" {
   var plank = Plank()
   plank.add(drawn([(100, 50, 0), (300, 60, 250), (250, 70, 500), (400, 80, 750)]))

@@ -1,3 +1,4 @@
+import ./bar { Pace }
 import ./mark { drawn, through }
 
 // Strokes of 200, 100, 100 and 50 units, whose taps are tidied onto ticks 0, 6 and 12.
@@ -22,7 +23,7 @@ test "the nib is lifted during the count-in and the rest" {
 test "whenever a tap sounds, the nib is in the corner that made it" (points: List<Point>) {
   mark = through(points) else return
   if mark.taps.is_empty() { return }
-  scribble = Scribble(:red, mark, each(:quick, :steady, :slow))
+  scribble = Scribble(:red, mark, each(Pace.all))
   route = Route(scribble)
   for tick in 0..2 * scribble.phrase_ticks() {
     hit = scribble.hit_at(tick) else continue
