@@ -52,6 +52,21 @@ pub fn step_ticks(meter: Meter, pace: Pace) -> Int {
   pace.pulse_ticks / meter.steps
 }
 
+// How many ticks lie between one place where a scribble may enter and the next.
+pub fn place_ticks(meter: Meter) -> Int {
+  claim result == if meter == :twos { beat_ticks / 2 } else { beat_ticks / 3 }
+
+  beat_ticks / meter.steps
+}
+
+// The bar is subdivided by a scribble's steps, or by its places if those are finer.
+pub fn subdivision_ticks(meter: Meter, pace: Pace) -> Int {
+  claim result == step_ticks(meter, pace) or result == place_ticks(meter)
+  claim step_ticks(meter, pace) % result == 0 and place_ticks(meter) % result == 0
+
+  min(step_ticks(meter, pace), place_ticks(meter))
+}
+
 expect tempo_for(500) == 120 and pace_for(500, 120) == :steady
 expect tempo_for(250) == 120 and pace_for(250, 120) == :quick
 expect tempo_for(1000) == 120 and pace_for(1000, 120) == :slow

@@ -13,14 +13,30 @@ fn packed(numbers: [Int]) -> Text {
   codec.base64_url(bytes)
 }
 
+// As versions 1 and 2 packed it.
+pub fn packed_without_entries(old_version: Int, plank: Plank) -> Text {
+  var numbers: List<Int> = [old_version, plank.tempo]
+  for scribble in plank.scribbles {
+    points = [origin] + scribble.mark.points
+    numbers += [Int(scribble.ink), Int(scribble.pace), points.size - 1]
+    for i in 1..points.size {
+      (from, to) = (points[i - 1], points[i])
+      numbers += [to.x - from.x, to.y - from.y, to.ms - from.ms]
+    }
+  }
+
+  packed(numbers)
+}
+
 test "any plank comes back as it was packed" (
-  drawings: List<List<Point>>,
+  drawings: List<(List<Point>, i16)>,
   erased: Ink,
   tempo: Tempo,
 ) {
   var plank = Plank()
-  for points in drawings {
-    _ = plank.add(through(points) else continue) catch _ { continue }
+  for (points, places) in drawings {
+    ink = plank.add(through(points) else continue) catch _ { continue }
+    plank.move(ink, :by_places(places))
   }
 
   plank.erase(erased)
@@ -45,7 +61,8 @@ test "an old link's scribble may have more points than the pen now draws" {
   }
 
   plank = unpack(packed(numbers)) else panic("it's a valid plank")
-  expect plank.scribbles[0].mark.points.size == 64_535 and pack(plank) == packed(numbers)
+  expect plank.scribbles[0].mark.points.size == 64_535
+  expect pack(plank) == packed([3, 90, 0, 1, 0, 0] + numbers[4..])
 }
 
 test "the format doesn't change, since people keep links" {
@@ -55,6 +72,17 @@ test "the format doesn't change, since people keep links" {
   plank = unpack(text) else panic("it's a valid plank")
   expect plank.tempo == 90 and plank.scribbles.map(it => (it.ink, it.pace)) == [(:blue, :steady)]
   expect plank.hits_at(0).map(hit => hit.place) == [Point { x: 210, y: 20, ms: 100 }]
+}
+
+test "an entry is packed as whole bars and ticks, and has to be a place in the phrase" {
+  // Three taps in twos, with a pulse of four beats, which makes a phrase of two bars.
+  points: List<Int> = [5, 10, 20, 0, 90, 0, 100, -90, 0, 50, 90, 0, 50, -90, 0, 50]
+  text = packed([3, 90, 1, 3, 1, 18] + points)
+  plank = unpack(text) else panic("it's a valid plank")
+  expect plank.scribbles.map(it => (it.pace, it.entry)) == [(:stately, 66)] and pack(plank) == text
+  for (bars, ticks) in [(0, 4), (2, 0), (0, -6)] {
+    expect unpack(packed([3, 90, 1, 3, bars, ticks] + points)) is none
+  }
 }
 
 // A link in version 1, to a zigzag and then that square, each drawn at 250 ms a stroke.
@@ -84,10 +112,8 @@ test "whatever the tempo has been slid to, only a box in an old link has its pac
 
   expect unpack(pack(plank)) == plank
 
-  // The versions are laid out alike.
-  var bytes = codec.from_base64_exact(pack(plank), codec.base64_url_safe) else panic("it's base64")
-  bytes[0] = 127 + 1
-  opened = unpack(codec.base64_url(bytes)) else panic("it's a valid plank")
+  expect unpack(packed_without_entries(2, plank)) == plank
+  opened = unpack(packed_without_entries(1, plank)) else panic("it's a valid plank")
   expect opened.tempo == tempo and opened.scribbles[..4] == plank.scribbles[..4]
   expect opened.scribbles[4] == Scribble(:black, box, bar.pace_for(500, tempo))
 }
@@ -107,7 +133,8 @@ test "text that breaks a rule is refused" {
   vee: List<Int> = [0, 1, 3, 10, 20, 0, 200, 0, 100, -200, 5, 100]
   expect unpack(packed([1, 90] + vee)) is not none
   expect unpack(packed([2, 90] + vee)) == unpack(packed([1, 90] + vee))
-  expect unpack(packed([0, 90] + vee)) is none and unpack(packed([3, 90] + vee)) is none
+  expect unpack(packed([0, 90] + vee)) is none and unpack(packed([4, 90] + vee)) is none
+  expect unpack(packed([3, 90])) is not none and unpack(packed([4, 90])) is none
   expect unpack(packed([1, 0] + vee)) is none
   expect unpack(packed([1, 90] + vee + vee)) is none
   expect unpack(packed([1, 90] + vee[..11])) is none

@@ -2,7 +2,7 @@
 import ./bar { Pace, Tempo }
 import ./mark { Mark, Point }
 import ./pulse
-import ./scribble { Hit, Ink, Scribble }
+import ./scribble { Hit, Ink, Move, Scribble }
 
 // How far from a line the eraser can be and still catch it.
 const eraser_reach = 28.0
@@ -85,7 +85,12 @@ pub fn Plank.restore(edit self, take scribble: Scribble) -> Bool {
   true
 }
 
-// Everything that sounds on a tick of the dance.
+pub fn Plank.move(edit self, ink: Ink, move: Move) {
+  index = @scribbles.find_where(it => it.ink == ink) else return
+  @scribbles[index].move(move)
+}
+
+// Everything that sounds on a tick of the dance, once every scribble has come in.
 pub fn Plank.hits_at(self, tick: Size) -> List<Hit> {
   claim result == hits_of(@scribbles, tick)
 

@@ -40,6 +40,39 @@ test "quick shading is danced in double time" {
   expect ticks_of(plank, :blue, 48) == [0, 3, 6, 9]
 }
 
+test "an entry moves a place at a time, round the ends of the phrase, and its taps follow" {
+  var plank = Plank()
+  plank.add(even_mark())
+  plank.add(lopsided_mark())
+  plank.move(:blue, :by_places(-1))
+  expect ticks_of(plank, :blue, 48) == [4, 8, 16, 20, 44]
+  plank.move(:red, :by_places(7))
+  expect ticks_of(plank, :red, 48) == [0, 6, 12, 18, 42]
+  plank.move(:blue, :by_places(2))
+  plank.move(:red, :to_beat_one)
+  expect plank.scribbles.map(it => it.entry) == [0, 4]
+}
+
+test "a move shifts all of a scribble's taps alike, and no other's" (
+  points: List<Point>,
+  pace: Pace,
+  places: i16,
+) {
+  mark = through(points) else return
+  if mark.taps.is_empty() { return }
+  var plank = Plank()
+  plank.add(even_mark())
+  expect plank.restore(Scribble(:blue, mark, pace))
+  before = copy plank
+  plank.move(:blue, :by_places(places))
+  expect plank.scribbles[0] == before.scribbles[0]
+
+  (moved, unmoved) = (plank.scribbles[1], before.scribbles[1])
+  phrase = unmoved.phrase_ticks()
+  shift = (Int(places) * if unmoved.rhythm.meter == :twos { 6 } else { 4 }).floor_mod(phrase)
+  for tick in 0..2 * phrase { expect moved.hit_at(tick + shift) == unmoved.hit_at(tick) }
+}
+
 test "two taps a second apart stay a second apart, with a pulse of four beats" {
   var plank = Plank()
   plank.add(even_mark())

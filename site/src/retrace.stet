@@ -3,7 +3,7 @@
 import ./mark { Point }
 import ./scribble { Scribble }
 
-// On this tick of the phrase, the nib is at this one of the mark's points.
+// On this tick, the nib is at this one of the mark's points. It may be past the phrase's end.
 data Waypoint { tick: F64, point: Size }
 
 pub type Route {
@@ -32,15 +32,18 @@ pub fn Route.new(scribble: Scribble) -> Route {
   }
 }
 
-// The strokes before the first tap and after the last one share the rest at the end of the phrase.
+// The strokes before the first tap and after the last one share the rest between those taps.
 fn waypoints_of(scribble: Scribble) -> List<Waypoint> {
-  corners = scribble.rhythm.notes.map(note => {
-    Waypoint { tick: F64(scribble.tick_of(note)), point: scribble.mark.taps[note.tap].corner }
+  entry = F64(scribble.entry)
+  corners = scribble.rhythm.notes.map(note => Waypoint {
+    tick: entry + F64(scribble.tick_of(note)),
+    point: scribble.mark.taps[note.tap].corner,
   })
 
   last_tick = corners[corners.size - 1].tick
-  margin = min(F64(scribble.step_ticks()), (F64(scribble.phrase_ticks()) - last_tick) / 2.0)
-  start = Waypoint { tick: -margin, point: 0 }
+  rest = entry + F64(scribble.phrase_ticks()) - last_tick
+  margin = min(F64(scribble.step_ticks()), rest / 2.0)
+  start = Waypoint { tick: entry - margin, point: 0 }
   end = Waypoint { tick: last_tick + margin, point: scribble.mark.points.size - 1 }
   [start] + corners + [end]
 }

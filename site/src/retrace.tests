@@ -20,12 +20,16 @@ test "the nib is lifted during the count-in and the rest" {
   expect example().nib_at(30.0) == Nib { x: 250.0, y: 50.0, length: 450.0, is_down: false }
 }
 
-test "whenever a tap sounds, the nib is in the corner that made it" (points: List<Point>) {
+test "whenever a tap sounds, the nib is in the corner that made it" (
+  points: List<Point>,
+  entry: u16,
+) {
   mark = through(points) else return
   if mark.taps.is_empty() { return }
-  scribble = Scribble(:red, mark, each(Pace.all))
+  var scribble = Scribble(:red, mark, each(Pace.all))
+  scribble.enter_near(each(0, Int(entry)))
   route = Route(scribble)
-  for tick in 0..2 * scribble.phrase_ticks() {
+  for tick in scribble.entry..scribble.entry + 2 * scribble.phrase_ticks() {
     hit = scribble.hit_at(tick) else continue
     nib = route.nib_at(F64(tick))
     expect (nib.x, nib.y) == (F64(hit.place.x), F64(hit.place.y))

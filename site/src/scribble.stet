@@ -1,5 +1,6 @@
 // A scribble is a mark whose taps have been set in the bar. It repeats after as many whole bars as
-// its taps need, and that stretch is its phrase.
+// its taps need, and that stretch is its phrase. Its first tap falls on its entry, and taps that
+// pass the phrase's end come round to the start.
 import ./bar { Pace, bar_ticks }
 import ./mark { Footfall, Mark, Point }
 import ./pulse
@@ -37,20 +38,27 @@ pub fn hit_of(mark: Mark, tap: Size, ink: Ink) -> Hit {
   Hit { ink, tap, footfall: mark.taps[tap].footfall, place: mark.points[mark.taps[tap].corner] }
 }
 
+// A move by a number of places is to a later one if that's positive.
+pub type Move = by_places(Int) | to_beat_one
+
 pub type Scribble {
   pub readonly key ink: Ink,
   pub readonly mark: Mark,
   pub readonly rhythm: Rhythm,
   pub readonly pace: Pace,
+  // In ticks from the start of the phrase.
+  pub readonly entry: Size = 0,
 }
   claim @rhythm.positions.size == @mark.taps.size and @rhythm.notes.size > 0
   // The rhythm is that of this mark, and of all of it.
   claim @rhythm.positions == pulse.find(@mark).positions
   claim @rhythm.positions == @rhythm.positions.sorted()
+  // It enters on a half beat in twos or a third of a beat in threes, within its phrase.
+  claim @entry % bar.place_ticks(@rhythm.meter) == 0 and @entry < @phrase_ticks()
 
 pub fn Scribble.new(ink: Ink, take mark: Mark, pace: Pace) -> Scribble {
   require mark.taps.size > 0
-  claim result.ink == ink and result.mark == mark and result.pace == pace
+  claim result.ink == ink and result.mark == mark and result.pace == pace and result.entry == 0
 
   rhythm = rhythm.tidy(pulse.find(mark).positions)
   Scribble { ink, mark, rhythm, pace }
@@ -103,7 +111,11 @@ pub fn Scribble.step_ticks(self) -> Int {
   bar.step_ticks(@rhythm.meter, @pace)
 }
 
-// When a note comes, from the start of the phrase.
+pub fn Scribble.place_ticks(self) -> Int { bar.place_ticks(@rhythm.meter) }
+
+pub fn Scribble.subdivision_ticks(self) -> Int { bar.subdivision_ticks(@rhythm.meter, @pace) }
+
+// How long after the entry a note comes.
 pub fn Scribble.tick_of(self, note: Note) -> Int {
   claim result * @rhythm.meter.steps == note.step * @pace.pulse_ticks
 
@@ -122,35 +134,54 @@ pub fn Scribble.phrase_ticks(self) -> Int {
   @bars() * bar_ticks
 }
 
-// What this scribble sounds on a tick of the dance, if anything.
+// Where in the phrase a note sounds.
+pub fn Scribble.sounding_tick(self, note: Note) -> Int {
+  (@entry + @tick_of(note)) % @phrase_ticks()
+}
+
+// Enters on the place that's nearest to a tick of the dance. A tie goes to the later.
+pub fn Scribble.enter_near(edit self, tick: Int) {
+  place = (tick + @place_ticks() / 2).floor_div(@place_ticks())
+  @entry = (place * @place_ticks()).floor_mod(@phrase_ticks())
+}
+
+pub fn Scribble.move(edit self, move: Move) {
+  @enter_near(match move {
+    :by_places(count) => @entry + count * @place_ticks()
+    :to_beat_one => 0
+  })
+}
+
+// What this scribble sounds on a tick of the dance, if anything, once it has come in.
 pub fn Scribble.hit_at(self, tick: Size) -> Hit? {
   claim if result is some(hit) { is_hit_of(hit, @mark, hit.tap, @ink) }
 
   // Every kept tap sounds, each time round the phrase.
   claim every note in @rhythm.notes {
-    if @tick_of(note) == tick % @phrase_ticks() { result?.tap == note.tap }
+    if @sounding_tick(note) == tick % @phrase_ticks() { result?.tap == note.tap }
   }
 
   // It sounds nothing but its kept taps.
   claim if result is some(hit) {
     any note in @rhythm.notes {
-      note.tap == hit.tap and @tick_of(note) == tick % @phrase_ticks()
+      note.tap == hit.tap and @sounding_tick(note) == tick % @phrase_ticks()
     }
   }
 
   // It only ever sounds on a whole subdivision of the bar.
-  claim if result is not none { tick % bar_ticks % @step_ticks() == 0 }
+  claim if result is not none { tick % bar_ticks % @subdivision_ticks() == 0 }
 
   in_phrase = tick % @phrase_ticks()
-  note = try @rhythm.notes.first_where(it => @tick_of(it) == in_phrase)
+  note = try @rhythm.notes.first_where(it => @sounding_tick(it) == in_phrase)
   hit_of(@mark, note.tap, @ink)
 }
 
-// Each time round, every kept tap is sounded on its own tick of the phrase, and after those that
-// were drawn before.
+// Each time round, every kept tap is sounded at its own distance from the entry, and after those
+// that were drawn before.
 pub proof fn kept_taps_sound_in_order(scribble: Scribble, index: Size, round: Size, tick: Size) {
   require index < scribble.rhythm.notes.size
-  require tick == round * scribble.phrase_ticks() + scribble.tick_of(scribble.rhythm.notes[index])
+  require tick
+    == round * scribble.phrase_ticks() + scribble.entry + scribble.tick_of(scribble.rhythm.notes[index])
 
   spec note = scribble.rhythm.notes[index]
   claim scribble.tick_of(note) < scribble.phrase_ticks()
