@@ -22,6 +22,8 @@ pub type Conductor {
   pub readonly waiting: List<Cue> = [],
   // The ticks that have been cued and weren't over at the last look ahead, in order.
   spans: List<Span> = [],
+  // The scribbles that have been heard. If one is moved, it doesn't wait for its entry again.
+  pub readonly come_in: Set<Ink> = Set(),
 }
 
 pub fn Conductor.new(now_ms: F64) -> Conductor { Conductor { next_tick_ms: now_ms + count_in_ms } }
@@ -30,7 +32,7 @@ pub fn Conductor.new(now_ms: F64) -> Conductor { Conductor { next_tick_ms: now_m
 pub fn Conductor.look_ahead(edit self, now_ms: F64, plank: Plank) -> List<Cue> {
   // It goes on from the tick that was next, and cues all that sounds on each tick, in order.
   claim @next_tick >= old @next_tick
-  claim result.map(cue => cue.hit) == hits_between(plank, old @next_tick, @next_tick)
+  claim result.map(cue => cue.hit) == hits_between(plank, @come_in, old @next_tick, @next_tick)
 
   // Each cue then waits for the doll, behind the earlier ones unless there was a stall.
   claim identical(@waiting, (if old @next_tick_ms < now_ms { [] } else { old @waiting }) + result)
@@ -47,7 +49,10 @@ pub fn Conductor.look_ahead(edit self, now_ms: F64, plank: Plank) -> List<Cue> {
 
   var cues = List<Cue>()
   while @next_tick_ms < now_ms + look_ahead_ms {
-    for hit in plank.hits_at(@next_tick) { cues.push(Cue { hit, due_ms: @next_tick_ms }) }
+    for hit in heard_at(plank, @come_in, @next_tick) {
+      cues.push(Cue { hit, due_ms: @next_tick_ms })
+    }
+
     @spans.push(Span { tick: @next_tick, from_ms: @next_tick_ms, length_ms: tick_ms(plank.tempo) })
     @next_tick += 1
     @next_tick_ms += tick_ms(plank.tempo)
@@ -58,14 +63,21 @@ pub fn Conductor.look_ahead(edit self, now_ms: F64, plank: Plank) -> List<Cue> {
   cues
 }
 
-spec fn hits_between(plank: Plank, from: Size, to: Size) -> [Hit] {
-  range_list(from, to).flat_map(tick => plank.hits_at(tick))
+spec fn hits_between(plank: Plank, come_in: Set<Ink>, from: Size, to: Size) -> [Hit] {
+  range_list(from, to).flat_map(tick => heard_at(plank, come_in, tick))
+}
+
+// When the dance starts, a scribble is silent until its entry.
+fn heard_at(plank: Plank, come_in: Set<Ink>, tick: Size) -> List<Hit> {
+  plank.hits_at(tick)
+    .filter(hit => come_in.has(hit.ink) or not plank.is_before_entry(hit.ink, tick))
 }
 
 // Removes and returns the hits whose time has come.
 pub fn Conductor.take_due(edit self, now_ms: F64) -> List<Hit> {
   due = @waiting.filter(cue => cue.due_ms <= now_ms).map(cue => cue.hit)
   @waiting.retain(cue => cue.due_ms > now_ms)
+  for hit in due { @come_in.add(hit.ink) }
   due
 }
 
@@ -74,6 +86,7 @@ pub fn Conductor.withdraw(edit self, ink: Ink) {
   claim identical(@waiting, (old @waiting).filter(cue => cue.hit.ink != ink))
 
   @waiting.retain(cue => cue.hit.ink != ink)
+  _ = @come_in.swap_remove(ink)
 }
 
 // How far the dance has got, in ticks, just after looking ahead. It's negative during the count-in.

@@ -48,6 +48,40 @@ test "five minutes of twos against threes stay on the bar's subdivisions, at any
   }
 }
 
+// Runs the dance from one moment until another, at a frame every 10 ms, and gives what was cued.
+fn dance(edit conductor: Conductor, plank: Plank, from_ms: Int, until_ms: Int) -> List<Cue> {
+  var cued = List<Cue>()
+  for ms in from_ms..until_ms by 10 {
+    cued.extend(conductor.look_ahead(F64(ms), plank))
+    _ = conductor.take_due(F64(ms))
+  }
+
+  cued
+}
+
+test "a scribble is silent until its entry, and its last taps then come round to the bar's start" {
+  var plank = even_plank(), conductor = Conductor(0.0)
+  plank.move(:red, :by_places(6))
+  expect times(dance(edit conductor, plank, 0, 3700)) == "1800 2050 2300 2550 2800 3800"
+}
+
+test "a scribble that has come in doesn't wait again when it's moved, but one that hasn't does" {
+  var plank = even_plank(), conductor = Conductor(0.0)
+  plank.move(:red, :by_places(1))
+  (moved_ms, expected) = each((200, "2050"), (600, "800 1050 2050"))
+  _ = dance(edit conductor, plank, 0, moved_ms)
+  plank.move(:red, :by_places(-2))
+  expect times(dance(edit conductor, plank, moved_ms, 2000)) == expected
+}
+
+test "a scribble in the ink of one that was erased waits for its own entry" {
+  var plank = even_plank(), conductor = Conductor(0.0)
+  _ = dance(edit conductor, plank, 0, 400)
+  conductor.withdraw(:red)
+  plank.move(:red, :by_places(-1))
+  expect times(dance(edit conductor, plank, 400, 2000)) == "2050"
+}
+
 test "a hit is due once, when its time comes" {
   var conductor = Conductor(0.0)
   _ = conductor.look_ahead(150.0, even_plank())

@@ -90,6 +90,13 @@ pub fn Plank.move(edit self, ink: Ink, move: Move) {
   @scribbles[index].move(move)
 }
 
+// Whether the dance has yet to reach a scribble's entry on this tick.
+pub fn Plank.is_before_entry(self, ink: Ink, tick: Size) -> Bool {
+  claim result == any scribble in @scribbles { scribble.ink == ink and tick < scribble.entry }
+
+  @scribbles.any(it => it.ink == ink and tick < it.entry)
+}
+
 // Everything that sounds on a tick of the dance, once every scribble has come in.
 pub fn Plank.hits_at(self, tick: Size) -> List<Hit> {
   claim result == hits_of(@scribbles, tick)

@@ -53,7 +53,7 @@ view ScribbleView(scribble: Scribble) {
     if eraser.target == scribble.ink { <polyline class="halo" points={@points}/> }
     <polyline class="ink" class.faded={player.is_playing} points={@points}/>
     if player.playhead is some(playhead) {
-      nib = @route.nib_at(playhead)
+      nib = @route.nib_at(playhead, has_come_in: player.has_come_in(scribble.ink))
       <polyline
         class="redrawn"
         points={@points}

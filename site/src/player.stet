@@ -22,6 +22,8 @@ pub var playhead: F64? = none
 // This is made at the first frame after the dance starts, since it counts by the frames' clock.
 var timekeeper: Conductor? = none
 
+pub fn has_come_in(ink: Ink) -> Bool { @timekeeper?.come_in.has(ink) else false }
+
 task run_frames {
   run while @is_playing or not @dancer.is_still()
 

@@ -48,9 +48,10 @@ fn waypoints_of(scribble: Scribble) -> List<Waypoint> {
   [start] + corners + [end]
 }
 
-pub fn Route.nib_at(self, playhead: F64) -> Nib {
+// The nib waits for the scribble's entry, unless the scribble came in before it was moved there.
+pub fn Route.nib_at(self, playhead: F64, has_come_in: Bool = false) -> Nib {
   start = @waypoints[0].tick
-  if playhead < start { return Nib { ..@nib_on(0), is_down: false } }
+  if playhead < start and not has_come_in { return Nib { ..@nib_on(0), is_down: false } }
 
   tick = playhead - ((playhead - start) / @phrase_ticks).floor() * @phrase_ticks
   next = max(1, @waypoints.partition_point(it => it.tick <= tick))

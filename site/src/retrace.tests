@@ -20,6 +20,16 @@ test "the nib is lifted during the count-in and the rest" {
   expect example().nib_at(30.0) == Nib { x: 250.0, y: 50.0, length: 450.0, is_down: false }
 }
 
+test "the nib waits for a late entry, unless the scribble has come in already" {
+  mark = drawn([(100, 50, 0), (300, 50, 250), (200, 50, 520), (300, 50, 750), (250, 50, 850)])
+  var scribble = Scribble(:red, mark, :steady)
+  scribble.enter_near(42)
+  route = Route(scribble)
+  expect [0.0, 35.0, 39.0, 42.0, 48.0, 54.0].map(tick => route.nib_at(tick).length)
+    == [0.0, 0.0, 100.0, 200.0, 300.0, 400.0]
+  expect route.nib_at(0.0, has_come_in: true) == route.nib_at(48.0)
+}
+
 test "whenever a tap sounds, the nib is in the corner that made it" (
   points: List<Point>,
   entry: u16,
