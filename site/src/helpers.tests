@@ -1,4 +1,4 @@
-import test_tabs { BrowserTab, css, wait }
+import test_tabs { BrowserTab, css, open_blank_tab, wait }
 import ./packing
 import ./plank { Plank }
 import ./sample { Sample }
@@ -82,4 +82,44 @@ pub fn beat_of(heard: [(Hit, F64)], ink: Ink) -> List<Int> {
   heard
     .filter(it => it.0.ink == ink)
     .map(it => (it.1 - heard[0].1).round().to_int_clamped(0, 100_000))
+}
+
+// Presses one of the buttons on a scribble's card.
+pub fn press(tab: BrowserTab, ink: Str, label: Str) {
+  tab.click(css("[data-ink={ink}] button", text: label))
+}
+
+// What each card says after "Comes in on".
+pub fn entries_in(tab: BrowserTab) -> List<Text> {
+  tab.texts(css(".entry")).map(it => Text(it.strip_prefix("Comes in on ") else "unreadable: {it}"))
+}
+
+// Your own jig is Stomp at 120 beats a minute, so a beat is 500 ms, with a heel on each.
+pub fn open_stomp_at_120() -> BrowserTab {
+  var jig = Plank()
+  _ = jig.add(Sample.stomp.mark()) catch _ { panic("a sample has taps") }
+  jig.tempo = 120
+  tab = open_blank_tab()
+  tab.store(:local, "plank", "\"{packing.pack(jig)}\"")
+  tab.visit("/")
+  tab.set_frame_rate(8)
+  tab
+}
+
+// The beats on which one ink's hits were due, at 120 beats a minute. The dance's first is beat 1,
+// and its second bar begins on beat 5.
+pub fn beats_of(heard: [(Hit, F64)], ink: Ink, start_ms: F64) -> Text {
+  heard
+    .filter(it => it.0.ink == ink)
+    .map(it => ((it.1 - start_ms) / 500.0 + 1.0).to_fixed(2).replace(".00", "").replace(".50", ".5"))
+    .join(" ")
+}
+
+// Presses Dance, and waits for the red scribble's first tap to be cued. Gives the time when it's due.
+pub fn start_dance(tab: BrowserTab) -> F64 {
+  before = Speaker.play.calls.size
+  tab.click("Dance")
+  while Speaker.play.calls.size == before { wait(125ms) }
+
+  Speaker.play.calls[before].args.due_ms
 }

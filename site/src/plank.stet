@@ -2,7 +2,7 @@
 import ./bar { Pace, Tempo }
 import ./mark { Mark, Point }
 import ./pulse
-import ./scribble { Hit, Ink, Move, Scribble }
+import ./scribble { Hit, Ink, Shift, Scribble }
 
 // How far from a line the eraser can be and still catch it.
 const eraser_reach = 28.0
@@ -21,6 +21,15 @@ pub fn Plank.has(self, ink: Ink) -> Bool {
   claim result == any scribble in @scribbles { scribble.ink == ink }
 
   @scribbles.any(it => it.ink == ink)
+}
+
+// Whether this scribble is here, even if it has been moved.
+pub fn Plank.holds(self, scribble: Scribble) -> Bool {
+  claim result == any it in @scribbles {
+    it.ink == scribble.ink and it.mark == scribble.mark and it.pace == scribble.pace
+  }
+
+  @scribbles.any(it => it.ink == scribble.ink and it.mark == scribble.mark and it.pace == scribble.pace)
 }
 
 // The ink for the next scribble, or none if the plank is full.
@@ -85,9 +94,9 @@ pub fn Plank.restore(edit self, take scribble: Scribble) -> Bool {
   true
 }
 
-pub fn Plank.move(edit self, ink: Ink, move: Move) {
+pub fn Plank.move(edit self, ink: Ink, shift: Shift) {
   index = @scribbles.find_where(it => it.ink == ink) else return
-  @scribbles[index].move(move)
+  @scribbles[index].move(shift)
 }
 
 // Whether the dance has yet to reach a scribble's entry on this tick.

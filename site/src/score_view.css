@@ -26,15 +26,21 @@ h2 { margin: 0; font-family: var(--font-heading); font-size: 1.25rem; font-style
 .facts { display: flex; flex-wrap: wrap; gap: 0 0.5rem; line-height: 1.15 }
 p, span { font-size: 0.82rem; font-variant-numeric: tabular-nums }
 
-button { margin-inline: auto -0.4rem; color: inherit }
+button { color: inherit }
+header button { margin-inline: auto -0.4rem }
 button:hover { background: #ecdab2 }
 button:focus-visible { outline-color: var(--ink) }
+
+.entry { font-size: 0.9rem; font-weight: 600 }
+.moves { display: flex; gap: 0.4rem }
+.moves button { flex: auto; padding-inline: 0.4rem; border-color: #cdb484; background: none; box-shadow: none }
+.moves button:hover { background: #ecdab2 }
 
 li > svg { width: 100%; overflow: visible; fill: none }
 
 .step { stroke: #ddc9a1 }
 .step.beat { stroke: #9b7c4f; stroke-width: 1.5 }
 .nudge { stroke: var(--ink); stroke-linecap: round; opacity: 0.65 }
-.heel { fill: var(--ink) }
+.heel, .first { fill: var(--ink) }
 .toe { fill: #faf0d9; stroke: var(--ink); stroke-width: 2.2 }
 .playhead { stroke: #e59a12; stroke-width: 2.5; stroke-linecap: round }

@@ -19,7 +19,11 @@ pub view Score() {
 
 view Card(scribble: Scribble) {
   live ticks = max(player.playhead else 0.0, 0.0)
-  live bar = (@ticks / F64(bar_ticks)).floor().to_int_clamped(0, 1_000_000_000) % scribble.bars()
+  live bar = if player.is_playing {
+    (@ticks / F64(bar_ticks)).floor().to_int_clamped(0, 1_000_000_000) % scribble.bars()
+  } else {
+    scribble.entry / bar_ticks
+  }
 
   <li data-ink={scribble.ink.name} style.--ink={scribble.ink.color}>
     <header>
@@ -42,27 +46,31 @@ view Card(scribble: Scribble) {
         <Icon name={icons.x}/>
       </button>
     </header>
-    <svg viewBox="-14 0 356 40" role="img" aria-label={spoken(scribble, @bar)}>
+    <svg viewBox="-14 0 356 48" role="img" aria-label={spoken(scribble, @bar)}>
       <Stave scribble={scribble} bar={@bar}/>
       if player.is_playing {
         x = (@ticks - (@ticks / F64(bar_ticks)).floor() * F64(bar_ticks)) * tick_width
         <path class="playhead" d="M{x.to_fixed(1)} 0v40"/>
       }
     </svg>
+    <p class="entry" aria-live="polite">{entry_in_words(scribble)}</p>
+    <div class="moves" role="group" aria-label="Move the {scribble.ink.name} scribble">
+      <button on.click={studio.move(scribble.ink, :by_places(-1))}>"Earlier"</button>
+      <button on.click={studio.move(scribble.ink, :by_places(1))}>"Later"</button>
+      <button on.click={studio.move(scribble.ink, :to_beat_one)}>"To beat one"</button>
+    </div>
     <p>{verdict(scribble)}</p>
   </li>
 }
 
 // One bar of the phrase. Each note hangs by a thread from the moment when its tap was drawn.
 view Stave(scribble: Scribble, bar: Int) {
-  start = bar * bar_ticks
-
-  for tick in 0..=bar_ticks by scribble.step_ticks() {
+  for tick in 0..=bar_ticks by scribble.subdivision_ticks() {
     <path class="step" class.beat={tick % beat_ticks == 0} d="M{F64(tick) * tick_width} 12v27"/>
   }
   for note in notes_in(scribble, bar) key note.tap {
-    x = F64(scribble.tick_of(note) - start) * tick_width
-    drawn_x = (drawn_tick(scribble, note) - F64(start)) * tick_width
+    x = F64(scribble.sounding_tick(note) % bar_ticks) * tick_width
+    drawn_x = x + (drawn_tick(scribble, note) - F64(scribble.tick_of(note))) * tick_width
     is_heel = scribble.mark.taps[note.tap].footfall == :heel
     <path class="nudge" d="M{drawn_x.to_fixed(1)} 1v4L{x} 14v6"/>
     <circle
@@ -72,14 +80,17 @@ view Stave(scribble: Scribble, bar: Int) {
       cy={if is_heel { 28 } else { 22 }}
       r={if is_heel { 7 } else { 4 }}
     />
+    if note.tap == 0 { <path class="first" d="M{x} 38l6 10h-12z"/> }
   }
 }
 
 fn notes_in(scribble: Scribble, bar: Int) -> List<Note> {
-  scribble.rhythm.notes.filter(note => scribble.tick_of(note) / bar_ticks == bar)
+  scribble.rhythm.notes
+    .filter(note => scribble.sounding_tick(note) / bar_ticks == bar)
+    .sorted_by(note => scribble.sounding_tick(note))
 }
 
-// Where a note's tap was before it was nudged.
+// How long after the entry a note's tap came, before it was nudged.
 fn drawn_tick(scribble: Scribble, note: Note) -> F64 {
   F64(scribble.rhythm.positions[note.tap] * scribble.pace.pulse_ticks) / F64(pulse_parts)
 }
@@ -87,6 +98,14 @@ fn drawn_tick(scribble: Scribble, note: Note) -> F64 {
 fn tap_count(scribble: Scribble) -> Text {
   (kept, drawn) = (scribble.rhythm.notes.size, scribble.mark.taps.size)
   if kept == drawn { kept.with_noun("tap", "taps") } else { "{kept} of {drawn} taps kept" }
+}
+
+fn entry_in_words(scribble: Scribble) -> Text {
+  beat = scribble.entry % bar_ticks / beat_ticks + 1
+  fractions: List<Text> = if scribble.rhythm.meter == :twos { ["", "½"] } else { ["", "⅓", "⅔"] }
+  fraction = fractions[scribble.entry % beat_ticks / scribble.place_ticks()]
+  of_bar = if scribble.bars() > 1 { " of bar {scribble.entry / bar_ticks + 1}" } else { "" }
+  "Comes in on beat {beat}{fraction}{of_bar}"
 }
 
 // Why this meter was chosen.

@@ -1,5 +1,8 @@
 import test_tabs { BrowserTab, css, open_tab, wait }
-import ./helpers { QuietSpeaker, scribble, scribble_threes }
+import ./helpers { QuietSpeaker, entries_in, jig_of, press, scribble, scribble_threes }
+import ./mark { drawn }
+import ./packing
+import ./plank { Plank }
 import ./speaker { Speaker }
 
 with test_tabs, Speaker = QuietSpeaker {}
@@ -8,14 +11,19 @@ fn has_note(tab: BrowserTab, footfall: Str, tick: Int) -> Bool {
   tab.count(css(".score .{footfall}[cx='{tick * 7}']")) == 1
 }
 
+// All that each card says, apart from its buttons.
+fn card_in(tab: BrowserTab) -> List<Text> {
+  tab.texts(css(".score li")).map(it => it.replace(" Earlier Later To beat one", ""))
+}
+
 test "a card shows the meter, where each tap went, and how far they moved" {
   tab = open_tab("/")
   expect tab.count(css(".score li")) == 0
 
   // The second tap is at 55% of the pulse. That's 5% from a half and 11.7% from two thirds.
   scribble(tab, 100, 100, [(200, 0, 250), (-60, 0, 275), (60, 0, 225), (-200, 0, 99)])
-  expect tab.texts(css(".score li"))
-    == ["In twos 3 taps Nudged 1.7% of a pulse, against 3.9% in threes."]
+  expect card_in(tab)
+    == ["In twos 3 taps Comes in on beat 1 Nudged 1.7% of a pulse, against 3.9% in threes."]
   expect has_note(tab, "heel", 0) and has_note(tab, "toe", 6) and has_note(tab, "toe", 12)
   expect tab.count(css(".score circle")) == 3 and tab.count(css(".step")) == 9
   expect tab.count(css(".nudge[d='M46.2 1v4L42 14v6']")) == 1
@@ -25,8 +33,8 @@ test "a card shows the meter, where each tap went, and how far they moved" {
 test "a card in threes has twelve steps to the bar" {
   tab = open_tab("/")
   scribble_threes(tab)
-  expect tab.texts(css(".score li"))
-    == ["In threes 5 taps Nudged 0.0% of a pulse, against 6.7% in twos."]
+  expect card_in(tab)
+    == ["In threes 5 taps Comes in on beat 1 Nudged 0.0% of a pulse, against 6.7% in twos."]
   expect [0, 8, 12, 20, 24].all(tick => has_note(tab, "toe", tick))
   expect tab.count(css(".step")) == 13
 }
@@ -34,7 +42,7 @@ test "a card in threes has twelve steps to the bar" {
 test "a card says when taps were too close to keep, and when the meters tie" {
   tab = open_tab("/")
   scribble(tab, 100, 100, [(200, 0, 250), (-200, 0, 250)])
-  expect tab.texts(css(".score li")) == ["In twos 1 tap Nudged 0.0% of a pulse, as in threes."]
+  expect card_in(tab) == ["In twos 1 tap Comes in on beat 1 Nudged 0.0% of a pulse, as in threes."]
   gaps = [250, 250, 250, 250, 250, 20, 230, 250, 250, 250]
   scribble(tab, 100, 200, List.filled_by(10, i => (if i % 2 == 0 { 50 } else { -50 }, 0, gaps[i])))
   expect tab.texts(css("[data-ink=blue] .count")) == ["8 of 9 taps kept"]
@@ -50,6 +58,35 @@ test "a long scribble's card turns to each bar as it's danced" {
   expect has_note(tab, "toe", 0) and has_note(tab, "toe", 6)
   wait(2s)
   expect tab.texts(css(".bar")) == ["bar 1 of 2"]
+}
+
+test "a card's dots stand where they sound, and the first tap's is marked" {
+  // Two heels and two toes by turns, for nine taps, with the second tap drawn a little late.
+  var jig = Plank()
+  times = [250, 525, 750, 1000, 1250, 1500, 1750, 2000, 2250, 2500]
+  jig.add(
+    drawn([(100, 100, 0)] + List.filled_by(10, i => ([300, 100, 150, 100][i % 4], 100, times[i])))
+  )
+  tab = open_tab("/#{packing.pack(jig)}")
+  expect entries_in(tab) == ["beat 1 of bar 1"] and tab.texts(css(".bar")) == ["bar 1 of 2"]
+  expect tab.count(css(".first[d^='M0 ']")) == 1
+
+  // Only the first tap is left in the second bar, which a stopped card turns to.
+  press(tab, "red", "Earlier")
+  expect entries_in(tab) == ["beat 4½ of bar 2"] and tab.texts(css(".bar")) == ["bar 2 of 2"]
+  expect tab.count(css(".score circle")) == 1 and has_note(tab, "heel", 42)
+  expect tab.count(css(".first[d^='M294 ']")) == 1
+
+  tab.set_frame_rate(6)
+  tab.click("Dance")
+  expect tab.texts(css(".bar")) == ["bar 1 of 2"] and tab.count(css(".first")) == 0
+  expect has_note(tab, "heel", 0) and has_note(tab, "toe", 6) and has_note(tab, "heel", 42)
+  expect tab.count(css(".nudge[d='M4.2 1v4L0 14v6']")) == 1
+}
+
+test "a slow scribble's card has a line for each half beat" {
+  tab = open_tab("/#{jig_of(:stomp)}")
+  expect tab.count(css(".step")) == 9
 }
 
 test "the playhead is halfway along the bar after two beats" {

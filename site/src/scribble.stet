@@ -38,8 +38,8 @@ pub fn hit_of(mark: Mark, tap: Size, ink: Ink) -> Hit {
   Hit { ink, tap, footfall: mark.taps[tap].footfall, place: mark.points[mark.taps[tap].corner] }
 }
 
-// A move by a number of places is to a later one if that's positive.
-pub type Move = by_places(Int) | to_beat_one
+// A shift by a number of places is to a later one if that's positive.
+pub type Shift = by_places(Int) | to_beat_one
 
 pub type Scribble {
   pub readonly key ink: Ink,
@@ -145,8 +145,8 @@ pub fn Scribble.enter_near(edit self, tick: Int) {
   @entry = (place * @place_ticks()).floor_mod(@phrase_ticks())
 }
 
-pub fn Scribble.move(edit self, move: Move) {
-  @enter_near(match move {
+pub fn Scribble.move(edit self, shift: Shift) {
+  @enter_near(match shift {
     :by_places(count) => @entry + count * @place_ticks()
     :to_beat_one => 0
   })

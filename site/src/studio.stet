@@ -11,7 +11,7 @@ import ./packing
 import ./pen
 import ./plank { Plank, Refusal }
 import ./player
-import ./scribble { Ink }
+import ./scribble { Ink, Shift }
 import ./speaker { Speaker }
 
 pub var plank = Plank()
@@ -166,6 +166,13 @@ fn take_off(ink: Ink) {
   change_to(next)
 }
 
+pub fn move(ink: Ink, shift: Shift) {
+  catch_up()
+  var next = @plank
+  next.move(ink, shift)
+  change_to(next)
+}
+
 pub fn clear() {
   catch_up()
   change_to(Plank())
@@ -235,11 +242,12 @@ fn keep(take step: Step) {
 // Every change to the scribbles comes through here, so whatever leaves the plank falls silent.
 fn show(take next: Plank) {
   // The speaker is hushed for just the scribbles that have gone, unless the whole dance stops.
+  // One that has only been moved plays on.
   claim if next.scribbles.is_empty() {
     every ink: Ink { Speaker.hush(ink) called }
   } else {
     Speaker.hush.calls.map(call => call.args.ink)
-      == (old @plank).scribbles.filter(it => not next.scribbles.has(it)).map(it => it.ink)
+      == (old @plank).scribbles.filter(it => not next.holds(it)).map(it => it.ink)
   }
 
   claim @plank == next
@@ -248,7 +256,7 @@ fn show(take next: Plank) {
   claim not @is_sliding_tempo
 
   is_bare = next.scribbles.is_empty()
-  gone = @plank.scribbles.filter(it => not next.scribbles.has(it))
+  gone = @plank.scribbles.filter(it => not next.holds(it))
   for done, scribble in gone {
     invariant Speaker.hush.calls.map(call => call.args.ink) == gone[..done].map(it => it.ink)
 

@@ -4,7 +4,7 @@ import json
 import random
 import test_tabs { BrowserTab, css, open_blank_tab }
 import ./bar { Tempo }
-import ./helpers { QuietSpeaker }
+import ./helpers { QuietSpeaker, press }
 import ./packing
 import ./plank { Plank }
 import ./sample { Sample }
@@ -66,6 +66,8 @@ type Move =
   | erase
   | clear
   | slide
+  | later
+  | to_beat_one
   | back_to_mine
   | replace_mine
   | undo
@@ -106,6 +108,13 @@ fn make(move: Move, sample: Sample, tab: BrowserTab, edit model: Model) {
       jig.tempo = Tempo.of(jig.tempo + 7) else 60
       tab.type("Tempo", "{jig.tempo}")
       tab.focus("Share")
+      model.change_to(jig)
+    }
+    :later | :to_beat_one => {
+      ink = jig.scribbles.first()?.ink else return
+      press(tab, ink.name, if move == :later { "Later" } else { "To beat one" })
+      if move == :to_beat_one and jig.scribbles[0].entry == 0 { return }
+      jig.move(ink, if move == :later { :by_places(1) } else { :to_beat_one })
       model.change_to(jig)
     }
     :back_to_mine => if model.has_two_jigs() {
