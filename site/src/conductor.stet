@@ -1,6 +1,6 @@
 // Counts ticks against the clock, and cues each hit a little before it's due. That gives the
 // speaker time to play it exactly, and the doll time to lift its foot.
-import ./bar { Tempo, tick_ms }
+import ./bar { Tempo, bar_ticks, tick_ms }
 import ./plank { Plank }
 import ./scribble { Hit, Ink }
 
@@ -8,6 +8,12 @@ pub const look_ahead_ms = 200.0
 
 // The pause before the first tick, in which the first strokes start to redraw themselves.
 pub const count_in_ms = 300.0
+
+// A turn of the pen is only noticed after it has happened, so this many ticks are remembered.
+const most_spans = 2 * bar_ticks
+
+// Adding up the ticks' lengths can leave one due a hair late, which mustn't decide a tie.
+const rounding_ticks = 0.0001
 
 pub data Cue { hit: Hit, due_ms: F64 }
 
@@ -20,7 +26,7 @@ pub type Conductor {
   next_tick_ms: F64,
   // What has been cued but isn't due yet, with the soonest first.
   pub readonly waiting: List<Cue> = [],
-  // The ticks that have been cued and weren't over at the last look ahead, in order.
+  // The latest ticks to have been cued, in order.
   spans: List<Span> = [],
   // The scribbles that have been heard. If one is moved, it doesn't wait for its entry again.
   pub readonly come_in: Set<Ink> = Set(),
@@ -58,7 +64,7 @@ pub fn Conductor.look_ahead(edit self, now_ms: F64, plank: Plank) -> List<Cue> {
     @next_tick_ms += tick_ms(plank.tempo)
   }
 
-  @spans.retain(span => now_ms < span.from_ms + span.length_ms)
+  if @spans.size > most_spans { @spans.remove_range(0, @spans.size - most_spans) }
   @waiting.extend(cues)
   cues
 }
@@ -89,9 +95,16 @@ pub fn Conductor.withdraw(edit self, ink: Ink) {
   _ = @come_in.swap_remove(ink)
 }
 
-// How far the dance has got, in ticks, just after looking ahead. It's negative during the count-in.
-pub fn Conductor.playhead(self, now_ms: F64, tempo: Tempo) -> F64 {
-  span = @spans.first()
+// How far the dance had got at a recent moment, in ticks. It's negative during the count-in, and
+// stands still during a stall.
+pub fn Conductor.playhead(self, ms: F64, tempo: Tempo) -> F64 {
+  span = @spans.last_where(it => it.from_ms <= ms)
+    else @spans.first()
     else Span { tick: @next_tick, from_ms: @next_tick_ms, length_ms: tick_ms(tempo) }
-  F64(span.tick) + (now_ms - span.from_ms) / span.length_ms
+  F64(span.tick) + min((ms - span.from_ms) / span.length_ms, 1.0)
+}
+
+// The tick that the dance was on at a recent moment. Until the first beat, that's 0.
+pub fn Conductor.tick_at(self, ms: F64, tempo: Tempo) -> Size {
+  (@playhead(ms, tempo) + rounding_ticks).floor().to_int_clamped(0, @next_tick)
 }

@@ -104,6 +104,30 @@ test "the playhead is on a tick when that tick is due" {
   expect conductor.playhead(425.0, 120).to_fixed(2) == "3.00"
 }
 
+test "a moment that's exactly on a tick is counted in it, however long the dance has gone on" {
+  var conductor = Conductor(0.0)
+  for eighth in 0..2000 {
+    _ = conductor.look_ahead(F64(300 + 125 * eighth), even_plank())
+    expect conductor.tick_at(F64(300 + 125 * eighth), 120) == 3 * eighth
+    expect conductor.tick_at(F64(299 + 125 * eighth), 120) == max(3 * eighth - 1, 0)
+  }
+}
+
+test "the dance remembers where it was, though the tempo has changed or it has stalled since" (
+  tempos: List<Tempo>,
+) {
+  var plank = even_plank(), conductor = Conductor(0.0), ticks = List<Int>()
+  for frame in 0..100 {
+    if tempos.get(frame / 5) is some(tempo) { plank.tempo = tempo }
+    _ = conductor.look_ahead(F64(frame * 20), plank)
+    ticks.push(conductor.tick_at(F64(frame * 20), plank.tempo))
+  }
+
+  _ = conductor.look_ahead(60_000.0, plank)
+  expect List.filled_by(100, frame => conductor.tick_at(F64(frame * 20), plank.tempo)) == ticks
+  expect conductor.tick_at(30_000.0, plank.tempo) == conductor.tick_at(60_000.0, plank.tempo)
+}
+
 test "however the tempo changes, the playhead passes each tap in the frame when it sounds" (
   tempos: List<Tempo>,
 ) {

@@ -10,7 +10,8 @@ import ./studio
 // storage, and in the address, where a friend's jig is kept.
 const most_drawn_points = 12_000
 
-data Gesture { pointer: Int, started_ms: F64, mark: Mark }
+// `first_tick` is where the dance was at the first tap, or 0 if the mark isn't drawn along with it.
+data Gesture { pointer: Int, started_ms: F64, mark: Mark, first_tick: Size = 0 }
 
 var current: Gesture? = none
 
@@ -56,7 +57,11 @@ pub fn move(event: PointerEvent) {
   }
 
   point = point_of(event, elapsed_ms: event.time_stamp - gesture.started_ms)
-  if gesture.mark.extend(point) is not none {
+  if gesture.mark.extend(point) is some(tap) {
+    if gesture.mark.taps.size == 1 {
+      gesture.first_tick = player.tick_at(gesture.started_ms + F64(tap.ms))
+    }
+
     // Redo or another tab may have changed the plank since the pen went down, or even filled it.
     ink = studio.plank.free_ink() else return
     player.strike_now(
@@ -81,10 +86,15 @@ pub fn interrupt(event: PointerEvent) {
 
 pub fn abandon() { @current = none }
 
+// The dance has stopped, so the mark that's being drawn will enter on beat one.
+pub fn lose_the_beat() {
+  if edit @current is some(gesture) { gesture.first_tick = 0 }
+}
+
 // Puts the mark that's being drawn, if there is one, on the plank.
 pub fn finish() {
   gesture = @current.take() else return
-  studio.add(gesture.mark)
+  studio.add(gesture.mark, first_tick: gesture.first_tick)
 }
 
 fn is_too_long(gesture: Gesture, event: PointerEvent) -> Bool {

@@ -29,7 +29,9 @@ pub fn Plank.holds(self, scribble: Scribble) -> Bool {
     it.ink == scribble.ink and it.mark == scribble.mark and it.pace == scribble.pace
   }
 
-  @scribbles.any(it => it.ink == scribble.ink and it.mark == scribble.mark and it.pace == scribble.pace)
+  @scribbles.any(
+    it => it.ink == scribble.ink and it.mark == scribble.mark and it.pace == scribble.pace
+  )
 }
 
 // The ink for the next scribble, or none if the plank is full.
@@ -57,8 +59,9 @@ pub fn Plank.ink_near(self, point: Point) -> Ink? {
   found
 }
 
-// Adds a mark that has just been drawn. The first on a bare plank sets the tempo.
-pub fn Plank.add(edit self, take mark: Mark) -> ignorable Ink {
+// Adds a mark whose first tap was made on this tick of the dance. The first on a bare plank sets
+// the tempo, and has no dance to join.
+pub fn Plank.add(edit self, take mark: Mark, first_tick: Size = 0) -> ignorable Ink {
   claim succeeds == (mark.taps.size > 0 and (old self).free_ink() is not none)
   claim if fails { identical(self, old self) }
   claim if succeeds { @scribbles[..@scribbles.size - 1] == old @scribbles }
@@ -79,7 +82,9 @@ pub fn Plank.add(edit self, take mark: Mark) -> ignorable Ink {
   ink = @free_ink() else fail Refusal.full
   period_ms = pulse.find(mark).period_ms
   if @scribbles.is_empty() { @tempo = bar.tempo_for(period_ms) }
-  @scribbles.push(Scribble(ink, mark, bar.pace_for(period_ms, @tempo)))
+  var scribble = Scribble(ink, mark, bar.pace_for(period_ms, @tempo))
+  if not @scribbles.is_empty() { scribble.enter_near(first_tick) }
+  @scribbles.push(scribble)
   ink
 }
 

@@ -40,6 +40,24 @@ test "quick shading is danced in double time" {
   expect ticks_of(plank, :blue, 48) == [0, 3, 6, 9]
 }
 
+test "a scribble enters on the place nearest to its first tap, and a tie goes to the later" {
+  (mark, first_tick, entry) = each(
+    (even_mark(), 2, 0),
+    (even_mark(), 3, 6),
+    (even_mark(), 44, 42),
+    (even_mark(), 45, 0),
+    (lopsided_mark(), 13, 12),
+    (lopsided_mark(), 14, 16),
+    (lopsided_mark(), 48_000_046, 0),
+    (tapped_at(evenly(6, 500)), 168, 72),
+  )
+
+  var plank = Plank()
+  plank.add(even_mark(), first_tick: first_tick)
+  plank.add(mark, first_tick: first_tick)
+  expect plank.scribbles.map(it => it.entry) == [0, entry]
+}
+
 test "an entry moves a place at a time, round the ends of the phrase, and its taps follow" {
   var plank = Plank()
   plank.add(even_mark())

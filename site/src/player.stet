@@ -1,6 +1,7 @@
 // Runs the dance, a frame at a time.
 import ./conductor { Conductor, Cue }
 import ./doll { Doll }
+import ./pen
 import ./scribble { Hit, Ink }
 import ./speaker { Speaker }
 import ./studio
@@ -23,6 +24,9 @@ pub var playhead: F64? = none
 var timekeeper: Conductor? = none
 
 pub fn has_come_in(ink: Ink) -> Bool { @timekeeper?.come_in.has(ink) else false }
+
+// The tick that the dance was on at a recent moment, or 0 if it wasn't going.
+pub fn tick_at(ms: F64) -> Size { @timekeeper?.tick_at(ms, studio.plank.tempo) else 0 }
 
 task run_frames {
   run while @is_playing or not @dancer.is_still()
@@ -80,6 +84,7 @@ pub fn stop() {
   @is_playing = false
   @playhead = none
   @timekeeper = none
+  pen.lose_the_beat()
 }
 
 pub fn toggle() {

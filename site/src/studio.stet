@@ -140,10 +140,10 @@ fn update_address() {
   }
 }
 
-pub fn add(take mark: Mark) {
+pub fn add(take mark: Mark, first_tick: Size = 0) {
   catch_up()
   var next = @plank
-  _ = next.add(mark) catch refusal { return explain(refusal) }
+  _ = next.add(mark, first_tick: first_tick) catch refusal { return explain(refusal) }
   change_to(next)
   player.play()
 }
