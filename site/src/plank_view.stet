@@ -1,4 +1,5 @@
 // Draws the plank, and the marks on it.
+import ./dragging
 import ./eraser
 import ./mark { Mark, heel_length, plank_height, plank_width }
 import ./pen
@@ -22,7 +23,7 @@ pub view PlankView() {
       on.pointercancel={pen.interrupt(event)}
     >
       <Gauge/>
-      for scribble in studio.plank.scribbles { <ScribbleView scribble={scribble}/> }
+      for scribble in dragging.plank.scribbles { <ScribbleView scribble={scribble}/> }
       if pen.wet_mark is some(mark) {
         <g class="wet" style.color={studio.plank.free_ink()?.color else "black"}>
           <polyline class="ink" points={outline(mark)}/>

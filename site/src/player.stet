@@ -1,6 +1,7 @@
 // Runs the dance, a frame at a time.
 import ./conductor { Conductor, Cue }
 import ./doll { Doll }
+import ./dragging
 import ./pen
 import ./scribble { Hit, Ink }
 import ./speaker { Speaker }
@@ -51,7 +52,7 @@ fn keep_time(now_ms: F64) {
 
   if @timekeeper is none { @timekeeper = Conductor(now_ms) }
   edit conductor = @timekeeper else panic("it has just been made")
-  for cue in conductor.look_ahead(now_ms, studio.plank) { Speaker.play(cue.hit, cue.due_ms) }
+  for cue in conductor.look_ahead(now_ms, dragging.plank) { Speaker.play(cue.hit, cue.due_ms) }
   @playhead = conductor.playhead(now_ms, studio.plank.tempo)
   for hit in conductor.take_due(now_ms) { show(hit) }
 }

@@ -36,7 +36,14 @@ button:focus-visible { outline-color: var(--ink) }
 .moves button { flex: auto; padding-inline: 0.4rem; border-color: #cdb484; background: none; box-shadow: none }
 .moves button:hover { background: #ecdab2 }
 
-li > svg { width: 100%; overflow: visible; fill: none }
+li > svg {
+  width: 100%;
+  overflow: visible;
+  fill: none;
+  cursor: ew-resize;
+  touch-action: pan-y pinch-zoom;
+  user-select: none;
+}
 
 .step { stroke: #ddc9a1 }
 .step.beat { stroke: #9b7c4f; stroke-width: 1.5 }

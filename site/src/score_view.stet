@@ -1,6 +1,7 @@
 // The score has a card for each scribble, which shows what its taps were tidied into.
 import icons { Icon }
 import ./bar { bar_ticks, beat_ticks }
+import ./dragging
 import ./eraser
 import ./player
 import ./pulse { pulse_parts }
@@ -11,9 +12,12 @@ import ./studio
 // The stave is drawn at this many units to a tick.
 const tick_width = 7.0
 
+// That's a bar and its margins.
+const stave_width = 356.0
+
 pub view Score() {
   <ul class="score" aria-label="Score" tabindex="-1">
-    for scribble in studio.plank.scribbles { <Card scribble={scribble}/> }
+    for scribble in dragging.plank.scribbles { <Card scribble={scribble}/> }
   </ul>
 }
 
@@ -46,7 +50,15 @@ view Card(scribble: Scribble) {
         <Icon name={icons.x}/>
       </button>
     </header>
-    <svg viewBox="-14 0 356 48" role="img" aria-label={spoken(scribble, @bar)}>
+    <svg
+      viewBox="-14 0 {stave_width} 48"
+      role="img"
+      aria-label={spoken(scribble, @bar)}
+      on.pointerdown={dragging.press(event, scribble, event.width / stave_width * tick_width)}
+      on.pointermove={dragging.move(event)}
+      on.pointerup={dragging.release(event)}
+      on.pointercancel={dragging.interrupt(event)}
+    >
       <Stave scribble={scribble} bar={@bar}/>
       if player.is_playing {
         x = (@ticks - (@ticks / F64(bar_ticks)).floor() * F64(bar_ticks)) * tick_width

@@ -5,6 +5,7 @@ import storage
 import extra/undo { History }
 import widgets/toasts
 import ./bar { Tempo }
+import ./dragging
 import ./eraser
 import ./mark { Mark }
 import ./packing
@@ -255,6 +256,9 @@ fn show(take next: Plank) {
   // It ends any slide of the tempo, so that undoing the next one can't take this change with it.
   claim not @is_sliding_tempo
 
+  // A drag that began on one jig mustn't end on another.
+  claim dragging.abandon called
+
   is_bare = next.scribbles.is_empty()
   gone = @plank.scribbles.filter(it => not next.holds(it))
   for done, scribble in gone {
@@ -270,6 +274,7 @@ fn show(take next: Plank) {
   }
 
   end_slide()
+  dragging.abandon()
   @plank = next
 }
 
