@@ -12,13 +12,17 @@
 
 li {
   display: grid;
-  gap: 0.2rem;
+  align-content: start;
+  gap: 0.15rem;
   margin: 0;
-  padding: 0.45rem 0.8rem 0.6rem;
+  padding: 0.35rem 0.8rem 0.25rem;
+  /* A slow tap's thread can start well outside the bar. */
+  overflow: clip;
   border-radius: var(--radius);
   background: #faf0d9;
   box-shadow: 0 3px 10px #0005;
   color: #5d4426;
+  --muted-foreground: #5d4426;
 }
 
 header { display: flex; align-items: center; gap: 0 0.6rem; min-height: 2rem; white-space: nowrap }
@@ -29,12 +33,16 @@ p, span { font-size: 0.82rem; font-variant-numeric: tabular-nums }
 button { color: inherit }
 header button { margin-inline: auto -0.4rem }
 button:hover { background: #ecdab2 }
-button:focus-visible { outline-color: var(--ink) }
+button:focus-visible, summary:focus-visible { outline-color: var(--ink) }
 
 .entry { font-size: 0.9rem; font-weight: 600 }
-.moves { display: flex; gap: 0.4rem }
-.moves button { flex: auto; padding-inline: 0.4rem; border-color: #cdb484; background: none; box-shadow: none }
-.moves button:hover { background: #ecdab2 }
+.moves { display: flex; gap: 0.4rem; margin: 0 }
+.moves button { flex: auto; min-height: 1.9rem; padding: 0 0.4rem; background: #f0dfba; box-shadow: inset 0 0 0 1px #cdb484 }
+.moves button:hover { background: #e6cf9f }
+
+details { padding: 0; border: 0 }
+summary { min-height: 1.6rem; margin: 0; padding: 0; font-size: 0.82rem; font-weight: normal }
+details p { margin: 0 0 0.35rem }
 
 li > svg {
   width: 100%;
@@ -51,3 +59,9 @@ li > svg {
 .heel, .first { fill: var(--ink) }
 .toe { fill: #faf0d9; stroke: var(--ink); stroke-width: 2.2 }
 .playhead { stroke: #e59a12; stroke-width: 2.5; stroke-linecap: round }
+
+/* These are big enough for a thumb. */
+@media (width < 700px), (any-pointer: coarse) {
+  header button, .moves button, summary { min-width: 44px; min-height: 44px }
+  header button { margin-inline-end: -0.8rem }
+}

@@ -51,7 +51,7 @@ view Card(scribble: Scribble) {
       </button>
     </header>
     <svg
-      viewBox="-14 0 {stave_width} 48"
+      viewBox="-14 0 {stave_width} 50"
       role="img"
       aria-label={spoken(scribble, @bar)}
       on.pointerdown={dragging.press(event, scribble, event.width / stave_width * tick_width)}
@@ -71,7 +71,7 @@ view Card(scribble: Scribble) {
       <button on.click={studio.move(scribble.ink, :by_places(1))}>"Later"</button>
       <button on.click={studio.move(scribble.ink, :to_beat_one)}>"To beat one"</button>
     </div>
-    <p>{verdict(scribble)}</p>
+    <details><summary>{verdict(scribble)}</summary><p>{figures(scribble)}</p></details>
   </li>
 }
 
@@ -121,7 +121,13 @@ fn entry_in_words(scribble: Scribble) -> Text {
 }
 
 // Why this meter was chosen.
-fn verdict(scribble: Scribble) -> Text {
+fn verdict(scribble: Scribble) -> Str {
+  if scribble.rhythm.meter == :threes { return "Threes fit better than twos" }
+  is_tie = scribble.rhythm.average_nudge(:twos) == scribble.rhythm.average_nudge(:threes)
+  if is_tie { "Twos and threes fit alike" } else { "Twos fit better than threes" }
+}
+
+fn figures(scribble: Scribble) -> Text {
   other = scribble.rhythm.meter.other()
   nudge = scribble.rhythm.average_nudge(scribble.rhythm.meter)
   other_nudge = scribble.rhythm.average_nudge(other)

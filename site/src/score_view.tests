@@ -3,6 +3,7 @@ import ./helpers { QuietSpeaker, entries_in, jig_of, press, scribble, scribble_t
 import ./mark { drawn }
 import ./packing
 import ./plank { Plank }
+import ./sample { Sample }
 import ./speaker { Speaker }
 
 with test_tabs, Speaker = QuietSpeaker {}
@@ -16,14 +17,19 @@ fn card_in(tab: BrowserTab) -> List<Text> {
   tab.texts(css(".score li")).map(it => it.replace(" Earlier Later To beat one", ""))
 }
 
+fn figures_in(tab: BrowserTab) -> List<Text> {
+  tab.click(css(".score summary"))
+  tab.texts(css(".score details p"))
+}
+
 test "a card shows the meter, where each tap went, and how far they moved" {
   tab = open_tab("/")
   expect tab.count(css(".score li")) == 0
 
   // The second tap is at 55% of the pulse. That's 5% from a half and 11.7% from two thirds.
   scribble(tab, 100, 100, [(200, 0, 250), (-60, 0, 275), (60, 0, 225), (-200, 0, 99)])
-  expect card_in(tab)
-    == ["In twos 3 taps Comes in on beat 1 Nudged 1.7% of a pulse, against 3.9% in threes."]
+  expect card_in(tab) == ["In twos 3 taps Comes in on beat 1 Twos fit better than threes"]
+  expect figures_in(tab) == ["Nudged 1.7% of a pulse, against 3.9% in threes."]
   expect has_note(tab, "heel", 0) and has_note(tab, "toe", 6) and has_note(tab, "toe", 12)
   expect tab.count(css(".score circle")) == 3 and tab.count(css(".step")) == 9
   expect tab.count(css(".nudge[d='M46.2 1v4L42 14v6']")) == 1
@@ -33,8 +39,8 @@ test "a card shows the meter, where each tap went, and how far they moved" {
 test "a card in threes has twelve steps to the bar" {
   tab = open_tab("/")
   scribble_threes(tab)
-  expect card_in(tab)
-    == ["In threes 5 taps Comes in on beat 1 Nudged 0.0% of a pulse, against 6.7% in twos."]
+  expect card_in(tab) == ["In threes 5 taps Comes in on beat 1 Threes fit better than twos"]
+  expect figures_in(tab) == ["Nudged 0.0% of a pulse, against 6.7% in twos."]
   expect [0, 8, 12, 20, 24].all(tick => has_note(tab, "toe", tick))
   expect tab.count(css(".step")) == 13
 }
@@ -42,7 +48,8 @@ test "a card in threes has twelve steps to the bar" {
 test "a card says when taps were too close to keep, and when the meters tie" {
   tab = open_tab("/")
   scribble(tab, 100, 100, [(200, 0, 250), (-200, 0, 250)])
-  expect card_in(tab) == ["In twos 1 tap Comes in on beat 1 Nudged 0.0% of a pulse, as in threes."]
+  expect card_in(tab) == ["In twos 1 tap Comes in on beat 1 Twos and threes fit alike"]
+  expect figures_in(tab) == ["Nudged 0.0% of a pulse, as in threes."]
   gaps = [250, 250, 250, 250, 250, 20, 230, 250, 250, 250]
   scribble(tab, 100, 200, List.filled_by(10, i => (if i % 2 == 0 { 50 } else { -50 }, 0, gaps[i])))
   expect tab.texts(css("[data-ink=blue] .count")) == ["8 of 9 taps kept"]
@@ -127,4 +134,32 @@ test "the playhead doesn't jump back when the tempo is raised" {
 fn playhead_place(tab: BrowserTab) -> F64 {
   line = tab.attribute(css(".playhead"), "d") else ""
   line[1..].cut(' ').0.to_float() else panic("the line begins with its place")
+}
+
+// The four samples twice over, each on another entry.
+fn full_link() -> Text {
+  var full = Plank()
+  for i in 0..8 {
+    ink = full.add(Sample.all[i % 4].mark())
+    full.move(ink, :by_places(i * 5 - 6))
+  }
+
+  "/#{packing.pack(full)}"
+}
+
+test "eight cards fit a desktop and a phone, where a thumb can hit their buttons" {
+  set_time_limit(3m)
+  tab = open_tab(full_link())
+  (width, least_size) = each((1280, 24.0), (390, 44.0))
+  tab.resize(width, 800)
+  expect not tab.overflows_horizontally(css("html, .score li, .moves, .moves button"))
+  cards = tab.bounding_boxes(css(".score li"))
+  expect cards.size == 8 and cards.all(it => it.height == cards[0].height)
+
+  controls = tab.bounding_boxes(css(".score :is(button, summary, li > svg)"))
+  expect controls.size == 8 * 6
+  for i, box in controls {
+    expect box.width >= least_size and box.height >= least_size
+    expect not controls[..i].any(it => it.overlaps(box))
+  }
 }
