@@ -38,7 +38,7 @@ pub fn Conductor.new(now_ms: F64) -> Conductor { Conductor { next_tick_ms: now_m
 pub fn Conductor.look_ahead(edit self, now_ms: F64, plank: Plank) -> List<Cue> {
   // It goes on from the tick that was next, and cues all that sounds on each tick, in order.
   claim @next_tick >= old @next_tick
-  claim result.map(cue => cue.hit) == hits_between(plank, @come_in, old @next_tick, @next_tick)
+  claim result.map(cue => cue.hit) == hits_between(plank, old @come_in, old @next_tick, @next_tick)
 
   // Each cue then waits for the doll, behind the earlier ones unless there was a stall.
   claim identical(@waiting, (if old @next_tick_ms < now_ms { [] } else { old @waiting }) + result)
@@ -75,6 +75,15 @@ spec fn hits_between(plank: Plank, come_in: Set<Ink>, from: Size, to: Size) -> [
 
 // When the dance starts, a scribble is silent until its entry.
 fn heard_at(plank: Plank, come_in: Set<Ink>, tick: Size) -> List<Hit> {
+  claim result == plank.hits_at(tick).filter(hit => result.has(hit))
+
+  // Nothing is held back but a scribble that's still waiting to come in.
+  claim every scribble in plank.scribbles {
+    if scribble.hit_at(tick) is some(hit) {
+      result.has(hit) == (tick >= scribble.entry or come_in.has(scribble.ink))
+    }
+  }
+
   plank.hits_at(tick)
     .filter(hit => come_in.has(hit.ink) or not plank.is_before_entry(hit.ink, tick))
 }

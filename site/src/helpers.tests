@@ -111,11 +111,14 @@ pub fn open_stomp_at_120() -> BrowserTab {
 pub fn beats_of(heard: [(Hit, F64)], ink: Ink, start_ms: F64) -> Text {
   heard
     .filter(it => it.0.ink == ink)
-    .map(it => ((it.1 - start_ms) / 500.0 + 1.0).to_fixed(2).replace(".00", "").replace(".50", ".5"))
+    .map(
+      it => ((it.1 - start_ms) / 500.0 + 1.0).to_fixed(2).replace(".00", "").replace(".50", ".5")
+    )
     .join(" ")
 }
 
-// Presses Dance, and waits for the red scribble's first tap to be cued. Gives the time when it's due.
+// Presses Dance, and waits for the red scribble's first tap to be cued. Gives the time when it's
+// due.
 pub fn start_dance(tab: BrowserTab) -> F64 {
   before = Speaker.play.calls.size
   tab.click("Dance")

@@ -78,6 +78,12 @@ pub fn Plank.add(edit self, take mark: Mark, first_tick: Size = 0) -> ignorable 
       and (not (old @scribbles).is_empty() or @tempo == bar.tempo_for(pulse.find(mark).period_ms))
   }
 
+  // It comes round a whole number of phrases after its first tap was made.
+  claim if succeeds {
+    @scribbles.last() is some(added)
+      and if (old @scribbles).is_empty() { added.entry == 0 } else { added.enters_near(first_tick) }
+  }
+
   if mark.taps.is_empty() { fail Refusal.no_taps }
   ink = @free_ink() else fail Refusal.full
   period_ms = pulse.find(mark).period_ms
@@ -100,6 +106,17 @@ pub fn Plank.restore(edit self, take scribble: Scribble) -> Bool {
 }
 
 pub fn Plank.move(edit self, ink: Ink, shift: Shift) {
+  claim @tempo == old @tempo and @scribbles.size == (old @scribbles).size
+
+  // That scribble has a new entry and nothing else, and no other scribble changes.
+  claim every i, before in old @scribbles {
+    if before.ink == ink {
+      @scribbles[i].is_moved_from(before) and @scribbles[i].entry == before.entry_after(shift)
+    } else {
+      @scribbles[i] == before
+    }
+  }
+
   index = @scribbles.find_where(it => it.ink == ink) else return
   @scribbles[index].move(shift)
 }

@@ -139,13 +139,36 @@ pub fn Scribble.sounding_tick(self, note: Note) -> Int {
   (@entry + @tick_of(note)) % @phrase_ticks()
 }
 
-// Enters on the place that's nearest to a tick of the dance. A tie goes to the later.
+// It's the same scribble in everything but its entry.
+pub spec fn Scribble.is_moved_from(self, before: Scribble) -> Bool {
+  @ink == before.ink and @mark == before.mark and @rhythm == before.rhythm and @pace == before.pace
+}
+
+pub spec fn Scribble.entry_after(self, shift: Shift) -> Int {
+  place = if @rhythm.meter == :twos { 6 } else { 4 }
+  match shift {
+    :by_places(count) => (@entry + count * place).floor_mod(@phrase_ticks())
+    :to_beat_one => 0
+  }
+}
+
+// Whether it enters a whole number of phrases from the place that's nearest to a tick of the dance.
+// Of two that are as near, that's the later.
+pub spec fn Scribble.enters_near(self, tick: Int) -> Bool {
+  reach = if @rhythm.meter == :twos { 3 } else { 2 }
+  (tick + reach - @entry).floor_mod(@phrase_ticks()) < 2 * reach
+}
+
 pub fn Scribble.enter_near(edit self, tick: Int) {
+  claim @is_moved_from(old self) and @enters_near(tick)
+
   place = (tick + @place_ticks() / 2).floor_div(@place_ticks())
   @entry = (place * @place_ticks()).floor_mod(@phrase_ticks())
 }
 
 pub fn Scribble.move(edit self, shift: Shift) {
+  claim @is_moved_from(old self) and @entry == (old self).entry_after(shift)
+
   @enter_near(match shift {
     :by_places(count) => @entry + count * @place_ticks()
     :to_beat_one => 0
@@ -181,12 +204,40 @@ pub fn Scribble.hit_at(self, tick: Size) -> Hit? {
 pub proof fn kept_taps_sound_in_order(scribble: Scribble, index: Size, round: Size, tick: Size) {
   require index < scribble.rhythm.notes.size
   require tick
-    == round * scribble.phrase_ticks() + scribble.entry + scribble.tick_of(scribble.rhythm.notes[index])
+    == round * scribble.phrase_ticks()
+      + scribble.entry
+      + scribble.tick_of(scribble.rhythm.notes[index])
 
   spec note = scribble.rhythm.notes[index]
   claim scribble.tick_of(note) < scribble.phrase_ticks()
   claim scribble.hit_at(tick)?.tap == note.tap
   claim every earlier in scribble.rhythm.notes[..index] {
     earlier.tap < note.tap and scribble.tick_of(earlier) < scribble.tick_of(note)
+  }
+}
+
+// Wherever it's moved to, a scribble sounds just the same at each distance from its entry.
+pub proof fn a_move_shifts_all_taps_alike(
+  before: Scribble,
+  after: Scribble,
+  distance: Size,
+  then: Size,
+  now: Size,
+) {
+  require after.is_moved_from(before)
+  require then == before.entry + distance and now == after.entry + distance
+  claim after.phrase_ticks() == before.phrase_ticks()
+  claim after.hit_at(now) == before.hit_at(then)
+
+  hit_follows_from_distance(before, distance, then)
+  hit_follows_from_distance(after, distance, now)
+}
+
+proof fn hit_follows_from_distance(scribble: Scribble, distance: Size, tick: Size) {
+  require tick == scribble.entry + distance
+
+  spec phrase = scribble.phrase_ticks()
+  claim every note in scribble.rhythm.notes {
+    (scribble.sounding_tick(note) == tick % phrase) == (scribble.tick_of(note) == distance % phrase)
   }
 }

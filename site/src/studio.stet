@@ -168,6 +168,9 @@ fn take_off(ink: Ink) {
 }
 
 pub fn move(ink: Ink, shift: Shift) {
+  // A move never starts the dance.
+  claim never uses player.play
+
   catch_up()
   var next = @plank
   next.move(ink, shift)
