@@ -14,7 +14,7 @@ if (!chromium) {
 const site = await openSite(chromium, process.env.SITE)
 after(() => site.close())
 
-// These two run in the page. Each move is a long one across and down, which takes the most room to
+// These three run in the page. Each move is a long one across and down, which takes the most room to
 // save, and each scribble takes eleven seconds.
 async function shade(scribbles, moves) {
   while (!document.querySelector("#plank")) await new Promise(resolve => setTimeout(resolve, 10))
@@ -30,6 +30,12 @@ async function shade(scribbles, moves) {
   }
 }
 
+async function moveAllEarlier() {
+  while (!document.querySelector(".moves")) await new Promise(resolve => setTimeout(resolve, 10))
+  for (const button of document.querySelectorAll(".moves button:first-child")) button.click()
+  await new Promise(resolve => setTimeout(resolve, 10))
+}
+
 async function look() {
   for (let tries = 0; tries < 3000 && !document.querySelector(".scribble"); tries++) {
     await new Promise(resolve => setTimeout(resolve, 10))
@@ -37,13 +43,14 @@ async function look() {
 
   return {
     points: [...document.querySelectorAll(".scribble .ink")].map(it => it.points.length),
+    entries: [...document.querySelectorAll(".entry")].map(it => it.textContent),
     notices: [...document.querySelectorAll(".toast")].map(it => it.innerText.split("\n")[0]),
     saved: JSON.parse(localStorage.getItem("plank")),
   }
 }
 
 function draw(scribbles, moves) {
-  return site.evaluate("/", "", `(${shade})(${scribbles}, ${moves}).then(${look})`)
+  return site.evaluate("/", "", `(${shade})(${scribbles}, ${moves}).then(${moveAllEarlier}).then(${look})`)
 }
 
 test("a scribble with too many points to save ends at the limit, and says so", async () => {
@@ -53,8 +60,10 @@ test("a scribble with too many points to save ends at the limit, and says so", a
   assert.ok(saved)
 })
 
-test("a full plank of the largest scribbles is saved, and opens from a link", async () => {
-  const { saved } = await draw(8, 12_001)
-  const { points } = await site.evaluate(`/#${saved}`, "", `(${look})()`)
+test("a full plank of the largest scribbles is moved and saved, and opens from a link", async () => {
+  const { saved, entries } = await draw(8, 12_001)
+  assert.match(entries[0], /^Comes in on beat 4[½⅔] of bar \d+$/)
+  const { points, entries: opened } = await site.evaluate(`/#${saved}`, "", `(${look})()`)
   assert.deepEqual(points, Array(8).fill(12_000))
+  assert.deepEqual(opened, entries)
 })

@@ -119,6 +119,14 @@ test("an erase that's undone is heard again, without the tap that was cut off", 
   assert.deepEqual(describe(knocks), [...firstBar, ...barOfBoth(2400)])
 })
 
+test("a move is heard after the taps that were cued, and the other scribble keeps time", async () => {
+  const steps = [untilSecondTapsAreCued, { click: "Earlier" }, { waitMs: 2300 }]
+  assert.deepEqual(describe(await listen(linkTo(red, blue), ...steps)), [
+    "0 heel middle", "300 toe left", "400 toe right", "600 heel middle", "1000 toe right",
+    "2100 heel left", "2400 toe middle",
+  ])
+})
+
 test("Stop and Clear cut off every cued tap", async () => {
   for (const click of ["Stop", "Clear"]) {
     const steps = [untilSecondTapsAreCued, { click }, { waitMs: 1000 }]
