@@ -32,7 +32,7 @@ It's written in Stet, whose pages are experimental. It has only been tried in Ch
 3. Erasing a scribble silences exactly the taps that came from it.
 4. Only a figure that comes round again after three strokes is heard as a triangle. Any other shape gets the meter, tempo and steps of a zigzag whose turns come at the same times. So strokes at an even pace fall in twos, unless they go round in triangles.
 5. A saved jig of yours that has scribbles changes only when you change that jig itself, or press "Replace mine with this", or undo or redo one of those.
-6. Switching jigs silences the one that you left, and neither jig's taps, meter or tempo change. A link, "Back to mine" and the browser's Back stop the dance. After Undo or Redo it goes on with the jig that now shows, so a scribble that's in both plays on.
+6. Switching jigs silences the one that you left, and neither jig's taps, meter or tempo change. A link, "Back to mine" and the browser's Back stop the dance. After Undo or Redo it goes on with the jig that now shows, so a scribble that's in both plays on, from that jig's entry.
 7. Moving a scribble shifts all its taps alike. Each time round, it has the same taps, order, spacing and meter, and no other scribble changes.
 
 An entry is on a half beat in twos, and on a third of a beat in threes. The other taps follow at their usual distances, and any that pass the phrase's end come round to its start.
@@ -65,7 +65,7 @@ The brief left some things open, and these are the choices that were made.
 - **Very slow triangles and skips may fall in twos.** A pulse lasts 2.4 s at most. So a triangle falls in twos from about 850 ms a side, and "slow out and quick back" can from about 3 s a trip.
 - **Only the first tap decides the entry.** If that one is early or late, the others are too.
 - **The delay of wireless headphones isn't allowed for,** so a scribble that's drawn along with them may come in late.
-- **A scribble may repeat or miss taps at the moment when it's moved.**
+- **A scribble may repeat or miss taps at the moment when it's moved.** Taps are cued a fifth of a second ahead, so a new scribble also misses any that come round that soon after the pen lifts.
 - **An erase leaves the room's echo** of a tap that has already sounded, about 30 dB below the tap, for up to half a second.
 - **A keyboard only borrows** the four samples, and can't make a rhythm of its own.
 - **A browser that's killed may lose the last minute's changes.**
@@ -84,12 +84,12 @@ Proved:
 - A mark's taps are in the order that they were drawn. Each is timed by its own turn, and is a heel stamp exactly when its own stroke is long (mark.stet).
 - The pulse keeps the taps in that order (pulse.stet).
 - Of the taps that are nearest to one subdivision, the first is kept and no other. A tap that comes a pulse or more after the one before is always kept, however long the scribble (scribble.stet).
-- Each time round its phrase, a scribble sounds each kept tap in order, with that tap's own footfall and place, and nothing else. It only sounds on a whole subdivision, and its phrase is the fewest bars that hold it (scribble.stet, bar.stet).
-- The plank sounds each scribble's hit once. The conductor cues the ticks in order, without skipping or repeating one, and the speaker is handed just those cues, with their times (plank.stet, conductor.stet, player.stet).
+- Wherever it enters, and each time round its phrase, a scribble sounds each kept tap in order, at its own distance from the entry, with that tap's own footfall and place, and nothing else. It only sounds on a whole subdivision, and its phrase is the fewest bars that hold it (scribble.stet, bar.stet).
+- The plank sounds each scribble's hit once. The conductor cues the ticks in order, without skipping or repeating one, and leaves out just the hits that come before the entry of a scribble that hasn't come in. The speaker is handed just those cues, with their times (plank.stet, conductor.stet, player.stet).
 - A knock's start on the audio clock is within 40 ms of when it's due, or 10 ms more than the device's buffer if that's longer. While the two clocks keep together, all knocks that are cued in time are moved by the same amount, so the beat is exact. This is for clocks that have run for under a year (audio_clock.stet).
 - However the clocks behave, a knock starts at least 5 ms after the last one in its ink, and is only skipped if it wouldn't (audio_clock.stet).
 
-Only tested: which turns of the pen count as reversals, the time that the conductor gives each tick, that it's asked at every frame, and that the speaker plays the right sound at the time that was worked out.
+Only tested: which turns of the pen count as reversals, which scribbles have come in, the time that the conductor gives each tick, that it's asked at every frame, and that the speaker plays the right sound at the time that was worked out.
 
 If the two clocks drift further apart than that, the speaker catches up in one jump, so one gap in the beat is too long or too short. A tap that would then overtake its scribble's last one is skipped. Two different scribbles' taps can still change places.
 
@@ -108,7 +108,7 @@ Proved:
 
 - After an erase, each tick of the dance has just the taps that it had before, less those of the erased scribble (plank.stet).
 - The erased plank is the one that the page is then told to show (studio.stet).
-- When the page shows another plank, after an erase, an undo, a link or another tab's change, the speaker is told to hush exactly the scribbles that have gone. If the plank is left bare, or the dance is stopped, it's told to hush every ink (studio.stet, player.stet).
+- When the page shows another plank, after an erase, an undo, a link or another tab's change, the speaker is told to hush exactly the scribbles that have gone, and not one that has only been moved. If the plank is left bare, or the dance is stopped, it's told to hush every ink (studio.stet, player.stet).
 - Only the dance and the pen can ask the speaker to play, and the pen never sounds in the ink of a scribble that's on the plank (app.stet, player.stet).
 
 Only tested: which scribble the eraser or a card's cross picks, that the conductor is given the plank that's showing, and that a hush really cuts off the taps that were on their way. The room's echo of a tap that has already sounded isn't cut off, and dies away within half a second.
@@ -135,9 +135,21 @@ Proved:
 
 Only tested: that the right jig is set aside and switched to, what a replacement, Undo and Redo save, that a save reaches the browser and unpacks as it was, and that the address follows a friend's jig. two_jigs.tests checks those against a plain model, through random moves and another tab's saves. test/longest.mjs draws the largest scribbles on the built page, and checks that the pen stops at its limit and that a full plank still fits in a link.
 
+### Rule 7: entries and moves
+
+Proved:
+
+- An entry is always on a half beat in twos or a third of a beat in threes, and within its phrase (scribble.stet).
+- A scribble that joins others enters a whole number of phrases from the place that's nearest to the tick that it's given, and a tie goes to the later. The first on a bare plank enters on beat one (plank.stet).
+- A move takes the entry by just so many places, round the ends of the phrase, or to beat one. It changes nothing else about that scribble, nor any other scribble, nor the tempo (plank.stet).
+- After a move, the phrase is as long as before, and sounds the same at each distance from the entry (scribble.stet).
+- A move never starts the dance, and showing another plank always drops a drag (studio.stet).
+
+Only tested: that the tick is where the dance was when the pen turned, which move each button or drag makes, that the moved plank is the one that's shown and saved, how soon a move is heard, and that old links open with every entry on beat one.
+
 ### The real speaker, and the rest
 
-No proof reaches the calls to Web Audio in speaker.stet, and the page tests listen through a fake speaker. So test/speaker.mjs plays the built page through Chromium's Web Audio, and picks the knocks out of the samples. It checks their times, footfalls, sides and pitch, through erasing, undoing and stopping. It only runs with `--scripts`, and is skipped if it can't find Chromium. Its audio device is simulated, including one that sleeps, one that sticks and one with a long buffer. Nobody has yet judged the sound by ear.
+No proof reaches the calls to Web Audio in speaker.stet, and the page tests listen through a fake speaker. So test/speaker.mjs plays the built page through Chromium's Web Audio, and picks the knocks out of the samples. It checks their times, footfalls, sides and pitch, through moving, erasing, undoing and stopping. It only runs with `--scripts`, and is skipped if it can't find Chromium. Its audio device is simulated, including one that sleeps, one that sticks and one with a long buffer. Nobody has yet judged the sound by ear.
 
 The compiler checks that only Escape, or the browser taking the pointer away, abandons a scribble. It's proved that showing another plank ends a slide of the tempo. Otherwise the redrawing, the doll, the cards, the gestures and undo are only tested. The proofs about studio.stet, player.stet, pen.stet and app.stet rely on Stet's model of a page, which is experimental.
 
@@ -149,7 +161,7 @@ It's all in site/src, with each file's tests beside it. The tests of the built p
 |-|-|
 | From a pen to a rhythm | mark, triangle, pulse, rhythm, bar, scribble, plank |
 | Other plain logic | conductor, audio_clock, retrace, doll, leg, wood, sample, packing |
-| State | studio, player, pen, eraser, speaker |
+| State | studio, player, pen, eraser, dragging, speaker |
 | Views | app, toolbar, and those that end in `_view` |
 
-It uses Stet's look, icons, toasts, tooltips, shortcuts and extra/undo. The drawings are its own SVG.
+It uses Stet's look, icons, toasts, tooltips, shortcuts and extra/undo. The drawings are its own SVG. The dots aren't dragged by extra/sortable, which reorders rows, or by extra/gestures, which is for panning and pinching with any number of fingers.
