@@ -17,6 +17,7 @@ It's written in Stet, whose pages are experimental. It has only been tried in Ch
 - **Each scribble has a card,** which gives its meter and its entry, and says whether that meter fits better than the other. Press those words to see how far its taps were moved on average. While the dance is stopped, it shows the bar that has the entry.
 - **A card's dots stand where they sound.** A filled dot is a heel and a hollow one is a toe, and an arrowhead marks the first tap. The thread above a dot starts where the tap was drawn.
 - **To move an entry,** press "Earlier", "Later" or "To beat one", or drag the dots sideways. The drawn bar's width is one bar. Each press or drag is one step for Undo, unless it moves nothing. A move is heard within a quarter of a second, and doesn't start or stop the dance.
+- **To have scribbles take turns,** choose Always, Call or Answer on each card. A choice is one step for Undo, unless it was chosen already. It's heard within a quarter of a second, and doesn't start or stop the dance.
 - **To erase a scribble,** press the cross on its card, which lights it up first, or pick up the eraser and press the scribble.
 - **Each drag of the tempo is one step for Undo,** from press to release. Arrow keys count as one step until the slider loses the focus, or something else changes the plank.
 - **The plank is saved in the browser,** and Share copies a link that holds the whole jig. If what's saved can't be read, the page says so, and keeps a copy in the browser's storage, as `plank.unread`.
@@ -32,8 +33,10 @@ It's written in Stet, whose pages are experimental. It has only been tried in Ch
 3. Erasing a scribble silences exactly the taps that came from it.
 4. Only a figure that comes round again after three strokes is heard as a triangle. Any other shape gets the meter, tempo and steps of a zigzag whose turns come at the same times. So strokes at an even pace fall in twos, unless they go round in triangles.
 5. A saved jig of yours that has scribbles changes only when you change that jig itself, or press "Replace mine with this", or undo or redo one of those.
-6. Switching jigs silences the one that you left, and neither jig's taps, meter or tempo change. A link, "Back to mine" and the browser's Back stop the dance. After Undo or Redo it goes on with the jig that now shows, so a scribble that's in both plays on, from that jig's entry.
+6. Switching jigs silences the one that you left, and neither jig's taps, meter or tempo change. A link, "Back to mine" and the browser's Back stop the dance. After Undo or Redo it goes on with the jig that now shows, so a scribble that's in both plays on, with that jig's entry and part.
 7. Moving a scribble shifts all its taps alike. Each time round, it has the same taps, order, spacing and meter, and no other scribble changes.
+8. A scribble on Call or Answer plays every other time round, and never sounds a tap that it wouldn't on Always.
+9. A choice changes nothing else about that scribble, and nothing about any other.
 
 An entry is on a half beat in twos, and on a third of a beat in threes. The other taps follow at their usual distances, and any that pass the phrase's end come round to its start.
 
@@ -41,6 +44,13 @@ An entry is on a half beat in twos, and on a third of a beat in threes. The othe
 - If the dance is going at a scribble's first tap, and doesn't stop before the pen lifts, its entry is the one nearest to where the dance was when the pen turned. A tie goes to the later.
 - Any other scribble enters on beat one: one that's borrowed, one from a link or a save that's older than entries, and one whose first tap came while stopped or in the pause before the first beat.
 - A drag is seen and heard as it goes, and is saved when you let go. It's dropped if the browser takes the finger to scroll, or if something else changes the scribbles first.
+
+Always, Call or Answer is a scribble's *part*. On Call it plays its first, third and fifth time round, and so on, and on Answer its second, fourth and sixth. It rests in between, for as long as its phrase.
+
+- Each scribble counts its own times round from the start of the dance, whenever it was added, moved or given its part. A time round runs from its entry, so taps that pass the phrase's end play or rest with the ones before them.
+- Any number of scribbles may call or answer, and the dance goes on even when all of them are resting.
+- While a scribble rests, it makes no sound, the doll takes no step for it, it lies faded without a nib, and its card says "Resting". To the eye, each time round begins with the stroke that leads to its first tap, so a scribble is redrawn whole or not at all. One on Answer is already resting while it waits for its entry.
+- A new or borrowed scribble is on Always, and so is one from a link or a save that's older than parts. A move keeps the part.
 
 A triangle may be rough, tilted, drawn either way round, or travel across the plank. One that's too short or too rough to tell is heard as a zigzag, and these are the limits.
 
