@@ -1,4 +1,5 @@
 import ./plank { even_mark, lopsided_mark }
+import ./scribble { Part }
 
 // Taps on ticks 0, 6, 12, 18 and 24 of each bar, at 120 beats a minute.
 fn even_plank() -> Plank {
@@ -80,6 +81,27 @@ test "a scribble in the ink of one that was erased waits for its own entry" {
   conductor.withdraw(:red)
   plank.move(:red, :by_places(-1))
   expect times(dance(edit conductor, plank, 400, 2000)) == "2050"
+}
+
+test "a call or an answer that enters late is danced whole, across the end of its phrase" {
+  var plank = even_plank(), conductor = Conductor(0.0)
+  plank.move(:red, :by_places(6))
+  (part, expected) = each(
+    (Part.call, "1800 2050 2300 2550 2800 5800 6050 6300 6550 6800"),
+    (Part.answer, "3800 4050 4300 4550 4800 7800"),
+  )
+
+  plank.choose(:red, part)
+  expect times(dance(edit conductor, plank, 0, 7700)) == expected
+}
+
+test "times round count from the start of the dance, even for a scribble that joins in bar 2" {
+  var plank = even_plank(), conductor = Conductor(0.0)
+  _ = dance(edit conductor, plank, 0, 2400)
+  plank.add(even_mark())
+  plank.choose(:blue, :call)
+  cued = dance(edit conductor, plank, 2400, 8200).filter(cue => cue.hit.ink == :blue)
+  expect times(cued) == "4300 4550 4800 5050 5300 8300"
 }
 
 test "a hit is due once, when its time comes" {

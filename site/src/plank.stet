@@ -2,7 +2,7 @@
 import ./bar { Pace, Tempo }
 import ./mark { Mark, Point }
 import ./pulse
-import ./scribble { Hit, Ink, Shift, Scribble }
+import ./scribble { Hit, Ink, Part, Shift, Scribble }
 
 // How far from a line the eraser can be and still catch it.
 const eraser_reach = 28.0
@@ -23,7 +23,7 @@ pub fn Plank.has(self, ink: Ink) -> Bool {
   @scribbles.any(it => it.ink == ink)
 }
 
-// Whether this scribble is here, even if it has been moved.
+// Whether this scribble is here, even if it has been moved or given another part.
 pub fn Plank.holds(self, scribble: Scribble) -> Bool {
   claim result == any it in @scribbles {
     it.ink == scribble.ink and it.mark == scribble.mark and it.pace == scribble.pace
@@ -119,6 +119,11 @@ pub fn Plank.move(edit self, ink: Ink, shift: Shift) {
 
   index = @scribbles.find_where(it => it.ink == ink) else return
   @scribbles[index].move(shift)
+}
+
+pub fn Plank.choose(edit self, ink: Ink, part: Part) {
+  index = @scribbles.find_where(it => it.ink == ink) else return
+  @scribbles[index].choose(part)
 }
 
 // Whether the dance has yet to reach a scribble's entry on this tick.

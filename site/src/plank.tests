@@ -91,6 +91,53 @@ test "a move shifts all of a scribble's taps alike, and no other's" (
   for tick in 0..2 * phrase { expect moved.hit_at(tick + shift) == unmoved.hit_at(tick) }
 }
 
+test "a call and an answer each count their own times round, whatever their phrases" {
+  var plank = Plank()
+  plank.add(even_mark())
+  plank.add(tapped_at(evenly(5, 500)))
+  plank.choose(:red, :call)
+  plank.choose(:blue, :answer)
+  expect ticks_of(plank, :red, 200) == [0, 6, 12, 18, 24, 96, 102, 108, 114, 120, 192, 198]
+  expect ticks_of(plank, :blue, 301) == [96, 108, 120, 132, 144, 288, 300]
+}
+
+test "Call and Answer share out the taps of Always, changing over at each first tap" (
+  points: List<Point>,
+  pace: Pace,
+  entry: u16,
+) {
+  mark = through(points) else return
+  if mark.taps.is_empty() { return }
+  var always = Scribble(:red, mark, pace)
+  always.enter_near(entry)
+  var call = copy always, answer = copy always, is_calls_turn = false
+  call.choose(:call)
+  answer.choose(:answer)
+  from = each(0, 2_000_000) * always.phrase_ticks()
+  for tick in from..from + 4 * always.phrase_ticks() {
+    hit = always.hit_at(tick)
+    if hit?.tap == 0 { is_calls_turn = not is_calls_turn }
+    expect call.hit_at(tick) == if is_calls_turn { hit } else { none }
+    expect answer.hit_at(tick) == if is_calls_turn { none } else { hit }
+  }
+}
+
+test "a move keeps the part, and going back to Always leaves the plank as if it had only moved" {
+  var plank = Plank()
+  plank.add(even_mark())
+  plank.add(lopsided_mark())
+  var only_moved = copy plank
+  only_moved.move(:blue, :by_places(5))
+  plank.choose(:blue, :answer)
+  plank.move(:blue, :by_places(5))
+  expect plank.scribbles.map(it => it.part) == [:always, :answer]
+  plank.choose(:blue, :always)
+
+  // Another tab may just have erased the scribble that's chosen for.
+  plank.choose(:green, :call)
+  expect plank == only_moved
+}
+
 test "two taps a second apart stay a second apart, with a pulse of four beats" {
   var plank = Plank()
   plank.add(even_mark())

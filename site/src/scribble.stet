@@ -1,6 +1,6 @@
 // A scribble is a mark whose taps have been set in the bar. It repeats after as many whole bars as
 // its taps need, and that stretch is its phrase. Its first tap falls on its entry, and taps that
-// pass the phrase's end come round to the start.
+// pass the phrase's end come round to the start. Each time round runs from one entry to the next.
 import ./bar { Pace, bar_ticks }
 import ./mark { Footfall, Mark, Point }
 import ./pulse
@@ -41,6 +41,13 @@ pub fn hit_of(mark: Mark, tap: Size, ink: Ink) -> Hit {
 // A shift by a number of places is to a later one if that's positive.
 pub type Shift = by_places(Int) | to_beat_one
 
+// Which times round a scribble plays.
+pub table Part | label: Str {
+  always | "Always"
+  call | "Call"
+  answer | "Answer"
+}
+
 pub type Scribble {
   pub readonly key ink: Ink,
   pub readonly mark: Mark,
@@ -48,6 +55,7 @@ pub type Scribble {
   pub readonly pace: Pace,
   // In ticks from the start of the phrase.
   pub readonly entry: Size = 0,
+  pub readonly part: Part = :always,
 }
   claim @rhythm.positions.size == @mark.taps.size and @rhythm.notes.size > 0
   // The rhythm is that of this mark, and of all of it.
@@ -141,7 +149,7 @@ pub fn Scribble.sounding_tick(self, note: Note) -> Int {
 
 // It's the same scribble in everything but its entry.
 pub spec fn Scribble.is_moved_from(self, before: Scribble) -> Bool {
-  @ink == before.ink and @mark == before.mark and @rhythm == before.rhythm and @pace == before.pace
+  @ink == before.ink and @mark == before.mark and @rhythm == before.rhythm and @pace == before.pace and @part == before.part
 }
 
 pub spec fn Scribble.entry_after(self, shift: Shift) -> Int {
@@ -175,13 +183,29 @@ pub fn Scribble.move(edit self, shift: Shift) {
   })
 }
 
+pub fn Scribble.choose(edit self, part: Part) { @part = part }
+
+// The first time round is 0. A scribble that's moved after it has come in may be on -1.
+pub fn Scribble.rests_in(self, round: Int) -> Bool {
+  match @part {
+    :always => false
+    :call => round.floor_mod(2) == 1
+    :answer => round.floor_mod(2) == 0
+  }
+}
+
+pub fn Scribble.rests_at(self, tick: Size) -> Bool {
+  @rests_in((tick - @entry).floor_div(@phrase_ticks()))
+}
+
 // What this scribble sounds on a tick of the dance, if anything, once it has come in.
 pub fn Scribble.hit_at(self, tick: Size) -> Hit? {
   claim if result is some(hit) { is_hit_of(hit, @mark, hit.tap, @ink) }
 
-  // Every kept tap sounds, each time round the phrase.
+  // Every kept tap sounds, each time round that it doesn't rest.
+  claim if @rests_at(tick) { result is none }
   claim every note in @rhythm.notes {
-    if @sounding_tick(note) == tick % @phrase_ticks() { result?.tap == note.tap }
+    if @sounding_tick(note) == tick % @phrase_ticks() and not @rests_at(tick) { result?.tap == note.tap }
   }
 
   // It sounds nothing but its kept taps.
@@ -194,15 +218,16 @@ pub fn Scribble.hit_at(self, tick: Size) -> Hit? {
   // It only ever sounds on a whole subdivision of the bar.
   claim if result is not none { tick % bar_ticks % @subdivision_ticks() == 0 }
 
+  if @rests_at(tick) { return none }
   in_phrase = tick % @phrase_ticks()
   note = try @rhythm.notes.first_where(it => @sounding_tick(it) == in_phrase)
   hit_of(@mark, note.tap, @ink)
 }
 
-// Each time round, every kept tap is sounded at its own distance from the entry, and after those
-// that were drawn before.
+// Each time round that it plays, every kept tap is sounded at its own distance from the entry, and
+// after those that were drawn before.
 pub proof fn kept_taps_sound_in_order(scribble: Scribble, index: Size, round: Size, tick: Size) {
-  require index < scribble.rhythm.notes.size
+  require index < scribble.rhythm.notes.size and not scribble.rests_in(round)
   require tick
     == round * scribble.phrase_ticks()
       + scribble.entry
