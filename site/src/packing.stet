@@ -2,19 +2,19 @@
 // tidies them afresh, so no link can hold a rhythm that breaks the rules.
 //
 // The text is base64 of a list of numbers: the version, the tempo, and then for each scribble its
-// ink, its pace, its entry as whole bars and ticks, its count of points, and each point's
+// ink, its pace, its entry as whole bars and ticks, its part, its count of points, and each point's
 // difference from the one before.
 import codec
 import ./bar { Pace, Tempo, bar_ticks }
 import ./mark { Across, Down, Elapsed, Mark, Point }
 import ./plank { Plank }
 import ./pulse
-import ./scribble { Ink, Scribble }
+import ./scribble { Ink, Part, Scribble }
 import ./triangle { is_triangle }
 
-// Versions 1 and 2 have no entries, and version 1's paces were chosen by another rule for
-// triangles.
-const version = 3
+// Versions 1 to 3 have no parts, 1 and 2 have no entries, and version 1's paces were chosen by
+// another rule for triangles.
+const version = 4
 const origin = Point { x: 0, y: 0, ms: 0 }
 
 pub fn pack(plank: Plank) -> Text {
@@ -26,10 +26,11 @@ pub fn pack(plank: Plank) -> Text {
   put(edit bytes, plank.tempo)
   for scribble in plank.scribbles {
     (bars, ticks) = (scribble.entry / bar_ticks, scribble.entry % bar_ticks)
-    for number in [Int(scribble.ink), Int(scribble.pace), bars, ticks, scribble.mark.points.size] {
+    for number in [Int(scribble.ink), Int(scribble.pace), bars, ticks, Int(scribble.part)] {
       put(edit bytes, number)
     }
 
+    put(edit bytes, scribble.mark.points.size)
     var last = origin
     for point in scribble.mark.points {
       for number in [point.x - last.x, point.y - last.y, point.ms - last.ms] {
@@ -52,7 +53,7 @@ pub fn unpack(text: Str) -> Plank? {
   var plank = Plank()
   plank.tempo = try Tempo.of(try reader.number())
   while reader.at < reader.bytes.size {
-    var saved = try reader.scribble(packed_version >= 3)
+    var saved = try reader.scribble(packed_version)
     if packed_version == 1 { saved = upgraded(saved, plank.tempo) }
     if not plank.restore(saved) { return none }
   }
@@ -110,18 +111,21 @@ fn Reader.number(edit self) -> Int? {
   Int(long) - 1000
 }
 
-fn Reader.scribble(edit self, has_entry: Bool) -> Scribble? {
+fn Reader.scribble(edit self, packed_version: Int) -> Scribble? {
   ink = try Ink.all.get(try @number())
   pace = try Pace.all.get(try @number())
-  entry = if has_entry { (try @number()) * bar_ticks + (try @number()) } else { 0 }
+  entry = if packed_version >= 3 { (try @number()) * bar_ticks + (try @number()) } else { 0 }
+  part = if packed_version >= 4 { try Part.all.get(try @number()) } else { Part.always }
   var points = List<Point>()
   for _ in 0..try @number() { points.push(try @point_after(points.last() else origin)) }
 
   drawing = try mark.through(points)
   if drawing.taps.is_empty() { return none }
 
-  // An entry that isn't one of this scribble's places has been damaged.
   var saved = Scribble(ink, drawing, pace)
+  saved.choose(part)
+
+  // An entry that isn't one of this scribble's places has been damaged.
   saved.enter_near(entry)
   if saved.entry == entry { saved } else { none }
 }

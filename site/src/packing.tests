@@ -29,14 +29,15 @@ pub fn packed_without_entries(old_version: Int, plank: Plank) -> Text {
 }
 
 test "any plank comes back as it was packed" (
-  drawings: List<(List<Point>, i16)>,
+  drawings: List<(List<Point>, i16, Part)>,
   erased: Ink,
   tempo: Tempo,
 ) {
   var plank = Plank()
-  for (points, places) in drawings {
+  for (points, places, part) in drawings {
     ink = plank.add(through(points) else continue) catch _ { continue }
     plank.move(ink, :by_places(places))
+    plank.choose(ink, part)
   }
 
   plank.erase(erased)
@@ -62,7 +63,7 @@ test "an old link's scribble may have more points than the pen now draws" {
 
   plank = unpack(packed(numbers)) else panic("it's a valid plank")
   expect plank.scribbles[0].mark.points.size == 64_535
-  expect pack(plank) == packed([3, 90, 0, 1, 0, 0] + numbers[4..])
+  expect pack(plank) == packed([4, 90, 0, 1, 0, 0, 0] + numbers[4..])
 }
 
 test "the format doesn't change, since people keep links" {
@@ -79,9 +80,23 @@ test "an entry is packed as whole bars and ticks, and has to be a place in the p
   points: List<Int> = [5, 10, 20, 0, 90, 0, 100, -90, 0, 50, 90, 0, 50, -90, 0, 50]
   text = packed([3, 90, 1, 3, 1, 18] + points)
   plank = unpack(text) else panic("it's a valid plank")
-  expect plank.scribbles.map(it => (it.pace, it.entry)) == [(:stately, 66)] and pack(plank) == text
+  expect plank.scribbles.map(it => (it.pace, it.entry)) == [(:stately, 66)]
+  expect pack(plank) == packed([4, 90, 1, 3, 1, 18, 0] + points)
   for (bars, ticks) in [(0, 4), (2, 0), (0, -6)] {
     expect unpack(packed([3, 90, 1, 3, bars, ticks] + points)) is none
+    expect unpack(packed([4, 90, 1, 3, bars, ticks, 0] + points)) is none
+  }
+}
+
+test "a part is packed after the entry, and is Always in an older link" {
+  vee: List<Int> = [3, 10, 20, 0, 200, 0, 100, -200, 5, 100]
+  parts =
+    [-1, 0, 1, 2, 3].map(it => unpack(packed([4, 90, 0, 1, 0, 6, it] + vee))?.scribbles[0].part)
+  expect parts == [none, :always, :call, :answer, none]
+
+  older: List<List<Int>> = [[1, 90, 0, 1], [2, 90, 0, 1], [3, 90, 0, 1, 0, 6]]
+  for start in older {
+    expect unpack(packed(start + vee))?.scribbles[0].part == :always
   }
 }
 
@@ -133,8 +148,9 @@ test "text that breaks a rule is refused" {
   vee: List<Int> = [0, 1, 3, 10, 20, 0, 200, 0, 100, -200, 5, 100]
   expect unpack(packed([1, 90] + vee)) is not none
   expect unpack(packed([2, 90] + vee)) == unpack(packed([1, 90] + vee))
-  expect unpack(packed([0, 90] + vee)) is none and unpack(packed([4, 90] + vee)) is none
-  expect unpack(packed([3, 90])) is not none and unpack(packed([4, 90])) is none
+  expect unpack(packed([0, 90] + vee)) is none and unpack(packed([5, 90] + vee)) is none
+  expect unpack(packed([3, 90])) is not none and unpack(packed([4, 90])) is not none
+  expect unpack(packed([5, 90])) is none
   expect unpack(packed([1, 0] + vee)) is none
   expect unpack(packed([1, 90] + vee + vee)) is none
   expect unpack(packed([1, 90] + vee[..11])) is none
