@@ -1,6 +1,7 @@
 import test_tabs { BrowserTab, css, open_tab, wait }
 import ./helpers {
-  QuietSpeaker, beats_of, entries_in, heard_since, open_stomp_at_120, start_dance, the_plank,
+  QuietSpeaker, beats_of, entries_in, heard_since, open_stomp_at_120, parts_in, press, start_dance,
+  the_plank,
 }
 import ./speaker { Speaker }
 
@@ -180,4 +181,19 @@ test "the entry is where the dance was as the pen turned, whatever happens befor
   dance.tap(890, -50)
   dance.tab.pointer_up()
   expect entries_in(dance.tab) == ["beat 1", "beat 2"]
+}
+
+test "toes that are drawn along answer from their entry, and still answer after a move" {
+  set_time_limit(3m)
+  var dance = dance_stomp()
+  tab = dance.tab
+  dance.draw_toes([500, 1500])
+  expect parts_in(tab) == ["Always", "Always"]
+  press(tab, "blue", "Answer")
+  tab.click("Stop")
+  expect beats_from_the_top(tab, 8s) == "6 8 14 16" and entries_in(tab) == ["beat 1", "beat 2"]
+  press(tab, "blue", "Later")
+  tab.click("Stop")
+  expect beats_from_the_top(tab, 8s) == "6.5 8.5 14.5 16.5"
+  expect parts_in(tab) == ["Always", "Answer"]
 }

@@ -94,6 +94,9 @@ pub fn entries_in(tab: BrowserTab) -> List<Text> {
   tab.texts(css(".entry")).map(it => Text(it.strip_prefix("Comes in on ") else "unreadable: {it}"))
 }
 
+// The part that's chosen on each card.
+pub fn parts_in(tab: BrowserTab) -> List<Text> { tab.texts(css(".score [aria-pressed=true]")) }
+
 // Your own jig is Stomp at 120 beats a minute, so a beat is 500 ms, with a heel on each.
 pub fn open_stomp_at_120() -> BrowserTab {
   var jig = Plank()

@@ -6,7 +6,7 @@ import ./eraser
 import ./player
 import ./pulse { pulse_parts }
 import ./rhythm { Note }
-import ./scribble { Scribble }
+import ./scribble { Part, Scribble }
 import ./studio
 
 // The stave is drawn at this many units to a tick.
@@ -70,6 +70,13 @@ view Card(scribble: Scribble) {
       <button on.click={studio.move(scribble.ink, :by_places(-1))}>"Earlier"</button>
       <button on.click={studio.move(scribble.ink, :by_places(1))}>"Later"</button>
       <button on.click={studio.move(scribble.ink, :to_beat_one)}>"To beat one"</button>
+    </div>
+    <div class="segmented" role="group" aria-label="When the {scribble.ink.name} scribble plays">
+      for part in Part.all {
+        <button aria-pressed={scribble.part == part} on.click={studio.choose(scribble.ink, part)}>
+          {part.label}
+        </button>
+      }
     </div>
     <details><summary>{verdict(scribble)}</summary><p>{figures(scribble)}</p></details>
   </li>

@@ -14,7 +14,8 @@ fn has_note(tab: BrowserTab, footfall: Str, tick: Int) -> Bool {
 
 // All that each card says, apart from its buttons.
 fn card_in(tab: BrowserTab) -> List<Text> {
-  tab.texts(css(".score li")).map(it => it.replace(" Earlier Later To beat one", ""))
+  tab.texts(css(".score li"))
+    .map(it => it.replace(" Earlier Later To beat one Always Call Answer", ""))
 }
 
 fn figures_in(tab: BrowserTab) -> List<Text> {
@@ -136,12 +137,13 @@ fn playhead_place(tab: BrowserTab) -> F64 {
   line[1..].cut(' ').0.to_float() else panic("the line begins with its place")
 }
 
-// The four samples twice over, each on another entry.
+// The four samples twice over, each on another entry, and with the three parts by turns.
 fn full_link() -> Text {
   var full = Plank()
   for i in 0..8 {
     ink = full.add(Sample.all[i % 4].mark())
     full.move(ink, :by_places(i * 5 - 6))
+    full.choose(ink, Part.all[(i + 1) % 3])
   }
 
   "/#{packing.pack(full)}"
@@ -152,12 +154,12 @@ test "eight cards fit a desktop and a phone, where a thumb can hit their buttons
   tab = open_tab(full_link())
   (width, least_size) = each((1280, 24.0), (390, 44.0))
   tab.resize(width, 800)
-  expect not tab.overflows_horizontally(css("html, .score li, .moves, .moves button"))
+  expect not tab.overflows_horizontally(css("html, .score li, .score [role=group], .score button"))
   cards = tab.bounding_boxes(css(".score li"))
   expect cards.size == 8 and cards.all(it => it.height == cards[0].height)
 
   controls = tab.bounding_boxes(css(".score :is(button, summary, li > svg)"))
-  expect controls.size == 8 * 6
+  expect controls.size == 8 * 9
   for i, box in controls {
     expect box.width >= least_size and box.height >= least_size
     expect not controls[..i].any(it => it.overlaps(box))

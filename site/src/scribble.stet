@@ -43,9 +43,9 @@ pub type Shift = by_places(Int) | to_beat_one
 
 // Which times round a scribble plays.
 pub table Part | label: Str {
-  always | "Always"
-  call | "Call"
-  answer | "Answer"
+  always       | "Always"
+  call         | "Call"
+  answer       | "Answer"
 }
 
 pub type Scribble {
@@ -149,7 +149,11 @@ pub fn Scribble.sounding_tick(self, note: Note) -> Int {
 
 // It's the same scribble in everything but its entry.
 pub spec fn Scribble.is_moved_from(self, before: Scribble) -> Bool {
-  @ink == before.ink and @mark == before.mark and @rhythm == before.rhythm and @pace == before.pace and @part == before.part
+  @ink == before.ink
+    and @mark == before.mark
+    and @rhythm == before.rhythm
+    and @pace == before.pace
+    and @part == before.part
 }
 
 pub spec fn Scribble.entry_after(self, shift: Shift) -> Int {
@@ -205,7 +209,9 @@ pub fn Scribble.hit_at(self, tick: Size) -> Hit? {
   // Every kept tap sounds, each time round that it doesn't rest.
   claim if @rests_at(tick) { result is none }
   claim every note in @rhythm.notes {
-    if @sounding_tick(note) == tick % @phrase_ticks() and not @rests_at(tick) { result?.tap == note.tap }
+    if @sounding_tick(note) == tick % @phrase_ticks() and not @rests_at(tick) {
+      result?.tap == note.tap
+    }
   }
 
   // It sounds nothing but its kept taps.

@@ -12,7 +12,7 @@ import ./packing
 import ./pen
 import ./plank { Plank, Refusal }
 import ./player
-import ./scribble { Ink, Shift }
+import ./scribble { Ink, Part, Shift }
 import ./speaker { Speaker }
 
 pub var plank = Plank()
@@ -177,6 +177,16 @@ pub fn move(ink: Ink, shift: Shift) {
   change_to(next)
 }
 
+pub fn choose(ink: Ink, part: Part) {
+  // A choice never starts the dance.
+  claim never uses player.play
+
+  catch_up()
+  var next = @plank
+  next.choose(ink, part)
+  change_to(next)
+}
+
 pub fn clear() {
   catch_up()
   change_to(Plank())
@@ -246,7 +256,7 @@ fn keep(take step: Step) {
 // Every change to the scribbles comes through here, so whatever leaves the plank falls silent.
 fn show(take next: Plank) {
   // The speaker is hushed for just the scribbles that have gone, unless the whole dance stops.
-  // One that has only been moved plays on.
+  // One that has only been moved, or given another part, plays on.
   claim if next.scribbles.is_empty() {
     every ink: Ink { Speaker.hush(ink) called }
   } else {

@@ -8,6 +8,7 @@ import ./helpers { QuietSpeaker, press }
 import ./packing
 import ./plank { Plank }
 import ./sample { Sample }
+import ./scribble { Part }
 import ./speaker { Speaker }
 
 with test_tabs, Speaker = QuietSpeaker {}
@@ -68,6 +69,7 @@ type Move =
   | slide
   | later
   | to_beat_one
+  | choose
   | back_to_mine
   | replace_mine
   | undo
@@ -115,6 +117,14 @@ fn make(move: Move, sample: Sample, tab: BrowserTab, edit model: Model) {
       press(tab, ink.name, if move == :later { "Later" } else { "To beat one" })
       if move == :to_beat_one and jig.scribbles[0].entry == 0 { return }
       jig.move(ink, if move == :later { :by_places(1) } else { :to_beat_one })
+      model.change_to(jig)
+    }
+    :choose => {
+      ink = jig.scribbles.first()?.ink else return
+      part = Part.all[Int(sample) % Part.all.size]
+      press(tab, ink.name, part.label)
+      if jig.scribbles[0].part == part { return }
+      jig.choose(ink, part)
       model.change_to(jig)
     }
     :back_to_mine => if model.has_two_jigs() {

@@ -1,0 +1,131 @@
+import test_tabs { BrowserTab, css, open_tab, wait }
+import ./helpers {
+  QuietSpeaker, beats_of, entries_in, heard_since, listen, open_stomp_at_120, parts_in, press,
+  start_dance,
+}
+import ./speaker { Speaker }
+
+with test_tabs, Speaker = QuietSpeaker {}
+
+// Stops the dance and starts it again. Gives the count of hits before that, and when beat 1 is due.
+fn start_again(tab: BrowserTab) -> (Size, F64) {
+  tab.click("Stop")
+  before = Speaker.play.calls.size
+  (before, start_dance(tab))
+}
+
+test "a call plays bars 1, 3 and 5, and the dance goes on between them" {
+  tab = open_stomp_at_120()
+  tab.click("Call")
+  start = start_dance(tab)
+
+  // The first heel was cued 175 ms early, so this is the middle of bar 2.
+  wait(3175ms)
+  expect tab.is_visible("Stop")
+  wait(7s)
+  expect beats_of(heard_since(0), :red, start) == "1 2 3 4 9 10 11 12 17 18 19 20"
+  expect heard_since(0).all(it => it.0.footfall == :heel)
+}
+
+test "a call and an answer take turns, and the answer keeps to its own once the call is erased" {
+  tab = open_stomp_at_120()
+  tab.click("Call")
+  tab.click("Borrow Shading")
+  expect parts_in(tab) == ["Call", "Always"]
+  press(tab, "blue", "Answer")
+  (before, start) = start_again(tab)
+  wait(7s)
+  tab.click("Erase the red scribble")
+  wait(6s)
+  expect beats_of(heard_since(before), :red, start) == "1 2 3 4 9 10 11 12"
+  expect beats_of(heard_since(before), :blue, start)
+    == "5 5.5 6 6.5 7 7.5 8 8.5 13 13.5 14 14.5 15 15.5 16 16.5 21 21.5 22 22.5 23 23.5 24 24.5"
+}
+
+test "an answer of two bars rests for two, while a scribble on Always plays on" {
+  tab = open_stomp_at_120()
+  tab.click("Borrow Skip")
+  press(tab, "blue", "Answer")
+  (before, start) = start_again(tab)
+  wait(15_900ms)
+  expect beats_of(heard_since(before), :blue, start)
+    == "9 9.67 10 10.67 11 11.67 12 12.67 13 13.67 14 14.67 15 15.67 16 16.67 "
+      + "25 25.67 26 26.67 27 27.67 28 28.67 29 29.67 30 30.67 31 31.67 32 32.67"
+  expect beats_of(heard_since(before), :red, start) == List.filled_by(32, i => "{i + 1}").join(" ")
+}
+
+test "a choice made during the dance is one step for Undo, and choosing it again is none" {
+  tab = open_stomp_at_120()
+  start = start_dance(tab)
+
+  // This is 100 ms after beat 1 of bar 3.
+  wait(4275ms)
+  tab.click("Answer")
+  wait(2s)
+  expect beats_of(heard_since(0), :red, start) == "1 2 3 4 5 6 7 8 9 13"
+  tab.click("Answer")
+  tab.click("Undo")
+  expect parts_in(tab) == ["Always"] and tab.is_disabled("Undo")
+  tab.click("Redo")
+  expect parts_in(tab) == ["Answer"] and tab.is_visible("Stop")
+}
+
+test "a choice ends a rest within a quarter of a second" {
+  tab = open_stomp_at_120()
+  tab.click("Call")
+  start = start_dance(tab)
+
+  // This is 250 ms before beat 3 of bar 2.
+  wait(2925ms)
+  tab.click(each("Always", "Answer"))
+  expect beats_of(listen(750ms), :red, start) == "7 8"
+}
+
+test "the choice works by keyboard, keeps the focus, and leaves the dance stopped" {
+  tab = open_stomp_at_120()
+  for (label, key) in [("Call", "enter"), ("Answer", "space"), ("Always", "enter")] {
+    tab.press_in(label, key)
+    expect parts_in(tab) == [label] and tab.is_focused(label)
+  }
+
+  expect listen(3s).is_empty() and tab.is_enabled("Dance")
+}
+
+test "the choice works by thumb" {
+  set_time_limit(3m)
+  tab = open_stomp_at_120()
+  tab.resize(390, 800)
+  tab.tap("Answer")
+  expect parts_in(tab) == ["Answer"]
+}
+
+test "a choice is kept by a reload, another tab and Share's link" {
+  (tab, other) = (open_stomp_at_120(), open_tab("/"))
+  tab.click("Answer")
+  expect tab.is_enabled("Dance") and parts_in(other) == ["Answer"]
+  tab.reload()
+  expect parts_in(tab) == ["Answer"] and parts_in(open_tab("/")) == ["Answer"]
+  tab.click("Share")
+  jig = tab.copied()?.cut('#').1 else panic("a link has been copied")
+  expect parts_in(open_tab("/#{jig}", browser: "phone")) == ["Answer"]
+}
+
+// Share made this link in version 3, before there were parts.
+const old_triangles_link = "gvZ_gH-D-P8FoP8Eb3-EeI6DeI6EeI2EeI6EeY6EeI6FeY6FeY6Feo2FeY6Geo6F"
+  + "eY6FhIyGhIyFhYuFhIyFhYyFhIyEhYyEhoyEhYuEhoyDhYyEhox6gIx6f416gIx6f4x6f416f4x6f4x6fo16f4x6fox6fo"
+  + "16foyEeI2DeI2EeIyEeI2EeY2EeI2FeY2FeYyFeo2FeY2Geo2FeY2FhI2GhI6FhY6FhI2FhY6FhI2EhY6Eho6EhY2Eho6D"
+  + "hY2Eho56gI16f4x6gI16f4x6f416f416f4x6fo16f4x6fo16fox6fo2EeI6DeI6EeI6EeI6EeY6EeI-FeY6FeY6Feo6FeY"
+  + "6Geo6FeY6FhIyGhIuFhYyFhIuFhYyFhIyEhYuEhoyEhYuEhoyDhYuEhox6gI56f456gI56f496f456f456f456fo56f456"
+  + "fo96fo56fo6EeI2DeIyEeI2EeI2EeYyEeI2FeY2FeYyFeo2FeY2GeoyFeY0"
+
+test "an old link is on Always, and a choice in it leaves your own jig" {
+  open_stomp_at_120().close()
+  tab = open_tab("/#{old_triangles_link}")
+  expect parts_in(tab) == ["Always"] and entries_in(tab) == ["beat 1⅓"]
+  tab.click("Call")
+  tab.reload()
+  expect tab.is_visible("A friend's jig")
+  expect parts_in(tab) == ["Call"] and entries_in(tab) == ["beat 1⅓"]
+  own = open_tab("/")
+  expect own.texts(css(".count")) == ["4 taps"] and parts_in(own) == ["Always"]
+}
