@@ -53,7 +53,7 @@ view ScribbleView(scribble: Scribble) {
   <g class="scribble" data-ink={scribble.ink.name} style.color={scribble.ink.color}>
     if eraser.target == scribble.ink { <polyline class="halo" points={@points}/> }
     <polyline class="ink" class.faded={player.is_playing} points={@points}/>
-    if player.playhead is some(playhead) {
+    if player.playhead is some(playhead) and not player.is_resting(scribble) {
       nib = @route.nib_at(playhead, has_come_in: player.has_come_in(scribble.ink))
       <polyline
         class="redrawn"

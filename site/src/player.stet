@@ -3,7 +3,8 @@ import ./conductor { Conductor, Cue }
 import ./doll { Doll }
 import ./dragging
 import ./pen
-import ./scribble { Hit, Ink }
+import ./retrace
+import ./scribble { Hit, Ink, Scribble }
 import ./speaker { Speaker }
 import ./studio
 
@@ -25,6 +26,11 @@ pub var playhead: F64? = none
 var timekeeper: Conductor? = none
 
 pub fn has_come_in(ink: Ink) -> Bool { @timekeeper?.come_in.has(ink) else false }
+
+pub fn is_resting(scribble: Scribble) -> Bool {
+  @playhead is some(playhead)
+    and retrace.is_resting(scribble, playhead, has_come_in: has_come_in(scribble.ink))
+}
 
 // The tick that the dance was on at a recent moment, or 0 if it wasn't going.
 pub fn tick_at(ms: F64) -> Size { @timekeeper?.tick_at(ms, studio.plank.tempo) else 0 }

@@ -32,7 +32,21 @@ pub fn Route.new(scribble: Scribble) -> Route {
   }
 }
 
-// The strokes before the first tap and after the last one share the rest between those taps.
+// The strokes before the first tap and after the last one share the gap between those taps.
+fn margin_of(scribble: Scribble) -> F64 {
+  last = scribble.rhythm.notes[scribble.rhythm.notes.size - 1]
+  gap = scribble.phrase_ticks() - scribble.tick_of(last)
+  min(F64(scribble.step_ticks()), F64(gap) / 2.0)
+}
+
+// To the eye, a time round begins with the stroke that leads to its first tap, so that a scribble
+// is redrawn whole or not at all. The wait for its entry goes with its first time round.
+pub fn is_resting(scribble: Scribble, playhead: F64, has_come_in: Bool = false) -> Bool {
+  tick = (playhead + margin_of(scribble)).floor().to_int() else panic("the playhead counts ticks")
+  if tick < scribble.entry and not has_come_in { return scribble.rests_in(0) }
+  scribble.rests_at(tick)
+}
+
 fn waypoints_of(scribble: Scribble) -> List<Waypoint> {
   entry = F64(scribble.entry)
   corners = scribble.rhythm.notes.map(note => Waypoint {
@@ -41,8 +55,7 @@ fn waypoints_of(scribble: Scribble) -> List<Waypoint> {
   })
 
   last_tick = corners[corners.size - 1].tick
-  rest = entry + F64(scribble.phrase_ticks()) - last_tick
-  margin = min(F64(scribble.step_ticks()), rest / 2.0)
+  margin = margin_of(scribble)
   start = Waypoint { tick: entry - margin, point: 0 }
   end = Waypoint { tick: last_tick + margin, point: scribble.mark.points.size - 1 }
   [start] + corners + [end]

@@ -45,3 +45,33 @@ test "whenever a tap sounds, the nib is in the corner that made it" (
     expect (nib.x, nib.y) == (F64(hit.place.x), F64(hit.place.y))
   }
 }
+
+test "an answer rests from the start, and each change comes as the first stroke would begin" {
+  mark = drawn([(100, 50, 0), (300, 50, 250), (200, 50, 520), (300, 50, 750), (250, 50, 850)])
+  var scribble = Scribble(:red, mark, :steady)
+  scribble.enter_near(18)
+  ticks = [-7.0, 0.0, 12.0, 59.9, 60.0, 107.9, 108.0]
+  expect not ticks.any(it => is_resting(scribble, it))
+  scribble.choose(:call)
+  expect ticks.filter(it => is_resting(scribble, it)) == [60.0, 107.9]
+  scribble.choose(:answer)
+  expect ticks.filter(it => is_resting(scribble, it)) == [-7.0, 0.0, 12.0, 59.9, 108.0]
+}
+
+test "at each of its taps, a scribble is shown resting exactly if that tap is silent" (
+  points: List<Point>,
+  pace: Pace,
+  entry: u16,
+  is_call: Bool,
+) {
+  mark = through(points) else return
+  if mark.taps.is_empty() { return }
+  var scribble = Scribble(:red, mark, pace)
+  scribble.enter_near(entry)
+  always = copy scribble
+  scribble.choose(if is_call { :call } else { :answer })
+  for tick in 0..4 * scribble.phrase_ticks() {
+    if always.hit_at(tick) is none { continue }
+    expect is_resting(scribble, F64(tick), has_come_in: true) == (scribble.hit_at(tick) is none)
+  }
+}

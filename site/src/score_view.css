@@ -39,7 +39,7 @@ header button { margin-inline: auto -0.4rem }
 button:hover { background: #ecdab2 }
 button:focus-visible, summary:focus-visible { outline-color: var(--ink) }
 
-.entry { margin: 0 0 0.1rem; font-size: 0.9rem; font-weight: 600 }
+.entry { justify-self: start; margin: 0 0 0.1rem; font-size: 0.9rem; font-weight: 600 }
 .moves { display: flex; gap: 0.4rem; margin: 0 0 0.2rem }
 .moves button { flex: auto; min-height: 1.9rem; padding: 0 0.4rem; background: #f0dfba; box-shadow: inset 0 0 0 1px #cdb484 }
 .moves button:hover { background: #e6cf9f }
@@ -47,6 +47,7 @@ button:focus-visible, summary:focus-visible { outline-color: var(--ink) }
 .segmented { display: flex; grid-column: 1; align-self: start; gap: 0; margin: 0; padding: 0; background: #f0dfba }
 .segmented button { flex: none; min-height: 1.5rem; padding: 0 0.5rem; border-radius: inherit; font-size: 0.82rem }
 .segmented [aria-pressed=true] { background: var(--ink); color: #fff; box-shadow: none; outline-offset: 2px }
+.resting { grid-column: 2; place-self: center end; font-weight: 600; font-style: italic; color: var(--ink) }
 
 details { padding: 0; border: 0 }
 summary { min-height: 1.6rem; margin: 0; padding: 0; font-size: 0.82rem; font-weight: normal }
@@ -70,6 +71,7 @@ li > svg {
 
 /* A wide card, as on a phone, needs no row of its own for the choice. */
 @container (width >= 19rem) {
+  .entry, .resting { grid-row: 3 }
   details { grid-column: 2 }
   summary { line-height: 1.15 }
 }

@@ -78,6 +78,7 @@ view Card(scribble: Scribble) {
         </button>
       }
     </div>
+    if player.is_resting(scribble) { <span class="resting">"Resting"</span> }
     <details><summary>{verdict(scribble)}</summary><p>{figures(scribble)}</p></details>
   </li>
 }

@@ -165,3 +165,20 @@ test "eight cards fit a desktop and a phone, where a thumb can hit their buttons
     expect not controls[..i].any(it => it.overlaps(box))
   }
 }
+
+test "a card that says Resting keeps its size, and nothing on it moves or is covered" {
+  set_time_limit(3m)
+  tab = open_tab(full_link())
+  tab.resize(each(1280, 390, 340), 800)
+  tab.set_frame_rate(4)
+  tab.focus("Dance")
+  pieces = css(".score :is(li, button, summary, .entry)")
+  stopped = tab.bounding_boxes(pieces)
+  tab.press("enter")
+  wait(1s)
+  expect tab.bounding_boxes(pieces) == stopped
+
+  words = tab.bounding_boxes(css(".resting"))
+  others = tab.bounding_boxes(css(".score li > :not(.resting)"))
+  expect words.size == 3 and not words.any(word => others.any(it => it.overlaps(word)))
+}

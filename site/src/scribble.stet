@@ -198,7 +198,7 @@ pub fn Scribble.rests_in(self, round: Int) -> Bool {
   }
 }
 
-pub fn Scribble.rests_at(self, tick: Size) -> Bool {
+pub fn Scribble.rests_at(self, tick: Int) -> Bool {
   @rests_in((tick - @entry).floor_div(@phrase_ticks()))
 }
 

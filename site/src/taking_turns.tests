@@ -14,17 +14,47 @@ fn start_again(tab: BrowserTab) -> (Size, F64) {
   (before, start_dance(tab))
 }
 
-test "a call plays bars 1, 3 and 5, and the dance goes on between them" {
+test "a call plays bars 1, 3 and 5, and lies resting between them while the dance goes on" {
   tab = open_stomp_at_120()
   tab.click("Call")
   start = start_dance(tab)
 
   // The first heel was cued 175 ms early, so this is the middle of bar 2.
   wait(3175ms)
-  expect tab.is_visible("Stop")
-  wait(7s)
+  expect tab.is_visible("Resting") and tab.is_visible("Stop")
+  expect tab.count(css(".ink.faded")) == 1 and tab.count(css(".nib, .redrawn")) == 0
+  wait(2s)
+  expect not tab.is_visible("Resting") and tab.count(css(".nib, .redrawn")) == 2
+  wait(5s)
   expect beats_of(heard_since(0), :red, start) == "1 2 3 4 9 10 11 12 17 18 19 20"
   expect heard_since(0).all(it => it.0.footfall == :heel)
+}
+
+test "the doll takes no step for a scribble that rests, and nothing rests while it's stopped" {
+  tab = open_stomp_at_120()
+  tab.click("Answer")
+  expect not tab.is_visible("Resting")
+  tab.click("Dance")
+  always(() => tab.count(css(".nib, .sparks, .ripple")) == 0, () => wait(2s))
+  expect tab.is_visible("Resting")
+
+  // The first beat came 425 ms after the press, so this is just after beat 2 of bar 2.
+  wait(1s)
+  expect tab.count(css(".sparks")) == 2
+  wait(2s)
+  expect tab.is_visible("Resting")
+  tab.click("Stop")
+  expect not tab.is_visible("Resting") and tab.count(css(".faded")) == 0
+}
+
+test "a call that's moved round the end of its phrase counts from its new entry" {
+  tab = open_stomp_at_120()
+  tab.click("Call")
+  start = start_dance(tab)
+  wait(375ms)
+  tab.click("Earlier")
+  expect tab.is_visible("Resting") and parts_in(tab) == ["Call"]
+  expect beats_of(listen(5500ms), :red, start) == "4.5 5.5 6.5 7.5 12.5"
 }
 
 test "a call and an answer take turns, and the answer keeps to its own once the call is erased" {
@@ -35,6 +65,7 @@ test "a call and an answer take turns, and the answer keeps to its own once the 
   press(tab, "blue", "Answer")
   (before, start) = start_again(tab)
   wait(7s)
+  expect tab.count(css(".resting")) == 1 and tab.is_visible(css("[data-ink=red] .resting"))
   tab.click("Erase the red scribble")
   wait(6s)
   expect beats_of(heard_since(before), :red, start) == "1 2 3 4 9 10 11 12"
