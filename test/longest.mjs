@@ -30,9 +30,10 @@ async function shade(scribbles, moves) {
   }
 }
 
-async function moveAllEarlier() {
+async function moveAndAnswer() {
   while (!document.querySelector(".moves")) await new Promise(resolve => setTimeout(resolve, 10))
   for (const button of document.querySelectorAll(".moves button:first-child")) button.click()
+  for (const button of document.querySelectorAll(".segmented button:last-child")) button.click()
   await new Promise(resolve => setTimeout(resolve, 10))
 }
 
@@ -44,13 +45,14 @@ async function look() {
   return {
     points: [...document.querySelectorAll(".scribble .ink")].map(it => it.points.length),
     entries: [...document.querySelectorAll(".entry")].map(it => it.textContent),
+    parts: [...document.querySelectorAll(".score [aria-pressed=true]")].map(it => it.textContent),
     notices: [...document.querySelectorAll(".toast")].map(it => it.innerText.split("\n")[0]),
     saved: JSON.parse(localStorage.getItem("plank")),
   }
 }
 
 function draw(scribbles, moves) {
-  return site.evaluate("/", "", `(${shade})(${scribbles}, ${moves}).then(${moveAllEarlier}).then(${look})`)
+  return site.evaluate("/", "", `(${shade})(${scribbles}, ${moves}).then(${moveAndAnswer}).then(${look})`)
 }
 
 test("a scribble with too many points to save ends at the limit, and says so", async () => {
@@ -60,10 +62,11 @@ test("a scribble with too many points to save ends at the limit, and says so", a
   assert.ok(saved)
 })
 
-test("a full plank of the largest scribbles is moved and saved, and opens from a link", async () => {
+test("a full plank of the largest scribbles is changed and saved, and opens from a link", async () => {
   const { saved, entries } = await draw(8, 12_001)
   assert.match(entries[0], /^Comes in on beat 4[½⅔] of bar \d+$/)
-  const { points, entries: opened } = await site.evaluate(`/#${saved}`, "", `(${look})()`)
+  const { points, parts, entries: opened } = await site.evaluate(`/#${saved}`, "", `(${look})()`)
   assert.deepEqual(points, Array(8).fill(12_000))
   assert.deepEqual(opened, entries)
+  assert.deepEqual(parts, Array(8).fill("Answer"))
 })

@@ -127,6 +127,15 @@ test("a move is heard after the taps that were cued, and the other scribble keep
   ])
 })
 
+test("an answer rests after the taps that were cued, and the other scribble keeps time", async () => {
+  const steps = [untilSecondTapsAreCued, { click: "Answer" }, { waitMs: 5800 }]
+  assert.deepEqual(describe(await listen(linkTo(red, blue), ...steps)), [
+    "0 heel middle", "300 toe left", "400 toe right", "600 toe right", "1000 toe right",
+    ...barOfBoth(2400),
+    "4800 toe right", "5200 toe right", "5400 toe right", "5800 toe right",
+  ])
+})
+
 test("Stop and Clear cut off every cued tap", async () => {
   for (const click of ["Stop", "Clear"]) {
     const steps = [untilSecondTapsAreCued, { click }, { waitMs: 1000 }]
