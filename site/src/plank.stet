@@ -69,6 +69,8 @@ pub fn Plank.add(edit self, take mark: Mark, first_tick: Size = 0) -> ignorable 
     @scribbles.last() is some(added) and added.mark == mark and added.ink == result
   }
 
+  claim if succeeds { @scribbles.last()?.part == :always }
+
   // The scribbles that are there already go on at the same speed.
   claim (old @scribbles).is_empty() or @tempo == old @tempo
 
@@ -122,6 +124,17 @@ pub fn Plank.move(edit self, ink: Ink, shift: Shift) {
 }
 
 pub fn Plank.choose(edit self, ink: Ink, part: Part) {
+  claim @tempo == old @tempo and @scribbles.size == (old @scribbles).size
+
+  // That scribble has a new part and nothing else, and no other scribble changes.
+  claim every i, before in old @scribbles {
+    if before.ink == ink {
+      @scribbles[i].is_recast_from(before) and @scribbles[i].part == part
+    } else {
+      @scribbles[i] == before
+    }
+  }
+
   index = @scribbles.find_where(it => it.ink == ink) else return
   @scribbles[index].choose(part)
 }

@@ -67,6 +67,7 @@ pub type Scribble {
 pub fn Scribble.new(ink: Ink, take mark: Mark, pace: Pace) -> Scribble {
   require mark.taps.size > 0
   claim result.ink == ink and result.mark == mark and result.pace == pace and result.entry == 0
+  claim result.part == :always
 
   rhythm = rhythm.tidy(pulse.find(mark).positions)
   Scribble { ink, mark, rhythm, pace }
@@ -187,7 +188,20 @@ pub fn Scribble.move(edit self, shift: Shift) {
   })
 }
 
-pub fn Scribble.choose(edit self, part: Part) { @part = part }
+// It's the same scribble in everything but its part.
+pub spec fn Scribble.is_recast_from(self, before: Scribble) -> Bool {
+  @ink == before.ink
+    and @mark == before.mark
+    and @rhythm == before.rhythm
+    and @pace == before.pace
+    and @entry == before.entry
+}
+
+pub fn Scribble.choose(edit self, part: Part) {
+  claim @is_recast_from(old self) and @part == part
+
+  @part = part
+}
 
 // The first time round is 0. A scribble that's moved after it has come in may be on -1.
 pub fn Scribble.rests_in(self, round: Int) -> Bool {
@@ -199,6 +213,8 @@ pub fn Scribble.rests_in(self, round: Int) -> Bool {
 }
 
 pub fn Scribble.rests_at(self, tick: Int) -> Bool {
+  claim if @part == :always { not result }
+
   @rests_in((tick - @entry).floor_div(@phrase_ticks()))
 }
 
@@ -245,6 +261,42 @@ pub proof fn kept_taps_sound_in_order(scribble: Scribble, index: Size, round: Si
   claim every earlier in scribble.rhythm.notes[..index] {
     earlier.tap < note.tap and scribble.tick_of(earlier) < scribble.tick_of(note)
   }
+}
+
+// In each time round, counted from 1, a scribble sounds just as it would on Always or not at all.
+// A call plays the odd ones, and an answer the even ones.
+pub proof fn calls_and_answers_play_every_other_time_round(
+  scribble: Scribble,
+  on_always: Scribble,
+  time: Size,
+  tick: Size,
+) {
+  require scribble.is_recast_from(on_always) and on_always.part == :always
+
+  spec phrase = on_always.phrase_ticks()
+
+  require (time - 1) * phrase <= tick - scribble.entry < time * phrase
+
+  spec is_its_turn = scribble.part != (if time % 2 == 1 { Part.answer } else { Part.call })
+  claim scribble.hit_at(tick) == if is_its_turn { on_always.hit_at(tick) } else { none }
+
+  prove scribble.phrase_ticks() == phrase
+  prove (tick - scribble.entry).floor_div(phrase) == time - 1
+  prove scribble.rests_at(tick) == not is_its_turn
+}
+
+// No choice makes up a tap, and none is lost or doubled between a call and its answer.
+pub proof fn a_call_and_an_answer_share_out_the_taps(
+  on_always: Scribble,
+  call: Scribble,
+  answer: Scribble,
+  tick: Size,
+) {
+  require on_always.part == :always and call.part == :call and answer.part == :answer
+  require call.is_recast_from(on_always) and answer.is_recast_from(on_always)
+  claim call.hit_at(tick) is none or answer.hit_at(tick) is none
+  claim on_always.hit_at(tick)
+    == if call.hit_at(tick) is none { answer.hit_at(tick) } else { call.hit_at(tick) }
 }
 
 // Wherever it's moved to, a scribble sounds just the same at each distance from its entry.
