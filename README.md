@@ -76,6 +76,8 @@ The brief left some things open, and these are the choices that were made.
 - **Only the first tap decides the entry.** If that one is early or late, the others are too.
 - **The delay of wireless headphones isn't allowed for,** so a scribble that's drawn along with them may come in late.
 - **A scribble may repeat or miss taps at the moment when it's moved.** Taps are cued a fifth of a second ahead, so a new scribble also misses any that come round that soon after the pen lifts.
+- **A choice doesn't change the taps that are already cued,** so one may sound up to a fifth of a second after its card says "Resting".
+- **A call and an answer may overlap** if their phrases or entries differ, since each counts its own times round. A move round the end of the phrase, as with "Earlier" from beat one, takes the entry nearly a whole phrase away, so it swaps the bars that are played for those that are rested.
 - **An erase leaves the room's echo** of a tap that has already sounded, about 30 dB below the tap, for up to half a second.
 - **A keyboard only borrows** the four samples, and can't make a rhythm of its own.
 - **A browser that's killed may lose the last minute's changes.**
@@ -94,7 +96,7 @@ Proved:
 - A mark's taps are in the order that they were drawn. Each is timed by its own turn, and is a heel stamp exactly when its own stroke is long (mark.stet).
 - The pulse keeps the taps in that order (pulse.stet).
 - Of the taps that are nearest to one subdivision, the first is kept and no other. A tap that comes a pulse or more after the one before is always kept, however long the scribble (scribble.stet).
-- Wherever it enters, and each time round its phrase, a scribble sounds each kept tap in order, at its own distance from the entry, with that tap's own footfall and place, and nothing else. It only sounds on a whole subdivision, and its phrase is the fewest bars that hold it (scribble.stet, bar.stet).
+- Wherever it enters, and each time round that it plays, a scribble sounds each kept tap in order, at its own distance from the entry, with that tap's own footfall and place, and nothing else. It only sounds on a whole subdivision, and its phrase is the fewest bars that hold it (scribble.stet, bar.stet).
 - The plank sounds each scribble's hit once. The conductor cues the ticks in order, without skipping or repeating one, and leaves out just the hits that come before the entry of a scribble that hasn't come in. The speaker is handed just those cues, with their times (plank.stet, conductor.stet, player.stet).
 - A knock's start on the audio clock is within 40 ms of when it's due, or 10 ms more than the device's buffer if that's longer. While the two clocks keep together, all knocks that are cued in time are moved by the same amount, so the beat is exact. This is for clocks that have run for under a year (audio_clock.stet).
 - However the clocks behave, a knock starts at least 5 ms after the last one in its ink, and is only skipped if it wouldn't (audio_clock.stet).
@@ -118,7 +120,7 @@ Proved:
 
 - After an erase, each tick of the dance has just the taps that it had before, less those of the erased scribble (plank.stet).
 - The erased plank is the one that the page is then told to show (studio.stet).
-- When the page shows another plank, after an erase, an undo, a link or another tab's change, the speaker is told to hush exactly the scribbles that have gone, and not one that has only been moved. If the plank is left bare, or the dance is stopped, it's told to hush every ink (studio.stet, player.stet).
+- When the page shows another plank, after an erase, an undo, a link or another tab's change, the speaker is told to hush exactly the scribbles that have gone, and not one that has only been moved or given another part. If the plank is left bare, or the dance is stopped, it's told to hush every ink (studio.stet, player.stet).
 - Only the dance and the pen can ask the speaker to play, and the pen never sounds in the ink of a scribble that's on the plank (app.stet, player.stet).
 
 Only tested: which scribble the eraser or a card's cross picks, that the conductor is given the plank that's showing, and that a hush really cuts off the taps that were on their way. The room's echo of a tap that has already sounded isn't cut off, and dies away within half a second.
@@ -157,9 +159,21 @@ Proved:
 
 Only tested: that the tick is where the dance was when the pen turned, which move each button or drag makes, that the moved plank is the one that's shown and saved, how soon a move is heard, and that old links open with every entry on beat one.
 
+### Rules 8 and 9: calls and answers
+
+Proved:
+
+- Counting phrases from its entry, a call sounds just as it would on Always in each odd time round, and an answer in each even one. In the others it sounds nothing. A scribble on Always never rests (scribble.stet).
+- On every tick, a tap that a scribble would sound on Always is sounded on just one of Call and Answer, and neither sounds anything else (scribble.stet). Rule 1 follows those taps to the speaker.
+- A choice gives that scribble that part. It changes nothing else about it, nor any other scribble, nor the tempo (plank.stet).
+- A new or borrowed scribble is on Always, and a move keeps the part (plank.stet).
+- A choice never starts the dance (studio.stet).
+
+Only tested: which choice each button makes, that the plank with the choice is the one that's shown and saved, how soon it's heard, that it doesn't stop the dance, that old links open on Always, and how a rest looks on the card, the plank and the doll.
+
 ### The real speaker, and the rest
 
-No proof reaches the calls to Web Audio in speaker.stet, and the page tests listen through a fake speaker. So test/speaker.mjs plays the built page through Chromium's Web Audio, and picks the knocks out of the samples. It checks their times, footfalls, sides and pitch, through moving, erasing, undoing and stopping. It only runs with `--scripts`, and is skipped if it can't find Chromium. Its audio device is simulated, including one that sleeps, one that sticks and one with a long buffer. Nobody has yet judged the sound by ear.
+No proof reaches the calls to Web Audio in speaker.stet, and the page tests listen through a fake speaker. So test/speaker.mjs plays the built page through Chromium's Web Audio, and picks the knocks out of the samples. It checks their times, footfalls, sides and pitch, through moving, choosing a part, erasing, undoing and stopping. It only runs with `--scripts`, and is skipped if it can't find Chromium. Its audio device is simulated, including one that sleeps, one that sticks and one with a long buffer. Nobody has yet judged the sound by ear.
 
 The compiler checks that only Escape, or the browser taking the pointer away, abandons a scribble. It's proved that showing another plank ends a slide of the tempo. Otherwise the redrawing, the doll, the cards, the gestures and undo are only tested. The proofs about studio.stet, player.stet, pen.stet and app.stet rely on Stet's model of a page, which is experimental.
 
@@ -174,4 +188,4 @@ It's all in site/src, with each file's tests beside it. The tests of the built p
 | State | studio, player, pen, eraser, dragging, speaker |
 | Views | app, toolbar, and those that end in `_view` |
 
-It uses Stet's look, icons, toasts, tooltips, shortcuts and extra/undo. The drawings are its own SVG. The dots aren't dragged by extra/sortable, which reorders rows, or by extra/gestures, which is for panning and pinching with any number of fingers.
+It uses Stet's look, icons, toasts, tooltips, shortcuts and extra/undo. A card's choice is the look's segmented buttons. The drawings are its own SVG. The dots aren't dragged by extra/sortable, which reorders rows, or by extra/gestures, which is for panning and pinching with any number of fingers.
