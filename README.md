@@ -89,41 +89,46 @@ The brief left some things open, and these are the choices that were made.
 
 The proofs cover every input on which the code returns. Finding the pulse is also proved to end without a panic, for any mark that has a tap. Elsewhere, an index or a sum that isn't proved safe is checked at run time. None of rules 1 to 4 relies on a check at run time.
 
+Two gaps are shared by several rules.
+
+- **The proofs are about taps, and not about your hand.** Which turns of the pen become taps is only tested, and no proof keeps a tap close to the moment of its turn. A tap is late if the pen rests there, or if the next stroke is short or slow. Running over the plank's edge can delay or add taps. So even strokes can still fall in threes, and an entry can be late. REVIEWS.md has examples.
+- **Hushing and saving are proved, but not that the page always asks for them.** It's only tested that every change to your jig is saved, and that Undo, Redo and another tab's change hush the scribbles that they take away.
+
 ### Rule 1: on a subdivision, in the order drawn
 
 Proved:
 
-- A mark's taps are in the order that they were drawn. Each is timed by its own turn, and is a heel stamp exactly when its own stroke is long (mark.stet).
+- A mark's taps are in the order that they were drawn. None is timed before its turn, and each is a heel stamp exactly when its own stroke is long (mark.stet).
 - The pulse keeps the taps in that order (pulse.stet).
 - Of the taps that are nearest to one subdivision, the first is kept and no other. A tap that comes a pulse or more after the one before is always kept, however long the scribble (scribble.stet).
 - Wherever it enters, and each time round that it plays, a scribble sounds each kept tap in order, at its own distance from the entry, with that tap's own footfall and place, and nothing else. It only sounds on a whole subdivision, and its phrase is the fewest bars that hold it (scribble.stet, bar.stet).
-- The plank sounds each scribble's hit once. The conductor cues the ticks in order, without skipping or repeating one, and leaves out just the hits that come before the entry of a scribble that hasn't come in. The speaker is handed just those cues, with their times (plank.stet, conductor.stet, player.stet).
-- A knock's start on the audio clock is within 40 ms of when it's due, or 10 ms more than the device's buffer if that's longer. While the two clocks keep together, all knocks that are cued in time are moved by the same amount, so the beat is exact. This is for clocks that have run for under a year (audio_clock.stet).
-- However the clocks behave, a knock starts at least 5 ms after the last one in its ink, and is only skipped if it wouldn't (audio_clock.stet).
+- The dance hands each of those taps to the speaker once, in order, and hands it nothing else. It only holds back those of a scribble that's still waiting for its entry (plank.stet, conductor.stet, player.stet).
+- A tap that's handed over in time is set to sound within 40 ms of when it's due, or 10 ms more than the audio device's buffer if that's longer. While the page's clock and the device's keep together, the beat is exact. This is for clocks that have run for under a year (audio_clock.stet).
+- However those clocks behave, a tap is set to sound at least 5 ms after its scribble's last one, or else is skipped (audio_clock.stet).
 
-Only tested: which turns of the pen count as reversals, which scribbles have come in, the time that the conductor gives each tick, that it's asked at every frame, and that the speaker plays the right sound at the time that was worked out.
+Only tested: which scribbles have come in, that the dance keeps going at its tempo, and that the speaker plays the right sound at the time that was set.
 
-If the two clocks drift further apart than that, the speaker catches up in one jump, so one gap in the beat is too long or too short. A tap that would then overtake its scribble's last one is skipped. Two different scribbles' taps can still change places.
+If the two clocks drift further apart than that, the speaker catches up in one jump, so one gap in the beat is too long or too short. A tap that would then overtake its scribble's last one is skipped. Two different scribbles' taps can still change places. Taps are also skipped while the audio device is asleep.
 
 ### Rule 2: the meter that moves the taps least
 
 Proved:
 
-- A scribble's rhythm is made from the pulse of its own mark, with a position for every tap, whether it was drawn, borrowed or opened from a link (scribble.stet).
-- Each kept tap is on its nearest subdivision. The other meter wouldn't move the taps less in all, and a tie goes to twos (rhythm.stet).
+- Every tap is given a position in its own scribble's pulse, whether that was drawn, borrowed or opened from a link (scribble.stet).
+- From those positions, each kept tap goes to its nearest subdivision. The other meter wouldn't move the taps less in all, and a tie goes to twos (rhythm.stet).
 
-Only tested: that the pulse is the one that a listener would hear.
+Only tested: that the pulse is the one that a listener would hear, and that each tap's position matches when it was drawn. Even taps are an exception to this rule: if they'd fall in threes, they're first spaced evenly in twos, and that move isn't counted.
 
 ### Rule 3: erasing silences exactly its own taps
 
 Proved:
 
-- After an erase, each tick of the dance has just the taps that it had before, less those of the erased scribble (plank.stet).
+- After an erase, each moment of the dance has just the taps that it had before, less those of the erased scribble (plank.stet).
 - The erased plank is the one that the page is then told to show (studio.stet).
-- When the page shows another plank, after an erase, an undo, a link or another tab's change, the speaker is told to hush exactly the scribbles that have gone, and not one that has only been moved or given another part. If the plank is left bare, or the dance is stopped, it's told to hush every ink (studio.stet, player.stet).
+- Showing another plank tells the speaker to hush exactly the scribbles that have gone, and not one that has only been moved or given another part. If the plank is left bare, or the dance is stopped, it's told to hush them all (studio.stet, player.stet).
 - Only the dance and the pen can ask the speaker to play, and the pen never sounds in the ink of a scribble that's on the plank (app.stet, player.stet).
 
-Only tested: which scribble the eraser or a card's cross picks, that the conductor is given the plank that's showing, and that a hush really cuts off the taps that were on their way. The room's echo of a tap that has already sounded isn't cut off, and dies away within half a second.
+Only tested: which scribble the eraser or a card's cross picks, that the dance plays the plank that's showing, and that a hush really cuts off the taps that were on their way. The room's echo of a tap that has already sounded isn't cut off, and dies away within half a second.
 
 ### Rule 4: only a triangle is heard by its shape
 
@@ -131,7 +136,7 @@ Proved:
 
 - Two figures that aren't taken for triangles, and whose taps come at the same times, get the same pulse, meter and steps. A new scribble's tempo and pace depend on nothing about it but its pulse (pulse.stet, scribble.stet, plank.stet).
 - A figure is only taken for a triangle if it has five taps, and in more than half of its rounds the fourth stroke repeats the first (triangle.stet).
-- Strokes at an even pace fall in twos, at any speed, unless they're taken for a triangle (pulse.stet, rhythm.stet).
+- Taps that come at an even pace fall in twos, at any speed, unless they're taken for a triangle (pulse.stet, rhythm.stet).
 
 Only tested: the limits on turning and bowing, that real triangles are taken for triangles, that they and lopsided strokes fall in threes, and which tempo and pace a pulse gets. figures.tests draws whole families of shapes with an unsteady hand.
 
@@ -140,9 +145,9 @@ Only tested: the limits on turning and bowing, that real triangles are taken for
 Proved:
 
 - Nothing saves but a change to the plank, "Replace mine with this", Undo and Redo (app.stet).
-- A change isn't saved while your own jig is set aside for a friend's, unless yours is bare. One to your own jig is always handed on to be saved (studio.stet).
+- When the page is asked to save a change, it saves one to your own jig. It doesn't save one to a friend's, unless yours is bare (studio.stet).
 - Taking in another tab's change saves nothing, and doesn't put your jig in place of a friend's (studio.stet).
-- The switch that a link or going back makes tells the speaker to hush every ink, and shows the jig that it's given, unchanged (studio.stet). Rule 3 covers Undo and Redo.
+- The switch that a link or going back makes tells the speaker to hush every scribble, and shows the jig that it's given, unchanged (studio.stet).
 - Packing a plank for a save or a link never panics (packing.stet).
 
 Only tested: that the right jig is set aside and switched to, what a replacement, Undo and Redo save, that a save reaches the browser and unpacks as it was, and that the address follows a friend's jig. two_jigs.tests checks those against a plain model, through random moves and another tab's saves. test/longest.mjs draws the largest scribbles on the built page, and checks that the pen stops at its limit and that a full plank still fits in a link.
@@ -152,19 +157,19 @@ Only tested: that the right jig is set aside and switched to, what a replacement
 Proved:
 
 - An entry is always on a half beat in twos or a third of a beat in threes, and within its phrase (scribble.stet).
-- A scribble that joins others enters a whole number of phrases from the place that's nearest to the tick that it's given, and a tie goes to the later. The first on a bare plank enters on beat one (plank.stet).
+- Given the moment of its first tap, a scribble that joins others enters at the nearest place in its phrase, and a tie goes to the later. The first on a bare plank enters on beat one (plank.stet).
 - A move takes the entry by just so many places, round the ends of the phrase, or to beat one. It changes nothing else about that scribble, nor any other scribble, nor the tempo (plank.stet).
 - After a move, the phrase is as long as before, and sounds the same at each distance from the entry (scribble.stet).
 - A move never starts the dance, and showing another plank always drops a drag (studio.stet).
 
-Only tested: that the tick is where the dance was when the pen turned, which move each button or drag makes, that the moved plank is the one that's shown and saved, how soon a move is heard, and that old links open with every entry on beat one.
+Only tested: finding that moment in the dance, which move each button or drag makes, that the moved plank is the one that's shown and saved, how soon a move is heard, and that old links open with every entry on beat one.
 
 ### Rules 8 and 9: calls and answers
 
 Proved:
 
 - Counting phrases from its entry, a call sounds just as it would on Always in each odd time round, and an answer in each even one. In the others it sounds nothing. A scribble on Always never rests (scribble.stet).
-- On every tick, a tap that a scribble would sound on Always is sounded on just one of Call and Answer, and neither sounds anything else (scribble.stet). Rule 1 follows those taps to the speaker.
+- A tap that a scribble would sound on Always is sounded on just one of Call and Answer, and neither sounds anything else (scribble.stet). Rule 1 follows those taps to the speaker.
 - A choice gives that scribble that part. It changes nothing else about it, nor any other scribble, nor the tempo (plank.stet).
 - A new or borrowed scribble is on Always, and a move keeps the part (plank.stet).
 - A choice never starts the dance (studio.stet).
