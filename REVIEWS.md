@@ -51,3 +51,65 @@ They were seen on the released page in Chromium, with mouse events sent in real 
 - Eight scribbles of 11.5 seconds and 114 taps each, at five widths. The dance kept to 60 frames a second.
 
 Nothing was judged by ear, or tried in another browser.
+
+## 9 January 2027, a second review, at 591ba42
+
+Three more bugs, numbered on from those above. The code hasn't changed since that review. Bug 3 throws away a scribble that has just been drawn. None harms a saved jig.
+
+They were seen on the released page in Chromium, with mouse or touch events sent in real time, 60 a second unless it says otherwise. The plank is bare in bugs 3 and 4, and the pen never rests. Places are in the plank's own units.
+
+### Bug 3: after one gentle corner, a zigzag's sharp turns make no taps
+
+**The whole scribble.** From (40, 300), go right 50. Then go by (50, -50) and (50, 50) by turns, for nine strokes. Each stroke takes 250 ms.
+
+- Right: 8 taps, as the same zigzag gets without the first short line. It has eight right angles, and SPEC.md says that every reversal makes a tap.
+- Seen: no taps. The scribble is thrown away, with "That never turned back, so it has no taps. Try going to and fro."
+- It's the same by finger, and with a hand that slows into each corner. It's also so for sharper turns, of 127 degrees: go right 200, and then by (20, -40) and (20, 40).
+
+**The rest of a scribble.** From (40, 300), draw 13 strokes of that first zigzag, but with one low tooth, so that the fifth and sixth are (50, -30) and (50, 30).
+
+- Right: at least 9 taps, for the three right angles before that tooth and the six after it. With no low tooth it gets 12.
+- Seen: "3 taps", with no warning. Nothing after the tooth sounds.
+
+An unsteady hand is enough. Of 100 such zigzags with no low tooth, whose corners were up to 10 units out, 10 were thrown away and 25 more kept half their taps or fewer. Those 100 were sent as scripted events, and not in real time. Steeper zigzags, of 50 by 70, rarely lost a tap.
+
+### Bug 4: a scribble that changes pace falls in threes, though nothing in it is in threes
+
+**Heels and then toes.** From (100, 300), go up and down by 200, and right by 20, for four strokes of 500 ms. Go on up and down by 60, and right by 10, for nine strokes of 125 ms.
+
+- Right: "In twos", with all 12 taps. Every tap is on a multiple of 125 ms, so twos needn't move any, and SPEC.md chooses the meter that moves them least. With two slow strokes, or with 17 quick ones, that's what it gets.
+- Seen: "In threes" and "10 of 12 taps kept". The eight toes are danced as six, 167 ms apart. It's the same by finger, and with a hand that slows into each corner.
+- Toes that are only twice as quick as the heels stay in twos, but can be lost. Six strokes of 500 ms and five of 250 ms keep 8 of 10, and the toes are danced 500 ms apart.
+
+This is like question 1, but there's no dance here whose beat could be used.
+
+**Slowing down.** From (100, 300), go up and down by 150, and right by 10, for 16 strokes. The first takes 150 ms, and each takes 20 ms more than the one before.
+
+- Right: "In twos". No stroke is even a seventh longer than the one before, and README.md says that the pulse follows a hand that slows down, and gives no limit.
+- Seen: "In threes", and the middle is danced as a skip, with gaps of 198 and 396 ms by turns.
+
+### Bug 5: on a slow phone, even shading falls in threes or loses taps
+
+Use a 390 by 800 phone with Chromium's processor slowed six times, and borrow all four samples, so that they're dancing. From (100, 300), shade by finger up and down by 150, and right by 12, for 17 strokes of 100 ms. Slow into each turn, and send 120 events a second.
+
+- Right: "In twos" with 16 taps, by rule 4. The browser's own record of the finger (`getCoalescedEvents`) had all 16 turns every time, about 100 ms apart.
+- Seen: "In threes" in 3 tries of 8. With seven zigzags of six seconds dancing instead, it was 5 tries of 8, and one had only 14 taps. The page was getting 18 to 29 moves a second in the tries that went wrong.
+- At full speed, with those seven dancing, all 8 tries were right.
+
+### For the owner to decide
+
+8. **Should a very quick stroke back still be a skip?** The sample says "Slow out and quick back falls in threes". At 600 ms out and 100 ms back, it falls in twos and keeps 4 of 8 taps. Up to four to one, it's in threes with every tap.
+9. **Should a stylus or a second finger draw while a hand rests on the plank?** Whatever touches first is the pen. So the stylus leaves nothing, and lifting the hand gives "That never turned back".
+10. **Should a scroll that starts on the tempo slider change the tempo?** On a phone, a swipe straight up from the slider's track took it from 119 to 198, and saved that.
+11. **Should each failed save be reported?** With storage full, the notice doesn't come back once it has been dismissed. A scribble that's drawn after that is gone at a reload.
+12. **Should holding P count as one press?** It starts and stops the dance at each repeat of the key.
+
+### Also tried, with no bug found
+
+- Even shading from 50 to 150 ms a stroke, waves, circles and ovals, which all fell in twos. 1,800 triangles with uneven timing, which all fell in threes.
+- 500 random actions, with keys pressed and links opened in mid-stroke and mid-drag. Nothing panicked, and at every tenth a new tab at the same address showed the same cards and tempo.
+- Eight scribbles that stamp together, at 120 and 200 beats a minute. The sound didn't clip.
+- A link with a query or with /index.html, a link over an unreadable save, and a link and "Back to mine" while storage is full. Double presses of "Back to mine" and "Replace mine with this". Holding Enter on a cross.
+- Forced colors, Caps Lock, a Russian keyboard, and six more window sizes, with a phone on its side.
+
+Nothing was judged by ear, or tried in another browser. Touch, the stylus and the slow phone were simulated.
