@@ -1,4 +1,4 @@
-import math { tau }
+import math { pi, tau }
 
 // Draws straight lines between corners, each given as (x, y, ms), in ten moves apiece.
 pub fn drawn(corners: [(Int, Int, Int)]) -> Mark {
@@ -34,6 +34,39 @@ pub fn tapped_at(times: [Int]) -> Mark {
   }
 
   mark
+}
+
+// A hand keeps its speed through each stroke, or slows into each corner.
+pub type Hand = steady | slowing
+
+// What a pen that goes down at (x, y) reports, this many times a second. Each stroke is given as
+// (dx, dy, ms). The reports take no notice of the corners, so most fall either side of one.
+pub fn reports(x: Int, y: Int, strokes: [(Int, Int, Int)], hand: Hand, rate: Int) -> List<Point> {
+  var points: List<Point> = [Point { x, y, ms: 0 }], across = F64(x), down = F64(y), start_ms = 0
+  for (dx, dy, ms) in strokes {
+    while points.size * 1000 <= (start_ms + ms) * rate {
+      now_ms = F64(points.size * 1000) / F64(rate)
+      time = (now_ms - F64(start_ms)) / F64(ms)
+      share = if hand == :steady { time } else { (1.0 - (pi * time).cos()) / 2.0 }
+      points.push(Point.near(across + F64(dx) * share, down + F64(dy) * share, now_ms))
+    }
+
+    across += F64(dx)
+    down += F64(dy)
+    start_ms += ms
+  }
+
+  points + [Point.near(across, down, F64(start_ms))]
+}
+
+// The mark that those strokes leave on an ordinary screen.
+pub fn stroked(x: Int, y: Int, strokes: [(Int, Int, Int)], hand: Hand) -> Mark {
+  through(reports(x, y, strokes, hand, 60)) else panic("the pen went down")
+}
+
+// This many strokes of `ms` apiece, which make each of these moves in turn.
+pub fn by_turns(moves: [(Int, Int)], count: Int, ms: Int) -> List<(Int, Int, Int)> {
+  List.filled_by(count, i => (moves[i % moves.size].0, moves[i % moves.size].1, ms))
 }
 
 test "each reversal is a tap, at the time and place of the turn" {

@@ -211,9 +211,9 @@ const star: List<(Int, Int)> = [(400, 100), (488, 371), (257, 204), (543, 204), 
 const triangle: List<(Int, Int)> = [(100, 200), (200, 200), (150, 110)]
 
 // How a mark is danced on a bare plank. The times are from its first tap.
-data Dance { meter: Meter, tempo: Tempo, taps_ms: List<Int>, repeats_ms: Int }
+pub data Dance { meter: Meter, tempo: Tempo, taps_ms: List<Int>, repeats_ms: Int }
 
-fn dance_of(mark: Mark) -> Dance {
+pub fn dance_of(mark: Mark) -> Dance {
   var plank = Plank()
   ink = plank.add(mark)
   phrase = plank.scribbles[0].phrase_ticks()
@@ -226,7 +226,7 @@ fn dance_of(mark: Mark) -> Dance {
   }
 }
 
-fn evenly(taps: Int, gap_ms: Int) -> List<Int> { List.filled_by(taps, i => i * gap_ms) }
+pub fn evenly(taps: Int, gap_ms: Int) -> List<Int> { List.filled_by(taps, i => i * gap_ms) }
 
 test "a square and an oblong at an even pace fall in twos" {
   oblong: List<(Int, Int)> = [(200, 100), (200, 220), (400, 220), (400, 100)]
