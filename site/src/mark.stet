@@ -1,4 +1,5 @@
 // A mark is what the pen leaves between going down and coming up. Each reversal in it is a tap.
+import ./turn
 
 pub const plank_width = 800
 pub const plank_height = 500
@@ -11,10 +12,14 @@ const most_points = 64_535
 pub const heel_length = 110
 
 // Anything shorter is a tremor of the hand, and not a stroke.
-const shortest_stroke = 10.0
+pub const shortest_stroke = 10.0
 
 // A turn counts as a reversal from about 75 degrees, so that an open zigzag taps too.
-const reversal_cosine = 0.25
+pub const reversal_cosine = 0.25
+
+// Looking no further back than this for a corner keeps a pen that trembles on the spot from slowing
+// the page.
+const most_points_in_a_corner = 300
 
 // A pen that rests in a corner taps as it sets off, which is at most this long before that shows.
 const longest_turn_ms = 80
@@ -35,6 +40,11 @@ pub fn Point.near(x: F64, y: F64, ms: F64) -> Point {
 }
 
 pub fn Point.distance(self, other: Point) -> F64 { F64(other.x - @x).hypot(F64(other.y - @y)) }
+
+pub fn Point.is_within(self, distance: F64, other: Point) -> Bool {
+  (across, down) = (other.x - @x, other.y - @y)
+  F64(across * across + down * down) < distance * distance
+}
 
 pub type Footfall = heel | toe
 
@@ -96,27 +106,48 @@ pub fn Mark.extend(edit self, to: Point) -> ignorable Tap? {
 
   // A tap comes at its turn, or as the pen sets off again if it rested there.
   claim if result is some(tap) {
-    tap.ms == max(@points[tap.corner].ms, max(to.ms, (old self).last_point().ms) - longest_turn_ms)
+    tap.ms == max(
+      max(@points[tap.corner].ms, @last_point().ms - longest_turn_ms),
+      (old @taps).last()?.ms else 0,
+    )
   }
 
   last = @last_point()
   if to.x == last.x and to.y == last.y { return none }
 
   point = Point { ..to, ms: max(to.ms, last.ms) }
-  (corner, start, tip) = (@stroke_tip, @points[@stroke_start], @points[@stroke_tip])
   @points.push(point)
+  reversal = @follow_stroke()
+  corner = try (@sharp_corner() else reversal)
+  @add_tap(corner, max(@points[corner].ms, point.ms - longest_turn_ms))
+}
 
-  if corner == @stroke_start or carries_on(start, tip, point) {
+// Takes the stroke on to the last point, or gives its tip if the pen has turned back on the stroke
+// as a whole. That's how a curve taps, though it has no corner.
+fn Mark.follow_stroke(edit self) -> Size? {
+  (start, tip, point) = (@points[@stroke_start], @points[@stroke_tip], @last_point())
+  if @stroke_tip == @stroke_start or carries_on(start, tip, point) {
     @stroke_tip = @points.size - 1
     return none
   }
 
-  if tip.distance(point) < shortest_stroke { return none }
+  if tip.distance(point) < shortest_stroke { none } else { @stroke_tip }
+}
+
+fn Mark.sharp_corner(self) -> Size? {
+  from = max(@stroke_start, @points.size - most_points_in_a_corner)
+  from + (try turn.sharp_corner(@points[from..]))
+}
+
+// Ends the stroke at a corner, and starts the next there.
+fn Mark.add_tap(edit self, corner: Size, ms: Elapsed) -> Tap {
+  proved require @stroke_start < corner < @points.size
+  proved require @points[corner].ms <= ms <= @last_point().ms
 
   tap = Tap {
     corner,
-    ms: max(tip.ms, point.ms - longest_turn_ms),
-    footfall: footfall_of(start, tip),
+    ms: max(ms, @taps.last()?.ms else 0),
+    footfall: footfall_of(@points[@stroke_start], @points[corner]),
   }
 
   @taps.push(tap)
@@ -146,10 +177,14 @@ pub fn Mark.distance_to(self, point: Point) -> F64 {
 
 // How far the pen strays from a straight line between this tap and the next.
 pub fn Mark.bow_after(self, tap: Size) -> F64 {
-  (from, to) = (@taps[tap].corner, @taps[tap + 1].corner)
+  bow_of(@points[@taps[tap].corner..=@taps[tap + 1].corner])
+}
+
+// How far these points stray from a straight line between the first and the last.
+pub fn bow_of(points: [Point]) -> F64 {
   var bow = 0.0
-  for point in @points[from..to] {
-    bow = max(bow, distance_to_segment(point, @points[from], @points[to]))
+  for point in points {
+    bow = max(bow, distance_to_segment(point, points[0], points[points.size - 1]))
   }
 
   bow

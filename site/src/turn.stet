@@ -1,0 +1,61 @@
+// Looks closely at the pen's latest points, to tell where it turned.
+import ./mark { Point, reversal_cosine, shortest_stroke }
+
+// A corner is looked for between arms of each of these lengths. Short arms find it in a small
+// zigzag, and long ones find it when it's rounded, or falls between two of the pen's reports.
+const arm_lengths: List<F64> = [shortest_stroke, 20.0, 40.0, 80.0]
+
+// An arm that bows by more than this share of its length is a curve or a tremor.
+const deepest_bow = 0.12
+
+// If the stroke has only just gone round a sharp corner, this gives the index of that point. Just
+// the arms either side of it count, so it doesn't matter which way the pen went before.
+pub fn sharp_corner(stroke: [Point]) -> Size? {
+  require stroke.size > 0
+  claim if result is some(corner) { 0 < corner < stroke.size - 1 }
+
+  end = stroke.size - 1
+  for length in arm_lengths {
+    from = back_from(stroke, back_from(stroke, end, length), length)
+    if stroke[from..].all(it => it.is_within(shortest_stroke, stroke[end])) { return none }
+
+    corner = from + apex(stroke[from..])
+    start = back_from(stroke, corner, length)
+    if start < corner < end and is_sharp(stroke[start..=corner], stroke[corner..]) { return corner }
+  }
+
+  none
+}
+
+// The latest point that's this far before another, or else the first.
+fn back_from(stroke: [Point], index: Size, length: F64) -> Size {
+  claim result <= index
+
+  stroke[..index].find_last_where(it => not it.is_within(length, stroke[index])) else 0
+}
+
+// The point that's furthest out of the way from the first to the last.
+fn apex(points: [Point]) -> Size {
+  (first, last) = (points[0], points[points.size - 1])
+  var found = 0, longest = 0.0
+  for i, point in points {
+    detour = first.distance(point) + point.distance(last)
+    if detour > longest {
+      found = i
+      longest = detour
+    }
+  }
+
+  found
+}
+
+// Each arm's end may be a unit out, so short arms have to meet more sharply than long ones.
+fn is_sharp(before: [Point], after: [Point]) -> Bool {
+  (start, corner, end) = (before[0], after[0], after[after.size - 1])
+  (way_in, way_out) = (start.distance(corner), corner.distance(end))
+  ahead = (corner.x - start.x) * (end.x - corner.x) + (corner.y - start.y) * (end.y - corner.y)
+  min(way_in, way_out) >= shortest_stroke
+    and F64(ahead) + way_in + way_out <= reversal_cosine * way_in * way_out
+    and mark.bow_of(before) <= deepest_bow * way_in + 0.5
+    and mark.bow_of(after) <= deepest_bow * way_out + 0.5
+}
