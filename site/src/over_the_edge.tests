@@ -1,0 +1,61 @@
+// Draws past the plank's edges, where the pen is heard just as if there were room to spare.
+import test_tabs { BrowserTab, css, open_tab, wait }
+import ./helpers { QuietSpeaker, beat_of, listen, the_plank }
+import ./mark { Footfall, by_turns }
+import ./speaker { Speaker }
+
+with test_tabs, Speaker = QuietSpeaker {}
+
+// Makes each stroke at an even speed, in five moves, and stops the dance that follows.
+fn draw(tab: BrowserTab, x: Int, y: Int, strokes: [(Int, Int, Int)], by_finger: Bool = false) {
+  var across = F64(x), down = F64(y)
+  tab.set_frame_rate(4)
+  if by_finger {
+    tab.finger_down(the_plank(), across, down)
+  } else {
+    tab.point_at(the_plank(), across, down)
+    tab.pointer_down()
+  }
+
+  for (dx, dy, ms) in strokes {
+    for _ in 0..5 {
+      wait(Duration.from_ms(ms / 5))
+      across += F64(dx) / 5.0
+      down += F64(dy) / 5.0
+      if by_finger {
+        tab.finger_move(the_plank(), across, down)
+      } else {
+        tab.point_at(the_plank(), across, down)
+      }
+    }
+  }
+
+  if by_finger { tab.finger_up() } else { tab.pointer_up() }
+  tab.click("Stop")
+}
+
+// The meter and the count of taps on the card, and then the first eight footfalls and their times.
+fn heard_in(tab: BrowserTab) -> (List<Text>, List<Footfall>, List<Int>) {
+  tab.set_frame_rate(8)
+  tab.click("Dance")
+  heard = listen(4s)[..8]
+  tab.click("Stop")
+  (tab.texts(css(".score h2, .count")), heard.map(it => it.0.footfall), beat_of(heard, :red))
+}
+
+test "shading that runs past the bottom is eight even heels, after a reload and from a link too" {
+  set_time_limit(3m)
+  (y, out, back, ms) = each((340, (12, 260), (12, -260), 500), (300, (60, 300), (-40, -300), 300))
+  on_a_phone = each(false, true)
+  tab = open_tab("/")
+  if on_a_phone { tab.resize(390, 800) }
+  draw(tab, 100, y, by_turns([out, back], 9, ms), by_finger: on_a_phone)
+
+  card: List<Text> = ["In twos", "8 taps"]
+  expected = (card, List.filled(8, Footfall.heel), List.filled_by(8, i => i * ms))
+  expect heard_in(tab) == expected
+  tab.click("Share")
+  tab.reload()
+  expect heard_in(tab) == expected
+  expect heard_in(open_tab("/#{tab.copied()?.cut('#').1 else ""}", browser: "friend")) == expected
+}
