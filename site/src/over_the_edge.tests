@@ -1,8 +1,10 @@
 // Draws past the plank's edges, where the pen is heard just as if there were room to spare.
+import random
 import test_tabs { BrowserTab, css, open_tab, wait }
 import ./helpers { QuietSpeaker, beat_of, listen, the_plank }
 import ./mark { Footfall, by_turns }
 import ./speaker { Speaker }
+import ./turn { any_course }
 
 with test_tabs, Speaker = QuietSpeaker {}
 
@@ -58,4 +60,29 @@ test "shading that runs past the bottom is eight even heels, after a reload and 
   tab.reload()
   expect heard_in(tab) == expected
   expect heard_in(open_tab("/#{tab.copied()?.cut('#').1 else ""}", browser: "friend")) == expected
+}
+
+// All that the card and the slider say about a scribble.
+fn said_in(tab: BrowserTab) -> (List<Text>, Text?, Text) {
+  stave = tab.attribute(css(".score li > svg"), "aria-label")
+  (tab.texts(css(".score h2, .count")), stave, tab.value("Tempo"))
+}
+
+test "any scribble is heard alike from the middle and from a corner, and its ink stays on the plank" (
+  seed: u32,
+) {
+  set_time_limit(3m)
+  var rng = random.new(seed)
+  strokes = by_turns([(120, 90), (-120, -90)], 2, 250) + any_course(edit rng).strokes
+  (roomy, cramped) = (open_tab("/"), open_tab("/", browser: "other"))
+  for tab in [roomy, cramped] { tab.resize(2000, 1400) }
+  draw(roomy, 400, 250, strokes)
+  draw(cramped, [15, 785][rng.below(2)], [15, 485][rng.below(2)], strokes)
+  expect said_in(cramped) == said_in(roomy)
+
+  ink = cramped.attribute(css(".scribble .ink"), "points") else ""
+  for place in ink.words() {
+    (x, y) = place.cut(',')
+    expect x.to_int() is some(0..=800) and y?.to_int() is some(0..=500)
+  }
 }
