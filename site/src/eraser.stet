@@ -24,9 +24,9 @@ pub fn toggle() {
 
 pub fn aim_at(ink: Ink?) { @target = ink }
 
-pub fn hover(event: PointerEvent) { @target = studio.plank.ink_near(pen.point_of(event)) }
+pub fn hover(event: PointerEvent) { @target = studio.plank.ink_near(pen.point_of(event).spot()) }
 
 pub fn press(event: PointerEvent) {
   if event.button != 0 { return }
-  if studio.plank.ink_near(pen.point_of(event)) is some(ink) { studio.erase(ink) }
+  if studio.plank.ink_near(pen.point_of(event).spot()) is some(ink) { studio.erase(ink) }
 }

@@ -24,19 +24,32 @@ const most_points_in_a_corner = 300
 // A pen that rests in a corner taps as it sets off, which is at most this long before that shows.
 const longest_turn_ms = 80
 
-pub type Across = Int where 0 <= it <= plank_width
-pub type Down = Int where 0 <= it <= plank_height
+// The pen is followed off the plank, to twenty planks from its corner, which is past any screen.
+const furthest_reach = 20 * plank_width
+
+pub type Coordinate = Int where -furthest_reach <= it <= furthest_reach
 pub type Elapsed = Int where 0 <= it <= longest_mark_ms
 
-pub data Point { x: Across, y: Down, ms: Elapsed }
+pub data Point { x: Coordinate, y: Coordinate, ms: Elapsed }
+
+// Turns are found among points, but all that's shown or sounded has to be at a spot on the plank.
+pub type Spot = Point where 0 <= it.x <= plank_width and 0 <= it.y <= plank_height
 
 // The closest that a mark can come to this place and time.
 pub fn Point.near(x: F64, y: F64, ms: F64) -> Point {
   Point {
-    x: x.round().to_int_clamped(0, plank_width),
-    y: y.round().to_int_clamped(0, plank_height),
+    x: x.round().to_int_clamped(-furthest_reach, furthest_reach),
+    y: y.round().to_int_clamped(-furthest_reach, furthest_reach),
     ms: ms.round().to_int_clamped(0, longest_mark_ms),
   }
+}
+
+// The nearest spot on the plank, which is where the ink goes.
+pub fn Point.spot(self) -> Spot {
+  claim never panics
+  claim if 0 <= @x <= plank_width and 0 <= @y <= plank_height { result == self }
+
+  Point { x: @x.clamp(0, plank_width), y: @y.clamp(0, plank_height), ms: @ms }
 }
 
 pub fn Point.distance(self, other: Point) -> F64 { F64(other.x - @x).hypot(F64(other.y - @y)) }
@@ -165,11 +178,15 @@ fn carries_on(start: Point, tip: Point, next: Point) -> Bool {
   F64(ahead) > reversal_cosine * length * tip.distance(next)
 }
 
-// How far a point is from the nearest part of the line.
+// Where the ink lies, with a spot for each point.
+pub fn Mark.spots(self) -> List<Spot> { @points.map(it => it.spot()) }
+
+// How far a point is from the nearest part of the ink.
 pub fn Mark.distance_to(self, point: Point) -> F64 {
-  var nearest = @points[0].distance(point)
-  for i in 1..@points.size {
-    nearest = min(nearest, distance_to_segment(point, @points[i - 1], @points[i]))
+  spots = @spots()
+  var nearest = spots[0].distance(point)
+  for i in 1..spots.size {
+    nearest = min(nearest, distance_to_segment(point, spots[i - 1], spots[i]))
   }
 
   nearest

@@ -4,7 +4,6 @@ import test_tabs { BrowserTab, css, open_tab, wait }
 import ./helpers { QuietSpeaker, beat_of, listen, the_plank }
 import ./mark { Footfall, by_turns }
 import ./speaker { Speaker }
-import ./turn { any_course }
 
 with test_tabs, Speaker = QuietSpeaker {}
 
@@ -68,16 +67,23 @@ fn said_in(tab: BrowserTab) -> (List<Text>, Text?, Text) {
   (tab.texts(css(".score h2, .count")), stave, tab.value("Tempo"))
 }
 
-test "any scribble is heard alike from the middle and from a corner, and its ink stays on the plank" (
-  seed: u32,
-) {
+test "a scribble is heard alike from the middle and from each corner, and its ink stays on the plank" {
   set_time_limit(3m)
-  var rng = random.new(seed)
-  strokes = by_turns([(120, 90), (-120, -90)], 2, 250) + any_course(edit rng).strokes
+  (left, top) = (each(15, 785), each(15, 485))
+  var rng = random.new(left + top)
+
+  // A test's pointer can't leave the window, which ends a little above the plank.
+  var strokes = by_turns([(120, 60), (-120, -60)], 2, 250), down = 0
+  for _ in 0..3 {
+    to = rng.between(-80, 80)
+    strokes.push((rng.between(-80, 80), to - down, 250))
+    down = to
+  }
+
   (roomy, cramped) = (open_tab("/"), open_tab("/", browser: "other"))
-  for tab in [roomy, cramped] { tab.resize(2000, 1400) }
+  for tab in [roomy, cramped] { tab.resize(1600, 900) }
   draw(roomy, 400, 250, strokes)
-  draw(cramped, [15, 785][rng.below(2)], [15, 485][rng.below(2)], strokes)
+  draw(cramped, left, top, strokes)
   expect said_in(cramped) == said_in(roomy)
 
   ink = cramped.attribute(css(".scribble .ink"), "points") else ""

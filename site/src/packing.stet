@@ -6,15 +6,15 @@
 // difference from the one before.
 import codec
 import ./bar { Pace, Tempo, bar_ticks }
-import ./mark { Across, Down, Elapsed, Mark, Point }
+import ./mark { Coordinate, Elapsed, Mark, Point }
 import ./plank { Plank }
 import ./pulse
 import ./scribble { Ink, Part, Scribble }
 import ./triangle { is_triangle }
 
-// Versions 1 to 3 have no parts, 1 and 2 have no entries, and version 1's paces were chosen by
-// another rule for triangles.
-const version = 4
+// Versions 1 to 4 have no points off the plank, 1 to 3 have no parts, 1 and 2 have no entries, and
+// version 1's paces were chosen by another rule for triangles.
+const version = 5
 const origin = Point { x: 0, y: 0, ms: 0 }
 
 pub fn pack(plank: Plank) -> Text {
@@ -33,8 +33,8 @@ pub fn pack(plank: Plank) -> Text {
     put(edit bytes, scribble.mark.points.size)
     var last = origin
     for point in scribble.mark.points {
-      for number in [point.x - last.x, point.y - last.y, point.ms - last.ms] {
-        put(edit bytes, number)
+      for difference in [point.x - last.x, point.y - last.y, point.ms - last.ms] {
+        put(edit bytes, if difference < least_number { difference + wrap } else { difference })
       }
 
       last = point
@@ -92,11 +92,15 @@ fn mismatch(corners: [Point], lag: Int) -> F64 {
 
 // Most numbers are small, and take one byte. The others take two more, after this marker.
 const long_marker = 255
+const least_number = -1000
+
+// A leap off the plank can be less than that, so it wraps round to the numbers that no leap needs.
+const wrap = 65_536
 
 fn put(edit bytes: List<u8>, number: Int) {
   if -127 <= number <= 127 { return bytes.push(u8(number + 127)) }
   bytes.push(long_marker)
-  bytes.put_be16(u16(number + 1000))
+  bytes.put_be16(u16(number - least_number))
 }
 
 type Reader { bytes: List<u8>, at: Size = 0 }
@@ -108,7 +112,12 @@ fn Reader.number(edit self) -> Int? {
 
   long = try @bytes.be16(@at)
   @at += 2
-  Int(long) - 1000
+  Int(long) + least_number
+}
+
+fn Reader.difference(edit self) -> Int? {
+  number = try @number()
+  if number > wrap / 2 { number - wrap } else { number }
 }
 
 fn Reader.scribble(edit self, packed_version: Int) -> Scribble? {
@@ -118,6 +127,8 @@ fn Reader.scribble(edit self, packed_version: Int) -> Scribble? {
   part = if packed_version >= 4 { try Part.all.get(try @number()) } else { Part.always }
   var points = List<Point>()
   for _ in 0..try @number() { points.push(try @point_after(points.last() else origin)) }
+
+  if packed_version < 5 and points.any(it => it.spot() != it) { return none }
 
   drawing = try mark.through(points)
   if drawing.taps.is_empty() { return none }
@@ -131,7 +142,7 @@ fn Reader.scribble(edit self, packed_version: Int) -> Scribble? {
 }
 
 fn Reader.point_after(edit self, last: Point) -> Point? {
-  x = try Across.of(last.x + try @number())
-  y = try Down.of(last.y + try @number())
-  Point { x, y, ms: try Elapsed.of(last.ms + try @number()) }
+  x = try Coordinate.of(last.x + try @difference())
+  y = try Coordinate.of(last.y + try @difference())
+  Point { x, y, ms: try Elapsed.of(last.ms + try @difference()) }
 }

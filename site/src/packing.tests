@@ -55,6 +55,19 @@ test "a full plank of the longest scribbles comes back whole" {
   expect unpack(pack(plank)) == plank
 }
 
+test "a scribble comes back from as far off the plank as the pen is followed" {
+  reach = each(499, 500, 501, 16_000)
+  var plank = Plank()
+  plank.add(
+    through(List.filled_by(5, i => {
+      place = [reach, -reach][i % 2]
+      Point { x: place, y: -place, ms: i * 250 }
+    })) else panic("it has points")
+  )
+
+  expect unpack(pack(plank)) == plank
+}
+
 test "an old link's scribble may have more points than the pen now draws" {
   var numbers: List<Int> = [2, 90, 0, 1, 64_535, 10, 20, 0, 200, 0, 100]
   for i in 2..64_535 {
@@ -63,7 +76,7 @@ test "an old link's scribble may have more points than the pen now draws" {
 
   plank = unpack(packed(numbers)) else panic("it's a valid plank")
   expect plank.scribbles[0].mark.points.size == 64_535
-  expect pack(plank) == packed([4, 90, 0, 1, 0, 0, 0] + numbers[4..])
+  expect pack(plank) == packed([5, 90, 0, 1, 0, 0, 0] + numbers[4..])
 }
 
 test "the format doesn't change, since people keep links" {
@@ -81,7 +94,7 @@ test "an entry is packed as whole bars and ticks, and has to be a place in the p
   text = packed([3, 90, 1, 3, 1, 18] + points)
   plank = unpack(text) else panic("it's a valid plank")
   expect plank.scribbles.map(it => (it.pace, it.entry)) == [(:stately, 66)]
-  expect pack(plank) == packed([4, 90, 1, 3, 1, 18, 0] + points)
+  expect pack(plank) == packed([5, 90, 1, 3, 1, 18, 0] + points)
   for (bars, ticks) in [(0, 4), (2, 0), (0, -6)] {
     expect unpack(packed([3, 90, 1, 3, bars, ticks] + points)) is none
     expect unpack(packed([4, 90, 1, 3, bars, ticks, 0] + points)) is none
@@ -148,9 +161,9 @@ test "text that breaks a rule is refused" {
   vee: List<Int> = [0, 1, 3, 10, 20, 0, 200, 0, 100, -200, 5, 100]
   expect unpack(packed([1, 90] + vee)) is not none
   expect unpack(packed([2, 90] + vee)) == unpack(packed([1, 90] + vee))
-  expect unpack(packed([0, 90] + vee)) is none and unpack(packed([5, 90] + vee)) is none
+  expect unpack(packed([0, 90] + vee)) is none and unpack(packed([6, 90] + vee)) is none
   expect unpack(packed([3, 90])) is not none and unpack(packed([4, 90])) is not none
-  expect unpack(packed([5, 90])) is none
+  expect unpack(packed([5, 90])) is not none and unpack(packed([6, 90])) is none
   expect unpack(packed([1, 0] + vee)) is none
   expect unpack(packed([1, 90] + vee + vee)) is none
   expect unpack(packed([1, 90] + vee[..11])) is none

@@ -18,7 +18,7 @@ var current: Gesture? = none
 // The mark that's being drawn.
 pub live wet_mark = @current?.mark
 
-// Where an event happened. The pen stays on the plank even when the pointer leaves it.
+// Where an event happened, which may be off the plank.
 pub fn point_of(event: PointerEvent, elapsed_ms: F64 = 0.0) -> Point {
   scale = F64(plank_width) / event.width
   Point.near(event.x * scale, event.y * scale, elapsed_ms)

@@ -187,6 +187,13 @@ test "the eraser catches the nearest scribble within 28 units, or of two as near
     == [none, :red, :red, :blue, :blue, :blue, none]
 }
 
+test "off the plank, a tap sounds at the edge, and the eraser catches the ink that's there" {
+  var plank = Plank()
+  plank.add(drawn([(100, 400, 0), (100, 900, 250), (400, 900, 500), (400, 400, 750)]))
+  expect plank.hits_at(0).map(hit => hit.place) == [Point { x: 100, y: 500, ms: 250 }]
+  expect plank.ink_near(Point { x: 250, y: 490, ms: 0 }) == :red
+}
+
 test "a straight line is refused, and so is a ninth scribble" {
   var plank = Plank()
   expect plank.add(drawn([(0, 0, 0), (500, 0, 300)])) fails Refusal.no_taps

@@ -44,7 +44,16 @@ pub view PlankView() {
   </div>
 }
 
-pub fn outline(mark: Mark) -> Text { mark.points.map(point => "{point.x},{point.y}").join(" ") }
+// The ink stands still while the pen goes straight out from an edge.
+pub fn outline(mark: Mark) -> Text {
+  var places = List<Text>()
+  for spot in mark.spots() {
+    place = "{spot.x},{spot.y}"
+    if places.last() != place { places.push(place) }
+  }
+
+  places.join(" ")
+}
 
 view ScribbleView(scribble: Scribble) {
   live points = outline(scribble.mark)

@@ -1,13 +1,13 @@
 // Works out how a scribble redraws itself. The nib reaches each kept corner just as its tap sounds,
 // and in between it speeds up and slows down as the hand did.
-import ./mark { Point }
+import ./mark { Spot }
 import ./scribble { Scribble }
 
 // On this tick, the nib is at this one of the mark's points. It may be past the phrase's end.
 data Waypoint { tick: F64, point: Size }
 
 pub type Route {
-  points: List<Point>,
+  points: List<Spot>,
   // How much ink has been laid at each point.
   lengths: List<F64>,
   waypoints: List<Waypoint>,
@@ -18,7 +18,7 @@ pub type Route {
 pub data Nib { x: F64, y: F64, length: F64, is_down: Bool }
 
 pub fn Route.new(scribble: Scribble) -> Route {
-  points = scribble.mark.points
+  points = scribble.mark.spots()
   var lengths: List<F64> = [0.0]
   for i in 1..points.size {
     lengths.push(lengths[i - 1] + points[i - 1].distance(points[i]))

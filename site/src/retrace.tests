@@ -1,5 +1,5 @@
 import ./bar { Pace }
-import ./mark { drawn, through }
+import ./mark { Point, drawn, through }
 
 // Strokes of 200, 100, 100 and 50 units, whose taps are tidied onto ticks 0, 6 and 12.
 fn example() -> Route {

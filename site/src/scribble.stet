@@ -2,7 +2,7 @@
 // its taps need, and that stretch is its phrase. Its first tap falls on its entry, and taps that
 // pass the phrase's end come round to the start. Each time round runs from one entry to the next.
 import ./bar { Pace, bar_ticks }
-import ./mark { Footfall, Mark, Point }
+import ./mark { Footfall, Mark, Spot }
 import ./pulse
 import ./rhythm { Note, Rhythm, nearest_step }
 import ./triangle { is_triangle }
@@ -19,8 +19,8 @@ pub table Ink | color: Literal {
   brown       | "#7d4512"
 }
 
-// One footfall of the dance. `place` is where on the plank the pen turned.
-pub data Hit { ink: Ink, tap: Size, footfall: Footfall, place: Point }
+// One footfall of the dance. `place` is where the ink turned.
+pub data Hit { ink: Ink, tap: Size, footfall: Footfall, place: Spot }
 
 // Whether a hit is this very tap, with the footfall of its own stroke and the place of its own
 // turn.
@@ -29,13 +29,13 @@ pub spec fn is_hit_of(hit: Hit, mark: Mark, tap: Int, ink: Ink) -> Bool {
     and hit.tap == tap
     and hit.ink == ink
     and hit.footfall == mark.taps[tap].footfall
-    and hit.place == mark.points[mark.taps[tap].corner]
+    and hit.place == mark.points[mark.taps[tap].corner].spot()
 }
 
 pub fn hit_of(mark: Mark, tap: Size, ink: Ink) -> Hit {
   claim is_hit_of(result, mark, tap, ink)
 
-  Hit { ink, tap, footfall: mark.taps[tap].footfall, place: mark.points[mark.taps[tap].corner] }
+  Hit { ink, tap, footfall: mark.taps[tap].footfall, place: mark.points[mark.taps[tap].corner].spot() }
 }
 
 // A shift by a number of places is to a later one if that's positive.

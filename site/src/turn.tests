@@ -1,17 +1,18 @@
 // Draws paths with any mix of sharp and gentle corners, and checks which of them tap.
 import math { pi }
 import random { Rng }
-import ./mark { Hand, Point, stroked }
+import ./mark { Hand, Point, stroked, through }
 
 // `turns` has the place and time of each sharp turn.
 pub data Course { strokes: List<(Int, Int, Int)> = [], turns: List<Point> = [] }
 
-// It starts in the middle of the plank. A sharp turn is a right angle or more. Between two of
-// them, the pen keeps within 28 degrees of one heading, so that gentle corners can't add up.
+// It starts in the middle of the plank, and may leave it. A sharp turn is a right angle or more.
+// Between two of them, the pen keeps within 28 degrees of one heading, so that gentle corners can't
+// add up.
 pub fn any_course(edit rng: Rng) -> Course {
   var course = Course {}, end = Point { x: 400, y: 250, ms: 0 }
   var heading = rng.between(0, 359), middle = heading
-  for i in 0..rng.between(2, 5) {
+  for i in 0..rng.between(2, 12) {
     if i > 0 and rng.chance(0.5) {
       course.turns.push(end)
       heading += rng.between(93, 267)
@@ -20,7 +21,7 @@ pub fn any_course(edit rng: Rng) -> Course {
       heading = middle + rng.between(-28, 28)
     }
 
-    (length, angle) = (F64(rng.between(20, 50)), F64(heading) * pi / 180.0)
+    (length, angle) = (F64(rng.between(20, [50, 250][rng.below(2)])), F64(heading) * pi / 180.0)
     ms = F64(end.ms + rng.between(150, 500))
     next = Point.near(F64(end.x) + length * angle.cos(), F64(end.y) + length * angle.sin(), ms)
     course.strokes.push((next.x - end.x, next.y - end.y, next.ms - end.ms))
@@ -36,6 +37,26 @@ test "each sharp turn makes one tap whatever came before, and a gentle one makes
   mark = stroked(400, 250, course.strokes, each(Hand.all))
   expect mark.taps.size == course.turns.size
   for i, tap in mark.taps {
-    expect mark.points[tap.corner].distance(course.turns[i]) < 10.0
+    // A quick pen can pass a corner between two reports.
+    corner = mark.points[tap.corner]
+    stride = max(
+      corner.distance(mark.points[tap.corner - 1]),
+      corner.distance(mark.points[tap.corner + 1]),
+    )
+    expect corner.distance(course.turns[i]) < max(10.0, stride)
   }
+}
+
+test "any mark has the same taps wherever it lies, on the plank or off it" (
+  seed: u32,
+  across: i8,
+  down: i8,
+) {
+  var rng = random.new(seed)
+  mark = stroked(400, 250, any_course(edit rng).strokes, each(Hand.all))
+  moved = mark.points.map(it => {
+    Point.near(F64(it.x + 20 * Int(across)), F64(it.y + 20 * Int(down)), F64(it.ms))
+  })
+
+  expect through(moved)?.taps == mark.taps
 }

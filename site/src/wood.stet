@@ -1,7 +1,7 @@
 // Makes the sound of wood on wood, as a click followed by a few tones that die away quickly.
 import math { tau }
 import random
-import ./mark { Footfall, Point, plank_height, plank_width }
+import ./mark { Footfall, Spot, plank_height, plank_width }
 
 pub const sample_rate = 44_100
 
@@ -50,10 +50,10 @@ pub fn room_echo(rate: Int) -> List<F32> {
 }
 
 // How much faster to play a knock. Like a xylophone, the plank sounds higher toward the top.
-pub fn pitch_at(place: Point) -> F64 {
+pub fn pitch_at(place: Spot) -> F64 {
   degree = (plank_height - place.y) * scale.size / (plank_height + 1)
   (scale[degree] / 12.0 * F64(2).ln()).exp()
 }
 
 // Where a knock is heard, from -1 on the left to 1 on the right.
-pub fn pan_at(place: Point) -> F64 { 1.2 * F64(place.x) / F64(plank_width) - 0.6 }
+pub fn pan_at(place: Spot) -> F64 { 1.2 * F64(place.x) / F64(plank_width) - 0.6 }
