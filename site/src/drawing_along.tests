@@ -3,6 +3,7 @@ import ./helpers {
   QuietSpeaker, beats_of, entries_in, heard_since, open_stomp_at_120, parts_in, press, start_dance,
   the_plank,
 }
+import ./mark { Hand, by_turns, reports }
 import ./speaker { Speaker }
 
 with test_tabs, Speaker = QuietSpeaker {}
@@ -158,6 +159,20 @@ test "they enter on beat one if the dance was stopped at any time since the firs
   expect entries_in(tab) == ["beat 1", "beat 1"]
   tab.click("Stop")
   expect beats_from_the_top(tab, 3s) == "1 3 5 7"
+}
+
+test "small, slow toes that turn on beats 2 and 4 come in on beat 2" {
+  set_time_limit(3m)
+  var dance = dance_stomp()
+  points = reports(400, 100, by_turns([(0, 40), (0, -40)], 3, 1000), each(Hand.all), 20)
+  for point in points {
+    dance.wait_until(1500 + point.ms)
+    dance.tab.point_at(the_plank(), F64(point.x), F64(point.y))
+    if point.ms == 0 { dance.tab.pointer_down() }
+  }
+
+  dance.tab.pointer_up()
+  expect entries_in(dance.tab) == ["beat 1", "beat 2"]
 }
 
 test "a first tap in the pause before the first beat enters on beat one" {

@@ -21,3 +21,10 @@ test "one low tooth doesn't silence the rest of a zigzag" {
   corners = mark.taps.map(tap => (mark.points[tap.corner].x - 15) / 50)
   expect corners.filter(it => it != 4 and it != 6) == [1, 2, 3, 7, 8, 9, 10, 11, 12]
 }
+
+test "a thin box at an even pace falls in twos, and so do heels and toes by turns" {
+  box: List<(Int, Int)> = [(200, 0), (0, 25), (-200, 0), (0, -25)]
+  strokes = by_turns(each(box, [(120, 0), (-25, 0)]), 9, 500)
+  dance = dance_of(stroked(200, 100, strokes, each(Hand.all)))
+  expect dance.meter == :twos and dance.taps_ms == evenly(8, 500)
+}
