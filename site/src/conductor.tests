@@ -1,5 +1,6 @@
 import ./plank { even_mark, lopsided_mark }
 import ./scribble { Part }
+import ./mark
 
 // Taps on ticks 0, 6, 12, 18 and 24 of each bar, at 120 beats a minute.
 fn even_plank() -> Plank {
@@ -148,6 +149,18 @@ test "the dance remembers where it was, though the tempo has changed or it has s
   _ = conductor.look_ahead(60_000.0, plank)
   expect List.filled_by(100, frame => conductor.tick_at(F64(frame * 20), plank.tempo)) == ticks
   expect conductor.tick_at(30_000.0, plank.tempo) == conductor.tick_at(60_000.0, plank.tempo)
+}
+
+test "the dance remembers where it was for as long as a turn can take to show" (tempo: Tempo) {
+  var plank = even_plank(), conductor = Conductor(0.0)
+  _ = conductor.look_ahead(400.0, plank)
+  tick = conductor.tick_at(400.0, plank.tempo)
+  plank.tempo = tempo
+  for now_ms in 500..=400 + mark.longest_mark_ms by 100 {
+    _ = conductor.look_ahead(F64(now_ms), plank)
+  }
+
+  expect conductor.tick_at(400.0, tempo) == tick
 }
 
 test "however the tempo changes, the playhead passes each tap in the frame when it sounds" (

@@ -1,7 +1,7 @@
 // Draws paths with any mix of sharp and gentle corners, and checks which of them tap.
 import math { pi }
 import random { Rng }
-import ./mark { Hand, Point, stroked, through }
+import ./mark { Hand, Point, reports, stroked, through }
 
 // `turns` has the place and time of each sharp turn.
 pub data Course { strokes: List<(Int, Int, Int)> = [], turns: List<Point> = [] }
@@ -59,4 +59,50 @@ test "any mark has the same taps wherever it lies, on the plank or off it" (
   })
 
   expect through(moved)?.taps == mark.taps
+}
+
+test "at each tap's time, the pen is at that turn" (seed: u32) {
+  var rng = random.new(seed)
+  course = any_course(edit rng)
+  hand = each(Hand.all)
+  each_ms = reports(400, 250, course.strokes, hand, 1000)
+  for i, tap in stroked(400, 250, course.strokes, hand).taps {
+    turn = course.turns[i]
+    expect (tap.ms - turn.ms).abs() <= 17 or each_ms[tap.ms].distance(turn) <= 5.0
+  }
+}
+
+// Of going to and fro at any size and speed, this has each stroke and when it began.
+fn any_shading(rest_ms: Int, edit rng: Rng) -> (List<(Int, Int, Int)>, List<Int>) {
+  var strokes = List<(Int, Int, Int)>(), starts = List<Int>()
+  for i in 0..5 {
+    starts.push(strokes.sum(it => it.2))
+    length = rng.between(15, [60, 300][rng.below(2)])
+    strokes += [(0, [length, -length][i % 2], rng.between(60, 1500)), (0, 0, rest_ms)]
+  }
+
+  (strokes, starts)
+}
+
+test "however short or slow the next stroke, a tap is as the pen turns, or sets off from a rest" (
+  seed: u32,
+) {
+  var rng = random.new(seed)
+  (rest_ms, tremor) = each((0, 0), (500, 0), (500, 1))
+  hand = each(Hand.all)
+  (strokes, starts) = any_shading(rest_ms, edit rng)
+  var points = reports(400, 250, strokes, hand, 60)
+  for edit point in points { point.x += rng.between(-tremor, tremor) }
+
+  taps = through(points)?.taps else []
+  expect taps.size == 4
+
+  // A very slow pen is a long while within a unit or two of its corner, and may tap anywhere in
+  // that.
+  each_ms = reports(400, 250, strokes, hand, 1000)
+  for i, tap in taps {
+    (start_ms, (_, length, ms)) = (starts[i + 1], strokes[2 * i + 2])
+    expect (tap.ms - start_ms).abs() <= 80 or each_ms[tap.ms].distance(each_ms[start_ms]) <= 2.0
+    if rest_ms > 0 { expect tap.ms >= start_ms - 80 - 5 * ms / length.abs() }
+  }
 }
