@@ -1,6 +1,7 @@
 // Counts ticks against the clock, and cues each hit a little before it's due. That gives the
 // speaker time to play it exactly, and the doll time to lift its foot.
-import ./bar { Tempo, bar_ticks, tick_ms }
+import ./bar { Tempo, bar_ticks, beat_ticks, quickest_tempo, tick_ms }
+import ./mark { longest_mark_ms }
 import ./plank { Plank }
 import ./scribble { Hit, Ink }
 
@@ -9,8 +10,8 @@ pub const look_ahead_ms = 200.0
 // The pause before the first tick, in which the first strokes start to redraw themselves.
 pub const count_in_ms = 300.0
 
-// A turn of the pen is only noticed after it has happened, so this many ticks are remembered.
-const most_spans = 2 * bar_ticks
+// A turn of the pen may not be noticed until the mark ends, so this many ticks are remembered.
+const most_spans = longest_mark_ms * quickest_tempo * beat_ticks / 60_000 + bar_ticks
 
 // Adding up the ticks' lengths can leave one due a hair late, which mustn't decide a tie.
 const rounding_ticks = 0.0001

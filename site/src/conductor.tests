@@ -1,6 +1,5 @@
 import ./plank { even_mark, lopsided_mark }
 import ./scribble { Part }
-import ./mark
 
 // Taps on ticks 0, 6, 12, 18 and 24 of each bar, at 120 beats a minute.
 fn even_plank() -> Plank {
@@ -156,9 +155,7 @@ test "the dance remembers where it was for as long as a turn can take to show" (
   _ = conductor.look_ahead(400.0, plank)
   tick = conductor.tick_at(400.0, plank.tempo)
   plank.tempo = tempo
-  for now_ms in 500..=400 + mark.longest_mark_ms by 100 {
-    _ = conductor.look_ahead(F64(now_ms), plank)
-  }
+  for now_ms in 500..=400 + longest_mark_ms by 100 { _ = conductor.look_ahead(F64(now_ms), plank) }
 
   expect conductor.tick_at(400.0, tempo) == tick
 }

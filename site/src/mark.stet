@@ -21,9 +21,6 @@ pub const reversal_cosine = 0.25
 // the page.
 const most_points_in_a_corner = 300
 
-// A pen that rests in a corner taps as it sets off, which is at most this long before that shows.
-const longest_turn_ms = 80
-
 // The pen is followed off the plank, to twenty planks from its corner, which is past any screen.
 const furthest_reach = 20 * plank_width
 
@@ -117,22 +114,19 @@ pub fn Mark.extend(edit self, to: Point) -> ignorable Tap? {
   claim @taps == old @taps + if result is some(tap) { [tap] } else { [] }
   claim @last_point().x == to.x and @last_point().y == to.y
 
-  // A tap comes at its turn, or as the pen sets off again if it rested there.
+  // A tap comes no later than the pen's first report from a stroke's length away, or else it comes
+  // with the tap before.
   claim if result is some(tap) {
-    tap.ms == max(
-      max(@points[tap.corner].ms, @last_point().ms - longest_turn_ms),
-      (old @taps).last()?.ms else 0,
-    )
+    tap.ms == (old @taps).last()?.ms or turn.is_prompt(@points[tap.corner..], tap.ms)
   }
 
   last = @last_point()
   if to.x == last.x and to.y == last.y { return none }
 
-  point = Point { ..to, ms: max(to.ms, last.ms) }
-  @points.push(point)
+  @points.push(Point { ..to, ms: max(to.ms, last.ms) })
   reversal = @follow_stroke()
   corner = try (@sharp_corner() else reversal)
-  @add_tap(corner, max(@points[corner].ms, point.ms - longest_turn_ms))
+  @add_tap(corner, turn.set_off_ms(@points[corner..]))
 }
 
 // Takes the stroke on to the last point, or gives its tip if the pen has turned back on the stroke

@@ -1,5 +1,5 @@
-// Looks closely at the pen's latest points, to tell where it turned.
-import ./mark { Point, reversal_cosine, shortest_stroke }
+// Looks closely at the pen's latest points, to tell where it turned, and when.
+import ./mark { Elapsed, Point, reversal_cosine, shortest_stroke }
 
 // A corner is looked for between arms of each of these lengths. Short arms find it in a small
 // zigzag, and long ones find it when it's rounded, or falls between two of the pen's reports.
@@ -7,6 +7,9 @@ const arm_lengths: List<F64> = [shortest_stroke, 20.0, 40.0, 80.0]
 
 // An arm that bows by more than this share of its length is a curve or a tremor.
 const deepest_bow = 0.12
+
+// A pen that's clear of its corner at the first report set off at most this long before.
+const longest_turn_ms = 80
 
 // If the stroke has only just gone round a sharp corner, this gives the index of that point. Just
 // the arms either side of it count, so it doesn't matter which way the pen went before.
@@ -58,4 +61,38 @@ fn is_sharp(before: [Point], after: [Point]) -> Bool {
     and F64(ahead) + way_in + way_out <= reversal_cosine * way_in * way_out
     and mark.bow_of(before) <= deepest_bow * way_in + 0.5
     and mark.bow_of(after) <= deepest_bow * way_out + 0.5
+}
+
+// When the pen set off from the corner that a stroke starts at. That's as it turned, unless it
+// rested there, however much it trembled meanwhile.
+pub fn set_off_ms(stroke: [Point]) -> Elapsed {
+  proved require stroke.size > 0 and every i in 1..stroke.size { stroke[i - 1].ms <= stroke[i].ms }
+  claim stroke[0].ms <= result <= stroke[stroke.size - 1].ms
+  claim is_prompt(stroke, result)
+
+  corner = stroke[0]
+  clear = stroke.find_where(it => not it.is_within(shortest_stroke, corner)) else stroke.size - 1
+  var ms = corner.ms
+  for i in 1..=clear {
+    if not stroke[i - 1].is_within(shortest_stroke / 2.0, corner) { continue }
+
+    lead_ms = if i == clear { longest_turn_ms } else { run_up_ms(corner, stroke[i], stroke[clear]) }
+    ms = max(ms, stroke[i].ms - lead_ms)
+  }
+
+  ms
+}
+
+// How long a pen takes to reach `near` from a standstill in the corner, if it gathers speed evenly
+// and goes on to `far`. One that keeps its speed takes less, so this never makes its tap late.
+fn run_up_ms(corner: Point, near: Point, far: Point) -> Elapsed {
+  share = (corner.distance(near) / corner.distance(far)).sqrt()
+  (F64(far.ms - near.ms) * share / (1.0 - share)).round().to_int_clamped(0, mark.longest_mark_ms)
+}
+
+// Whether a moment is no later than any at which the pen was a stroke's length from the corner.
+pub spec fn is_prompt(stroke: [Point], ms: Int) -> Bool {
+  every point in stroke {
+    point.is_within(shortest_stroke, stroke[0]) or ms <= point.ms
+  }
 }
