@@ -28,3 +28,33 @@ test "a thin box at an even pace falls in twos, and so do heels and toes by turn
   dance = dance_of(stroked(200, 100, strokes, each(Hand.all)))
   expect dance.meter == :twos and dance.taps_ms == evenly(8, 500)
 }
+
+// Long strokes of 500 ms, and then short ones.
+pub fn heels_and_toes(heels: Int, toes: Int, toe_ms: Int) -> List<(Int, Int, Int)> {
+  by_turns([(20, -200), (20, 200)], heels, 500) + by_turns([(10, -60), (10, 60)], toes, toe_ms)
+}
+
+// Each gap between the taps, as a multiple of the last.
+fn proportions(dance: Dance) -> List<F64> {
+  gaps = List.filled_by(dance.taps_ms.size - 1, i => F64(dance.taps_ms[i + 1] - dance.taps_ms[i]))
+  gaps.map(gap => (10.0 * gap / gaps[gaps.size - 1]).round() / 10.0)
+}
+
+test "toes that are four times or twice as quick as the heels are danced so, in twos" {
+  (heels, toes, toe_ms, times) = each((4, 9, 125, 4.0), (6, 5, 250, 2.0))
+  dance = dance_of(stroked(100, 300, heels_and_toes(heels, toes, toe_ms), each(Hand.all)))
+  expect dance.meter == :twos and (dance.tempo - 120).abs() <= 1
+  expect proportions(dance) == List.filled(heels - 1, times) + List.filled(toes - 1, 1.0)
+}
+
+test "toes that are three times as quick as the heels are in threes" {
+  dance = dance_of(stroked(100, 300, heels_and_toes(4, 10, 167), each(Hand.all)))
+  expect dance.meter == :threes and dance.taps_ms.size == 13
+}
+
+test "shading that slows down or speeds up smoothly is danced evenly, in twos" {
+  (first_ms, more_ms) = each((150, 20), (450, -20))
+  strokes = List.filled_by(16, i => (10, [-150, 150][i % 2], first_ms + i * more_ms))
+  dance = dance_of(stroked(100, 300, strokes, each(Hand.all)))
+  expect dance.meter == :twos and proportions(dance) == List.filled(14, 1.0)
+}
