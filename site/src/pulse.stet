@@ -3,7 +3,8 @@
 // A hand speeds up and slows down, so the pulse follows it, as an accompanist would. Each tap is
 // then given a position, which says how far it lies through the pulses that were followed.
 import ./mark { Elapsed, Mark, longest_mark_ms }
-import ./rhythm { choose_meter }
+import ./rhythm { choose_meter, nearest_step }
+import ./steady
 import ./triangle { is_triangle }
 
 // A pulse has this many parts, which both two and three divide.
@@ -81,6 +82,14 @@ pub fn find(mark: Mark) -> Pulse {
   // Strokes at an even pace fall in twos, unless they go round in triangles.
   claim if are_even(mark.taps.map(tap => tap.ms)) and not is_triangle(mark) {
     choose_meter(result.positions) == :twos
+  }
+
+  // Steady runs fall in twos, and each tap has a step to itself, unless they go round in triangles.
+  claim if steady.are_steady_runs(mark.taps.map(tap => tap.ms)) and not is_triangle(mark) {
+    choose_meter(result.positions) == :twos
+      and every i in 1..mark.taps.size {
+        nearest_step(result.positions[i - 1], :twos) < nearest_step(result.positions[i], :twos)
+      }
   }
 
   times: List<Elapsed> = mark.taps.map(tap => tap.ms)
