@@ -53,15 +53,6 @@ spec fn Following.covers(self, taps: [Int]) -> Bool {
     }
 }
 
-// No stroke takes over a quarter longer than another.
-pub spec fn are_even(times: [Elapsed]) -> Bool {
-  every i in 1..times.size {
-    every j in 1..times.size {
-      0 < 4 * (times[i] - times[i - 1]) <= 5 * (times[j] - times[j - 1])
-    }
-  }
-}
-
 pub fn find(mark: Mark) -> Pulse {
   require mark.taps.size > 0
   claim never panics
@@ -79,22 +70,81 @@ pub fn find(mark: Mark) -> Pulse {
     }
   }
 
-  // Strokes at an even pace fall in twos, unless they go round in triangles.
-  claim if are_even(mark.taps.map(tap => tap.ms)) and not is_triangle(mark) {
-    choose_meter(result.positions) == :twos
-  }
-
   // Steady runs fall in twos, and each tap has a step to itself, unless they go round in triangles.
   claim if steady.are_steady_runs(mark.taps.map(tap => tap.ms)) and not is_triangle(mark) {
-    choose_meter(result.positions) == :twos
-      and every i in 1..mark.taps.size {
-        nearest_step(result.positions[i - 1], :twos) < nearest_step(result.positions[i], :twos)
-      }
+    choose_meter(result.positions) == :twos and every i in 1..mark.taps.size {
+      nearest_step(result.positions[i - 1], :twos) < nearest_step(result.positions[i], :twos)
+    }
+  }
+
+  guessed = guess(mark)
+  if mark.taps.size == 1 or is_triangle(mark) { return guessed }
+
+  times: List<Elapsed> = mark.taps.map(tap => tap.ms)
+  lengths = steady.lengths(times) else return guessed
+  if is_in_step(guessed.positions, lengths) { guessed } else { spaced(times, lengths) }
+}
+
+// Whether these positions are danced in twos, with gaps in proportion to the lengths.
+fn is_in_step(positions: [Position], lengths: [Int]) -> Bool {
+  require positions.size == lengths.size + 1 and lengths.size > 0
+  claim if result {
+    choose_meter(positions) == :twos and every i in 1..positions.size {
+      nearest_step(positions[i - 1], :twos) < nearest_step(positions[i], :twos)
+    }
+  }
+
+  gaps = List.filled_by(
+    lengths.size,
+    i => nearest_step(positions[i + 1], :twos) - nearest_step(positions[i], :twos),
+  )
+
+  for i, gap in gaps {
+    if gap <= 0 or gap * lengths[0] != gaps[0] * lengths[i] { return false }
+  }
+
+  choose_meter(positions) == :twos
+}
+
+// Sets each tap exactly on a step in twos. A pulse is two gaps of the quickest run, unless they're
+// so slow that each takes several half pulses.
+fn spaced(times: [Elapsed], lengths: [Int]) -> Pulse {
+  proved require times.size == lengths.size + 1 and lengths.size > 0
+  proved require every i, length in lengths { 1 <= length <= times[i + 1] - times[i] }
+  claim never panics
+  claim result.positions.size == times.size and result.positions.first() == 0
+  claim every position in result.positions { position % half_pulse == 0 }
+  claim every later in 0..times.size {
+    every earlier in 0..later {
+      result.positions[later] - result.positions[earlier] >= half_pulse
+    }
+  }
+
+  var steps: List<Int> = [0]
+  for i, length in lengths { steps.push(steps[i] + length) }
+
+  pair_ms = 2 * (times[lengths.size] - times[0]) / steps[lengths.size]
+  period_ms = pair_ms.clamp(quickest_pulse_ms, slowest_pulse_ms)
+  halves = max(1, (pair_ms + period_ms / 2) / period_ms)
+  Pulse { period_ms, positions: steps.map(step => step * halves * half_pulse) }
+}
+
+// Follows one pulse through all the taps, which is only a guess if the pace changes much.
+pub fn guess(mark: Mark) -> Pulse {
+  require mark.taps.size > 0
+  claim never panics
+  claim terminates
+  claim result.positions.size == mark.taps.size
+  claim result.positions.first() == 0 and result.positions == result.positions.sorted()
+  claim every later in 0..mark.taps.size {
+    every earlier in 0..later {
+      result.positions[later] - result.positions[earlier]
+        >= least_gap(mark.taps[later].ms - mark.taps[earlier].ms, result.period_ms)
+    }
   }
 
   times: List<Elapsed> = mark.taps.map(tap => tap.ms)
-  cycle = strokes_in_a_cycle(mark)
-  best = steadiest_following(times, cycle)
+  best = steadiest_following(times, strokes_in_a_cycle(mark))
   prove are_in_order(times)
   prove every ms in times { best.times[0] <= ms < best.times[best.times.size - 1] }
   positions: List<Position> = times.map(ms => position_of(ms, best.times))
@@ -115,46 +165,7 @@ pub fn find(mark: Mark) -> Pulse {
     )
   }
 
-  // Even strokes that are too slow or too quick for any pulse can land near its thirds by chance.
-  if cycle == 2 and is_even(times) and choose_meter(positions) == :threes {
-    return Pulse { period_ms: best.period_ms, positions: evenly_spaced(times, best.period_ms) }
-  }
-
   Pulse { period_ms: best.period_ms, positions }
-}
-
-fn is_even(times: [Elapsed]) -> Bool {
-  claim result == are_even(times)
-
-  var quickest = longest_mark_ms, slowest = 0
-  for i in 1..times.size {
-    invariant every k in 1..i { quickest <= times[k] - times[k - 1] <= slowest }
-    invariant quickest == longest_mark_ms or any k in 1..i { quickest == times[k] - times[k - 1] }
-    invariant slowest == 0 or any k in 1..i { slowest == times[k] - times[k - 1] }
-
-    quickest = min(quickest, times[i] - times[i - 1])
-    slowest = max(slowest, times[i] - times[i - 1])
-  }
-
-  quickest > 0 and 4 * slowest <= 5 * quickest
-}
-
-// Gives each of some even strokes the whole number of half pulses that's nearest to the first.
-fn evenly_spaced(times: [Elapsed], period_ms: Period) -> List<Position> {
-  proved require times.size > 1 and are_even(times)
-  claim never panics
-  claim result.size == times.size and result.first() == 0
-  claim every position in result { position % half_pulse == 0 }
-  claim every later in 0..result.size {
-    every earlier in 0..later { result[later] - result[earlier] >= half_pulse }
-  }
-
-  stroke_ms = times[1] - times[0]
-  halves = max(1, (2 * stroke_ms + period_ms / 2) / period_ms)
-
-  // No stroke takes more halves than milliseconds, so each position is in range.
-  prove every i in 0..times.size { i * halves <= times[i] }
-  List.filled_by(times.size, i => i * halves * half_pulse)
 }
 
 // A figure that isn't a triangle has the same pulse as any other whose taps come at the same times,

@@ -2,6 +2,8 @@ import math
 import random { Rng }
 import ./mark { longest_mark_ms, tapped_at }
 import ./plank { Plank }
+import ./pulse
+import ./rhythm { tidy }
 
 // `lengths` says how long each gap should be danced, in sixteenths of the first.
 data Runs { times: List<Int>, lengths: List<Int> }
@@ -46,4 +48,40 @@ test "steady runs fall in twos with every tap, and the dance keeps their doublin
   for i, length in lengths {
     expect 16 * (rhythm.notes[i + 1].step - rhythm.notes[i].step) == length * rhythm.notes[1].step
   }
+}
+
+// Taps that are each run's gap apart, for so many gaps.
+fn times_of(runs: [(Int, Int)]) -> List<Elapsed> {
+  var times: List<Elapsed> = [0]
+  for (count, gap_ms) in runs {
+    for _ in 0..count { times.push(times[times.size - 1] + gap_ms) }
+  }
+
+  times
+}
+
+test "about twice is from 1.6 to 2.5 times, and about four times is from 3.4 to 5" {
+  slow_ms = [140, 141, 159, 160, 250, 251, 339, 340, 500, 501]
+  expected: List<Int?> = [1, none, none, 2, 2, none, none, 4, 4, none]
+  expect slow_ms.map(ms => lengths(times_of([(3, ms), (3, 100)])).map(it => it[0])) == expected
+  expect slow_ms.map(ms => lengths(times_of([(3, 100), (3, ms)])).map(it => it[5])) == expected
+}
+
+test "a run needs three gaps" {
+  expect lengths(times_of([(3, 400), (3, 200), (3, 800)])) == [2, 2, 2, 1, 1, 1, 4, 4, 4]
+  expect lengths(times_of([(2, 400), (3, 200)])) is none
+  expect lengths(times_of([(3, 400), (2, 200)])) is none
+  expect lengths(times_of([(3, 400), (2, 200), (3, 400)])) is none
+}
+
+test "a run that slows may double either its last pace or its average one" {
+  slowing = List.filled_by(7, i => (1, 200 + 50 * i))
+  expect lengths(times_of(slowing + [(3, each(225, 165))])) == List.filled(7, 2) + [1, 1, 1]
+}
+
+test "a hand that halves its gap and drifts back, again and again, keeps every tap in twos" {
+  tooth: List<(Int, Int)> = [(3, 20), (1, 25), (1, 31), (1, 38), (3, 40)]
+  times = times_of(List.filled(40, tooth).flat_map(it => it))
+  rhythm = tidy(pulse.find(tapped_at(times.map(it => Int(it)))).positions)
+  expect rhythm.meter == :twos and rhythm.notes.size == times.size
 }
