@@ -1,7 +1,17 @@
 // Opens jigs that were saved in version 4, when turns were heard by other rules.
+import random
 import test_tabs { css, open_blank_tab, open_tab, wait }
 import ./helpers { QuietSpeaker, beats_of, entries_in, heard_since, parts_in, start_dance }
+import ./bar { Pace, Tempo }
+import ./hearing { heels_and_toes }
+import ./mark { Hand, Point, Spot, stroked, tapped_at }
+import ./packing { pack, packed, unpack }
+import ./pulse
+import ./rhythm
+import ./scribble { Part }
 import ./speaker { Speaker }
+import ./triangle { is_triangle }
+import ./turn { any_course }
 
 // Stomp at 120, and a thin box that was heard in threes, moved to beat 1⅓ and put on Answer.
 const stomp_and_box = "g_d_gX9_f7ys_wTEf4WQqISPqIWQqYSQqIOQqIKQqIKQqYGQqIGQqICRqH-QqYCRqIBtqX9uqoBt"
@@ -32,4 +42,85 @@ test "a box that was misheard opens in twos, at the nearest entry, from a save o
   wait(7900ms)
   expect beats_of(heard_since(0), :red, start_ms) == "1 2 3 4 5 6 7 8 9 10 11 12 13 14 15 16"
   expect beats_of(heard_since(0), :blue, start_ms) == "9.5 10.5 11.5 12.5 13.5 14.5 15.5 16.5"
+}
+
+// One red scribble, as version 4 packed it.
+fn old_link(points: [Spot], tempo: Tempo, pace: Pace, entry: Int, part: Part = :always) -> Text {
+  var numbers: List<Int> = [4, tempo, 0, Int(pace), entry / 48, entry % 48, Int(part), points.size]
+  var last = Point { x: 0, y: 0, ms: 0 }
+  for point in points {
+    numbers += [point.x - last.x, point.y - last.y, point.ms - last.ms]
+    last = point
+  }
+
+  packed(numbers)
+}
+
+// A model of when version 4 heard taps.
+fn old_times(points: [Spot]) -> List<Int> {
+  var times = List<Int>(), start = points[0], tip = points[0]
+  for next in points[1..] {
+    (length, further) = (start.distance(tip), tip.distance(next))
+    ahead = (tip.x - start.x) * (next.x - tip.x) + (tip.y - start.y) * (next.y - tip.y)
+    if length < 10.0 or F64(ahead) > 0.25 * length * further {
+      tip = next
+    } else if further >= 10.0 {
+      times.push(max(tip.ms, next.ms - 80))
+      start = tip
+      tip = next
+    }
+  }
+
+  times
+}
+
+test "any scribble that opened before still does, with its ink, tempo and part, at the nearest entry" (
+  seed: u32,
+  tempo: Tempo,
+  pace: Pace,
+  places: u8,
+  part: Part,
+) {
+  // It's a course, or a pen that wanders at random in steps about as long as the shortest stroke.
+  var rng = random.new(seed)
+  var path = stroked(400, 250, any_course(edit rng).strokes, each(Hand.all)).spots()
+  if each(false, true) {
+    path.truncate(1)
+    for i in 0..rng.between(2, 12) {
+      (x, y) = (path[i].x + rng.between(-9, 9), path[i].y + rng.between(-9, 9))
+      path.push(Point { x, y, ms: path[i].ms + rng.below(300) })
+    }
+  }
+
+  drawing = mark.through(path.map(it => it)) else panic("the pen went down")
+  times = old_times(drawing.spots())
+  if times.is_empty() { return }
+
+  // This model of the phrase knows nothing of triangles, so they enter on beat one.
+  heard = rhythm.tidy(pulse.guess(tapped_at(times)).positions)
+  bars = heard.notes[heard.notes.size - 1].step * bar.step_ticks(heard.meter, pace) / 48 + 1
+  entry = if is_triangle(drawing) {
+    0
+  } else {
+    Int(places) * bar.place_ticks(heard.meter) % (48 * bars)
+  }
+
+  jig = unpack(old_link(drawing.spots(), tempo, pace, entry, part: part)) else panic("it's refused")
+  expect jig.tempo == tempo and jig.scribbles.map(it => (it.mark, it.part)) == [(drawing, part)]
+  opened = jig.scribbles[0]
+  moved = (opened.entry - entry).floor_mod(opened.phrase_ticks())
+  expect 2 * min(moved, opened.phrase_ticks() - moved) <= opened.place_ticks()
+  expect unpack(pack(jig)) == jig
+}
+
+test "misheard heels and toes open with the heels a beat apart, wherever the tempo was slid to" (
+  tempo: Tempo,
+) {
+  // They were drawn at 120, and these are the paces that version 4 gave them.
+  (strokes, pace, toe_ticks) =
+    each((heels_and_toes(4, 9, 125), Pace.steady, 3), (heels_and_toes(6, 5, 250), Pace.slow, 6))
+  link = old_link(stroked(100, 300, strokes, :steady).spots(), tempo, pace, 0)
+  opened = unpack(link)?.scribbles[0] else panic("it's refused")
+  expect opened.rhythm.notes.size == opened.mark.taps.size and opened.step_ticks() == toe_ticks
+  expect opened.tick_of(opened.rhythm.notes[1]) == 12
 }

@@ -6,7 +6,7 @@ import ./sample { Sample }
 pub const old_square_link = "gP8EiH-Bkv8EsON_u39_u3__BOJ_u39_u_8E4kN_f0N__wTif0N_f0P_BOK7f3-7f_8E"
   + "4n-7f3-7_wTiQ39_Q3__BOJ_Q39_Q_8E4rt_f7t__wTi"
 
-fn packed(numbers: [Int]) -> Text {
+pub fn packed(numbers: [Int]) -> Text {
   var bytes = List<u8>()
   for number in numbers { put(edit bytes, number) }
 
