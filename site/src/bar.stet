@@ -23,7 +23,10 @@ pub table Pace | pulse_ticks: Int {
 
 // The pace that keeps a scribble closest to the speed at which it was drawn.
 pub fn pace_for(period_ms: Period, tempo: Tempo) -> Pace {
-  beats = F64(period_ms * tempo) / 60_000.0
+  pace_near(F64(period_ms * tempo) / 60_000.0)
+}
+
+pub fn pace_near(beats: F64) -> Pace {
   if beats < 0.71 { return :quick }
   if beats < 1.41 { return :steady }
   if beats < 2.83 { :slow } else { :stately }

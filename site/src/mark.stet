@@ -120,13 +120,21 @@ pub fn Mark.extend(edit self, to: Point) -> ignorable Tap? {
     tap.ms == (old @taps).last()?.ms or turn.is_prompt(@points[tap.corner..], tap.ms)
   }
 
-  last = @last_point()
-  if to.x == last.x and to.y == last.y { return none }
+  if not @add_point(to) { return none }
 
-  @points.push(Point { ..to, ms: max(to.ms, last.ms) })
   reversal = @follow_stroke()
   corner = try (@sharp_corner() else reversal)
   @add_tap(corner, turn.set_off_ms(@points[corner..]))
+}
+
+// Returns false if the pen is there already.
+fn Mark.add_point(edit self, to: Point) -> Bool {
+  require @points.size < most_points
+
+  last = @last_point()
+  if to.x == last.x and to.y == last.y { return false }
+  @points.push(Point { ..to, ms: max(to.ms, last.ms) })
+  true
 }
 
 // Takes the stroke on to the last point, or gives its tip if the pen has turned back on the stroke
@@ -218,6 +226,21 @@ pub fn through(points: [Point]) -> Mark? {
 
   var mark = Mark(try points.first())
   for point in points[1..] { mark.extend(point) }
+
+  mark
+}
+
+// The taps that an old link's pace and entry were chosen for. There were none at sharp corners as
+// such, so `through` finds a tap wherever this finds its first, if not sooner.
+pub fn through_as_in_version_4(points: [Point]) -> Mark? {
+  require points.size <= most_points
+
+  var mark = Mark(try points.first())
+  for point in points[1..] {
+    if not mark.add_point(point) { continue }
+    corner = mark.follow_stroke() else continue
+    _ = mark.add_tap(corner, max(mark.points[corner].ms, mark.last_point().ms - turn.longest_turn_ms))
+  }
 
   mark
 }

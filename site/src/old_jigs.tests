@@ -121,6 +121,18 @@ test "misheard heels and toes open with the heels a beat apart, wherever the tem
     each((heels_and_toes(4, 9, 125), Pace.steady, 3), (heels_and_toes(6, 5, 250), Pace.slow, 6))
   link = old_link(stroked(100, 300, strokes, :steady).spots(), tempo, pace, 0)
   opened = unpack(link)?.scribbles[0] else panic("it's refused")
-  expect opened.rhythm.notes.size == opened.mark.taps.size and opened.step_ticks() == toe_ticks
-  expect opened.tick_of(opened.rhythm.notes[1]) == 12
+  expect opened.rhythm.notes.size == opened.mark.taps.size
+
+  // At just this tempo, nothing shows that it was slid, and a new drawing would go twice as fast.
+  haste = if tempo == 85 and pace == :slow { 2 } else { 1 }
+  expect opened.step_ticks() * haste == toe_ticks
+  expect opened.tick_of(opened.rhythm.notes[1]) * haste == 12
+}
+
+test "what's remembered of version 4 hears the taps that it did" (seed: u32) {
+  var rng = random.new(seed)
+  drawing = stroked(400, 250, any_course(edit rng).strokes, each(Hand.all))
+  points = (mark.through(drawing.spots().map(it => it)) else panic("the pen went down")).spots()
+  old_mark = mark.through_as_in_version_4(points.map(it => it))
+  expect old_mark?.taps.map(tap => Int(tap.ms)) == old_times(points)
 }

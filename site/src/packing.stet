@@ -5,15 +5,16 @@
 // ink, its pace, its entry as whole bars and ticks, its part, its count of points, and each point's
 // difference from the one before.
 import codec
-import ./bar { Pace, Tempo, bar_ticks }
+import ./bar { Pace, Tempo, bar_ticks, beat_ticks }
 import ./mark { Coordinate, Elapsed, Mark, Point }
 import ./plank { Plank }
 import ./pulse
 import ./scribble { Ink, Part, Scribble }
 import ./triangle { is_triangle }
 
-// Versions 1 to 4 have no points off the plank, 1 to 3 have no parts, 1 and 2 have no entries, and
-// version 1's paces were chosen by another rule for triangles.
+// Versions 1 to 4 have no points off the plank, and their paces and entries were chosen by other
+// rules for taps and pulses. 1 to 3 have no parts, 1 and 2 have no entries, and version 1's paces
+// were chosen by another rule for triangles.
 const version = 5
 const origin = Point { x: 0, y: 0, ms: 0 }
 
@@ -53,8 +54,7 @@ pub fn unpack(text: Str) -> Plank? {
   var plank = Plank()
   plank.tempo = try Tempo.of(try reader.number())
   while reader.at < reader.bytes.size {
-    var saved = try reader.scribble(packed_version)
-    if packed_version == 1 { saved = upgraded(saved, plank.tempo) }
+    saved = try reader.scribble(packed_version, plank.tempo)
     if not plank.restore(saved) { return none }
   }
 
@@ -63,12 +63,22 @@ pub fn unpack(text: Str) -> Plank? {
 
 // A pace that was chosen for a pulse that's no longer heard is chosen afresh. Any other is kept,
 // since the tempo may have been slid after it was chosen.
-fn upgraded(take saved: Scribble, tempo: Tempo) -> Scribble {
-  if was_triangle_in_version_1(saved.mark) == is_triangle(saved.mark) { return saved }
+fn pace_after_version_1(old_mark: Mark, pace: Pace, tempo: Tempo) -> Pace {
+  if was_triangle_in_version_1(old_mark) == is_triangle(old_mark) { return pace }
 
   // These links were danced before a pulse could be four beats, and have to sound as they did.
-  pace = bar.pace_for(pulse.find(saved.mark).period_ms, tempo)
-  Scribble(saved.ink, saved.mark, if pace == :stately { :slow } else { pace })
+  afresh = bar.pace_for(pulse.guess(old_mark).period_ms, tempo)
+  if afresh == :stately { :slow } else { afresh }
+}
+
+// The same goes for a pulse that has changed by over a quarter since version 4.
+fn pace_after_version_4(old_mark: Mark, drawing: Mark, pace: Pace, tempo: Tempo) -> Pace {
+  (old_ms, new_ms) = (pulse.guess(old_mark).period_ms, pulse.find(drawing).period_ms)
+  if 4 * max(old_ms, new_ms) <= 5 * min(old_ms, new_ms) { return pace }
+  if pace == bar.pace_for(old_ms, tempo) { return bar.pace_for(new_ms, tempo) }
+
+  // The tempo has been slid, so this scribble stays as much quicker or slower as the others.
+  bar.pace_near(F64(pace.pulse_ticks * new_ms) / F64(beat_ticks * old_ms))
 }
 
 fn was_triangle_in_version_1(drawing: Mark) -> Bool {
@@ -120,25 +130,32 @@ fn Reader.difference(edit self) -> Int? {
   if number > wrap / 2 { number - wrap } else { number }
 }
 
-fn Reader.scribble(edit self, packed_version: Int) -> Scribble? {
+fn Reader.scribble(edit self, packed_version: Int, tempo: Tempo) -> Scribble? {
   ink = try Ink.all.get(try @number())
-  pace = try Pace.all.get(try @number())
+  var pace = try Pace.all.get(try @number())
   entry = if packed_version >= 3 { (try @number()) * bar_ticks + (try @number()) } else { 0 }
   part = if packed_version >= 4 { try Part.all.get(try @number()) } else { Part.always }
   var points = List<Point>()
   for _ in 0..try @number() { points.push(try @point_after(points.last() else origin)) }
 
-  if packed_version < 5 and points.any(it => it.spot() != it) { return none }
-
   drawing = try mark.through(points)
   if drawing.taps.is_empty() { return none }
+
+  var is_heard_afresh = false
+  if packed_version < 5 {
+    old_mark = try mark.through_as_in_version_4(points)
+    if old_mark.taps.is_empty() or points.any(it => it.spot() != it) { return none }
+    if packed_version == 1 { pace = pace_after_version_1(old_mark, pace, tempo) }
+    pace = pace_after_version_4(old_mark, drawing, pace, tempo)
+    is_heard_afresh = old_mark != drawing or pulse.guess(old_mark) != pulse.find(drawing)
+  }
 
   var saved = Scribble(ink, drawing, pace)
   saved.choose(part)
 
-  // An entry that isn't one of this scribble's places has been damaged.
+  // An entry that isn't one of this scribble's places has been damaged, unless those have changed.
   saved.enter_near(entry)
-  if saved.entry == entry { saved } else { none }
+  if saved.entry == entry or is_heard_afresh { saved } else { none }
 }
 
 fn Reader.point_after(edit self, last: Point) -> Point? {

@@ -9,7 +9,7 @@ const arm_lengths: List<F64> = [shortest_stroke, 20.0, 40.0, 80.0]
 const deepest_bow = 0.12
 
 // A pen that's clear of its corner at the first report set off at most this long before.
-const longest_turn_ms = 80
+pub const longest_turn_ms = 80
 
 // If the stroke has only just gone round a sharp corner, this gives the index of that point. Just
 // the arms either side of it count, so it doesn't matter which way the pen went before.
