@@ -89,3 +89,39 @@ test("even shading is in twos with every tap, however few moves the page gets", 
   const drawn = await draw(...frames.map(it => inFrames(reports, ...it)))
   assert.deepEqual(drawn.map(it => it.card), frames.map(() => "In twos, 16 taps"))
 })
+
+// The same numbers every time, from `low` to `high`.
+let seed = 1
+function between(low, high) {
+  seed = seed * 48_271 % 2_147_483_647
+  return low + seed % (high - low + 1)
+}
+
+// It turns back at least once, and may rest, tremble or leave the plank.
+function anyReports(rate) {
+  const strokes = shading(2, 80, 200)
+  for (let i = between(0, 12); i > 0; i--) {
+    const reach = [0, 30, 200][between(0, 2)]
+    strokes.push([between(-reach, reach), between(-reach, reach), between(40, 600)])
+  }
+
+  const tremor = between(0, 2), shaken = it => it + between(-tremor, tremor)
+  return reportsOf(strokes, rate).map(([x, y, ms]) => [shaken(x), shaken(y), ms])
+}
+
+test("any scribble is saved just the same, however its reports are shared among moves", async () => {
+  for (const rate of [60, 120, 240, 1000]) {
+    const scribbles = Array.from({ length: 8 }, () => anyReports(rate))
+    const idle = await draw(...scribbles.map(it => inFrames(it, 1)))
+    const busy = await draw(...scribbles.map(it => inFrames(it, between(17, 80), between(17, 400))))
+    assert.deepEqual(busy, idle)
+  }
+})
+
+test("a mouse that reports 1,000 times a second makes a link under twice as long as 60 do", async () => {
+  const scribbles = Array.from({ length: 16 }, () => inFrames(anyReports(1000), 1000 / 60))
+  scribbles.push(inFrames(reportsOf(shading(57, 250, 200), 1000), 1000 / 60))
+  const quick = await draw(...scribbles)
+  const ordinary = await draw(...scribbles.map(moves => moves.map(reports => reports.slice(-1))))
+  quick.forEach((it, i) => assert.ok(it.saved.length < 2 * ordinary[i].saved.length, `Scribble ${i}`))
+})
