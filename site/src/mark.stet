@@ -21,6 +21,9 @@ pub const reversal_cosine = 0.25
 // the page.
 const most_points_in_a_corner = 300
 
+// A point isn't saved if those either side of it are no further apart than this.
+const frame_ms = 20
+
 // The pen is followed off the plank, to twenty planks from its corner, which is past any screen.
 const furthest_reach = 20 * plank_width
 
@@ -180,6 +183,24 @@ fn carries_on(start: Point, tip: Point, next: Point) -> Bool {
   F64(ahead) > reversal_cosine * length * tip.distance(next)
 }
 
+// The points that are worth saving, which are the ends, each turn and about one a frame between.
+pub fn Mark.sparse_points(self) -> List<Point> {
+  claim result.size <= @points.size and result.first() == @points[0] and result.has(@last_point())
+  claim every tap in @taps { result.has(@points[tap.corner]) }
+
+  var kept: List<Point> = [@points[0]], tap = 0
+  for i in 1..@points.size {
+    is_corner = @taps.get(tap)?.corner == i
+    if is_corner { tap += 1 }
+
+    // The point before a pause and the one after it both stay, so a rest is as long as it was.
+    is_needed = i == @points.size - 1 or @points[i + 1].ms - kept[kept.size - 1].ms > frame_ms
+    if is_corner or is_needed { kept.push(@points[i]) }
+  }
+
+  kept
+}
+
 // Where the ink lies, with a spot for each point.
 pub fn Mark.spots(self) -> List<Spot> { @points.map(it => it.spot()) }
 
@@ -239,7 +260,10 @@ pub fn through_as_in_version_4(points: [Point]) -> Mark? {
   for point in points[1..] {
     if not mark.add_point(point) { continue }
     corner = mark.follow_stroke() else continue
-    _ = mark.add_tap(corner, max(mark.points[corner].ms, mark.last_point().ms - turn.longest_turn_ms))
+    _ = mark.add_tap(
+      corner,
+      max(mark.points[corner].ms, mark.last_point().ms - turn.longest_turn_ms),
+    )
   }
 
   mark

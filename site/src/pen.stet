@@ -1,4 +1,5 @@
 // Turns a pointer's gesture on the plank into a mark.
+import browser
 import widgets/toasts
 import ./mark { Mark, Point, longest_mark_ms, plank_width }
 import ./player
@@ -42,8 +43,35 @@ pub fn press(event: PointerEvent) {
 }
 
 pub fn move(event: PointerEvent) {
+  if @current?.pointer != event.id { return }
+  for report in reports_before(event) { follow(report) }
+  follow(event)
+}
+
+// A page gets one move a frame, so a busy one finds most of the pointer's reports inside its moves.
+// This gives those that came before the move itself, with at most one for each millisecond.
+fn reports_before(event: PointerEvent) -> List<PointerEvent> {
+  native = browser.event_of(event.handle)?.as<browser.PointerEvent>() else return []
+  if not native.supports("getCoalescedEvents") { return [] }
+
+  held = native.get_coalesced_events()
+  var reports = List<PointerEvent>()
+  for i in 1..held.size {
+    report = held[i - 1]
+    if report.time_stamp.floor() == held[i].time_stamp.floor() { continue }
+    reports.push(PointerEvent {
+      ..event,
+      x: event.x + report.client_x - event.client_x,
+      y: event.y + report.client_y - event.client_y,
+      time_stamp: report.time_stamp,
+    })
+  }
+
+  reports
+}
+
+fn follow(event: PointerEvent) {
   edit gesture = @current else return
-  if event.id != gesture.pointer { return }
   if is_too_long(gesture, event) {
     toasts.show("A scribble lasts {longest_mark_ms / 1000} seconds at most, so that one ends here.")
     return finish()
@@ -94,7 +122,8 @@ pub fn lose_the_beat() {
 // Puts the mark that's being drawn, if there is one, on the plank.
 pub fn finish() {
   gesture = @current.take() else return
-  studio.add(gesture.mark, first_tick: gesture.first_tick)
+  thinned = mark.through(gesture.mark.sparse_points()) else panic("its first point is kept")
+  studio.add(thinned, first_tick: gesture.first_tick)
 }
 
 fn is_too_long(gesture: Gesture, event: PointerEvent) -> Bool {

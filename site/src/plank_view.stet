@@ -1,7 +1,7 @@
 // Draws the plank, and the marks on it.
 import ./dragging
 import ./eraser
-import ./mark { Mark, heel_length, plank_height, plank_width }
+import ./mark { Point, heel_length, plank_height, plank_width }
 import ./pen
 import ./player
 import ./retrace { Route }
@@ -26,7 +26,7 @@ pub view PlankView() {
       for scribble in dragging.plank.scribbles { <ScribbleView scribble={scribble}/> }
       if pen.wet_mark is some(mark) {
         <g class="wet" style.color={studio.plank.free_ink()?.color else "black"}>
-          <polyline class="ink" points={outline(mark)}/>
+          <polyline class="ink" points={outline(mark.sparse_points())}/>
         </g>
       } else if studio.plank.scribbles.is_empty() {
         <Invitation/>
@@ -45,9 +45,10 @@ pub view PlankView() {
 }
 
 // The ink stands still while the pen goes straight out from an edge.
-pub fn outline(mark: Mark) -> Text {
+pub fn outline(points: [Point]) -> Text {
   var places = List<Text>()
-  for spot in mark.spots() {
+  for point in points {
+    spot = point.spot()
     place = "{spot.x},{spot.y}"
     if places.last() != place { places.push(place) }
   }
@@ -56,7 +57,7 @@ pub fn outline(mark: Mark) -> Text {
 }
 
 view ScribbleView(scribble: Scribble) {
-  live points = outline(scribble.mark)
+  live points = outline(scribble.mark.points)
   live route = Route(scribble)
 
   <g class="scribble" data-ink={scribble.ink.name} style.color={scribble.ink.color}>

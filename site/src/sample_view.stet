@@ -15,7 +15,7 @@ pub view Samples() {
 
 view SampleButton(sample: Sample) {
   live drawing = sample.mark()
-  live points = outline(@drawing)
+  live points = outline(@drawing.points)
   live box = frame(@drawing)
   live is_borrowed = studio.plank.scribbles.any(it => it.mark == @drawing)
 

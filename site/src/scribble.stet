@@ -35,7 +35,12 @@ pub spec fn is_hit_of(hit: Hit, mark: Mark, tap: Int, ink: Ink) -> Bool {
 pub fn hit_of(mark: Mark, tap: Size, ink: Ink) -> Hit {
   claim is_hit_of(result, mark, tap, ink)
 
-  Hit { ink, tap, footfall: mark.taps[tap].footfall, place: mark.points[mark.taps[tap].corner].spot() }
+  Hit {
+    ink,
+    tap,
+    footfall: mark.taps[tap].footfall,
+    place: mark.points[mark.taps[tap].corner].spot(),
+  }
 }
 
 // A shift by a number of places is to a later one if that's positive.

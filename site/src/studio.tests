@@ -260,8 +260,8 @@ test "a damaged link says so, and damaged storage gives a bare plank" {
 }
 
 test "a jig that a later version of the page saved isn't silently written over" {
-  // The first two characters hold the version, which is 5 here.
-  later = "\"hP{jig_of(:stomp)[2..]}\""
+  // The first two characters hold the version, which is 6 here.
+  later = "\"hf{jig_of(:stomp)[2..]}\""
   tab = open_tab("/")
   tab.store(:local, "plank", later)
   tab.reload()
