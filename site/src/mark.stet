@@ -82,7 +82,7 @@ pub type Mark {
 }
   claim @stroke_start <= @stroke_tip < @points.size <= most_points
   claim every i in 1..@points.size { @points[i - 1].ms <= @points[i].ms }
-  claim every tap in @taps { tap.corner <= @stroke_start }
+  claim every tap in @taps { 0 < tap.corner <= @stroke_start }
   claim @points[@stroke_tip].ms <= @points[@points.size - 1].ms
   claim every tap in @taps { tap.ms <= @points[@stroke_tip].ms }
   // The taps are in the order that they were drawn.
@@ -190,6 +190,11 @@ pub fn Mark.sparse_points(self) -> List<Point> {
 
   var kept: List<Point> = [@points[0]], tap = 0
   for i in 1..@points.size {
+    invariant 0 < kept.size <= i and kept[0] == @points[0] and 0 <= tap <= @taps.size
+    invariant every k in 0..tap { kept.has(@points[@taps[k].corner]) }
+    invariant tap == @taps.size or i <= @taps[tap].corner
+    invariant i < @points.size or kept.has(@last_point())
+
     is_corner = @taps.get(tap)?.corner == i
     if is_corner { tap += 1 }
 

@@ -121,7 +121,14 @@ fn spaced(times: [Elapsed], lengths: [Int]) -> Pulse {
   }
 
   var steps: List<Int> = [0]
-  for i, length in lengths { steps.push(steps[i] + length) }
+  for i, length in lengths {
+    invariant steps.size == i + 1 and steps[0] == 0 and i <= steps[i] <= times[i] - times[0]
+    invariant every later in 0..steps.size {
+      every earlier in 0..later { steps[earlier] < steps[later] }
+    }
+
+    steps.push(steps[i] + length)
+  }
 
   pair_ms = 2 * (times[lengths.size] - times[0]) / steps[lengths.size]
   period_ms = pair_ms.clamp(quickest_pulse_ms, slowest_pulse_ms)

@@ -45,6 +45,10 @@ pub fn lengths(times: [Elapsed]) -> List<Int>? {
   // A gap's level is how many times it has doubled since the first.
   var levels: List<Int> = [0]
   for tap in 1..times.size {
+    invariant levels.size == min(tap, times.size - 1) and tap - 1 <= times[tap - 1]
+    invariant every i in 1..tap { times[i - 1] < times[i] }
+    invariant every level in levels { -2 * tap <= level <= 2 * tap }
+
     if times[tap] <= times[tap - 1] { return none }
     if tap < times.size - 1 {
       levels.push(levels[tap - 1] + (try doublings_at(times, tap)))
@@ -87,8 +91,8 @@ fn doublings_at(times: [Elapsed], tap: Size) -> Doublings? {
   // A run may drift, so the change can show either where the two meet or in their averages.
   doublings(times[tap] - times[tap - shortest_run], times[tap + shortest_run] - times[tap])
     else doublings(
-      (times[tap] - times[start]) * (end - tap),
-      (times[end] - times[tap]) * (tap - start),
+      (times[tap] - times[start]) / (tap - start),
+      (times[end] - times[tap]) / (end - tap),
     )
 }
 

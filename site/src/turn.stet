@@ -74,6 +74,8 @@ pub fn set_off_ms(stroke: [Point]) -> Elapsed {
   clear = stroke.find_where(it => not it.is_within(shortest_stroke, corner)) else stroke.size - 1
   var ms = corner.ms
   for i in 1..=clear {
+    invariant corner.ms <= ms <= stroke[clear].ms
+
     if not stroke[i - 1].is_within(shortest_stroke / 2.0, corner) { continue }
 
     lead_ms = if i == clear { longest_turn_ms } else { run_up_ms(corner, stroke[i], stroke[clear]) }
