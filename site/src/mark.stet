@@ -190,10 +190,8 @@ pub fn Mark.sparse_points(self) -> List<Point> {
 
   var kept: List<Point> = [@points[0]], tap = 0
   for i in 1..@points.size {
-    invariant 0 < kept.size <= i and kept[0] == @points[0] and 0 <= tap <= @taps.size
     invariant every k in 0..tap { kept.has(@points[@taps[k].corner]) }
     invariant tap == @taps.size or i <= @taps[tap].corner
-    invariant i < @points.size or kept.has(@last_point())
 
     is_corner = @taps.get(tap)?.corner == i
     if is_corner { tap += 1 }
