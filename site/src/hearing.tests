@@ -1,6 +1,7 @@
 // Follows ordinary scribbles from the pen to the dance, with each kind of hand.
 import ./mark { Hand, by_turns, stroked }
 import ./plank { Dance, dance_of, evenly }
+import ./sample { Sample }
 
 test "a zigzag taps at each sharp turn, though it follows a gentle corner" {
   (line, across, down) = each((50, 50, 50), (200, 20, 40))
@@ -57,4 +58,19 @@ test "shading that slows down or speeds up smoothly is danced evenly, in twos" {
   strokes = List.filled_by(16, i => (10, [-150, 150][i % 2], first_ms + i * more_ms))
   dance = dance_of(stroked(100, 300, strokes, each(Hand.all)))
   expect dance.meter == :twos and proportions(dance) == List.filled(14, 1.0)
+}
+
+test "the samples are danced as they always were" {
+  dances = Sample.all.map(it => dance_of(it.mark()))
+  expect dances.map(it => (it.meter, it.tempo))
+    == [(:twos, 119), (:threes, 120), (:twos, 119), (:threes, 119)]
+  expect dances.map(it => it.taps_ms[1..4])
+    == [[504, 1008, 1512], [333, 500, 833], [252, 504, 756], [168, 336, 504]]
+}
+
+test "a skip falls in threes with every tap, whether its strokes are heels or toes" {
+  length = each(40, 150)
+  strokes = List.filled_by(11, i => (12, [-length, length][i % 2], [200, 400][i % 2]))
+  dance = dance_of(stroked(100, 300, strokes, each(Hand.all)))
+  expect dance.meter == :threes and dance.taps_ms.size == 10
 }
