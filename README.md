@@ -12,7 +12,8 @@ It's written in Stet, whose pages are experimental. It has only been tried in Ch
 ## Using it
 
 - **Long strokes are heel stamps, and short ones are toe taps.** The rule in the plank's corner shows where one becomes the other. Taps sound higher toward the top of the plank.
-- **Even strokes fall in twos.** That goes for boxes, stars and circles too. Slow out and quick back falls in threes, and so do triangles, unless they're very slow. The four samples show how, and pressing one borrows it.
+- **Even strokes fall in twos.** That goes for boxes, stars and circles too, and for shading that slows down, speeds up or doubles its pace. Slow out and quick back falls in threes, and so do triangles, unless they're very slow. The four samples show how, and pressing one borrows it.
+- **Run over the edge if you like.** The ink stays on the plank, and the pen is heard just as if there were room.
 - **Draw along with the dance,** and the scribble comes in where you made its first tap. That place in its phrase is its *entry*.
 - **Each scribble has a card,** which gives its meter and its entry, and says whether that meter fits better than the other. Press those words to see how far its taps were moved on average. While the dance is stopped, it shows the bar that has the entry.
 - **A card's dots stand where they sound.** A filled dot is a heel and a hollow one is a toe, and an arrowhead marks the first tap. The thread above a dot starts where the tap was drawn.
@@ -37,6 +38,23 @@ It's written in Stet, whose pages are experimental. It has only been tried in Ch
 7. Moving a scribble shifts all its taps alike. Each time round, it has the same taps, order, spacing and meter, and no other scribble changes.
 8. A scribble on Call or Answer plays every other time round, and never sounds a tap that it wouldn't on Always.
 9. A choice changes nothing else about that scribble, and nothing about any other.
+10. A sharp turn between two strokes makes one tap, timed at that turn, on or off the plank, and whatever came before.
+11. A steady scribble, or one that only doubles or quadruples its pace, falls in twos with every tap, unless it's a triangle. The dance keeps those doublings.
+12. Every jig that opened before still opens, with all its scribbles, their tempo and their parts.
+
+A stroke is at least 10 units long, where the plank is 800 across, and anything less is a tremor.
+
+- A right angle is sharp, and so is anything sharper. Between long, straight strokes, so is a turn from about 80 degrees.
+- A gentler corner makes no tap, unless it leaves the pen heading about 75 degrees from its line since the last tap. That's how circles and hexagons tap.
+- A tap's time is when the pen turned, however short or slow the next stroke. A pen that rests in a corner taps as it sets off. The knock that you hear while drawing may come later.
+- A busy page hears every turn that the browser recorded, at the time recorded. A scribble keeps its turns, and about one point a frame between them, so a quick mouse doesn't make long links.
+
+A run of three or more gaps between taps is *steady* if none is over a quarter longer than the one next to it. Rule 11 covers one such run, or several that each go about twice or four times as fast or slow as the one before. **The pulse of anything else is a guess,** and may fall in either meter or lose taps.
+
+- "About twice" is from 1.6 to 2.5 times, and "about four times" is from 3.4 to 5. So three times as quick is still left to fall in threes.
+- That compares the three gaps before the change with the three after it, or failing that, the two runs' average gaps.
+- A tap is only timed to the pen's nearest report, so in practice a run goes on until a gap is over two fifths longer than its neighbor. A change that's no more sudden than that is drift, and isn't danced as a doubling.
+- Each run is danced evenly, even if it drifted. Where the guess wouldn't have done that, the taps are spaced exactly, and their card shows no nudge.
 
 An entry is on a half beat in twos, and on a third of a beat in threes. The other taps follow at their usual distances, and any that pass the phrase's end come round to its start.
 
@@ -58,8 +76,6 @@ A triangle may be rough, tilted, drawn either way round, or travel across the pl
 - Each run of five taps is a round, and more than half of the rounds have to pass. In one that does, the pen turns the same way three times, and its fourth stroke differs from its first by no more than half the length of the longer. That allows about 30 degrees, or corners that are 10 units out on sides of 100.
 - None of a round's three sides may bow by more than 18% of their average length. So a hexagon or a trapezoid isn't a triangle, though it taps three times on the way round.
 
-Strokes are at an even pace if none takes over a quarter longer than another. A pulse only lasts from 80 ms to 2.4 s, so even strokes that are quicker or slower than that could land in threes by chance. Those that would are spaced evenly in twos, and their card shows no nudge.
-
 The brief left some things open, and these are the choices that were made.
 
 - A scribble is all that's drawn before the pen lifts, or it reaches a limit below. One that never turns back isn't kept. The plank holds eight.
@@ -68,21 +84,38 @@ The brief left some things open, and these are the choices that were made.
 - A scribble that's too long for one bar runs on, and repeats after a whole number of bars.
 - The pulse follows a hand that speeds up or slows down. So a tap's movement is measured as a share of that pulse, and not in milliseconds. It's added up over all the taps that were drawn, and a tie goes to twos.
 - A link or a saved plank is tidied afresh when it's opened, and keeps its tempo. If one from before rule 4 has a box that was taken for a triangle, that's danced as if it had just been drawn at that tempo, but with a pulse of two beats at most.
+- One from before rules 10 and 11 is heard by them too. If a scribble's entry is then no longer a place in its phrase, it takes the nearest, counting round the end if the phrase has shrunk. If its pulse has changed by over a quarter, it's danced as if it had just been drawn, allowing for any slide of the tempo that shows.
 - If two taps land on the same subdivision, the first is kept. The card then says how many were kept.
 
 ## Limits
 
 - **Very slow triangles and skips may fall in twos.** A pulse lasts 2.4 s at most. So a triangle falls in twos from about 850 ms a side, and "slow out and quick back" can from about 3 s a trip.
+- **A very quick stroke back isn't a skip.** Up to four to one, it's in threes with every tap. At 600 ms out and 100 ms back, it falls in twos and keeps half of them.
+- **A scribble that's drawn along with the dance finds its own pulse,** and doesn't use the dance's beat. So an uneven rhythm often comes back as another, even if it was drawn exactly in time.
+- **A turn is only timed as well as the pen's place is known,** which is to a unit or two. That can be a tenth of a second or more for a pen that creeps. One that sets off from a rest may tap up to 80 ms early, or more if it's slow.
+- **A right angle between strokes of under 15 units is sometimes missed,** and a corner of 60 or 70 degrees may tap if the hand shakes.
+- **An old scribble is only heard from what was saved.** One that ran over the edge was saved flat against it, and one from a busy page lacks the reports that were missed, so those may still be misheard.
+- **A browser that doesn't hand over its reports,** as on a site without https, gives a busy page only one point a frame.
+- **A hand that doubles its gap and drifts back, again and again,** loses the doublings that would give a gap more steps than it took milliseconds.
 - **Only the first tap decides the entry.** If that one is early or late, the others are too.
 - **The delay of wireless headphones isn't allowed for,** so a scribble that's drawn along with them may come in late.
 - **A scribble may repeat or miss taps at the moment when it's moved.** Taps are cued a fifth of a second ahead, so a new scribble also misses any that come round that soon after the pen lifts.
 - **A choice doesn't change the taps that are already cued,** so one may sound up to a fifth of a second after its card says "Resting".
-- **A call and an answer may overlap** if their phrases or entries differ, since each counts its own times round. A move round the end of the phrase, as with "Earlier" from beat one, takes the entry nearly a whole phrase away, so it swaps the bars that are played for those that are rested.
+- **A call and an answer may overlap** if their phrases or entries differ, since each counts its own times round. A move round the end of the phrase, as with "Earlier" from beat one, takes the entry nearly a whole phrase away, so it swaps the bars that are played for those that are rested. That one press can put an answer on top of its call.
 - **An erase leaves the room's echo** of a tap that has already sounded, about 30 dB below the tap, for up to half a second.
 - **A keyboard only borrows** the four samples, and can't make a rhythm of its own.
+- **Whatever touches the plank first is the pen.** A stylus or a second finger draws nothing while a hand rests there.
+- **The dance falls silent in a hidden tab,** until it shows again, though the button still says Stop.
+- **A scroll that starts on the tempo slider can change the tempo,** on a phone, and that's saved.
+- **Holding P starts and stops the dance** at each repeat of the key.
+- **The page scrolls sideways on a phone that's 320 wide.**
+- **A jig that "Replace mine with this" replaced is only kept in Undo,** which holds 60 steps. It's gone after a reload, another tab's change or 60 more changes.
+- **Undo and Redo don't end a scribble that you're drawing on your own jig.** If they bring back a friend's jig in mid-stroke, the scribble lands there.
+- **A link doesn't check its own length.** One that's cut exactly at the end of a scribble opens without the later ones, and says nothing.
+- **The notice that storage is full doesn't come back once it's dismissed,** so later changes go unsaved without a word.
 - **A browser that's killed may lose the last minute's changes.**
 - **Two scribbles' taps can change places after the audio device stalls.** Rule 1 is about the order within one scribble.
-- **A scribble ends by itself after 12 seconds or 12,000 points,** and the page says so. A point is each place that the pen has moved to. An old link or saved jig may have up to 64,535 in a scribble, and still opens.
+- **A scribble ends by itself after 12 seconds or 12,000 points,** and the page says so. A point is each place that the pen has moved to, before the scribble is thinned. An old link or saved jig may have up to 64,535 in a scribble, and still opens.
 - **Your changes to a friend's jig are only in that tab's address and its Undo.** To keep them, use Share or "Replace mine with this". After a long drag of the tempo, the address can take half a second to catch up.
 
 ## What's proved, and what's only tested
@@ -91,7 +124,7 @@ The proofs cover every input on which the code returns. Finding the pulse is als
 
 Two gaps are shared by several rules.
 
-- **The proofs are about taps, and not about your hand.** Which turns of the pen become taps is only tested, and no proof keeps a tap close to the moment of its turn. A tap is late if the pen rests there, or if the next stroke is short or slow. Running over the plank's edge can delay or add taps. So even strokes can still fall in threes, and an entry can be late. REVIEWS.md has examples.
+- **The proofs are about taps, and not about your hand.** Which turns of the pen become taps is only tested, and so is most of their timing. See rule 10.
 - **Hushing and saving are proved, but not that the page always asks for them.** It's only tested that every change to your jig is saved, and that Undo, Redo and another tab's change hush the scribbles that they take away.
 
 ### Rule 1: on a subdivision, in the order drawn
@@ -101,7 +134,7 @@ Proved:
 - A mark's taps are in the order that they were drawn. None is timed before its turn, and each is a heel stamp exactly when its own stroke is long (mark.stet).
 - The pulse keeps the taps in that order (pulse.stet).
 - Of the taps that are nearest to one subdivision, the first is kept and no other. A tap that comes a pulse or more after the one before is always kept, however long the scribble (scribble.stet).
-- Wherever it enters, and each time round that it plays, a scribble sounds each kept tap in order, at its own distance from the entry, with that tap's own footfall and place, and nothing else. It only sounds on a whole subdivision, and its phrase is the fewest bars that hold it (scribble.stet, bar.stet).
+- Wherever it enters, and each time round that it plays, a scribble sounds each kept tap in order, at its own distance from the entry, with that tap's own footfall and the nearest place on the plank to its turn, and nothing else. It only sounds on a whole subdivision, and its phrase is the fewest bars that hold it (scribble.stet, bar.stet).
 - The dance hands each of those taps to the speaker once, in order, and hands it nothing else. It only holds back those of a scribble that's still waiting for its entry (plank.stet, conductor.stet, player.stet).
 - A tap that's handed over in time is set to sound within 40 ms of when it's due, or 10 ms more than the audio device's buffer if that's longer. While the page's clock and the device's keep together, the beat is exact. This is for clocks that have run for under a year (audio_clock.stet).
 - However those clocks behave, a tap is set to sound at least 5 ms after its scribble's last one, or else is skipped (audio_clock.stet).
@@ -117,7 +150,7 @@ Proved:
 - Every tap is given a position in its own scribble's pulse, whether that was drawn, borrowed or opened from a link (scribble.stet).
 - From those positions, each kept tap goes to its nearest subdivision. The other meter wouldn't move the taps less in all, and a tie goes to twos (rhythm.stet).
 
-Only tested: that the pulse is the one that a listener would hear, and that each tap's position matches when it was drawn. Even taps are an exception to this rule: if they'd fall in threes, they're first spaced evenly in twos, and that move isn't counted.
+Only tested: that the pulse is the one that a listener would hear, and that each tap's position matches when it was drawn. Steady taps are an exception to this rule: they may first be spaced in twos, by rule 11, and that move isn't counted.
 
 ### Rule 3: erasing silences exactly its own taps
 
@@ -136,7 +169,7 @@ Proved:
 
 - Two figures that aren't taken for triangles, and whose taps come at the same times, get the same pulse, meter and steps. A new scribble's tempo and pace depend on nothing about it but its pulse (pulse.stet, scribble.stet, plank.stet).
 - A figure is only taken for a triangle if it has five taps, and in more than half of its rounds the fourth stroke repeats the first (triangle.stet).
-- Taps that come at an even pace fall in twos, at any speed, unless they're taken for a triangle (pulse.stet, rhythm.stet).
+- Taps that come at an even pace fall in twos, at any speed, unless they're taken for a triangle. That's part of rule 11.
 
 Only tested: the limits on turning and bowing, that real triangles are taken for triangles, that they and lopsided strokes fall in threes, and which tempo and pace a pulse gets. figures.tests draws whole families of shapes with an unsteady hand.
 
@@ -176,6 +209,27 @@ Proved:
 
 Only tested: which choice each button makes, that the plank with the choice is the one that's shown and saved, how soon it's heard, that it doesn't stop the dance, that old links open on Always, and how a rest looks on the card, the plank and the doll.
 
+### Rule 10: a tap at each sharp turn
+
+Proved:
+
+- A tap is never timed before the point that's taken for its corner. Nor is it timed after the pen's first report from 10 units away, unless it shares the time of the tap before (mark.stet, turn.stet).
+- Thinning a scribble keeps its two ends and every point where it tapped (mark.stet).
+
+Only tested: all the rest. turn.tests draws any mix of sharp and gentle corners, at any size and speed and in any place, and checks which tap and when, before and after thinning. test/busy.mjs shares a pointer's reports among moves on the built page, and checks that the same scribble is saved, and how long its link is. The ink's staying on the plank is tested too.
+
+### Rule 11: steady scribbles
+
+Proved:
+
+- Taps in one steady run fall in twos, and each has a step to itself, so by rule 1 it's kept. So do several runs, if the three gaps either side of each change are about two or four to one. This is unless they're taken for a triangle, or two taps come in the same millisecond (steady.stet, pulse.stet).
+
+Only tested: that the dance keeps the doublings and is otherwise even, changes that only show in the runs' averages, and the allowance of two fifths.
+
+### Rule 12: old jigs
+
+This is only tested. old_jigs.tests opens a real old link, and any scribble that a model of the old rules would have saved.
+
 ### The real speaker, and the rest
 
 No proof reaches the calls to Web Audio in speaker.stet, and the page tests listen through a fake speaker. So test/speaker.mjs plays the built page through Chromium's Web Audio, and picks the knocks out of the samples. It checks their times, footfalls, sides and pitch, through moving, choosing a part, erasing, undoing and stopping. It only runs with `--scripts`, and is skipped if it can't find Chromium. Its audio device is simulated, including one that sleeps, one that sticks and one with a long buffer. Nobody has yet judged the sound by ear.
@@ -188,7 +242,7 @@ It's all in site/src, with each file's tests beside it. The tests of the built p
 
 | Part | Files |
 |-|-|
-| From a pen to a rhythm | mark, triangle, pulse, rhythm, bar, scribble, plank |
+| From a pen to a rhythm | mark, turn, triangle, steady, pulse, rhythm, bar, scribble, plank |
 | Other plain logic | conductor, audio_clock, retrace, doll, leg, wood, sample, packing |
 | State | studio, player, pen, eraser, dragging, speaker |
 | Views | app, toolbar, and those that end in `_view` |
