@@ -1,5 +1,7 @@
 import test_tabs { css, open_tab, wait }
-import ./helpers { QuietSpeaker, inks_on_plank, scribble_twos, the_plank }
+import ./helpers/gestures { scribble_twos, the_plank }
+import ./helpers/listening { QuietSpeaker }
+import ./helpers/tabs { inks_on_plank }
 
 test "the page fits a phone, with the doll and the whole plank in sight"
     with test_tabs, Speaker = QuietSpeaker {} {

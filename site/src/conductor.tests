@@ -1,5 +1,5 @@
-import ./plank { even_mark, lopsided_mark }
 import ./scribble { Part }
+import ./helpers/marks { even_mark, lopsided_mark }
 
 // Taps on ticks 0, 6, 12, 18 and 24 of each bar, at 120 beats a minute.
 fn even_plank() -> Plank {

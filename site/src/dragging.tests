@@ -1,8 +1,8 @@
 import test_tabs { BrowserTab, css, open_tab, wait }
-import ./helpers {
-  QuietSpeaker, beats_of, entries_in, heard_since, jig_of, listen, open_stomp_at_120, start_dance,
-}
 import ./speaker { Speaker }
+import ./helpers/links { jig_of }
+import ./helpers/listening { QuietSpeaker, beats_of, heard_since, listen, start_dance }
+import ./helpers/tabs { entries_in, open_stomp_at_120 }
 
 with test_tabs, Speaker = QuietSpeaker {}
 

@@ -1,9 +1,10 @@
 // Draws whole families of figures with an unsteady hand, and checks how each is heard.
 import math { tau }
 import random { Rng }
-import ./mark { Mark, Point, tapped_at }
+import ./mark { Mark, Point }
 import ./pulse
 import ./rhythm { Meter }
+import ./helpers/marks { tapped_at }
 
 type Place = (F64, F64)
 

@@ -1,6 +1,8 @@
 import test_tabs { BrowserTab, css, open_tab, wait }
-import ./helpers { QuietSpeaker, jig_of, listen, start_scribble }
 import ./speaker { Speaker }
+import ./helpers/gestures { start_scribble }
+import ./helpers/links { jig_of }
+import ./helpers/listening { QuietSpeaker, listen }
 
 with test_tabs, Speaker = QuietSpeaker {}
 

@@ -1,7 +1,7 @@
 // Follows ordinary scribbles from the pen to the dance, with each kind of hand.
-import ./mark { Hand, by_turns, stroked }
-import ./plank { Dance, dance_of, evenly }
 import ./sample { Sample }
+import ./helpers/marks { Hand, by_turns, evenly, heels_and_toes, stroked }
+import ./helpers/planks { Dance, dance_of }
 
 test "a zigzag taps at each sharp turn, though it follows a gentle corner" {
   (line, across, down) = each((50, 50, 50), (200, 20, 40))
@@ -28,11 +28,6 @@ test "a thin box at an even pace falls in twos, and so do heels and toes by turn
   strokes = by_turns(each(box, [(120, 0), (-25, 0)]), 9, 500)
   dance = dance_of(stroked(200, 100, strokes, each(Hand.all)))
   expect dance.meter == :twos and dance.taps_ms == evenly(8, 500)
-}
-
-// Long strokes of 500 ms, and then short ones.
-pub fn heels_and_toes(heels: Int, toes: Int, toe_ms: Int) -> List<(Int, Int, Int)> {
-  by_turns([(20, -200), (20, 200)], heels, 500) + by_turns([(10, -60), (10, 60)], toes, toe_ms)
 }
 
 // Each gap between the taps, as a multiple of the last.

@@ -1,73 +1,5 @@
-import math { pi, tau }
-
-// Draws straight lines between corners, each given as (x, y, ms), in ten moves apiece.
-pub fn drawn(corners: [(Int, Int, Int)]) -> Mark {
-  var mark = Mark(Point { x: corners[0].0, y: corners[0].1, ms: corners[0].2 })
-  for i in 1..corners.size {
-    (from, to) = (corners[i - 1], corners[i])
-    for move in 1..=10 {
-      mark.extend(Point {
-        x: from.0 + (to.0 - from.0) * move / 10,
-        y: from.1 + (to.1 - from.1) * move / 10,
-        ms: from.2 + (to.2 - from.2) * move / 10,
-      })
-    }
-  }
-
-  mark
-}
-
-// Goes round these corners, and round again, for this many strokes of `ms` apiece.
-pub fn round_and_round(corners: [(Int, Int)], strokes: Int, ms: Int) -> Mark {
-  drawn(List.filled_by(strokes + 1, i => {
-    (x, y) = corners[i % corners.size]
-    (x, y, i * ms)
-  }))
-}
-
-// Shading whose taps come at exactly these times, since the pen leaves each corner at once.
-pub fn tapped_at(times: [Int]) -> Mark {
-  var mark = Mark(Point { x: 100, y: 100, ms: 0 })
-  for i, ms in times {
-    mark.extend(Point { x: 100 + i, y: if i % 2 == 0 { 300 } else { 100 }, ms })
-    mark.extend(Point { x: 100 + i, y: 200, ms })
-  }
-
-  mark
-}
-
-// A hand keeps its speed through each stroke, or slows into each corner.
-pub type Hand = steady | slowing
-
-// What a pen that goes down at (x, y) reports, this many times a second. Each stroke is given as
-// (dx, dy, ms). The reports take no notice of the corners, so most fall either side of one.
-pub fn reports(x: Int, y: Int, strokes: [(Int, Int, Int)], hand: Hand, rate: Int) -> List<Point> {
-  var points: List<Point> = [Point { x, y, ms: 0 }], across = F64(x), down = F64(y), start_ms = 0
-  for (dx, dy, ms) in strokes {
-    while points.size * 1000 <= (start_ms + ms) * rate {
-      now_ms = F64(points.size * 1000) / F64(rate)
-      time = (now_ms - F64(start_ms)) / F64(ms)
-      share = if hand == :steady { time } else { (1.0 - (pi * time).cos()) / 2.0 }
-      points.push(Point.near(across + F64(dx) * share, down + F64(dy) * share, now_ms))
-    }
-
-    across += F64(dx)
-    down += F64(dy)
-    start_ms += ms
-  }
-
-  points + [Point.near(across, down, F64(start_ms))]
-}
-
-// The mark that those strokes leave on an ordinary screen.
-pub fn stroked(x: Int, y: Int, strokes: [(Int, Int, Int)], hand: Hand) -> Mark {
-  through(reports(x, y, strokes, hand, 60)) else panic("the pen went down")
-}
-
-// This many strokes of `ms` apiece, which make each of these moves in turn.
-pub fn by_turns(moves: [(Int, Int)], count: Int, ms: Int) -> List<(Int, Int, Int)> {
-  List.filled_by(count, i => (moves[i % moves.size].0, moves[i % moves.size].1, ms))
-}
+import math { tau }
+import ./helpers/marks { drawn }
 
 test "each reversal is a tap, at the time and place of the turn" {
   mark = drawn([(100, 100, 0), (300, 110, 200), (250, 120, 300), (400, 130, 500), (100, 140, 700)])

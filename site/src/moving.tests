@@ -1,11 +1,10 @@
 import test_tabs { css, open_tab, wait }
-import ./helpers {
-  QuietSpeaker, beats_of, entries_in, heard_since, listen, open_stomp_at_120, press, start_dance,
-}
-import ./packing { packed_without_entries }
 import ./plank { Plank }
 import ./sample { Sample }
 import ./speaker { Speaker }
+import ./helpers/links { packed_without_entries }
+import ./helpers/listening { QuietSpeaker, beats_of, heard_since, listen, start_dance }
+import ./helpers/tabs { entries_in, open_stomp_at_120, press }
 
 with test_tabs, Speaker = QuietSpeaker {}
 

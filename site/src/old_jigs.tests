@@ -1,17 +1,18 @@
 // Opens jigs that were saved in version 4, when turns were heard by other rules.
 import random
 import test_tabs { css, open_blank_tab, open_tab, wait }
-import ./helpers { QuietSpeaker, beats_of, entries_in, heard_since, parts_in, start_dance }
 import ./bar { Pace, Tempo }
-import ./hearing { heels_and_toes }
-import ./mark { Hand, Point, Spot, stroked, tapped_at }
-import ./packing { pack, packed, unpack }
+import ./mark { Point, Spot }
+import ./packing { pack, unpack }
 import ./pulse
 import ./rhythm
 import ./scribble { Part }
 import ./speaker { Speaker }
 import ./triangle { is_triangle }
-import ./turn { any_course }
+import ./helpers/links { packed }
+import ./helpers/listening { QuietSpeaker, beats_of, heard_since, start_dance }
+import ./helpers/marks { Hand, any_course, heels_and_toes, stroked, tapped_at }
+import ./helpers/tabs { entries_in, inks_on_plank, parts_in }
 
 // Stomp at 120, and a thin box that was heard in threes, moved to beat 1⅓ and put on Answer.
 const stomp_and_box = "g_d_gX9_f7ys_wTEf4WQqISPqIWQqYSQqIOQqIKQqIKQqYGQqIGQqICRqH-QqYCRqIBtqX9uqoBt"
@@ -135,4 +136,20 @@ test "what's remembered of version 4 hears the taps that it did" (seed: u32) {
   points = (mark.through(drawing.spots().map(it => it)) else panic("the pen went down")).spots()
   old_mark = mark.through_as_in_version_4(points.map(it => it))
   expect old_mark?.taps.map(tap => Int(tap.ms)) == old_times(points)
+}
+
+// A link in version 1, to a square that was drawn at 250 ms a side and set the tempo to 160.
+const old_square_link = "gP8EiH-Bkv8EsON_u39_u3__BOJ_u39_u_8E4kN_f0N__wTif0N_f0P_BOK7f3-7f_8E"
+  + "4n-7f3-7_wTiQ39_Q3__BOJ_Q39_Q_8E4rt_f7t__wTi"
+
+test "a square in an old link or an old saved plank is in twos, at the tempo that it had"
+    with test_tabs, Speaker = QuietSpeaker {} {
+  linked = open_tab("/#{old_square_link}")
+  returning = open_tab("/", browser: "returning")
+  returning.store(:local, "plank", "\"{old_square_link}\"")
+  returning.reload()
+  for tab in [linked, returning] {
+    expect inks_on_plank(tab) == ["red"] and tab.is_visible("160 beats a minute")
+    expect tab.texts(css(".count")) == ["8 taps"] and tab.texts(css(".score h2")) == ["In twos"]
+  }
 }

@@ -1,9 +1,11 @@
 // Draws past the plank's edges, where the pen is heard just as if there were room to spare.
 import random
 import test_tabs { BrowserTab, css, open_tab, wait }
-import ./helpers { QuietSpeaker, beat_of, listen, the_plank }
-import ./mark { Footfall, by_turns }
+import ./mark { Footfall }
 import ./speaker { Speaker }
+import ./helpers/gestures { the_plank }
+import ./helpers/listening { QuietSpeaker, beat_of, listen }
+import ./helpers/marks { by_turns }
 
 with test_tabs, Speaker = QuietSpeaker {}
 

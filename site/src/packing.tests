@@ -1,32 +1,7 @@
-import ./mark { round_and_round, through }
-import ./plank { even_mark, lopsided_mark }
+import ./mark { through }
 import ./sample { Sample }
-
-// A link in version 1, to a square that was drawn at 250 ms a side and set the tempo to 160.
-pub const old_square_link = "gP8EiH-Bkv8EsON_u39_u3__BOJ_u39_u_8E4kN_f0N__wTif0N_f0P_BOK7f3-7f_8E"
-  + "4n-7f3-7_wTiQ39_Q3__BOJ_Q39_Q_8E4rt_f7t__wTi"
-
-pub fn packed(numbers: [Int]) -> Text {
-  var bytes = List<u8>()
-  for number in numbers { put(edit bytes, number) }
-
-  codec.base64_url(bytes)
-}
-
-// As versions 1 and 2 packed it.
-pub fn packed_without_entries(old_version: Int, plank: Plank) -> Text {
-  var numbers: List<Int> = [old_version, plank.tempo]
-  for scribble in plank.scribbles {
-    points = [origin] + scribble.mark.points
-    numbers += [Int(scribble.ink), Int(scribble.pace), points.size - 1]
-    for i in 1..points.size {
-      (from, to) = (points[i - 1], points[i])
-      numbers += [to.x - from.x, to.y - from.y, to.ms - from.ms]
-    }
-  }
-
-  packed(numbers)
-}
+import ./helpers/links { packed, packed_without_entries }
+import ./helpers/marks { even_mark, lopsided_mark, round_and_round }
 
 test "any plank comes back as it was packed" (
   drawings: List<(List<Point>, i16, Part)>,

@@ -1,8 +1,7 @@
 import test_tabs { css, open_tab, wait }
-import ./helpers {
-  QuietSpeaker, beat_of, heard_since, inks_on_plank, listen, scribble, scribble_threes,
-  scribble_twos, start_scribble, the_plank,
-}
+import ./helpers/gestures { scribble, scribble_threes, scribble_twos, start_scribble, the_plank }
+import ./helpers/listening { QuietSpeaker, beat_of, heard_since, listen }
+import ./helpers/tabs { inks_on_plank }
 
 with test_tabs, Speaker = QuietSpeaker {}
 

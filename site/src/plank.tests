@@ -1,16 +1,8 @@
 import random
-import ./mark { Footfall, Point, drawn, round_and_round, tapped_at, through }
+import ./mark { Footfall, through }
 import ./rhythm { Meter }
-
-// Five taps in twos, to a pulse of 500 ms.
-pub fn even_mark() -> Mark { tapped_at([100, 350, 600, 850, 1100]) }
-
-// Five taps in threes, to a pulse of 600 ms.
-pub fn lopsided_mark() -> Mark { tapped_at([100, 500, 700, 1100, 1300]) }
-
-fn ticks_of(plank: Plank, ink: Ink, until: Int) -> List<Int> {
-  List.filled_by(until, i => i).filter(tick => plank.hits_at(tick).any(hit => hit.ink == ink))
-}
+import ./helpers/marks { drawn, even_mark, evenly, lopsided_mark, round_and_round, tapped_at }
+import ./helpers/planks { Dance, dance_of, ticks_of }
 
 test "the first scribble sets the tempo, and a later one joins it in its own meter" {
   var plank = Plank()
@@ -216,24 +208,6 @@ test "any mark's taps are heard in the order drawn, the same each time round" (
 const square: List<(Int, Int)> = [(200, 100), (320, 100), (320, 220), (200, 220)]
 const star: List<(Int, Int)> = [(400, 100), (488, 371), (257, 204), (543, 204), (312, 371)]
 const triangle: List<(Int, Int)> = [(100, 200), (200, 200), (150, 110)]
-
-// How a mark is danced on a bare plank. The times are from its first tap.
-pub data Dance { meter: Meter, tempo: Tempo, taps_ms: List<Int>, repeats_ms: Int }
-
-pub fn dance_of(mark: Mark) -> Dance {
-  var plank = Plank()
-  ink = plank.add(mark)
-  phrase = plank.scribbles[0].phrase_ticks()
-  ticks_a_minute = plank.tempo * bar.beat_ticks
-  Dance {
-    meter: plank.scribbles[0].rhythm.meter,
-    tempo: plank.tempo,
-    taps_ms: ticks_of(plank, ink, phrase).map(tick => tick * 60_000 / ticks_a_minute),
-    repeats_ms: phrase * 60_000 / ticks_a_minute,
-  }
-}
-
-pub fn evenly(taps: Int, gap_ms: Int) -> List<Int> { List.filled_by(taps, i => i * gap_ms) }
 
 test "a square and an oblong at an even pace fall in twos" {
   oblong: List<(Int, Int)> = [(200, 100), (200, 220), (400, 220), (400, 100)]

@@ -1,8 +1,6 @@
 import test_tabs { BrowserTab, becomes_true, css, open_tab, wait }
-import ./helpers {
-  QuietSpeaker, beat_of, heard_since, listen, scribble, scribble_threes, scribble_twos,
-  start_scribble, the_plank,
-}
+import ./helpers/gestures { scribble, scribble_threes, scribble_twos, start_scribble, the_plank }
+import ./helpers/listening { QuietSpeaker, beat_of, heard_since, listen }
 
 with test_tabs, Speaker = QuietSpeaker {}
 

@@ -1,4 +1,5 @@
-import ./mark { Point, drawn, longest_mark_ms, tapped_at, through }
+import ./mark { Point, through }
+import ./helpers/marks { drawn, tapped_at }
 
 test "even shading has a pulse for each trip there and back" {
   pulse = find(tapped_at([100, 300, 500, 700, 900]))

@@ -1,6 +1,6 @@
 import random
-import ./mark { longest_mark_ms, tapped_at }
-import ./pulse
+import ./mark { longest_mark_ms }
+import ./helpers/marks { tapped_at }
 
 fn steps(rhythm: Rhythm) -> List<Int> { rhythm.notes.map(note => note.step) }
 

@@ -1,6 +1,7 @@
 import test_tabs { css, open_tab }
-import ./helpers { QuietSpeaker, inks_on_plank }
 import ./speaker { Speaker }
+import ./helpers/listening { QuietSpeaker }
+import ./helpers/tabs { inks_on_plank }
 
 with test_tabs, Speaker = QuietSpeaker {}
 

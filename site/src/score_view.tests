@@ -1,10 +1,13 @@
 import test_tabs { BrowserTab, css, open_tab, wait }
-import ./helpers { QuietSpeaker, entries_in, jig_of, press, scribble, scribble_threes }
-import ./mark { drawn }
 import ./packing
 import ./plank { Plank }
 import ./sample { Sample }
 import ./speaker { Speaker }
+import ./helpers/gestures { scribble, scribble_threes }
+import ./helpers/links { jig_of }
+import ./helpers/listening { QuietSpeaker }
+import ./helpers/marks { drawn }
+import ./helpers/tabs { entries_in, press }
 
 with test_tabs, Speaker = QuietSpeaker {}
 

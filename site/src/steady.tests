@@ -1,9 +1,10 @@
 import math
 import random { Rng }
-import ./mark { longest_mark_ms, tapped_at }
+import ./mark { longest_mark_ms }
 import ./plank { Plank }
 import ./pulse
 import ./rhythm { tidy }
+import ./helpers/marks { tapped_at }
 
 // `lengths` says how long each gap should be danced, in sixteenths of the first.
 data Runs { times: List<Int>, lengths: List<Int> }

@@ -1,14 +1,11 @@
-import json
 import random
 import test_tabs { css, open_tab, wait }
-import ./helpers {
-  QuietSpeaker, beat_of, heard_since, inks_on_plank, jig_of, listen, scribble_threes, scribble_twos,
-  the_plank,
-}
-import ./mark { tapped_at }
-import ./packing { old_square_link }
 import ./sample { Sample }
-import ./speaker { Speaker }
+import ./helpers/gestures { scribble_threes, scribble_twos, the_plank }
+import ./helpers/links { jig_of }
+import ./helpers/listening { QuietSpeaker, beat_of, heard_since, listen }
+import ./helpers/marks { tapped_at }
+import ./helpers/tabs { inks_on_plank }
 
 with test_tabs, Speaker = QuietSpeaker {}
 
@@ -238,17 +235,6 @@ test "undoing the change that made a friend's jig your own makes it theirs again
   tab.click("Undo")
   expect tab.texts(css(".count")) == ["9 taps"] and tab.is_visible("A friend's jig")
   expect open_tab("/").is_visible("Scribble to and fro")
-}
-
-test "a square in an old link or an old saved plank is in twos, at the tempo that it had" {
-  linked = open_tab("/#{old_square_link}")
-  returning = open_tab("/", browser: "returning")
-  returning.store(:local, "plank", "\"{old_square_link}\"")
-  returning.reload()
-  for tab in [linked, returning] {
-    expect inks_on_plank(tab) == ["red"] and tab.is_visible("160 beats a minute")
-    expect tab.texts(css(".count")) == ["8 taps"] and tab.texts(css(".score h2")) == ["In twos"]
-  }
 }
 
 test "a damaged link says so, and damaged storage gives a bare plank" {

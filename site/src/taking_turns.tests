@@ -1,9 +1,7 @@
 import test_tabs { BrowserTab, css, open_tab, wait }
-import ./helpers {
-  QuietSpeaker, beats_of, entries_in, heard_since, listen, open_stomp_at_120, parts_in, press,
-  start_dance,
-}
 import ./speaker { Speaker }
+import ./helpers/listening { QuietSpeaker, beats_of, heard_since, listen, start_dance }
+import ./helpers/tabs { entries_in, open_stomp_at_120, parts_in, press }
 
 with test_tabs, Speaker = QuietSpeaker {}
 

@@ -1,6 +1,7 @@
 import test_tabs { BrowserTab, css, open_tab }
-import ./helpers { QuietSpeaker, jig_of }
 import ./speaker { Speaker }
+import ./helpers/links { jig_of }
+import ./helpers/listening { QuietSpeaker }
 
 with test_tabs, Speaker = QuietSpeaker {}
 

@@ -1,4 +1,4 @@
-import ./mark { drawn, round_and_round }
+import ./helpers/marks { drawn, round_and_round }
 
 const corners: List<(Int, Int)> = [(100, 200), (200, 200), (150, 110)]
 

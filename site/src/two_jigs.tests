@@ -4,12 +4,13 @@ import json
 import random
 import test_tabs { BrowserTab, css, open_blank_tab }
 import ./bar { Tempo }
-import ./helpers { QuietSpeaker, press }
 import ./packing
 import ./plank { Plank }
 import ./sample { Sample }
 import ./scribble { Part }
 import ./speaker { Speaker }
+import ./helpers/listening { QuietSpeaker }
+import ./helpers/tabs { press }
 
 with test_tabs, Speaker = QuietSpeaker {}
 
