@@ -2,7 +2,7 @@ import test_tabs { BrowserTab, css, open_tab, wait }
 import ./speaker { Speaker }
 import ./helpers/links { jig_of }
 import ./helpers/listening { QuietSpeaker, beats_of, heard_since, listen, start_dance }
-import ./helpers/tabs { entries_in, open_stomp_at_120 }
+import ./helpers/tabs { entries_in, open_stomp_at_120, store_jig }
 
 with test_tabs, Speaker = QuietSpeaker {}
 
@@ -123,7 +123,7 @@ test "a drag is dropped if another jig takes its place, though that has the same
   match interruption {
     :undo => tab.press("ctrl+z")
     :back => tab.back()
-    :other_tab => tab.store(:local, "plank", "\"{jig_of(:stomp)}\"")
+    :other_tab => store_jig(tab, jig_of(:stomp))
   }
 
   drag_to(tab, 0.5)

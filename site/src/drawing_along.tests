@@ -1,9 +1,9 @@
 import test_tabs { BrowserTab, css, open_tab, wait }
 import ./speaker { Speaker }
 import ./helpers/gestures { the_plank }
-import ./helpers/listening { QuietSpeaker, beats_of, heard_since, start_dance }
+import ./helpers/listening { QuietSpeaker, beats_of, heard_since, record_dance, start_dance }
 import ./helpers/marks { Hand, by_turns, reports }
-import ./helpers/tabs { entries_in, open_stomp_at_120, parts_in, press }
+import ./helpers/tabs { entries_in, open_stomp_at_120, parts_in, press, share_jig }
 
 with test_tabs, Speaker = QuietSpeaker {}
 
@@ -53,14 +53,6 @@ fn Session.beats_until(edit self, ms: Int) -> Text {
   beats_of(heard_since(before), :blue, @start_ms)
 }
 
-// The same from a fresh start. It needs Stomp, whose first heel gives the time of beat 1.
-fn beats_from_the_top(tab: BrowserTab, time: Duration) -> Text {
-  before = Speaker.play.calls.size
-  start_ms = start_dance(tab)
-  wait(time)
-  beats_of(heard_since(before), :blue, start_ms)
-}
-
 test "toes between the heels stay between them, after a reload, in a link and without Stomp" {
   set_time_limit(3m)
   var session = start_session()
@@ -72,11 +64,11 @@ test "toes between the heels stay between them, after a reload, in a link and wi
   tab.click("Erase the red scribble")
   expect session.beats_until(5900) == "9.5 10.5 11.5 12.5" and entries_in(tab) == ["beat 1½"]
   tab.click("Undo")
-  tab.click("Share")
+  jig = share_jig(tab)
   tab.reload()
-  for opened in [tab, open_tab("/#{tab.copied()?.cut('#').1 else ""}", browser: "friend")] {
+  for opened in [tab, open_tab("/#{jig}", browser: "friend")] {
     opened.set_frame_rate(8)
-    expect beats_from_the_top(opened, 2s) == "1.5 2.5 3.5 4.5"
+    expect record_dance(opened).beats(:blue, after: 2s) == "1.5 2.5 3.5 4.5"
     expect entries_in(opened) == ["beat 1", "beat 1½"]
     opened.click("Stop")
   }
@@ -122,7 +114,7 @@ test "taps run on into the next bar with the nib at each corner, and wait when t
 
   tab.click("Stop")
   tab.set_frame_rate(8)
-  expect beats_from_the_top(tab, 2500ms) == "4 4.5 5 5.5"
+  expect record_dance(tab).beats(:blue, after: 2500ms) == "4 4.5 5 5.5"
 }
 
 test "a phrase of two bars counts from the start of the dance" {
@@ -135,7 +127,7 @@ test "a phrase of two bars counts from the start of the dance" {
   expect session.beats_until(11_000) == "23"
   tab.click("Stop")
   expect tab.texts(css(".bar")) == ["bar 2 of 2"]
-  expect beats_from_the_top(tab, 6500ms) == "7 8 9 10 11 12"
+  expect record_dance(tab).beats(:blue, after: 6500ms) == "7 8 9 10 11 12"
 }
 
 test "two slow toes are danced where they were made" {
@@ -158,7 +150,7 @@ test "they enter on beat one if the dance was stopped at any time since the firs
   tab.pointer_up()
   expect entries_in(tab) == ["beat 1", "beat 1"]
   tab.click("Stop")
-  expect beats_from_the_top(tab, 3s) == "1 3 5 7"
+  expect record_dance(tab).beats(:blue, after: 3s) == "1 3 5 7"
 }
 
 test "small, slow toes that turn on beats 2 and 4 come in on beat 2" {
@@ -206,9 +198,10 @@ test "toes that are drawn along answer from their entry, and still answer after 
   expect parts_in(tab) == ["Always", "Always"]
   press(tab, "blue", "Answer")
   tab.click("Stop")
-  expect beats_from_the_top(tab, 8s) == "6 8 14 16" and entries_in(tab) == ["beat 1", "beat 2"]
+  expect record_dance(tab).beats(:blue, after: 8s) == "6 8 14 16"
+    and entries_in(tab) == ["beat 1", "beat 2"]
   press(tab, "blue", "Later")
   tab.click("Stop")
-  expect beats_from_the_top(tab, 8s) == "6.5 8.5 14.5 16.5"
+  expect record_dance(tab).beats(:blue, after: 8s) == "6.5 8.5 14.5 16.5"
   expect parts_in(tab) == ["Always", "Answer"]
 }

@@ -3,21 +3,15 @@ import ./speaker { Speaker }
 import ./helpers/gestures { start_scribble }
 import ./helpers/links { jig_of }
 import ./helpers/listening { QuietSpeaker, listen }
+import ./helpers/tabs { open_and_borrow_stomp, share_jig, store_jig }
 
 with test_tabs, Speaker = QuietSpeaker {}
 
 // Your own jig is Stomp, which has 4 taps. A friend's is Triangles, which has 9. Both are at 119.
-fn open_own() -> BrowserTab {
-  tab = open_tab("/")
-  tab.click("Borrow Stomp")
-  tab.click("Stop")
-  tab
-}
-
 fn friends_link() -> Text { "/#{jig_of(:triangles)}" }
 
 fn open_link_over_own() -> BrowserTab {
-  open_own().close()
+  open_and_borrow_stomp().close()
   open_tab(friends_link())
 }
 
@@ -36,8 +30,7 @@ test "changing a friend's jig leaves your own, and a reload and Share have the c
   tab.click("Borrow Skip")
   tab.reload()
   expect jig_in(tab) == "9 taps, 16 taps, 90 beats a minute" and tab.is_visible("A friend's jig")
-  tab.click("Share")
-  shared = open_tab("/#{tab.copied()?.cut('#').1 else ""}", browser: "friend")
+  shared = open_tab("/#{share_jig(tab)}", browser: "friend")
   expect jig_in(shared) == "9 taps, 16 taps, 90 beats a minute"
   expect jig_in(open_tab("/")) == "4 taps, 119 beats a minute"
   tab.click("Back to mine")
@@ -57,7 +50,7 @@ test "clearing a friend's jig leaves your own" {
 }
 
 test "a friend's jig is still theirs when it has been made just like your own" {
-  open_own().close()
+  open_and_borrow_stomp().close()
   tab = open_tab("/#{jig_of(:stomp)}")
   tab.click("Borrow Skip")
   tab.click("Erase the blue scribble")
@@ -113,7 +106,7 @@ test "the words and both buttons are in sight, and cover nothing" {
 
 // Your own jig gains Skip in the first tab, while the second dances the friend's at 90.
 fn change_own_behind_link() -> (BrowserTab, BrowserTab) {
-  (first, second) = (open_own(), open_tab(friends_link()))
+  (first, second) = (open_and_borrow_stomp(), open_tab(friends_link()))
   second.type("Tempo", "90")
   second.click("Dance")
   first.click("Borrow Skip")
@@ -151,7 +144,7 @@ test "undoing a replacement doesn't save over what another tab has done since" {
 
 test "a friend's jig doesn't take the place of one that was saved while its tab was frozen" {
   tab = open_tab(friends_link())
-  tab.store(:local, "plank", "\"{jig_of(:stomp)}\"", is_heard: false)
+  store_jig(tab, jig_of(:stomp), is_heard: false)
   tab.click("Borrow Skip")
   expect choices_in(tab) == all_choices
   expect jig_in(open_tab("/")) == "4 taps, 119 beats a minute"
@@ -162,7 +155,7 @@ type WayBack = undo | redo | browser | button
 test "a scribble that's begun on a friend's jig stays there, however you leave in mid-stroke" {
   set_time_limit(3m)
   way = each(WayBack.all)
-  tab = open_own()
+  tab = open_and_borrow_stomp()
   tab.visit(friends_link())
   if way == :redo {
     tab.click("Back to mine")

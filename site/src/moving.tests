@@ -1,9 +1,9 @@
 import test_tabs { css, open_tab, wait }
 import ./plank { Plank }
-import ./sample { Sample }
 import ./speaker { Speaker }
-import ./helpers/links { packed_without_entries }
+import ./helpers/links { old_link, saved_of }
 import ./helpers/listening { QuietSpeaker, beats_of, heard_since, listen, start_dance }
+import ./helpers/planks { with_sample }
 import ./helpers/tabs { entries_in, open_stomp_at_120, press }
 
 with test_tabs, Speaker = QuietSpeaker {}
@@ -70,10 +70,9 @@ test "a move is saved, and another tab takes it in" {
 }
 
 test "an old link enters on beat one, and moving it leaves your own jig" {
-  var triangles = Plank()
-  triangles.add(Sample.triangles.mark())
+  triangles = with_sample(Plank(), :triangles)
   open_stomp_at_120().close()
-  tab = open_tab("/#{packed_without_entries(2, triangles)}")
+  tab = open_tab("/#{old_link(2, triangles.tempo, triangles.scribbles.map(saved_of))}")
   expect entries_in(tab) == ["beat 1"]
   tab.click("Later")
   tab.reload()

@@ -1,6 +1,6 @@
 // Opens jigs that were saved in version 4, when turns were heard by other rules.
 import random
-import test_tabs { css, open_blank_tab, open_tab, wait }
+import test_tabs { css, open_tab, wait }
 import ./bar { Pace, Tempo }
 import ./mark { Point, Spot }
 import ./packing { pack, unpack }
@@ -9,10 +9,10 @@ import ./rhythm
 import ./scribble { Part }
 import ./speaker { Speaker }
 import ./triangle { is_triangle }
-import ./helpers/links { packed }
+import ./helpers/links { Saved, old_link }
 import ./helpers/listening { QuietSpeaker, beats_of, heard_since, start_dance }
 import ./helpers/marks { Hand, any_course, heels_and_toes, stroked, tapped_at }
-import ./helpers/tabs { entries_in, inks_on_plank, parts_in }
+import ./helpers/tabs { entries_in, inks_on_plank, open_saved, parts_in, store_jig }
 
 // Stomp at 120, and a thin box that was heard in threes, moved to beat 1⅓ and put on Answer.
 const stomp_and_box = "g_d_gX9_f7ys_wTEf4WQqISPqIWQqYSQqIOQqIKQqIKQqYGQqIGQqICRqH-QqYCRqIBtqX9uqoBt"
@@ -26,14 +26,7 @@ const stomp_and_box = "g_d_gX9_f7ys_wTEf4WQqISPqIWQqYSQqIOQqIKQqIKQqYGQqIGQqICRq
 test "a box that was misheard opens in twos, at the nearest entry, from a save or a link"
     with test_tabs, Speaker = QuietSpeaker {} {
   set_time_limit(3m)
-  tab = open_blank_tab()
-  if each(true, false) {
-    tab.store(:local, "plank", "\"{stomp_and_box}\"")
-    tab.visit("/")
-  } else {
-    tab.visit("/#{stomp_and_box}")
-  }
-
+  tab = if each(true, false) { open_saved(stomp_and_box) } else { open_tab("/#{stomp_and_box}") }
   expect tab.count(css(".toast")) == 0 and tab.is_visible("120 beats a minute")
   expect tab.texts(css(".score h2, .count")) == ["In twos", "4 taps", "In twos", "8 taps"]
   expect entries_in(tab) == ["beat 1", "beat 1½ of bar 1"] and parts_in(tab) == ["Always", "Answer"]
@@ -43,18 +36,6 @@ test "a box that was misheard opens in twos, at the nearest entry, from a save o
   wait(7900ms)
   expect beats_of(heard_since(0), :red, start_ms) == "1 2 3 4 5 6 7 8 9 10 11 12 13 14 15 16"
   expect beats_of(heard_since(0), :blue, start_ms) == "9.5 10.5 11.5 12.5 13.5 14.5 15.5 16.5"
-}
-
-// One red scribble, as version 4 packed it.
-fn old_link(points: [Spot], tempo: Tempo, pace: Pace, entry: Int, part: Part = :always) -> Text {
-  var numbers: List<Int> = [4, tempo, 0, Int(pace), entry / 48, entry % 48, Int(part), points.size]
-  var last = Point { x: 0, y: 0, ms: 0 }
-  for point in points {
-    numbers += [point.x - last.x, point.y - last.y, point.ms - last.ms]
-    last = point
-  }
-
-  packed(numbers)
 }
 
 // A model of when version 4 heard taps.
@@ -106,7 +87,8 @@ test "any scribble that opened before still does, with its ink, tempo and part, 
     Int(places) * bar.place_ticks(heard.meter) % (48 * bars)
   }
 
-  jig = unpack(old_link(drawing.spots(), tempo, pace, entry, part: part)) else panic("it's refused")
+  saved = Saved { pace, entry, part, points: drawing.points }
+  jig = unpack(old_link(4, tempo, [saved])) else panic("it's refused")
   expect jig.tempo == tempo and jig.scribbles.map(it => (it.mark, it.part)) == [(drawing, part)]
   opened = jig.scribbles[0]
   moved = (opened.entry - entry).floor_mod(opened.phrase_ticks())
@@ -120,7 +102,7 @@ test "misheard heels and toes open with the heels a beat apart, wherever the tem
   // They were drawn at 120, and these are the paces that version 4 gave them.
   (strokes, pace, toe_ticks) =
     each((heels_and_toes(4, 9, 125), Pace.steady, 3), (heels_and_toes(6, 5, 250), Pace.slow, 6))
-  link = old_link(stroked(100, 300, strokes, :steady).spots(), tempo, pace, 0)
+  link = old_link(4, tempo, [Saved { pace, points: stroked(100, 300, strokes, :steady).points }])
   opened = unpack(link)?.scribbles[0] else panic("it's refused")
   expect opened.rhythm.notes.size == opened.mark.taps.size
 
@@ -146,7 +128,7 @@ test "a square in an old link or an old saved plank is in twos, at the tempo tha
     with test_tabs, Speaker = QuietSpeaker {} {
   linked = open_tab("/#{old_square_link}")
   returning = open_tab("/", browser: "returning")
-  returning.store(:local, "plank", "\"{old_square_link}\"")
+  store_jig(returning, old_square_link)
   returning.reload()
   for tab in [linked, returning] {
     expect inks_on_plank(tab) == ["red"] and tab.is_visible("160 beats a minute")

@@ -1,41 +1,14 @@
 // Draws past the plank's edges, where the pen is heard just as if there were room to spare.
 import random
-import test_tabs { BrowserTab, css, open_tab, wait }
+import test_tabs { BrowserTab, css, open_tab }
 import ./mark { Footfall }
 import ./speaker { Speaker }
-import ./helpers/gestures { the_plank }
+import ./helpers/gestures { Pointer, scribble }
 import ./helpers/listening { QuietSpeaker, beat_of, listen }
 import ./helpers/marks { by_turns }
+import ./helpers/tabs { share_jig }
 
 with test_tabs, Speaker = QuietSpeaker {}
-
-// Makes each stroke at an even speed, in five moves, and stops the dance that follows.
-fn draw(tab: BrowserTab, x: Int, y: Int, strokes: [(Int, Int, Int)], by_finger: Bool = false) {
-  var across = F64(x), down = F64(y)
-  tab.set_frame_rate(4)
-  if by_finger {
-    tab.finger_down(the_plank(), across, down)
-  } else {
-    tab.point_at(the_plank(), across, down)
-    tab.pointer_down()
-  }
-
-  for (dx, dy, ms) in strokes {
-    for _ in 0..5 {
-      wait(Duration.from_ms(ms / 5))
-      across += F64(dx) / 5.0
-      down += F64(dy) / 5.0
-      if by_finger {
-        tab.finger_move(the_plank(), across, down)
-      } else {
-        tab.point_at(the_plank(), across, down)
-      }
-    }
-  }
-
-  if by_finger { tab.finger_up() } else { tab.pointer_up() }
-  tab.click("Stop")
-}
 
 // The meter and the count of taps on the card, and then the first eight footfalls and their times.
 fn heard_in(tab: BrowserTab) -> (List<Text>, List<Footfall>, List<Int>) {
@@ -49,18 +22,20 @@ fn heard_in(tab: BrowserTab) -> (List<Text>, List<Footfall>, List<Int>) {
 test "shading that runs past the bottom is eight even heels, after a reload and from a link too" {
   set_time_limit(3m)
   (y, out, back, ms) = each((340, (12, 260), (12, -260), 500), (300, (60, 300), (-40, -300), 300))
-  on_a_phone = each(false, true)
+  pointer = each(Pointer.all)
   tab = open_tab("/")
-  if on_a_phone { tab.resize(390, 800) }
-  draw(tab, 100, y, by_turns([out, back], 9, ms), by_finger: on_a_phone)
+  if pointer == :finger { tab.resize(390, 800) }
+  tab.set_frame_rate(4)
+  scribble(tab, 100, y, by_turns([out, back], 9, ms), motion: :even(5), pointer: pointer)
+  tab.click("Stop")
 
   card: List<Text> = ["In twos", "8 taps"]
   expected = (card, List.filled(8, Footfall.heel), List.filled_by(8, i => i * ms))
   expect heard_in(tab) == expected
-  tab.click("Share")
+  jig = share_jig(tab)
   tab.reload()
   expect heard_in(tab) == expected
-  expect heard_in(open_tab("/#{tab.copied()?.cut('#').1 else ""}", browser: "friend")) == expected
+  expect heard_in(open_tab("/#{jig}", browser: "friend")) == expected
 }
 
 // All that the card and the slider say about a scribble.
@@ -84,8 +59,12 @@ test "a scribble is heard alike from the middle and from each corner, and its in
 
   (roomy, cramped) = (open_tab("/"), open_tab("/", browser: "other"))
   for tab in [roomy, cramped] { tab.resize(1600, 900) }
-  draw(roomy, 400, 250, strokes)
-  draw(cramped, left, top, strokes)
+  for (tab, x, y) in [(roomy, 400, 250), (cramped, left, top)] {
+    tab.set_frame_rate(4)
+    scribble(tab, x, y, strokes, motion: :even(5))
+    tab.click("Stop")
+  }
+
   expect said_in(cramped) == said_in(roomy)
 
   ink = cramped.attribute(css(".scribble .ink"), "points") else ""

@@ -1,6 +1,6 @@
 import ./mark { through }
 import ./sample { Sample }
-import ./helpers/links { packed, packed_without_entries }
+import ./helpers/links { old_link, packed, saved_of }
 import ./helpers/marks { even_mark, lopsided_mark, round_and_round }
 
 test "any plank comes back as it was packed" (
@@ -115,8 +115,9 @@ test "whatever the tempo has been slid to, only a box in an old link has its pac
 
   expect unpack(pack(plank)) == plank
 
-  expect unpack(packed_without_entries(2, plank)) == plank
-  opened = unpack(packed_without_entries(1, plank)) else panic("it's a valid plank")
+  saved = plank.scribbles.map(saved_of)
+  expect unpack(old_link(2, tempo, saved)) == plank
+  opened = unpack(old_link(1, tempo, saved)) else panic("it's a valid plank")
   expect opened.tempo == tempo and opened.scribbles[..4] == plank.scribbles[..4]
   expect opened.scribbles[4] == Scribble(:black, box, bar.pace_for(500, tempo))
 }

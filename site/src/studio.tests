@@ -5,7 +5,7 @@ import ./helpers/gestures { scribble_threes, scribble_twos, the_plank }
 import ./helpers/links { jig_of }
 import ./helpers/listening { QuietSpeaker, beat_of, heard_since, listen }
 import ./helpers/marks { tapped_at }
-import ./helpers/tabs { inks_on_plank }
+import ./helpers/tabs { has_stored, inks_on_plank, share_jig, store_jig }
 
 with test_tabs, Speaker = QuietSpeaker {}
 
@@ -147,11 +147,10 @@ test "two tabs share a plank, and erasing in one silences the other" {
 fn a_friends_jig() -> Text {
   tab = open_tab("/", browser: "friend")
   tab.click("Borrow Triangles")
-  tab.click("Share")
+  jig = share_jig(tab)
   expect tab.is_visible("A link to this jig has been copied.")
-  link = tab.copied() else ""
   tab.close()
-  link.cut('#').1 else panic("the link has a fragment")
+  jig
 }
 
 test "a link opens a friend's jig, and looking at it doesn't lose your own" {
@@ -195,9 +194,9 @@ type Move = open_link | undo | redo | back | reload
 test "however you wander among links, your own jig stays saved, and the address says what shows" {
   set_time_limit(3m)
   var rng = random.new(each(0..20)), pages_behind = 0
-  own = "\"{jig_of(:stomp)}\""
+  own = jig_of(:stomp)
   tab = open_tab("/")
-  tab.store(:local, "plank", own)
+  store_jig(tab, own)
   for _ in 0..16 {
     match Move.all[rng.below(Move.all.size)] {
       :open_link => {
@@ -215,9 +214,8 @@ test "however you wander among links, your own jig stays saved, and the address 
       :reload => tab.reload()
     }
 
-    expect tab.stored(:local, "plank") == own
-    tab.click("Share")
-    expect tab.copied()?.cut('#').1 == (tab.address().cut('#').1 else jig_of(:stomp))
+    expect has_stored(tab, own)
+    expect share_jig(tab) == (tab.address().cut('#').1 else own)
   }
 }
 
@@ -240,30 +238,30 @@ test "undoing the change that made a friend's jig your own makes it theirs again
 test "a damaged link says so, and damaged storage gives a bare plank" {
   tab = open_tab("/#gNmAgIKJk3")
   expect tab.is_visible("That link is damaged, so its jig couldn't be opened.")
-  tab.store(:local, "plank", `"rubbish"`)
+  store_jig(tab, "rubbish")
   tab.reload()
   expect tab.is_visible("Scribble to and fro")
 }
 
 test "a jig that a later version of the page saved isn't silently written over" {
   // The first two characters hold the version, which is 6 here.
-  later = "\"hf{jig_of(:stomp)[2..]}\""
+  later = "hf{jig_of(:stomp)[2..]}"
   tab = open_tab("/")
-  tab.store(:local, "plank", later)
+  store_jig(tab, later)
   tab.reload()
   expect tab.is_visible("Your saved jig couldn't be opened.")
   tab.click("Borrow Skip")
-  expect tab.stored(:local, "plank.unread") == later
+  expect has_stored(tab, later, key: "plank.unread")
 }
 
 test "whatever is saved either opens, or is reported and kept" (at: u16, damage: Text) {
   whole = jig_of(:stomp)
   text = whole[..Int(at) % whole.size] + damage
   tab = open_tab("/")
-  tab.store(:local, "plank", json.encode(text))
+  store_jig(tab, text)
   if each(true, false) { tab.reload() }
   is_damaged = packing.unpack(text) is none
   expect tab.is_visible("Your saved jig couldn't be opened.") == is_damaged
   tab.click("Borrow Skip")
-  expect (tab.stored(:local, "plank.unread") == json.encode(text)) == is_damaged
+  expect has_stored(tab, text, key: "plank.unread") == is_damaged
 }

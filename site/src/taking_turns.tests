@@ -1,16 +1,11 @@
-import test_tabs { BrowserTab, css, open_tab, wait }
+import test_tabs { css, open_tab, wait }
 import ./speaker { Speaker }
-import ./helpers/listening { QuietSpeaker, beats_of, heard_since, listen, start_dance }
-import ./helpers/tabs { entries_in, open_stomp_at_120, parts_in, press }
+import ./helpers/listening {
+  QuietSpeaker, beats_of, heard_since, listen, record_dance, start_dance,
+}
+import ./helpers/tabs { entries_in, open_stomp_at_120, parts_in, press, share_jig }
 
 with test_tabs, Speaker = QuietSpeaker {}
-
-// Stops the dance and starts it again. Gives the count of hits before that, and when beat 1 is due.
-fn start_again(tab: BrowserTab) -> (Size, F64) {
-  tab.click("Stop")
-  before = Speaker.play.calls.size
-  (before, start_dance(tab))
-}
 
 test "a call plays bars 1, 3 and 5, and lies resting between them while the dance goes on" {
   tab = open_stomp_at_120()
@@ -61,13 +56,14 @@ test "a call and an answer take turns, and the answer keeps to its own once the 
   tab.click("Borrow Shading")
   expect parts_in(tab) == ["Call", "Always"]
   press(tab, "blue", "Answer")
-  (before, start) = start_again(tab)
+  tab.click("Stop")
+  recording = record_dance(tab)
   wait(7s)
   expect tab.count(css(".resting")) == 1 and tab.is_visible(css("[data-ink=red] .resting"))
   tab.click("Erase the red scribble")
   wait(6s)
-  expect beats_of(heard_since(before), :red, start) == "1 2 3 4 9 10 11 12"
-  expect beats_of(heard_since(before), :blue, start)
+  expect recording.beats(:red) == "1 2 3 4 9 10 11 12"
+  expect recording.beats(:blue)
     == "5 5.5 6 6.5 7 7.5 8 8.5 13 13.5 14 14.5 15 15.5 16 16.5 21 21.5 22 22.5 23 23.5 24 24.5"
 }
 
@@ -75,12 +71,13 @@ test "an answer of two bars rests for two, while a scribble on Always plays on" 
   tab = open_stomp_at_120()
   tab.click("Borrow Skip")
   press(tab, "blue", "Answer")
-  (before, start) = start_again(tab)
+  tab.click("Stop")
+  recording = record_dance(tab)
   wait(15_900ms)
-  expect beats_of(heard_since(before), :blue, start)
+  expect recording.beats(:blue)
     == "9 9.67 10 10.67 11 11.67 12 12.67 13 13.67 14 14.67 15 15.67 16 16.67 "
       + "25 25.67 26 26.67 27 27.67 28 28.67 29 29.67 30 30.67 31 31.67 32 32.67"
-  expect beats_of(heard_since(before), :red, start) == List.filled_by(32, i => "{i + 1}").join(" ")
+  expect recording.beats(:red) == List.filled_by(32, i => "{i + 1}").join(" ")
 }
 
 test "a choice made during the dance is one step for Undo, and choosing it again is none" {
@@ -134,9 +131,7 @@ test "a choice is kept by a reload, another tab and Share's link" {
   expect tab.is_enabled("Dance") and parts_in(other) == ["Answer"]
   tab.reload()
   expect parts_in(tab) == ["Answer"] and parts_in(open_tab("/")) == ["Answer"]
-  tab.click("Share")
-  jig = tab.copied()?.cut('#').1 else panic("a link has been copied")
-  expect parts_in(open_tab("/#{jig}", browser: "phone")) == ["Answer"]
+  expect parts_in(open_tab("/#{share_jig(tab)}", browser: "phone")) == ["Answer"]
 }
 
 // Share made this link in version 3, before there were parts.

@@ -1,17 +1,10 @@
-import test_tabs { BrowserTab, css, open_tab }
+import test_tabs { BrowserTab, css }
 import ./speaker { Speaker }
 import ./helpers/links { jig_of }
 import ./helpers/listening { QuietSpeaker }
+import ./helpers/tabs { open_and_borrow_stomp }
 
 with test_tabs, Speaker = QuietSpeaker {}
-
-// Stomp has 4 taps, and sets the tempo to 119.
-fn open_stomp() -> BrowserTab {
-  tab = open_tab("/")
-  tab.click("Borrow Stomp")
-  tab.click("Stop")
-  tab
-}
 
 const thumb_width = 16.0
 
@@ -29,7 +22,7 @@ fn drag_tempo(tab: BrowserTab, tempos: [Int]) {
 
 test "each drag of the tempo is a step of its own" {
   set_time_limit(3m)
-  tab = open_stomp()
+  tab = open_and_borrow_stomp()
   drag_tempo(tab, [119, 100, 90])
   drag_tempo(tab, [90, 120, 150])
   expect tab.is_visible("150 beats a minute")
@@ -43,7 +36,7 @@ type Gesture = drag | arrows | arrows_after_leaving
 
 test "whichever way of setting the tempo follows which, Undo takes them back one by one" {
   set_time_limit(3m)
-  tab = open_stomp()
+  tab = open_and_borrow_stomp()
   if each(false, true) { tab.visit("/#{jig_of(:triangles)}") }
 
   var tempos = List<Text>(), last = Gesture.drag
@@ -66,14 +59,14 @@ test "whichever way of setting the tempo follows which, Undo takes them back one
 }
 
 test "what you clear stays cleared, as does a last scribble that you erase" {
-  tab = open_stomp()
+  tab = open_and_borrow_stomp()
   tab.click(each("Clear", "Erase the red scribble"))
   tab.reload()
   expect tab.count(css(".count")) == 0 and tab.is_visible("Scribble to and fro")
 }
 
 test "undoing a slide doesn't take back a change that came between it and the one before" {
-  tab = open_stomp()
+  tab = open_and_borrow_stomp()
   tab.type("Tempo", "90")
 
   // Some browsers leave the focus on the slider when a button is pressed.

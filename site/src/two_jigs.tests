@@ -1,8 +1,7 @@
 // Uses the page at random, and compares it after each move with a plain model of README.md's rules
 // for your own jig and a friend's.
-import json
 import random
-import test_tabs { BrowserTab, css, open_blank_tab }
+import test_tabs { BrowserTab, css }
 import ./bar { Tempo }
 import ./packing
 import ./plank { Plank }
@@ -10,7 +9,8 @@ import ./sample { Sample }
 import ./scribble { Part }
 import ./speaker { Speaker }
 import ./helpers/listening { QuietSpeaker }
-import ./helpers/tabs { press }
+import ./helpers/planks { with_sample }
+import ./helpers/tabs { has_stored, open_saved, press, share_jig, store_jig }
 
 with test_tabs, Speaker = QuietSpeaker {}
 
@@ -53,13 +53,6 @@ fn Model.saved_elsewhere(edit self, own: Plank) {
 
   @later.clear()
   @now.own = own
-}
-
-fn stored_text(jig: Plank) -> Text { json.encode(packing.pack(jig)) }
-
-fn with_sample(take jig: Plank, sample: Sample) -> Plank {
-  _ = jig.add(sample.mark()) catch _ { panic("a sample has taps, and there's room for all four") }
-  jig
 }
 
 type Move =
@@ -159,14 +152,14 @@ fn make(move: Move, sample: Sample, tab: BrowserTab, edit model: Model) {
     :other_tab => {
       own = if sample == :triangles { Plank() } else { with_sample(Plank(), sample) }
       if own == model.now.own { return }
-      tab.store(:local, "plank", stored_text(own))
+      store_jig(tab, packing.pack(own))
       model.saved_elsewhere(own)
     }
   }
 }
 
 fn expect_agreement(tab: BrowserTab, model: Model) {
-  expect tab.stored(:local, "plank") == stored_text(model.now.own)
+  expect has_stored(tab, packing.pack(model.now.own))
   expect tab.address() == (model.now.friends.map(jig => "/#{packing.pack(jig)}") else "/")
   expect tab.is_visible("A friend's jig") == (model.now.friends is not none)
   expect tab.is_visible("Back to mine") == model.has_two_jigs()
@@ -175,15 +168,11 @@ fn expect_agreement(tab: BrowserTab, model: Model) {
   expect tab.is_enabled("Redo") == (model.later.size > 0)
   expect tab.count(css(".count")) == model.shown().scribbles.size
   if model.shown().scribbles.is_empty() { return }
-  tab.click("Share")
-  expect tab.copied()?.cut('#').1 == packing.pack(model.shown())
+  expect share_jig(tab) == packing.pack(model.shown())
 }
 
-fn open_stomp() -> (BrowserTab, Model) {
-  own = with_sample(Plank(), :stomp)
-  tab = open_blank_tab()
-  tab.store(:local, "plank", stored_text(own))
-  tab.visit("/")
+fn open_with_model(own: Plank) -> (BrowserTab, Model) {
+  tab = open_saved(packing.pack(own))
   tab.set_frame_rate(2)
   (tab, Model { now: Jigs { own } })
 }
@@ -191,7 +180,7 @@ fn open_stomp() -> (BrowserTab, Model) {
 test "whatever you do, each change goes to the jig that it was made to, and no other" {
   set_time_limit(3m)
   var rng = random.new(each(0..12))
-  var (tab, model) = open_stomp()
+  var (tab, model) = open_with_model(with_sample(Plank(), :stomp))
   for _ in 0..40 {
     (move, sample) = (Move.all[rng.below(Move.all.size)], Sample.all[rng.below(Sample.all.size)])
     make(move, sample, tab, edit model)
@@ -201,16 +190,16 @@ test "whatever you do, each change goes to the jig that it was made to, and no o
 
 test "a tab that missed another's save acts on the newer jig all the same" {
   set_time_limit(3m)
-  var (tab, model) = open_stomp()
+  var (tab, model) = open_with_model(with_sample(Plank(), :stomp))
   make(:open_link, :stomp, tab, edit model)
   make(each(Move.slide, :back_to_mine, :replace_mine), :stomp, tab, edit model)
 
   newer = with_sample(model.now.own, :skip)
-  tab.store(:local, "plank", stored_text(newer), is_heard: false)
+  store_jig(tab, packing.pack(newer), is_heard: false)
   model.saved_elsewhere(newer)
   for move in [each(Move.all), :undo] {
     make(move, :shading, tab, edit model)
-    expect tab.stored(:local, "plank") == stored_text(model.now.own)
+    expect has_stored(tab, packing.pack(model.now.own))
   }
 
   expect_agreement(tab, model)

@@ -1,9 +1,15 @@
 // Packs jigs by hand, as a link or a save holds them.
 import codec
+import ../bar { Pace, Tempo }
 import ../mark { Point }
 import ../packing
 import ../plank { Plank }
 import ../sample { Sample }
+import ../scribble { Ink, Part, Scribble }
+import ./planks { with_sample }
+
+// The part after the "#" in a link to a jig that's just this sample.
+pub fn jig_of(sample: Sample) -> Text { packing.pack(with_sample(Plank(), sample)) }
 
 // This is written apart from the program's packing, so that a change to the format is noticed.
 pub fn packed(numbers: [Int]) -> Text {
@@ -20,24 +26,40 @@ pub fn packed(numbers: [Int]) -> Text {
   codec.base64_url(bytes)
 }
 
-// As versions 1 and 2 packed it.
-pub fn packed_without_entries(old_version: Int, plank: Plank) -> Text {
-  var numbers: List<Int> = [old_version, plank.tempo]
-  for scribble in plank.scribbles {
-    points = [Point { x: 0, y: 0, ms: 0 }] + scribble.mark.points
-    numbers += [Int(scribble.ink), Int(scribble.pace), points.size - 1]
-    for i in 1..points.size {
-      (from, to) = (points[i - 1], points[i])
-      numbers += [to.x - from.x, to.y - from.y, to.ms - from.ms]
+// What a link holds of one scribble. An old one's entry needn't be a place in today's phrase.
+pub data Saved {
+  ink: Ink = :red,
+  pace: Pace,
+  entry: Int = 0,
+  part: Part = :always,
+  points: List<Point>,
+}
+
+pub fn saved_of(scribble: Scribble) -> Saved {
+  Saved {
+    ink: scribble.ink,
+    pace: scribble.pace,
+    entry: scribble.entry,
+    part: scribble.part,
+    points: scribble.mark.points,
+  }
+}
+
+// A jig as one of versions 1 to 4 packed it.
+pub fn old_link(version: Int, tempo: Tempo, scribbles: [Saved]) -> Text {
+  var numbers: List<Int> = [version, tempo]
+  for saved in scribbles {
+    numbers += [Int(saved.ink), Int(saved.pace)]
+    if version >= 3 { numbers += [saved.entry / 48, saved.entry % 48] }
+    if version >= 4 { numbers.push(Int(saved.part)) }
+    numbers.push(saved.points.size)
+
+    var last = Point { x: 0, y: 0, ms: 0 }
+    for point in saved.points {
+      numbers += [point.x - last.x, point.y - last.y, point.ms - last.ms]
+      last = point
     }
   }
 
   packed(numbers)
-}
-
-// The part after the "#" in a link to a jig that's just this sample.
-pub fn jig_of(sample: Sample) -> Text {
-  var jig = Plank()
-  _ = jig.add(sample.mark()) catch _ { panic("a sample has taps") }
-  packing.pack(jig)
 }

@@ -53,3 +53,18 @@ pub fn start_dance(tab: BrowserTab) -> F64 {
 
   Speaker.play.calls[before].args.due_ms
 }
+
+// What has been heard since the dance was started. `from` counts the hits that came before.
+pub data Recording { from: Size, start_ms: F64 }
+
+// Presses Dance. The first tap to be cued has to be on beat 1, as Stomp's first heel is.
+pub fn record_dance(tab: BrowserTab) -> Recording {
+  from = Speaker.play.calls.size
+  Recording { from, start_ms: start_dance(tab) }
+}
+
+// The beats on which one ink has been heard, after listening for this much longer.
+pub fn Recording.beats(self, ink: Ink, after: Duration = 0s) -> Text {
+  wait(after)
+  beats_of(heard_since(@from), ink, @start_ms)
+}

@@ -3,7 +3,13 @@ import ../bar { Tempo }
 import ../mark { Mark }
 import ../plank { Plank }
 import ../rhythm { Meter }
+import ../sample { Sample }
 import ../scribble { Ink }
+
+pub fn with_sample(take jig: Plank, sample: Sample) -> Plank {
+  _ = jig.add(sample.mark()) catch _ { panic("a sample has taps, and there's room for all four") }
+  jig
+}
 
 pub fn ticks_of(plank: Plank, ink: Ink, until: Int) -> List<Int> {
   List.filled_by(until, i => i).filter(tick => plank.hits_at(tick).any(hit => hit.ink == ink))

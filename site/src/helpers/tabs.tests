@@ -1,19 +1,50 @@
 // Opens the page, presses its buttons and reads what it shows.
-import test_tabs { BrowserTab, css, open_blank_tab }
+import json
+import test_tabs { BrowserTab, css, open_blank_tab, open_tab }
 import ../packing
 import ../plank { Plank }
-import ../sample { Sample }
+import ./planks { with_sample }
+
+// Saves a packed jig, as another tab would. A tab that's frozen doesn't hear of it.
+pub fn store_jig(tab: BrowserTab, jig: Str, is_heard: Bool = true) {
+  tab.store(:local, "plank", json.encode(Text(jig)), is_heard: is_heard)
+}
+
+// Whether this packed jig is just what's saved under a key.
+pub fn has_stored(tab: BrowserTab, jig: Str, key: Str = "plank") -> Bool {
+  tab.stored(:local, key) == json.encode(Text(jig))
+}
+
+// Opens the page in a browser that has saved this packed jig.
+pub fn open_saved(jig: Str) -> BrowserTab {
+  tab = open_blank_tab()
+  store_jig(tab, jig)
+  tab.visit("/")
+  tab
+}
 
 // Your own jig is Stomp at 120 beats a minute, so a beat is 500 ms, with a heel on each.
 pub fn open_stomp_at_120() -> BrowserTab {
-  var jig = Plank()
-  _ = jig.add(Sample.stomp.mark()) catch _ { panic("a sample has taps") }
+  var jig = with_sample(Plank(), :stomp)
   jig.tempo = 120
-  tab = open_blank_tab()
-  tab.store(:local, "plank", "\"{packing.pack(jig)}\"")
-  tab.visit("/")
+  tab = open_saved(packing.pack(jig))
   tab.set_frame_rate(8)
   tab
+}
+
+// Opens a bare plank, borrows Stomp and stops the dance. Stomp has 4 taps, and sets the tempo
+// to 119.
+pub fn open_and_borrow_stomp() -> BrowserTab {
+  tab = open_tab("/")
+  tab.click("Borrow Stomp")
+  tab.click("Stop")
+  tab
+}
+
+// Presses Share, and gives the packed jig, which is the part of the link after the "#".
+pub fn share_jig(tab: BrowserTab) -> Text {
+  tab.click("Share")
+  tab.copied()?.cut('#').1 else panic("a link has been copied")
 }
 
 // Presses one of the buttons on a scribble's card.
