@@ -2,18 +2,10 @@
 // Draws on the built page when it's too busy to hear each of the pointer's reports by itself. The
 // browser then sends one move, which holds all the reports since the last.
 import assert from "node:assert/strict"
-import { writeFileSync } from "node:fs"
-import { after, test } from "node:test"
-import { findChromium, openSite } from "./support/chromium.mjs"
+import { test } from "node:test"
+import { openSiteOrSkip } from "./support/chromium.mjs"
 
-const chromium = findChromium()
-if (!chromium) {
-  writeFileSync(process.env.SKIP_FILE, "Chromium isn't on PATH, and CHROME_PATH wasn't passed on.")
-  process.exit(0)
-}
-
-const site = await openSite(chromium, process.env.SITE)
-after(() => site.close())
+const site = await openSiteOrSkip()
 
 // This runs in the page. Each scribble is a list of moves, and each move is a list of reports, as
 // [x, y, ms]. It draws each on a bare plank, and gives its card and what was saved.

@@ -1,18 +1,10 @@
 #!/usr/bin/env node
 // Draws on the built page with a pointer that moves far more often than any real one.
 import assert from "node:assert/strict"
-import { writeFileSync } from "node:fs"
-import { after, test } from "node:test"
-import { findChromium, openSite } from "./support/chromium.mjs"
+import { test } from "node:test"
+import { openSiteOrSkip } from "./support/chromium.mjs"
 
-const chromium = findChromium()
-if (!chromium) {
-  writeFileSync(process.env.SKIP_FILE, "Chromium isn't on PATH, and CHROME_PATH wasn't passed on.")
-  process.exit(0)
-}
-
-const site = await openSite(chromium, process.env.SITE)
-after(() => site.close())
+const site = await openSiteOrSkip()
 
 // These three run in the page. Each move is a long one across and down, which takes the most room to
 // save, and each scribble takes eleven seconds.

@@ -2,20 +2,13 @@
 // Listens to the real speaker. The built page plays through Chromium's Web Audio, and these tests
 // pick the knocks out of the samples that would have reached the ear.
 import assert from "node:assert/strict"
-import { readFileSync, writeFileSync } from "node:fs"
-import { after, test } from "node:test"
-import { findChromium, openSite } from "./support/chromium.mjs"
+import { readFileSync } from "node:fs"
+import { test } from "node:test"
+import { openSiteOrSkip } from "./support/chromium.mjs"
 import { knocksIn } from "./support/ear.mjs"
 
-const chromium = findChromium()
-if (!chromium) {
-  writeFileSync(process.env.SKIP_FILE, "Chromium isn't on PATH, and CHROME_PATH wasn't passed on.")
-  process.exit(0)
-}
-
 const recorder = readFileSync(new URL("support/recorder.js", import.meta.url), "utf8")
-const site = await openSite(chromium, process.env.SITE)
-after(() => site.close())
+const site = await openSiteOrSkip()
 
 const [version, quickPace, steadyPace] = [2, 0, 1]
 

@@ -1,14 +1,28 @@
 // Serves the built site, and runs code in it in a headless Chromium.
 import { spawn } from "node:child_process"
 import { once } from "node:events"
-import { existsSync, mkdtempSync, readFileSync, rmSync } from "node:fs"
+import { existsSync, mkdtempSync, readFileSync, rmSync, writeFileSync } from "node:fs"
 import { createServer } from "node:http"
 import { tmpdir } from "node:os"
 import { delimiter, extname, join } from "node:path"
+import { after } from "node:test"
 
 const contentTypes = { ".html": "text/html", ".js": "text/javascript", ".css": "text/css" }
 
-export function findChromium() {
+// Opens the built site until the script's tests have ended. Without Chromium, it skips the script.
+export async function openSiteOrSkip() {
+  const chromium = findChromium()
+  if (!chromium) {
+    writeFileSync(process.env.SKIP_FILE, "Chromium isn't on PATH, and CHROME_PATH wasn't passed on.")
+    process.exit(0)
+  }
+
+  const site = await openSite(chromium, process.env.SITE)
+  after(() => site.close())
+  return site
+}
+
+function findChromium() {
   const names = ["chromium", "chromium-browser", "google-chrome"]
   const onPath = process.env.PATH.split(delimiter).flatMap(it => names.map(name => join(it, name)))
   return process.env.CHROME_PATH ?? onPath.find(existsSync)
@@ -47,7 +61,7 @@ function connect(chromium) {
   })
 }
 
-export async function openSite(program, folder) {
+async function openSite(program, folder) {
   const server = await serve(folder)
   const profile = mkdtempSync(join(tmpdir(), "jig-"))
   const flags = ["--headless", "--remote-debugging-pipe", "--disable-background-networking"]
