@@ -1,10 +1,14 @@
 // Draws whole families of figures with an unsteady hand, and checks how each is heard.
 import math { tau }
 import random { Rng }
+import test_tabs
 import ./mark { Mark, Point }
 import ./pulse
 import ./rhythm { Meter }
-import ./helpers/marks { tapped_at }
+import ./speaker { Speaker }
+import ./helpers/listening { QuietSpeaker }
+import ./helpers/marks { by_turns, tapped_at }
+import ./helpers/tabs { meters_and_counts_in, open_drawn }
 
 type Place = (F64, F64)
 
@@ -136,4 +140,11 @@ test "a rough, tilted or traveling triangle at an even pace falls in threes" (
   moved = List.filled_by(count, i => (corners[i].0 + travel * F64(i - 8), corners[i].1))
   mark = by_hand(moved, [line_ms], slip, bow, edit rng)
   expect meter_of(mark) == :threes and not is_heard_as_a_zigzag(mark)
+}
+
+test "a slow triangle falls in threes, and a very slow one in twos"
+    with test_tabs, Speaker = QuietSpeaker {} {
+  (ms, meter, tempo) = each((700, "In threes", 60), (1000, "In twos", 120))
+  tab = open_drawn(100, 300, by_turns([(100, 0), (-50, -90), (-50, 90)], 10, ms))
+  expect meters_and_counts_in(tab) == [meter, "9 taps"] and tab.is_visible("{tempo} beats a minute")
 }

@@ -1,7 +1,11 @@
 // Follows ordinary scribbles from the pen to the dance, with each kind of hand.
+import test_tabs
 import ./sample { Sample }
+import ./speaker { Speaker }
+import ./helpers/listening { QuietSpeaker }
 import ./helpers/marks { Hand, by_turns, evenly, heels_and_toes, stroked }
 import ./helpers/planks { Dance, dance_of }
+import ./helpers/tabs { figures_in, meters_and_counts_in, open_drawn }
 
 test "a zigzag taps at each sharp turn, though it follows a gentle corner" {
   (line, across, down) = each((50, 50, 50), (200, 20, 40))
@@ -68,4 +72,19 @@ test "a skip falls in threes with every tap, whether its strokes are heels or to
   strokes = List.filled_by(11, i => (12, [-length, length][i % 2], [200, 400][i % 2]))
   dance = dance_of(stroked(100, 300, strokes, each(Hand.all)))
   expect dance.meter == :threes and dance.taps_ms.size == 10
+}
+
+test "a skip of four to one is in threes, but one of six to one is in twos and loses taps"
+    with test_tabs, Speaker = QuietSpeaker {} {
+  (quick_ms, meter, count) =
+    each((140, "In threes", "8 taps"), (100, "In twos", "5 of 8 taps kept"))
+  strokes = List.filled_by(9, i => [(10, -150, quick_ms), (10, 150, 700 - quick_ms)][i % 2])
+  expect meters_and_counts_in(open_drawn(100, 300, strokes)) == [meter, count]
+}
+
+test "shading that slows down is spaced exactly, so its card shows no nudge"
+    with test_tabs, Speaker = QuietSpeaker {} {
+  tab = open_drawn(100, 300, List.filled_by(16, i => (10, [-150, 150][i % 2], 160 + 20 * i)))
+  expect meters_and_counts_in(tab) == ["In twos", "15 taps"]
+  expect figures_in(tab) == ["Nudged 0.0% of a pulse, against 7.8% in threes."]
 }

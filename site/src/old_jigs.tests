@@ -12,7 +12,9 @@ import ./triangle { is_triangle }
 import ./helpers/links { Saved, old_link }
 import ./helpers/listening { QuietSpeaker, beats_of, heard_since, start_dance }
 import ./helpers/marks { Hand, any_course, heels_and_toes, stroked, tapped_at }
-import ./helpers/tabs { entries_in, inks_on_plank, open_saved, parts_in, store_jig }
+import ./helpers/tabs {
+  entries_in, inks_on_plank, meters_and_counts_in, open_saved, parts_in, store_jig,
+}
 
 // Stomp at 120, and a thin box that was heard in threes, moved to beat 1⅓ and put on Answer.
 const stomp_and_box = "g_d_gX9_f7ys_wTEf4WQqISPqIWQqYSQqIOQqIKQqIKQqYGQqIGQqICRqH-QqYCRqIBtqX9uqoBt"
@@ -28,7 +30,7 @@ test "a box that was misheard opens in twos, at the nearest entry, from a save o
   set_time_limit(3m)
   tab = if each(true, false) { open_saved(stomp_and_box) } else { open_tab("/#{stomp_and_box}") }
   expect tab.count(css(".toast")) == 0 and tab.is_visible("120 beats a minute")
-  expect tab.texts(css(".score h2, .count")) == ["In twos", "4 taps", "In twos", "8 taps"]
+  expect meters_and_counts_in(tab) == ["In twos", "4 taps", "In twos", "8 taps"]
   expect entries_in(tab) == ["beat 1", "beat 1½ of bar 1"] and parts_in(tab) == ["Always", "Answer"]
 
   tab.set_frame_rate(8)
@@ -134,4 +136,14 @@ test "a square in an old link or an old saved plank is in twos, at the tempo tha
     expect inks_on_plank(tab) == ["red"] and tab.is_visible("160 beats a minute")
     expect tab.texts(css(".count")) == ["8 taps"] and tab.texts(css(".score h2")) == ["In twos"]
   }
+}
+
+test "a point off the plank is damage in version 4, but not in version 5"
+    with test_tabs, Speaker = QuietSpeaker {} {
+  damaged = open_tab("/#g9l_gH9_f4L_BqSTf_8EsH_j_wMghOM")
+  expect damaged.is_visible("That link is damaged, so its jig couldn't be opened.")
+
+  tab = open_tab("/#hNl_gH9_f4L_BqSTf_8EsH_j_wMghOM")
+  expect meters_and_counts_in(tab) == ["In twos", "1 tap"] and tab.is_visible("90 beats a minute")
+  expect tab.count(css(".toast")) == 0
 }

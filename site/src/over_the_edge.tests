@@ -6,7 +6,7 @@ import ./speaker { Speaker }
 import ./helpers/gestures { Pointer, scribble }
 import ./helpers/listening { QuietSpeaker, beat_of, listen }
 import ./helpers/marks { by_turns }
-import ./helpers/tabs { share_jig }
+import ./helpers/tabs { meters_and_counts_in, share_jig }
 
 with test_tabs, Speaker = QuietSpeaker {}
 
@@ -16,7 +16,7 @@ fn heard_in(tab: BrowserTab) -> (List<Text>, List<Footfall>, List<Int>) {
   tab.click("Dance")
   heard = listen(4s)[..8]
   tab.click("Stop")
-  (tab.texts(css(".score h2, .count")), heard.map(it => it.0.footfall), beat_of(heard, :red))
+  (meters_and_counts_in(tab), heard.map(it => it.0.footfall), beat_of(heard, :red))
 }
 
 test "shading that runs past the bottom is eight even heels, after a reload and from a link too" {
@@ -41,7 +41,7 @@ test "shading that runs past the bottom is eight even heels, after a reload and 
 // All that the card and the slider say about a scribble.
 fn said_in(tab: BrowserTab) -> (List<Text>, Text?, Text) {
   stave = tab.attribute(css(".score li > svg"), "aria-label")
-  (tab.texts(css(".score h2, .count")), stave, tab.value("Tempo"))
+  (meters_and_counts_in(tab), stave, tab.value("Tempo"))
 }
 
 test "a scribble is heard alike from the middle and from each corner, and its ink stays on the plank" {

@@ -1,7 +1,11 @@
+import test_tabs { css, open_tab }
 import ./mark { through }
 import ./sample { Sample }
+import ./speaker { Speaker }
 import ./helpers/links { old_link, packed, saved_of }
+import ./helpers/listening { QuietSpeaker }
 import ./helpers/marks { even_mark, lopsided_mark, round_and_round }
+import ./helpers/tabs { entries_in, meters_and_counts_in }
 
 test "any plank comes back as it was packed" (
   drawings: List<(List<Point>, i16, Part)>,
@@ -155,4 +159,14 @@ test "a damaged link never panics" (at: u8, byte: u8) {
   var bytes = codec.from_base64_exact(pack(plank), codec.base64_url_safe) else panic("it's base64")
   bytes[Int(at) % bytes.size] = byte
   if unpack(codec.base64_url(bytes)) is some(damaged) { _ = damaged.hits_at(0) }
+}
+
+test "a link is damaged if a scribble in twos enters on a third of a beat"
+    with test_tabs, Speaker = QuietSpeaker {} {
+  damaged = open_tab("/#hNmAgn-Df4SJk3_Zf-Mlf7HZf7Elf7E")
+  expect damaged.is_visible("That link is damaged, so its jig couldn't be opened.")
+
+  tab = open_tab("/#hNmAgn-Ff4SJk3_Zf-Mlf7HZf7Elf7E")
+  expect meters_and_counts_in(tab) == ["In twos", "3 taps"] and tab.is_visible("90 beats a minute")
+  expect entries_in(tab) == ["beat 1½ of bar 1"] and tab.count(css(".toast")) == 0
 }

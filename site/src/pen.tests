@@ -1,7 +1,7 @@
 import test_tabs { css, open_tab, wait }
 import ./helpers/gestures { scribble, scribble_threes, scribble_twos, start_scribble, the_plank }
 import ./helpers/listening { QuietSpeaker, beat_of, heard_since, listen }
-import ./helpers/tabs { inks_on_plank }
+import ./helpers/tabs { inks_on_plank, open_and_borrow_stomp }
 
 with test_tabs, Speaker = QuietSpeaker {}
 
@@ -125,4 +125,16 @@ test "the pen gives up its ink to a scribble that Redo brings back in mid-stroke
   before = Speaker.play.calls.size
   tab.point_at(the_plank(), 100.0, 100.0)
   expect inks_on_plank(tab) == ["red"] and heard_since(before).map(it => it.0.ink) == [:blue]
+}
+
+test "a right click draws nothing, and Escape puts the eraser down" {
+  set_time_limit(3m)
+  tab = open_and_borrow_stomp()
+  tab.right_click(the_plank())
+  expect inks_on_plank(tab) == ["red"] and tab.count(css(".wet, .toast")) == 0
+  tab.press("e")
+  expect tab.count(css("#plank.erasing")) == 1
+  tab.press("escape")
+  scribble(tab, 100, 300, [(100, 0, 260), (-100, 0, 260)], motion: :even(13))
+  expect tab.texts(css(".count")) == ["4 taps", "1 tap"]
 }

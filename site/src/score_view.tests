@@ -5,9 +5,9 @@ import ./sample { Sample }
 import ./speaker { Speaker }
 import ./helpers/gestures { scribble, scribble_threes }
 import ./helpers/links { jig_of }
-import ./helpers/listening { QuietSpeaker }
-import ./helpers/marks { drawn }
-import ./helpers/tabs { entries_in, press }
+import ./helpers/listening { QuietSpeaker, record_dance }
+import ./helpers/marks { by_turns, drawn }
+import ./helpers/tabs { entries_in, figures_in, meters_and_counts_in, open_drawn, press }
 
 with test_tabs, Speaker = QuietSpeaker {}
 
@@ -19,11 +19,6 @@ fn has_note(tab: BrowserTab, footfall: Str, tick: Int) -> Bool {
 fn card_in(tab: BrowserTab) -> List<Text> {
   tab.texts(css(".score li"))
     .map(it => it.replace(" Earlier Later To beat one Always Call Answer", ""))
-}
-
-fn figures_in(tab: BrowserTab) -> List<Text> {
-  tab.click(css(".score summary"))
-  tab.texts(css(".score details p"))
 }
 
 test "a card shows the meter, where each tap went, and how far they moved" {
@@ -184,4 +179,22 @@ test "a card that says Resting keeps its size, and nothing on it moves or is cov
   words = tab.bounding_boxes(css(".resting"))
   others = tab.bounding_boxes(css(".score li > :not(.resting)"))
   expect words.size == 3 and not words.any(word => others.any(it => it.overlaps(word)))
+}
+
+test "a long rest is kept, and a bar that has no taps is read out as a rest" {
+  set_time_limit(3m)
+  var strokes = by_turns([(0, 150), (0, -150)], 9, 500)
+  strokes.insert(5, (0, 0, 4500))
+  tab = open_drawn(100, 100, strokes)
+  expect meters_and_counts_in(tab) == ["In twos", "8 taps"]
+  expect tab.texts(css(".bar")) == ["bar 1 of 5"]
+
+  // A recording counts its beats at 120.
+  tab.type("Tempo", "120")
+  tab.set_frame_rate(8)
+  recording = record_dance(tab)
+  wait(3s)
+  expect tab.texts(css(".bar")) == ["bar 2 of 5"]
+  expect tab.name_of(css(".score li > svg")) == "The red scribble: a rest"
+  expect recording.beats(:red, after: 6500ms) == "1 2 3 4 14 15 16 17"
 }

@@ -5,7 +5,7 @@ import ./helpers/gestures { scribble_threes, scribble_twos, the_plank }
 import ./helpers/links { jig_of }
 import ./helpers/listening { QuietSpeaker, beat_of, heard_since, listen }
 import ./helpers/marks { tapped_at }
-import ./helpers/tabs { has_stored, inks_on_plank, share_jig, store_jig }
+import ./helpers/tabs { entries_in, has_stored, inks_on_plank, share_jig, store_jig }
 
 with test_tabs, Speaker = QuietSpeaker {}
 
@@ -264,4 +264,26 @@ test "whatever is saved either opens, or is reported and kept" (at: u16, damage:
   expect tab.is_visible("Your saved jig couldn't be opened.") == is_damaged
   tab.click("Borrow Skip")
   expect has_stored(tab, text, key: "plank.unread") == is_damaged
+}
+
+test "Undo holds 60 steps" {
+  set_time_limit(3m)
+  tab = open_tab("/")
+  tab.click("Borrow Stomp")
+  for _ in 0..61 { tab.click("Later") }
+  expect entries_in(tab) == ["beat 3½"]
+  for _ in 0..60 { tab.click("Undo") }
+  expect tab.is_disabled("Undo") and tab.texts(css(".count")) == ["4 taps"]
+  expect entries_in(tab) == ["beat 1½"]
+}
+
+test "a scribble takes the ink of one that was erased, but its card comes last, after a reload too" {
+  tab = open_tab("/")
+  for title in ["Stomp", "Skip", "Shading"] { tab.click("Borrow {title}") }
+  tab.click("Erase the blue scribble")
+  tab.click("Borrow Triangles")
+  if each(false, true) { tab.reload() }
+  expect tab.texts(css(".count")) == ["4 taps", "8 taps", "9 taps"]
+  expect [1, 2, 3].map(card => tab.attribute(css(".score li:nth-child({card})"), "data-ink"))
+    == ["red", "green", "blue"]
 }

@@ -1,8 +1,10 @@
 // Opens the page, presses its buttons and reads what it shows.
 import json
 import test_tabs { BrowserTab, css, open_blank_tab, open_tab }
+import ../mark { through }
 import ../packing
 import ../plank { Plank }
+import ./marks { reports }
 import ./planks { with_sample }
 
 // Saves a packed jig, as another tab would. A tab that's frozen doesn't hear of it.
@@ -21,6 +23,15 @@ pub fn open_saved(jig: Str) -> BrowserTab {
   store_jig(tab, jig)
   tab.visit("/")
   tab
+}
+
+// Opens the jig that these strokes leave on a bare plank, from a pen that keeps its speed and
+// reports every 20 ms. That's far quicker than sending the page so many moves.
+pub fn open_drawn(x: Int, y: Int, strokes: [(Int, Int, Int)]) -> BrowserTab {
+  whole = through(reports(x, y, strokes, :steady, 50)) else panic("the pen went down")
+  var jig = Plank()
+  jig.add(through(whole.sparse_points()) else panic("its first point is kept"))
+  open_saved(packing.pack(jig))
 }
 
 // Your own jig is Stomp at 120 beats a minute, so a beat is 500 ms, with a heel on each.
@@ -56,6 +67,15 @@ pub fn inks_on_plank(tab: BrowserTab) -> List<Text> {
   ["red", "blue", "green", "purple", "black", "teal", "pink", "brown"]
     .filter(ink => tab.count(css(".scribble[data-ink={ink}]")) == 1)
     .map(ink => Text(ink))
+}
+
+// The meter and the count of taps on each card, as in ["In twos", "4 taps"].
+pub fn meters_and_counts_in(tab: BrowserTab) -> List<Text> { tab.texts(css(".score h2, .count")) }
+
+// Opens the only card's figures, and gives them.
+pub fn figures_in(tab: BrowserTab) -> List<Text> {
+  tab.click(css(".score summary"))
+  tab.texts(css(".score details p"))
 }
 
 // What each card says after "Comes in on".
