@@ -1,9 +1,6 @@
 import test_tabs { css, open_tab, wait }
-import ./plank { Plank }
 import ./speaker { Speaker }
-import ./helpers/links { old_link, saved_of }
 import ./helpers/listening { QuietSpeaker, beats_of, heard_since, listen, start_dance }
-import ./helpers/planks { with_sample }
 import ./helpers/tabs { entries_in, open_stomp_at_120, press }
 
 with test_tabs, Speaker = QuietSpeaker {}
@@ -67,16 +64,4 @@ test "a move is saved, and another tab takes it in" {
   expect entries_in(tab) == ["beat 2"]
   tab.reload()
   expect entries_in(tab) == ["beat 2"]
-}
-
-test "an old link enters on beat one, and moving it leaves your own jig" {
-  triangles = with_sample(Plank(), :triangles)
-  open_stomp_at_120().close()
-  tab = open_tab("/#{old_link(2, triangles.tempo, triangles.scribbles.map(saved_of))}")
-  expect entries_in(tab) == ["beat 1"]
-  tab.click("Later")
-  tab.reload()
-  expect tab.is_visible("A friend's jig") and tab.is_visible("Comes in on beat 1⅓")
-  own = open_tab("/")
-  expect own.texts(css(".count")) == ["4 taps"] and entries_in(own) == ["beat 1"]
 }

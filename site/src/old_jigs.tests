@@ -1,19 +1,186 @@
-// Opens jigs that were saved in version 4, when turns were heard by other rules.
+// Opens jigs that were packed in versions 1 to 4.
 import random
 import test_tabs { css, open_tab, wait }
 import ./bar { Pace, Tempo }
 import ./mark { Point, Spot }
 import ./packing { pack, unpack }
+import ./plank { Plank }
 import ./pulse
 import ./rhythm
-import ./scribble { Part }
+import ./sample { Sample }
+import ./scribble { Ink, Part, Scribble }
 import ./speaker { Speaker }
 import ./triangle { is_triangle }
-import ./helpers/links { Saved, old_link }
+import ./helpers/links { Saved, old_link, packed, saved_of }
 import ./helpers/listening { QuietSpeaker, beats_of, heard_since, start_dance }
-import ./helpers/marks { Hand, any_course, heels_and_toes, stroked, tapped_at }
+import ./helpers/marks { Hand, any_course, heels_and_toes, round_and_round, stroked, tapped_at }
+import ./helpers/planks { with_sample }
 import ./helpers/tabs {
-  entries_in, inks_on_plank, meters_and_counts_in, open_saved, parts_in, store_jig,
+  entries_in, inks_on_plank, meters_and_counts_in, open_saved, open_stomp_at_120, parts_in,
+  store_jig,
+}
+
+test "version 1 is still read, since people keep links" {
+  // A blue V at a steady pace, with the tempo at 90.
+  text = packed([1, 90, 1, 1, 3, 10, 20, 0, 200, 0, 100, -200, 5, 100])
+  expect text == "gNmAgIKJk3__BLB_4_8DIITj"
+  plank = unpack(text) else panic("it's a valid plank")
+  expect plank.tempo == 90 and plank.scribbles.map(it => (it.ink, it.pace)) == [(:blue, :steady)]
+  expect plank.hits_at(0).map(hit => hit.place) == [Point { x: 210, y: 20, ms: 100 }]
+}
+
+test "an old entry is whole bars and ticks, and has to be a place in the phrase" {
+  // Three taps in twos, with a pulse of four beats, which makes a phrase of two bars.
+  points: List<Int> = [5, 10, 20, 0, 90, 0, 100, -90, 0, 50, 90, 0, 50, -90, 0, 50]
+  text = packed([3, 90, 1, 3, 1, 18] + points)
+  plank = unpack(text) else panic("it's a valid plank")
+  expect plank.scribbles.map(it => (it.pace, it.entry)) == [(:stately, 66)]
+  expect pack(plank) == packed([5, 90, 1, 3, 1, 18, 0] + points)
+  for (bars, ticks) in [(0, 4), (2, 0), (0, -6)] {
+    expect unpack(packed([3, 90, 1, 3, bars, ticks] + points)) is none
+    expect unpack(packed([4, 90, 1, 3, bars, ticks, 0] + points)) is none
+  }
+}
+
+test "a part follows the entry in version 4, and is Always in an older link" {
+  vee: List<Int> = [3, 10, 20, 0, 200, 0, 100, -200, 5, 100]
+  parts =
+    [-1, 0, 1, 2, 3].map(it => unpack(packed([4, 90, 0, 1, 0, 6, it] + vee))?.scribbles[0].part)
+  expect parts == [none, :always, :call, :answer, none]
+
+  older: List<List<Int>> = [[1, 90, 0, 1], [2, 90, 0, 1], [3, 90, 0, 1, 0, 6]]
+  for start in older {
+    expect unpack(packed(start + vee))?.scribbles[0].part == :always
+  }
+}
+
+test "an old link's scribble may have more points than the pen now draws" {
+  var numbers: List<Int> = [2, 90, 0, 1, 64_535, 10, 20, 0, 200, 0, 100]
+  for i in 2..64_535 {
+    numbers += [if i == 2 { -100 } else { [-1, 1][i % 2] }, 0, 0]
+  }
+
+  plank = unpack(packed(numbers)) else panic("it's a valid plank")
+  expect plank.scribbles[0].mark.points.size == 64_535
+  expect pack(plank) == packed([5, 90, 0, 1, 0, 0, 0] + numbers[4..])
+}
+
+test "old text that breaks a rule is refused" {
+  vee: List<Int> = [0, 1, 3, 10, 20, 0, 200, 0, 100, -200, 5, 100]
+  expect unpack(packed([1, 90] + vee)) is not none
+  expect unpack(packed([2, 90] + vee)) == unpack(packed([1, 90] + vee))
+  expect unpack(packed([0, 90] + vee)) is none
+  expect unpack(packed([3, 90])) is not none and unpack(packed([4, 90])) is not none
+  expect unpack(packed([1, 0] + vee)) is none
+  expect unpack(packed([1, 90] + vee + vee)) is none
+  expect unpack(packed([1, 90] + vee[..11])) is none
+  expect unpack(packed([1, 90, 0, 1, 2, 10, 20, 0, 200, 0, 100])) is none
+  expect unpack(packed([1, 90, 0, 1, 3, 10, 20, 0, 900, 0, 100, -200, 5, 100])) is none
+}
+
+test "a point off the plank is damage in version 4, but not in version 5"
+    with test_tabs, Speaker = QuietSpeaker {} {
+  damaged = open_tab("/#g9l_gH9_f4L_BqSTf_8EsH_j_wMghOM")
+  expect damaged.is_visible("That link is damaged, so its jig couldn't be opened.")
+
+  tab = open_tab("/#hNl_gH9_f4L_BqSTf_8EsH_j_wMghOM")
+  expect meters_and_counts_in(tab) == ["In twos", "1 tap"] and tab.is_visible("90 beats a minute")
+  expect tab.count(css(".toast")) == 0
+}
+
+test "an old link enters on beat one, and moving it leaves your own jig"
+    with test_tabs, Speaker = QuietSpeaker {} {
+  triangles = with_sample(Plank(), :triangles)
+  open_stomp_at_120().close()
+  tab = open_tab("/#{old_link(2, triangles.tempo, triangles.scribbles.map(saved_of))}")
+  expect entries_in(tab) == ["beat 1"]
+  tab.click("Later")
+  tab.reload()
+  expect tab.is_visible("A friend's jig") and tab.is_visible("Comes in on beat 1⅓")
+  own = open_tab("/")
+  expect own.texts(css(".count")) == ["4 taps"] and entries_in(own) == ["beat 1"]
+}
+
+// Share made this link in version 3, before there were parts.
+const old_triangles_link = "gvZ_gH-D-P8FoP8Eb3-EeI6DeI6EeI2EeI6EeY6EeI6FeY6FeY6Feo2FeY6Geo6F"
+  + "eY6FhIyGhIyFhYuFhIyFhYyFhIyEhYyEhoyEhYuEhoyDhYyEhox6gIx6f416gIx6f4x6f416f4x6f4x6fo16f4x6fox6fo"
+  + "16foyEeI2DeI2EeIyEeI2EeY2EeI2FeY2FeYyFeo2FeY2Geo2FeY2FhI2GhI6FhY6FhI2FhY6FhI2EhY6Eho6EhY2Eho6D"
+  + "hY2Eho56gI16f4x6gI16f4x6f416f416f4x6fo16f4x6fo16fox6fo2EeI6DeI6EeI6EeI6EeY6EeI-FeY6FeY6Feo6FeY"
+  + "6Geo6FeY6FhIyGhIuFhYyFhIuFhYyFhIyEhYuEhoyEhYuEhoyDhYuEhox6gI56f456gI56f496f456f456f456fo56f456"
+  + "fo96fo56fo6EeI2DeIyEeI2EeI2EeYyEeI2FeY2FeYyFeo2FeY2GeoyFeY0"
+
+test "an old link is on Always, and a choice in it leaves your own jig"
+    with test_tabs, Speaker = QuietSpeaker {} {
+  open_stomp_at_120().close()
+  tab = open_tab("/#{old_triangles_link}")
+  expect parts_in(tab) == ["Always"] and entries_in(tab) == ["beat 1⅓"]
+  tab.click("Call")
+  tab.reload()
+  expect tab.is_visible("A friend's jig")
+  expect parts_in(tab) == ["Call"] and entries_in(tab) == ["beat 1⅓"]
+  own = open_tab("/")
+  expect own.texts(css(".count")) == ["4 taps"] and parts_in(own) == ["Always"]
+}
+
+// A link in version 1, to a square that was drawn at 250 ms a side and set the tempo to 160.
+const old_square_link = "gP8EiH-Bkv8EsON_u39_u3__BOJ_u39_u_8E4kN_f0N__wTif0N_f0P_BOK7f3-7f_8E"
+  + "4n-7f3-7_wTiQ39_Q3__BOJ_Q39_Q_8E4rt_f7t__wTi"
+
+test "a square in an old link or an old saved plank is in twos, at the tempo that it had"
+    with test_tabs, Speaker = QuietSpeaker {} {
+  linked = open_tab("/#{old_square_link}")
+  returning = open_tab("/", browser: "returning")
+  store_jig(returning, old_square_link)
+  returning.reload()
+  for tab in [linked, returning] {
+    expect inks_on_plank(tab) == ["red"] and tab.is_visible("160 beats a minute")
+    expect tab.texts(css(".count")) == ["8 taps"] and tab.texts(css(".score h2")) == ["In twos"]
+  }
+}
+
+// A link in version 1, to a zigzag and then that square, each drawn at 250 ms a stroke.
+const old_zigzag_and_square_link = "gPd_gJL_Barjf4m7f4m7_wTiiUN_iUP_BOKJu3-Ju_8E4olDf4lD_wTiibt_ibv"
+  + "_BOKJQ3-JQ_8E4om7f4m7_wTiiUN_iUP_BOKJu3-Ju_8E4oCBkv8EsON_u39_u3__BOJ_u39_u_8E4kN_f0N__wTif0N_f"
+  + "0P_BOK7f3-7f_8E4n-7f3-7_wTiQ39_Q3__BOJ_Q39_Q_8E4rt_f7t__wTi"
+
+test "a square in an old link is danced together with a zigzag that was drawn at the same pace" {
+  plank = unpack(old_zigzag_and_square_link) else panic("it's a valid plank")
+  expect plank.tempo == 120
+  for tick in 0..96 {
+    inks: List<Ink> = if tick % 6 == 0 { [:red, :blue] } else { [] }
+    expect plank.hits_at(tick).map(hit => hit.ink) == inks
+  }
+}
+
+test "whatever the tempo has been slid to, only a box in an old link has its pace chosen afresh" (
+  tempo: Tempo,
+  pace: Pace,
+) {
+  box = round_and_round([(200, 100), (320, 100), (320, 220), (200, 220)], 9, 250)
+  var plank = Plank()
+  plank.tempo = tempo
+  for i, drawing in Sample.all.map(it => it.mark()) + [box] {
+    expect plank.restore(Scribble(Ink.all[i], drawing, pace))
+  }
+
+  expect unpack(pack(plank)) == plank
+
+  saved = plank.scribbles.map(saved_of)
+  expect unpack(old_link(2, tempo, saved)) == plank
+  opened = unpack(old_link(1, tempo, saved)) else panic("it's a valid plank")
+  expect opened.tempo == tempo and opened.scribbles[..4] == plank.scribbles[..4]
+  expect opened.scribbles[4] == Scribble(:black, box, bar.pace_for(500, tempo))
+}
+
+test "a slow box in an old link isn't slowed to a pulse of four beats" {
+  // Its pulse of a second is over three beats at this tempo.
+  var numbers: List<Int> = [1, 200, 0, 1, 19, 200, 100, 0]
+  for i in 0..9 {
+    (across, down) = [(60, 0), (0, 60), (-60, 0), (0, -60)][i % 4]
+    numbers += [across, down, 0, across, down, 500]
+  }
+
+  expect unpack(packed(numbers))?.scribbles.map(it => it.pace) == [:slow]
 }
 
 // Stomp at 120, and a thin box that was heard in threes, moved to beat 1⅓ and put on Answer.
@@ -56,6 +223,14 @@ fn old_times(points: [Spot]) -> List<Int> {
   }
 
   times
+}
+
+test "what's remembered of version 4 hears the taps that it did" (seed: u32) {
+  var rng = random.new(seed)
+  drawing = stroked(400, 250, any_course(edit rng).strokes, each(Hand.all))
+  points = (mark.through(drawing.spots().map(it => it)) else panic("the pen went down")).spots()
+  old_mark = mark.through_as_in_version_4(points.map(it => it))
+  expect old_mark?.taps.map(tap => Int(tap.ms)) == old_times(points)
 }
 
 test "any scribble that opened before still does, with its ink, tempo and part, at the nearest entry" (
@@ -112,38 +287,4 @@ test "misheard heels and toes open with the heels a beat apart, wherever the tem
   haste = if tempo == 85 and pace == :slow { 2 } else { 1 }
   expect opened.step_ticks() * haste == toe_ticks
   expect opened.tick_of(opened.rhythm.notes[1]) * haste == 12
-}
-
-test "what's remembered of version 4 hears the taps that it did" (seed: u32) {
-  var rng = random.new(seed)
-  drawing = stroked(400, 250, any_course(edit rng).strokes, each(Hand.all))
-  points = (mark.through(drawing.spots().map(it => it)) else panic("the pen went down")).spots()
-  old_mark = mark.through_as_in_version_4(points.map(it => it))
-  expect old_mark?.taps.map(tap => Int(tap.ms)) == old_times(points)
-}
-
-// A link in version 1, to a square that was drawn at 250 ms a side and set the tempo to 160.
-const old_square_link = "gP8EiH-Bkv8EsON_u39_u3__BOJ_u39_u_8E4kN_f0N__wTif0N_f0P_BOK7f3-7f_8E"
-  + "4n-7f3-7_wTiQ39_Q3__BOJ_Q39_Q_8E4rt_f7t__wTi"
-
-test "a square in an old link or an old saved plank is in twos, at the tempo that it had"
-    with test_tabs, Speaker = QuietSpeaker {} {
-  linked = open_tab("/#{old_square_link}")
-  returning = open_tab("/", browser: "returning")
-  store_jig(returning, old_square_link)
-  returning.reload()
-  for tab in [linked, returning] {
-    expect inks_on_plank(tab) == ["red"] and tab.is_visible("160 beats a minute")
-    expect tab.texts(css(".count")) == ["8 taps"] and tab.texts(css(".score h2")) == ["In twos"]
-  }
-}
-
-test "a point off the plank is damage in version 4, but not in version 5"
-    with test_tabs, Speaker = QuietSpeaker {} {
-  damaged = open_tab("/#g9l_gH9_f4L_BqSTf_8EsH_j_wMghOM")
-  expect damaged.is_visible("That link is damaged, so its jig couldn't be opened.")
-
-  tab = open_tab("/#hNl_gH9_f4L_BqSTf_8EsH_j_wMghOM")
-  expect meters_and_counts_in(tab) == ["In twos", "1 tap"] and tab.is_visible("90 beats a minute")
-  expect tab.count(css(".toast")) == 0
 }

@@ -1,9 +1,7 @@
 import test_tabs { css, open_tab, wait }
 import ./speaker { Speaker }
-import ./helpers/listening {
-  QuietSpeaker, beats_of, heard_since, listen, record_dance, start_dance,
-}
-import ./helpers/tabs { entries_in, open_stomp_at_120, parts_in, press, share_jig }
+import ./helpers/listening { QuietSpeaker, beats_of, heard_since, listen, record_dance, start_dance }
+import ./helpers/tabs { open_stomp_at_120, parts_in, press, share_jig }
 
 with test_tabs, Speaker = QuietSpeaker {}
 
@@ -132,24 +130,4 @@ test "a choice is kept by a reload, another tab and Share's link" {
   tab.reload()
   expect parts_in(tab) == ["Answer"] and parts_in(open_tab("/")) == ["Answer"]
   expect parts_in(open_tab("/#{share_jig(tab)}", browser: "phone")) == ["Answer"]
-}
-
-// Share made this link in version 3, before there were parts.
-const old_triangles_link = "gvZ_gH-D-P8FoP8Eb3-EeI6DeI6EeI2EeI6EeY6EeI6FeY6FeY6Feo2FeY6Geo6F"
-  + "eY6FhIyGhIyFhYuFhIyFhYyFhIyEhYyEhoyEhYuEhoyDhYyEhox6gIx6f416gIx6f4x6f416f4x6f4x6fo16f4x6fox6fo"
-  + "16foyEeI2DeI2EeIyEeI2EeY2EeI2FeY2FeYyFeo2FeY2Geo2FeY2FhI2GhI6FhY6FhI2FhY6FhI2EhY6Eho6EhY2Eho6D"
-  + "hY2Eho56gI16f4x6gI16f4x6f416f416f4x6fo16f4x6fo16fox6fo2EeI6DeI6EeI6EeI6EeY6EeI-FeY6FeY6Feo6FeY"
-  + "6Geo6FeY6FhIyGhIuFhYyFhIuFhYyFhIyEhYuEhoyEhYuEhoyDhYuEhox6gI56f456gI56f496f456f456f456fo56f456"
-  + "fo96fo56fo6EeI2DeIyEeI2EeI2EeYyEeI2FeY2FeYyFeo2FeY2GeoyFeY0"
-
-test "an old link is on Always, and a choice in it leaves your own jig" {
-  open_stomp_at_120().close()
-  tab = open_tab("/#{old_triangles_link}")
-  expect parts_in(tab) == ["Always"] and entries_in(tab) == ["beat 1⅓"]
-  tab.click("Call")
-  tab.reload()
-  expect tab.is_visible("A friend's jig")
-  expect parts_in(tab) == ["Call"] and entries_in(tab) == ["beat 1⅓"]
-  own = open_tab("/")
-  expect own.texts(css(".count")) == ["4 taps"] and parts_in(own) == ["Always"]
 }
