@@ -1,14 +1,116 @@
-// Draws whole families of figures with an unsteady hand, and checks how each is heard.
+// Checks how boxes, stars, circles and triangles are heard. First come exact figures, and then
+// whole families of them, drawn with an unsteady hand.
 import math { tau }
 import random { Rng }
-import test_tabs
+import test_tabs { css, open_tab }
 import ./mark { Mark, Point }
 import ./pulse
 import ./rhythm { Meter }
 import ./speaker { Speaker }
-import ./helpers/listening { QuietSpeaker }
-import ./helpers/marks { by_turns, tapped_at }
+import ./helpers/gestures { scribble }
+import ./helpers/listening { QuietSpeaker, beat_of, listen }
+import ./helpers/marks { Hand, by_turns, drawn, evenly, round_and_round, stroked, tapped_at }
+import ./helpers/planks { Dance, dance_of }
 import ./helpers/tabs { meters_and_counts_in, open_drawn }
+
+const square: List<(Int, Int)> = [(200, 100), (320, 100), (320, 220), (200, 220)]
+
+const star: List<(Int, Int)> = [(400, 100), (488, 371), (257, 204), (543, 204), (312, 371)]
+
+const triangle: List<(Int, Int)> = [(100, 200), (200, 200), (150, 110)]
+
+test "a square and an oblong at an even pace fall in twos" {
+  oblong: List<(Int, Int)> = [(200, 100), (200, 220), (400, 220), (400, 100)]
+  box = round_and_round(each(square, oblong), 9, 250)
+  expect dance_of(box)
+    == Dance { meter: :twos, tempo: 120, taps_ms: evenly(8, 250), repeats_ms: 2000 }
+  expect box.taps.all(tap => tap.footfall == :heel)
+}
+
+test "an oblong whose long sides take twice as long keeps its skip" {
+  corners = List.filled_by(10, i => {
+    ([200, 200, 440, 440][i % 4], [100, 220, 220, 100][i % 4], i / 2 * 600 + i % 2 * 200)
+  })
+
+  taps_ms: List<Int> = [0, 400, 600, 1000, 1200, 1600, 1800, 2200]
+  expect dance_of(drawn(corners)) == Dance { meter: :threes, tempo: 100, taps_ms, repeats_ms: 2400 }
+}
+
+test "a thin box at an even pace falls in twos, and so do heels and toes by turns" {
+  box: List<(Int, Int)> = [(200, 0), (0, 25), (-200, 0), (0, -25)]
+  strokes = by_turns(each(box, [(120, 0), (-25, 0)]), 9, 500)
+  dance = dance_of(stroked(200, 100, strokes, each(Hand.all)))
+  expect dance.meter == :twos and dance.taps_ms == evenly(8, 500)
+}
+
+test "three slow sides of a box fall in twos" {
+  expect dance_of(round_and_round(square, 3, 1500))
+    == Dance { meter: :twos, tempo: 60, taps_ms: [0, 1000], repeats_ms: 4000 }
+}
+
+test "a square spiral falls in twos" {
+  var corners: List<(Int, Int, Int)> = [(400, 250, 0)]
+  for i in 0..13 {
+    (x, y, ms) = corners[i]
+    length = 120 + 12 * i
+    corners.push((x + [1, 0, -1, 0][i % 4] * length, y + [0, 1, 0, -1][i % 4] * length, ms + 200))
+  }
+
+  expect dance_of(drawn(corners))
+    == Dance { meter: :twos, tempo: 150, taps_ms: evenly(12, 200), repeats_ms: 3200 }
+}
+
+test "a star falls in twos" {
+  expect dance_of(round_and_round(star, 11, 250))
+    == Dance { meter: :twos, tempo: 120, taps_ms: evenly(10, 250), repeats_ms: 4000 }
+}
+
+test "a triangle falls in threes, either way round" {
+  taps_ms: List<Int> = [0, 150, 300, 451, 601, 751, 902, 1052, 1203]
+  expect dance_of(round_and_round(each(triangle, triangle.reversed()), 10, 150))
+    == Dance { meter: :threes, tempo: 133, taps_ms, repeats_ms: 1804 }
+}
+
+test "a slow triangle falls in threes, and a very slow one in twos"
+    with test_tabs, Speaker = QuietSpeaker {} {
+  (ms, meter, tempo) = each((700, "In threes", 60), (1000, "In twos", 120))
+  tab = open_drawn(100, 300, by_turns([(100, 0), (-50, -90), (-50, 90)], 10, ms))
+  expect meters_and_counts_in(tab) == [meter, "9 taps"] and tab.is_visible("{tempo} beats a minute")
+}
+
+test "a square is danced together with a zigzag that was drawn at the same pace"
+    with test_tabs, Speaker = QuietSpeaker {} {
+  set_time_limit(3m)
+  tab = open_tab("/")
+  tab.set_frame_rate(10)
+  scribble(tab, 450, 100, List.filled_by(9, i => (20, [120, -120][i % 2], 250)))
+  sides = [(120, 0, 250), (0, 120, 250), (-120, 0, 250), (0, -120, 250)]
+  scribble(tab, 200, 100, List.filled_by(9, i => sides[i % 4]))
+  expect tab.texts(css(".score h2")) == ["In twos", "In twos"]
+  expect tab.is_visible("120 beats a minute")
+  tab.click("Stop")
+  tab.click("Dance")
+  heard = listen(2s)
+  expect beat_of(heard, :red)[..8] == [0, 250, 500, 750, 1000, 1250, 1500, 1750]
+  expect beat_of(heard, :blue) == beat_of(heard, :red)
+}
+
+test "an unsteady star is still in twos, and an unsteady triangle in threes" (seed: u32) {
+  var rng = random.new(seed)
+  (corners, strokes, ms, slip, meter) = each(
+    (star, 11, 250, 5, Meter.twos),
+    (triangle, 10, 150, 10, Meter.threes),
+    (triangle.reversed(), 10, 150, 10, Meter.threes),
+  )
+
+  var unsteady = List<(Int, Int)>()
+  for i in 0..=strokes {
+    (x, y) = corners[i % corners.size]
+    unsteady.push((x + rng.between(-slip, slip), y + rng.between(-slip, slip)))
+  }
+
+  expect dance_of(round_and_round(unsteady, strokes, ms)).meter == meter
+}
 
 type Place = (F64, F64)
 
@@ -140,11 +242,4 @@ test "a rough, tilted or traveling triangle at an even pace falls in threes" (
   moved = List.filled_by(count, i => (corners[i].0 + travel * F64(i - 8), corners[i].1))
   mark = by_hand(moved, [line_ms], slip, bow, edit rng)
   expect meter_of(mark) == :threes and not is_heard_as_a_zigzag(mark)
-}
-
-test "a slow triangle falls in threes, and a very slow one in twos"
-    with test_tabs, Speaker = QuietSpeaker {} {
-  (ms, meter, tempo) = each((700, "In threes", 60), (1000, "In twos", 120))
-  tab = open_drawn(100, 300, by_turns([(100, 0), (-50, -90), (-50, 90)], 10, ms))
-  expect meters_and_counts_in(tab) == [meter, "9 taps"] and tab.is_visible("{tempo} beats a minute")
 }

@@ -3,7 +3,7 @@ import test_tabs
 import ./sample { Sample }
 import ./speaker { Speaker }
 import ./helpers/listening { QuietSpeaker }
-import ./helpers/marks { Hand, by_turns, evenly, heels_and_toes, stroked }
+import ./helpers/marks { Hand, by_turns, heels_and_toes, stroked }
 import ./helpers/planks { Dance, dance_of }
 import ./helpers/tabs { figures_in, meters_and_counts_in, open_drawn }
 
@@ -25,13 +25,6 @@ test "one low tooth doesn't silence the rest of a zigzag" {
   mark = stroked(40, 300, strokes, each(Hand.all))
   corners = mark.taps.map(tap => (mark.points[tap.corner].x - 15) / 50)
   expect corners.filter(it => it != 4 and it != 6) == [1, 2, 3, 7, 8, 9, 10, 11, 12]
-}
-
-test "a thin box at an even pace falls in twos, and so do heels and toes by turns" {
-  box: List<(Int, Int)> = [(200, 0), (0, 25), (-200, 0), (0, -25)]
-  strokes = by_turns(each(box, [(120, 0), (-25, 0)]), 9, 500)
-  dance = dance_of(stroked(200, 100, strokes, each(Hand.all)))
-  expect dance.meter == :twos and dance.taps_ms == evenly(8, 500)
 }
 
 // Each gap between the taps, as a multiple of the last.

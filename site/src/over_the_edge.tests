@@ -73,3 +73,9 @@ test "a scribble is heard alike from the middle and from each corner, and its in
     expect x.to_int() is some(0..=800) and y?.to_int() is some(0..=500)
   }
 }
+
+test "the ink stays on the plank when the pointer leaves it" {
+  tab = open_tab("/")
+  scribble(tab, 100, 20, [(0, -40, 200), (0, 100, 200)])
+  expect tab.attribute(css(".scribble .ink"), "points") == "100,20 100,0 100,30 100,80"
+}

@@ -22,12 +22,6 @@ test "a line that never turns back isn't kept, and the page says why" {
   expect tab.is_visible("That never turned back, so it has no taps. Try going to and fro.")
 }
 
-test "the pen stays on the plank when the pointer leaves it" {
-  tab = open_tab("/")
-  scribble(tab, 100, 20, [(0, -40, 200), (0, 100, 200)])
-  expect tab.attribute(css(".scribble .ink"), "points") == "100,20 100,0 100,30 100,80"
-}
-
 test "Escape abandons a scribble" {
   tab = open_tab("/")
   start_scribble(tab, 100, 100, [(200, 0, 250), (-200, 0, 250)])

@@ -1,8 +1,6 @@
-import random
 import ./mark { Footfall, through }
-import ./rhythm { Meter }
-import ./helpers/marks { drawn, even_mark, evenly, lopsided_mark, round_and_round, tapped_at }
-import ./helpers/planks { Dance, dance_of, ticks_of }
+import ./helpers/marks { drawn, even_mark, evenly, lopsided_mark, tapped_at }
+import ./helpers/planks { ticks_of }
 
 test "the first scribble sets the tempo, and a later one joins it in its own meter" {
   var plank = Plank()
@@ -203,70 +201,4 @@ test "any mark's taps are heard in the order drawn, the same each time round" (
   heard = List.filled_by(2 * phrase, tick => plank.hits_at(tick).map(hit => hit.tap))
   expect heard[..phrase].flat_map(taps => taps) == scribble.rhythm.notes.map(note => note.tap)
   expect heard[..phrase] == heard[phrase..]
-}
-
-const square: List<(Int, Int)> = [(200, 100), (320, 100), (320, 220), (200, 220)]
-const star: List<(Int, Int)> = [(400, 100), (488, 371), (257, 204), (543, 204), (312, 371)]
-const triangle: List<(Int, Int)> = [(100, 200), (200, 200), (150, 110)]
-
-test "a square and an oblong at an even pace fall in twos" {
-  oblong: List<(Int, Int)> = [(200, 100), (200, 220), (400, 220), (400, 100)]
-  box = round_and_round(each(square, oblong), 9, 250)
-  expect dance_of(box)
-    == Dance { meter: :twos, tempo: 120, taps_ms: evenly(8, 250), repeats_ms: 2000 }
-  expect box.taps.all(tap => tap.footfall == :heel)
-}
-
-test "an oblong whose long sides take twice as long keeps its skip" {
-  corners = List.filled_by(10, i => {
-    ([200, 200, 440, 440][i % 4], [100, 220, 220, 100][i % 4], i / 2 * 600 + i % 2 * 200)
-  })
-
-  taps_ms: List<Int> = [0, 400, 600, 1000, 1200, 1600, 1800, 2200]
-  expect dance_of(drawn(corners)) == Dance { meter: :threes, tempo: 100, taps_ms, repeats_ms: 2400 }
-}
-
-test "three slow sides of a box fall in twos" {
-  expect dance_of(round_and_round(square, 3, 1500))
-    == Dance { meter: :twos, tempo: 60, taps_ms: [0, 1000], repeats_ms: 4000 }
-}
-
-test "a square spiral falls in twos" {
-  var corners: List<(Int, Int, Int)> = [(400, 250, 0)]
-  for i in 0..13 {
-    (x, y, ms) = corners[i]
-    length = 120 + 12 * i
-    corners.push((x + [1, 0, -1, 0][i % 4] * length, y + [0, 1, 0, -1][i % 4] * length, ms + 200))
-  }
-
-  expect dance_of(drawn(corners))
-    == Dance { meter: :twos, tempo: 150, taps_ms: evenly(12, 200), repeats_ms: 3200 }
-}
-
-test "a star falls in twos" {
-  expect dance_of(round_and_round(star, 11, 250))
-    == Dance { meter: :twos, tempo: 120, taps_ms: evenly(10, 250), repeats_ms: 4000 }
-}
-
-test "a triangle falls in threes, either way round" {
-  taps_ms: List<Int> = [0, 150, 300, 451, 601, 751, 902, 1052, 1203]
-  expect dance_of(round_and_round(each(triangle, triangle.reversed()), 10, 150))
-    == Dance { meter: :threes, tempo: 133, taps_ms, repeats_ms: 1804 }
-}
-
-test "an unsteady star is still in twos, and an unsteady triangle in threes" (seed: u32) {
-  var rng = random.new(seed)
-  (corners, strokes, ms, slip, meter) = each(
-    (star, 11, 250, 5, Meter.twos),
-    (triangle, 10, 150, 10, Meter.threes),
-    (triangle.reversed(), 10, 150, 10, Meter.threes),
-  )
-
-  var unsteady = List<(Int, Int)>()
-  for i in 0..=strokes {
-    (x, y) = corners[i % corners.size]
-    unsteady.push((x + rng.between(-slip, slip), y + rng.between(-slip, slip)))
-  }
-
-  expect dance_of(round_and_round(unsteady, strokes, ms)).meter == meter
 }

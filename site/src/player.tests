@@ -27,22 +27,6 @@ test "twos and threes share one beat" {
   expect beat_of(heard, :blue) == [0, 300, 600, 900]
 }
 
-test "a square is danced together with a zigzag that was drawn at the same pace" {
-  set_time_limit(3m)
-  tab = open_tab("/")
-  tab.set_frame_rate(10)
-  scribble(tab, 450, 100, List.filled_by(9, i => (20, [120, -120][i % 2], 250)))
-  sides = [(120, 0, 250), (0, 120, 250), (-120, 0, 250), (0, -120, 250)]
-  scribble(tab, 200, 100, List.filled_by(9, i => sides[i % 4]))
-  expect tab.texts(css(".score h2")) == ["In twos", "In twos"]
-  expect tab.is_visible("120 beats a minute")
-  tab.click("Stop")
-  tab.click("Dance")
-  heard = listen(2s)
-  expect beat_of(heard, :red)[..8] == [0, 250, 500, 750, 1000, 1250, 1500, 1750]
-  expect beat_of(heard, :blue) == beat_of(heard, :red)
-}
-
 test "Stop cuts off what was already on its way, and nothing more is played" {
   tab = open_tab("/")
   scribble_twos(tab)
