@@ -1,9 +1,12 @@
+// Opens a friend's jig beside your own, and goes between the two.
+import random
 import test_tabs { BrowserTab, css, open_tab, wait }
+import ./sample { Sample }
 import ./speaker { Speaker }
 import ./helpers/gestures { start_scribble }
 import ./helpers/links { jig_of }
 import ./helpers/listening { QuietSpeaker, listen }
-import ./helpers/tabs { open_and_borrow_stomp, share_jig, store_jig }
+import ./helpers/tabs { has_stored, open_and_borrow_stomp, share_jig, store_jig }
 
 with test_tabs, Speaker = QuietSpeaker {}
 
@@ -23,6 +26,29 @@ fn jig_in(tab: BrowserTab) -> Text {
 const all_choices: List<Text> = ["A friend's jig", "Back to mine", "Replace mine with this"]
 
 fn choices_in(tab: BrowserTab) -> List<Text> { all_choices.filter(it => tab.is_visible(it)) }
+
+// The part after the "#" in a link to a jig that's just the Triangles sample.
+fn a_friends_jig() -> Text {
+  tab = open_tab("/", browser: "friend")
+  tab.click("Borrow Triangles")
+  jig = share_jig(tab)
+  expect tab.is_visible("A link to this jig has been copied.")
+  tab.close()
+  jig
+}
+
+test "a link opens a friend's jig, and looking at it doesn't lose your own" {
+  jig = a_friends_jig()
+  tab = open_tab("/")
+  tab.click("Borrow Stomp")
+  tab.close()
+  opened = open_tab("/#{jig}")
+  expect opened.texts(css(".count")) == ["9 taps"] and opened.is_enabled("Dance")
+  expect opened.is_visible("A friend's jig")
+  expect open_tab("/").texts(css(".count")) == ["4 taps"]
+  opened.click("Undo")
+  expect opened.texts(css(".count")) == ["4 taps"]
+}
 
 test "changing a friend's jig leaves your own, and a reload and Share have the changes" {
   tab = open_link_over_own()
@@ -76,6 +102,56 @@ test "with nothing saved there are no buttons, and the first change makes a frie
   tab.click("Borrow Stomp")
   expect choices_in(tab) == []
   expect jig_in(open_tab("/")) == "9 taps, 4 taps, 119 beats a minute"
+}
+
+test "if you have no jig, a friend's becomes your own once you add to it" {
+  tab = open_tab("/#{a_friends_jig()}")
+  tab.click("Borrow Stomp")
+  tab.reload()
+  expect tab.texts(css(".count")) == ["9 taps", "4 taps"] and tab.address() == "/"
+}
+
+test "undoing the change that made a friend's jig your own makes it theirs again" {
+  tab = open_tab("/#{jig_of(:triangles)}")
+  tab.type("Tempo", "90")
+  expect open_tab("/").texts(css(".count")) == ["9 taps"]
+  tab.click("Undo")
+  expect tab.texts(css(".count")) == ["9 taps"] and tab.is_visible("A friend's jig")
+  expect open_tab("/").is_visible("Scribble to and fro")
+}
+
+test "stepping back to a friend's jig with Redo doesn't save it over your own" {
+  jig = a_friends_jig()
+  tab = open_tab("/")
+  tab.click("Borrow Stomp")
+  tab.visit("/#{jig}")
+  tab.click("Undo")
+  tab.click("Redo")
+  expect tab.texts(css(".count")) == ["9 taps"]
+  expect open_tab("/").texts(css(".count")) == ["4 taps"]
+}
+
+test "going back from a friend's link, and drawing, adds to your own jig" {
+  jig = a_friends_jig()
+  tab = open_tab("/")
+  tab.click("Borrow Stomp")
+  tab.visit("/#{jig}")
+  tab.back()
+  tab.click("Borrow Skip")
+  tab.reload()
+  expect tab.texts(css(".count")) == ["4 taps", "16 taps"]
+}
+
+test "undoing a friend's jig cuts off its red scribble, though your own is red too" {
+  jig = a_friends_jig()
+  tab = open_tab("/")
+  tab.click("Borrow Stomp")
+  tab.visit("/#{jig}")
+  tab.click("Dance")
+  hushed = Speaker.hush.calls.size
+  tab.click("Undo")
+  expect Speaker.hush.calls[hushed..].map(call => call.args.ink) == [:red]
+  expect tab.texts(css(".count")) == ["4 taps"]
 }
 
 test "going back to your own jig cuts off the friend's, and waits to be asked before it dances" {
@@ -184,4 +260,35 @@ test "a scribble that's begun on a friend's jig stays there, however you leave i
   }
 
   expect jig_in(tab) == "9 taps, 2 taps, 119 beats a minute" and choices_in(tab) == all_choices
+}
+
+// The ways to move between jigs without changing any.
+type Move = open_link | undo | redo | back | reload
+
+test "however you wander among links, your own jig stays saved, and the address says what shows" {
+  set_time_limit(3m)
+  var rng = random.new(each(0..20)), pages_behind = 0
+  own = jig_of(:stomp)
+  tab = open_tab("/")
+  store_jig(tab, own)
+  for _ in 0..16 {
+    match Move.all[rng.below(Move.all.size)] {
+      :open_link => {
+        link = "/#{jig_of(Sample.all[rng.below(Sample.all.size)])}"
+        if link != tab.address() { pages_behind += 1 }
+        tab.visit(link)
+      }
+      :undo => tab.press("ctrl+z")
+      :redo => tab.press("ctrl+shift+z")
+      :back => {
+        if pages_behind == 0 { continue }
+        pages_behind -= 1
+        tab.back()
+      }
+      :reload => tab.reload()
+    }
+
+    expect has_stored(tab, own)
+    expect share_jig(tab) == (tab.address().cut('#').1 else own)
+  }
 }

@@ -15,7 +15,10 @@ import ./helpers/links { Saved, old_link, packed, saved_of }
 import ./helpers/listening { QuietSpeaker, beats_of, heard_since, start_dance }
 import ./helpers/marks { Hand, any_course, heels_and_toes, round_and_round, stroked, tapped_at }
 import ./helpers/planks { with_sample }
-import ./helpers/tabs { entries_in, inks_on_plank, meters_and_counts_in, open_saved, open_stomp_at_120, parts_in, store_jig }
+import ./helpers/tabs {
+  entries_in, inks_on_plank, meters_and_counts_in, open_saved, open_stomp_at_120, parts_in,
+  store_jig,
+}
 
 test "version 1 is still read, since people keep links" {
   // A blue V at a steady pace, with the tempo at 90.

@@ -1,6 +1,8 @@
 import test_tabs { css, open_tab, wait }
 import ./speaker { Speaker }
-import ./helpers/listening { QuietSpeaker, beats_of, heard_since, listen, record_dance, start_dance }
+import ./helpers/listening {
+  QuietSpeaker, beats_of, heard_since, listen, record_dance, start_dance,
+}
 import ./helpers/tabs { open_stomp_at_120, parts_in, press, share_jig }
 
 with test_tabs, Speaker = QuietSpeaker {}

@@ -1,10 +1,51 @@
-import test_tabs { BrowserTab, css }
+// Undo and Redo, on your own jig. friends_jig.tests has the steps to and from a friend's.
+import test_tabs { BrowserTab, css, open_tab }
+import ./bar { quickest_tempo, slowest_tempo }
 import ./speaker { Speaker }
+import ./helpers/gestures { scribble_threes, scribble_twos }
 import ./helpers/links { jig_of }
-import ./helpers/listening { QuietSpeaker }
-import ./helpers/tabs { open_and_borrow_stomp }
+import ./helpers/listening { QuietSpeaker, listen }
+import ./helpers/tabs { entries_in, inks_on_plank, open_and_borrow_stomp }
 
 with test_tabs, Speaker = QuietSpeaker {}
+
+test "Undo and Redo step through drawing, erasing and clearing" {
+  tab = open_tab("/")
+  expect tab.is_disabled("Undo") and tab.is_disabled("Redo")
+  scribble_twos(tab)
+  scribble_threes(tab)
+  tab.click("Erase the red scribble")
+  tab.click("Clear")
+  tab.click("Undo")
+  expect inks_on_plank(tab) == ["blue"] and tab.is_visible("120 beats a minute")
+  tab.press("ctrl+z")
+  expect inks_on_plank(tab) == ["red", "blue"]
+  tab.press("p")
+  tab.press("ctrl+z")
+  expect Speaker.hush.calls.last()?.args.ink == :blue
+  expect listen(1s).map(it => it.0.ink) == [:red, :red, :red, :red]
+  tab.click("Redo")
+  expect inks_on_plank(tab) == ["red", "blue"]
+}
+
+test "Undo holds 60 steps" {
+  set_time_limit(3m)
+  tab = open_tab("/")
+  tab.click("Borrow Stomp")
+  for _ in 0..61 { tab.click("Later") }
+  expect entries_in(tab) == ["beat 3½"]
+  for _ in 0..60 { tab.click("Undo") }
+  expect tab.is_disabled("Undo") and tab.texts(css(".count")) == ["4 taps"]
+  expect entries_in(tab) == ["beat 1½"]
+}
+
+test "a slide of the tempo is undone in one step" {
+  tab = open_tab("/")
+  scribble_twos(tab)
+  for tempo in ["130", "140", "150"] { tab.type("Tempo", tempo) }
+  tab.click("Undo")
+  expect tab.is_visible("120 beats a minute") and inks_on_plank(tab) == ["red"]
+}
 
 const thumb_width = 16.0
 
@@ -56,13 +97,6 @@ test "whichever way of setting the tempo follows which, Undo takes them back one
     tab.press("ctrl+z")
     expect tab.value("Tempo") == tempo
   }
-}
-
-test "what you clear stays cleared, as does a last scribble that you erase" {
-  tab = open_and_borrow_stomp()
-  tab.click(each("Clear", "Erase the red scribble"))
-  tab.reload()
-  expect tab.count(css(".count")) == 0 and tab.is_visible("Scribble to and fro")
 }
 
 test "undoing a slide doesn't take back a change that came between it and the one before" {
