@@ -1,7 +1,7 @@
 // Counts ticks against the clock, and cues each hit a little before it's due. That gives the
 // speaker time to play it exactly, and the doll time to lift its foot.
 import ./bar { Tempo, bar_ticks, beat_ticks, quickest_tempo, tick_ms }
-import ./mark { longest_mark_ms }
+import ./geometry { longest_mark_ms }
 import ./plank { Plank }
 import ./scribble { Hit, Ink }
 

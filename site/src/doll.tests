@@ -1,4 +1,4 @@
-import ./mark { Point }
+import ./geometry { Point }
 
 fn hit(tap: Size, footfall: Footfall) -> Hit {
   Hit { ink: :red, tap, footfall, place: Point { x: 0, y: 0, ms: 0 } }

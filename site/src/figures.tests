@@ -3,7 +3,8 @@
 import math { tau }
 import random { Rng }
 import test_tabs { css, open_tab }
-import ./mark { Mark, Point }
+import ./geometry { Point }
+import ./mark { Mark }
 import ./pulse
 import ./rhythm { Meter }
 import ./speaker { Speaker }

@@ -1,5 +1,5 @@
 import ./doll { Doll }
-import ./mark { Point }
+import ./geometry { Point }
 import ./scribble { Hit }
 
 // How high the heel and the toe are above the board, found by following the bones down.

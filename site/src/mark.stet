@@ -1,9 +1,6 @@
 // A mark is what the pen leaves between going down and coming up. Each reversal in it is a tap.
-import ./turn
-
-pub const plank_width = 800
-pub const plank_height = 500
-pub const longest_mark_ms = 12_000
+import ./geometry { Elapsed, Point, Spot, bow_of, distance_to_segment }
+import ./turn { reversal_cosine, shortest_stroke }
 
 // No more than this can be packed.
 const most_points = 64_535
@@ -11,53 +8,12 @@ const most_points = 64_535
 // A stroke that's at least this long is a heel stamp.
 pub const heel_length = 110
 
-// Anything shorter is a tremor of the hand, and not a stroke.
-pub const shortest_stroke = 10.0
-
-// A turn counts as a reversal from about 75 degrees, so that an open zigzag taps too.
-pub const reversal_cosine = 0.25
-
 // Looking no further back than this for a corner keeps a pen that trembles on the spot from slowing
 // the page.
 const most_points_in_a_corner = 300
 
 // A point isn't saved if those either side of it are no further apart than this.
 const frame_ms = 20
-
-// The pen is followed off the plank, to twenty planks from its corner, which is past any screen.
-const furthest_reach = 20 * plank_width
-
-pub type Coordinate = Int where -furthest_reach <= it <= furthest_reach
-pub type Elapsed = Int where 0 <= it <= longest_mark_ms
-
-pub data Point { x: Coordinate, y: Coordinate, ms: Elapsed }
-
-// Turns are found among points, but all that's shown or sounded has to be at a spot on the plank.
-pub type Spot = Point where 0 <= it.x <= plank_width and 0 <= it.y <= plank_height
-
-// The closest that a mark can come to this place and time.
-pub fn Point.near(x: F64, y: F64, ms: F64) -> Point {
-  Point {
-    x: x.round().to_int_clamped(-furthest_reach, furthest_reach),
-    y: y.round().to_int_clamped(-furthest_reach, furthest_reach),
-    ms: ms.round().to_int_clamped(0, longest_mark_ms),
-  }
-}
-
-// The nearest spot on the plank, which is where the ink goes.
-pub fn Point.spot(self) -> Spot {
-  claim never panics
-  claim if 0 <= @x <= plank_width and 0 <= @y <= plank_height { result == self }
-
-  Point { x: @x.clamp(0, plank_width), y: @y.clamp(0, plank_height), ms: @ms }
-}
-
-pub fn Point.distance(self, other: Point) -> F64 { F64(other.x - @x).hypot(F64(other.y - @y)) }
-
-pub fn Point.is_within(self, distance: F64, other: Point) -> Bool {
-  (across, down) = (other.x - @x, other.y - @y)
-  F64(across * across + down * down) < distance * distance
-}
 
 pub type Footfall = heel | toe
 
@@ -221,23 +177,6 @@ pub fn Mark.distance_to(self, point: Point) -> F64 {
 // How far the pen strays from a straight line between this tap and the next.
 pub fn Mark.bow_after(self, tap: Size) -> F64 {
   bow_of(@points[@taps[tap].corner..=@taps[tap + 1].corner])
-}
-
-// How far these points stray from a straight line between the first and the last.
-pub fn bow_of(points: [Point]) -> F64 {
-  var bow = 0.0
-  for point in points {
-    bow = max(bow, distance_to_segment(point, points[0], points[points.size - 1]))
-  }
-
-  bow
-}
-
-fn distance_to_segment(point: Point, from: Point, to: Point) -> F64 {
-  (across, down) = (F64(to.x - from.x), F64(to.y - from.y))
-  (x, y) = (F64(point.x - from.x), F64(point.y - from.y))
-  share = ((x * across + y * down) / max(across * across + down * down, 1.0)).clamp(0.0, 1.0)
-  (x - share * across).hypot(y - share * down)
 }
 
 // The mark that a pen leaves by passing through these points, or none if there aren't any.

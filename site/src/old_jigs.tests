@@ -2,7 +2,8 @@
 import random
 import test_tabs { css, open_tab, wait }
 import ./bar { Pace, Tempo }
-import ./mark { Point, Spot }
+import ./geometry { Point, Spot }
+import ./mark
 import ./packing { pack, unpack }
 import ./plank { Plank }
 import ./pulse

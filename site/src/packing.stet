@@ -6,7 +6,8 @@
 // difference from the one before.
 import codec
 import ./bar { Pace, Tempo, bar_ticks, beat_ticks }
-import ./mark { Coordinate, Elapsed, Mark, Point }
+import ./geometry { Coordinate, Elapsed, Point }
+import ./mark { Mark }
 import ./plank { Plank }
 import ./pulse
 import ./scribble { Ink, Part, Scribble }

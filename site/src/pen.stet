@@ -1,7 +1,8 @@
 // Turns a pointer's gesture on the plank into a mark.
 import browser
 import widgets/toasts
-import ./mark { Mark, Point, longest_mark_ms, plank_width }
+import ./geometry { Point, longest_mark_ms, plank_width }
+import ./mark { Mark }
 import ./player
 import ./scribble
 import ./speaker { Speaker }

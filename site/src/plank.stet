@@ -1,8 +1,9 @@
 // The plank holds the scribbles, and the tempo that they're all danced to.
 import ./bar { Pace, Tempo }
-import ./mark { Mark, Point }
+import ./geometry { Point }
+import ./mark { Mark }
 import ./pulse
-import ./scribble { Hit, Ink, Part, Shift, Scribble }
+import ./scribble { Hit, Ink, Part, Scribble, Shift }
 
 // How far from a line the eraser can be and still catch it.
 const eraser_reach = 28.0

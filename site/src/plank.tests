@@ -139,7 +139,9 @@ test "a hit has the footfall and the place of its tap" {
   var plank = Plank()
   plank.add(drawn([(100, 50, 0), (300, 60, 250), (250, 70, 500), (400, 80, 750)]))
   first = Hit { ink: :red, tap: 0, footfall: :heel, place: Point { x: 300, y: 60, ms: 250 } }
+
   second = Hit { ink: :red, tap: 1, footfall: :toe, place: Point { x: 250, y: 70, ms: 500 } }
+
   expect plank.hits_at(0) == [first] and plank.hits_at(6) == [second]
 }
 

@@ -1,7 +1,8 @@
 // Draws the plank, and the marks on it.
 import ./dragging
 import ./eraser
-import ./mark { Point, heel_length, plank_height, plank_width }
+import ./geometry { Point, plank_height, plank_width }
+import ./mark { heel_length }
 import ./pen
 import ./player
 import ./retrace { Route }

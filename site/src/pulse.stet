@@ -2,7 +2,8 @@
 //
 // A hand speeds up and slows down, so the pulse follows it, as an accompanist would. Each tap is
 // then given a position, which says how far it lies through the pulses that were followed.
-import ./mark { Elapsed, Mark, longest_mark_ms }
+import ./geometry { Elapsed, longest_mark_ms }
+import ./mark { Mark }
 import ./rhythm { choose_meter, nearest_step }
 import ./steady
 import ./triangle { is_triangle }

@@ -1,4 +1,5 @@
-import ./mark { Point, through }
+import ./geometry { Point }
+import ./mark { through }
 import ./helpers/marks { drawn, tapped_at }
 
 test "even shading has a pulse for each trip there and back" {

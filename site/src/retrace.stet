@@ -1,6 +1,6 @@
 // Works out how a scribble redraws itself. The nib reaches each kept corner just as its tap sounds,
 // and in between it speeds up and slows down as the hand did.
-import ./mark { Spot }
+import ./geometry { Spot }
 import ./scribble { Scribble }
 
 // On this tick, the nib is at this one of the mark's points. It may be past the phrase's end.

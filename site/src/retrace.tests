@@ -1,5 +1,6 @@
 import ./bar { Pace }
-import ./mark { Point, through }
+import ./geometry { Point }
+import ./mark { through }
 import ./helpers/marks { drawn }
 
 // Strokes of 200, 100, 100 and 50 units, whose taps are tidied onto ticks 0, 6 and 12.

@@ -1,5 +1,5 @@
 import random
-import ./mark { longest_mark_ms }
+import ./geometry { longest_mark_ms }
 import ./helpers/marks { tapped_at }
 
 fn steps(rhythm: Rhythm) -> List<Int> { rhythm.notes.map(note => note.step) }

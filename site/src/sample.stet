@@ -1,7 +1,8 @@
 // Scribbles to borrow. Each goes through just the same tidying as one that's drawn by hand.
 import math { pi }
 import random
-import ./mark { Mark, Point }
+import ./geometry { Point }
+import ./mark { Mark }
 
 pub table Sample | title: Str  | advice: Str {
   stomp          | "Stomp"     | "Long, slow strokes are heel stamps."

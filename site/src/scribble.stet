@@ -2,7 +2,8 @@
 // its taps need, and that stretch is its phrase. Its first tap falls on its entry, and taps that
 // pass the phrase's end come round to the start. Each time round runs from one entry to the next.
 import ./bar { Pace, bar_ticks }
-import ./mark { Footfall, Mark, Spot }
+import ./geometry { Spot }
+import ./mark { Footfall, Mark }
 import ./pulse
 import ./rhythm { Note, Rhythm, nearest_step }
 import ./triangle { is_triangle }

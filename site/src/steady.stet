@@ -1,5 +1,5 @@
 // Tells a scribble that keeps a steady pace, or only doubles or halves it, from one that's a guess.
-import ./mark { Elapsed }
+import ./geometry { Elapsed }
 
 // A run has at least this many gaps, unless it's the only one.
 const shortest_run = 3

@@ -1,6 +1,6 @@
 import math
 import random { Rng }
-import ./mark { longest_mark_ms }
+import ./geometry { longest_mark_ms }
 import ./plank { Plank }
 import ./pulse
 import ./rhythm { tidy }

@@ -1,5 +1,11 @@
 // Looks closely at the pen's latest points, to tell where it turned, and when.
-import ./mark { Elapsed, Point, reversal_cosine, shortest_stroke }
+import ./geometry { Elapsed, Point, bow_of, longest_mark_ms }
+
+// Anything shorter is a tremor of the hand, and not a stroke.
+pub const shortest_stroke = 10.0
+
+// A turn counts as a reversal from about 75 degrees, so that an open zigzag taps too.
+pub const reversal_cosine = 0.25
 
 // A corner is looked for between arms of each of these lengths. Short arms find it in a small
 // zigzag, and long ones find it when it's rounded, or falls between two of the pen's reports.
@@ -59,8 +65,8 @@ fn is_sharp(before: [Point], after: [Point]) -> Bool {
   ahead = (corner.x - start.x) * (end.x - corner.x) + (corner.y - start.y) * (end.y - corner.y)
   min(way_in, way_out) >= shortest_stroke
     and F64(ahead) + way_in + way_out <= reversal_cosine * way_in * way_out
-    and mark.bow_of(before) <= deepest_bow * way_in + 0.5
-    and mark.bow_of(after) <= deepest_bow * way_out + 0.5
+    and bow_of(before) <= deepest_bow * way_in + 0.5
+    and bow_of(after) <= deepest_bow * way_out + 0.5
 }
 
 // When the pen set off from the corner that a stroke starts at. That's as it turned, unless it
@@ -89,7 +95,7 @@ pub fn set_off_ms(stroke: [Point]) -> Elapsed {
 // and goes on to `far`. One that keeps its speed takes less, so this never makes its tap late.
 fn run_up_ms(corner: Point, near: Point, far: Point) -> Elapsed {
   share = (corner.distance(near) / corner.distance(far)).sqrt()
-  (F64(far.ms - near.ms) * share / (1.0 - share)).round().to_int_clamped(0, mark.longest_mark_ms)
+  (F64(far.ms - near.ms) * share / (1.0 - share)).round().to_int_clamped(0, longest_mark_ms)
 }
 
 // Whether a moment is no later than any at which the pen was a stroke's length from the corner.

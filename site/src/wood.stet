@@ -1,7 +1,8 @@
 // Makes the sound of wood on wood, as a click followed by a few tones that die away quickly.
 import math { tau }
 import random
-import ./mark { Footfall, Spot, plank_height, plank_width }
+import ./geometry { Spot, plank_height, plank_width }
+import ./mark { Footfall }
 
 pub const sample_rate = 44_100
 

@@ -1,3 +1,5 @@
+import ./geometry { Point }
+
 fn peak(samples: [F32]) -> F64 {
   var highest = 0.0
   for sample in samples { highest = max(highest, F64(sample).abs()) }
@@ -23,8 +25,7 @@ test "a heel is low and a toe is high" {
 }
 
 test "the plank spans an octave from bottom to top, and the speakers from left to right" {
-  (bottom_left, top_right) =
-    (mark.Point { x: 0, y: 500, ms: 0 }, mark.Point { x: 800, y: 0, ms: 0 })
+  (bottom_left, top_right) = (Point { x: 0, y: 500, ms: 0 }, Point { x: 800, y: 0, ms: 0 })
   expect pitch_at(bottom_left) == 1.0 and pitch_at(top_right).to_fixed(6) == "2.000000"
   expect pan_at(bottom_left) == -0.6 and pan_at(top_right) == 0.6
 }

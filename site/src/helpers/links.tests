@@ -1,7 +1,7 @@
 // Packs jigs by hand, as a link or a save holds them.
 import codec
 import ../bar { Pace, Tempo }
-import ../mark { Point }
+import ../geometry { Point }
 import ../packing
 import ../plank { Plank }
 import ../sample { Sample }

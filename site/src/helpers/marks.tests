@@ -1,7 +1,8 @@
 // Marks and strokes to test with, which need no page.
 import math { pi }
 import random { Rng }
-import ../mark { Mark, Point, through }
+import ../geometry { Point }
+import ../mark { Mark, through }
 
 // Draws straight lines between corners, each given as (x, y, ms), in ten moves apiece.
 pub fn drawn(corners: [(Int, Int, Int)]) -> Mark {
