@@ -1,5 +1,6 @@
 // Opens jigs that were packed in versions 1 to 4.
-import random
+import math { tau }
+import random { Rng }
 import test_tabs { css, open_tab, wait }
 import ./bar { Pace, Tempo }
 import ./geometry { Point, Spot }
@@ -288,4 +289,47 @@ test "misheard heels and toes open with the heels a beat apart, wherever the tem
   haste = if tempo == 85 and pace == :slow { 2 } else { 1 }
   expect opened.step_ticks() * haste == toe_ticks
   expect opened.tick_of(opened.rhythm.notes[1]) * haste == 12
+}
+
+// A rough zigzag, triangle or box, with bowed sides and uneven times, some of them very quick or
+// slow.
+fn any_old_points(edit rng: Rng) -> List<Point> {
+  sides = rng.between(2, 4)
+  (slip, bow) = (rng.between(0, 40), rng.between(0, 30))
+  (line_ms, waver_ms) = (rng.between(20, [150, 500, 1400][rng.below(3)]), rng.between(0, 200))
+  var points = List<Point>(), ms = 0
+  for i in 0..rng.between(3, 16) {
+    angle = tau * F64(i) / F64(sides)
+    x = 400.0 + 80.0 * angle.cos() + F64(rng.between(-slip, slip))
+    y = 250.0 + 80.0 * angle.sin() + F64(rng.between(-slip, slip))
+    if points.last() is some(last) {
+      aside = F64(rng.between(-bow, bow))
+      halfway = Point.near((F64(last.x) + x) / 2.0 + aside, (F64(last.y) + y) / 2.0, F64(ms + 10))
+      points.push(halfway)
+    }
+
+    ms += line_ms * [1, 1, 1, 2][rng.below(4)] + rng.between(0, waver_ms)
+    points.push(Point.near(x, y, F64(ms)))
+  }
+
+  points
+}
+
+// If this fails, a change to today's rules has reached the old ones, and old jigs would open
+// differently. Don't record a new number. Give the old rules their own copy of what was changed.
+test "the old rules hear a thousand scribbles just as they always have" {
+  var rng = random.new(4), digest = 0
+  for _ in 0..1000 {
+    old_mark = mark.through_as_in_version_4(any_old_points(edit rng)) else panic("it has points")
+    if old_mark.taps.is_empty() { continue }
+
+    guessed = pulse.guess(old_mark)
+    pace = bar.pace_for(guessed.period_ms, rng.between(60, 200))
+    var heard: List<Int> = [Int(is_triangle(old_mark)), guessed.period_ms, pace.pulse_ticks]
+    for i, tap in old_mark.taps { heard += [tap.corner, tap.ms, guessed.positions[i]] }
+
+    for number in heard { digest = (31 * digest + number) % 1_000_000_007 }
+  }
+
+  expect digest == 876_662_909
 }
