@@ -1,16 +1,12 @@
 // A mark is what the pen leaves between going down and coming up. Each reversal in it is a tap.
 import ./geometry { Elapsed, Point, Spot, bow_of, distance_to_segment }
-import ./turn { reversal_cosine, shortest_stroke }
+import ./turn { Sign }
 
 // No more than this can be packed.
 const most_points = 64_535
 
 // A stroke that's at least this long is a heel stamp.
 pub const heel_length = 110
-
-// Looking no further back than this for a corner keeps a pen that trembles on the spot from slowing
-// the page.
-const most_points_in_a_corner = 300
 
 // A point isn't saved if those either side of it are no further apart than this.
 const frame_ms = 20
@@ -80,10 +76,7 @@ pub fn Mark.extend(edit self, to: Point) -> ignorable Tap? {
   }
 
   if not @add_point(to) { return none }
-
-  reversal = @follow_stroke()
-  corner = try (@sharp_corner() else reversal)
-  @add_tap(corner, turn.set_off_ms(@points[corner..]))
+  @heed(turn.look(@points, @stroke_start, @stroke_tip))
 }
 
 // Returns false if the pen is there already.
@@ -96,27 +89,15 @@ fn Mark.add_point(edit self, to: Point) -> Bool {
   true
 }
 
-// Takes the stroke on to the last point, or gives its tip if the pen has turned back on the stroke
-// as a whole. That's how a curve taps, though it has no corner.
-fn Mark.follow_stroke(edit self) -> Size? {
-  (start, tip, point) = (@points[@stroke_start], @points[@stroke_tip], @last_point())
-  if @stroke_tip == @stroke_start or carries_on(start, tip, point) {
-    @stroke_tip = @points.size - 1
-    return none
+// Takes the stroke on to the last point, or ends it with a tap and starts the next at that corner.
+fn Mark.heed(edit self, sign: Sign) -> ignorable Tap? {
+  proved require if sign is :turned(corner, ms) {
+    @stroke_start < corner < @points.size and @points[corner].ms <= ms <= @last_point().ms
   }
 
-  if tip.distance(point) < shortest_stroke { none } else { @stroke_tip }
-}
-
-fn Mark.sharp_corner(self) -> Size? {
-  from = max(@stroke_start, @points.size - most_points_in_a_corner)
-  from + (try turn.sharp_corner(@points[from..]))
-}
-
-// Ends the stroke at a corner, and starts the next there.
-fn Mark.add_tap(edit self, corner: Size, ms: Elapsed) -> Tap {
-  proved require @stroke_start < corner < @points.size
-  proved require @points[corner].ms <= ms <= @last_point().ms
+  if sign == :unsure { return none }
+  @stroke_tip = @points.size - 1
+  :turned(corner, ms) = sign else return none
 
   tap = Tap {
     corner,
@@ -126,17 +107,7 @@ fn Mark.add_tap(edit self, corner: Size, ms: Elapsed) -> Tap {
 
   @taps.push(tap)
   @stroke_start = corner
-  @stroke_tip = @points.size - 1
   tap
-}
-
-// Whether `next` continues the stroke from `start` to `tip`.
-fn carries_on(start: Point, tip: Point, next: Point) -> Bool {
-  length = start.distance(tip)
-  if length < shortest_stroke { return true }
-
-  ahead = (tip.x - start.x) * (next.x - tip.x) + (tip.y - start.y) * (next.y - tip.y)
-  F64(ahead) > reversal_cosine * length * tip.distance(next)
 }
 
 // The points that are worth saving, which are the ends, each turn and about one a frame between.
@@ -200,15 +171,23 @@ pub fn through_as_in_version_4(points: [Point]) -> Mark? {
 
   var mark = Mark(try points.first())
   for point in points[1..] {
-    if not mark.add_point(point) { continue }
-    corner = mark.follow_stroke() else continue
-    _ = mark.add_tap(
-      corner,
-      max(mark.points[corner].ms, mark.last_point().ms - turn.longest_turn_ms),
-    )
+    if mark.add_point(point) { mark.heed(look_as_in_version_4(mark)) }
   }
 
   mark
+}
+
+// Version 4 only knew reversals, of 75 degrees between strokes of 10 units. It timed each at its
+// corner, or 80 ms before it showed if that was later. This is kept apart from turn.stet on
+// purpose.
+fn look_as_in_version_4(mark: Mark) -> Sign {
+  (start, tip) = (mark.points[mark.stroke_start], mark.points[mark.stroke_tip])
+  latest = mark.last_point()
+  (length, further) = (start.distance(tip), tip.distance(latest))
+  ahead = (tip.x - start.x) * (latest.x - tip.x) + (tip.y - start.y) * (latest.y - tip.y)
+  if mark.stroke_tip == mark.stroke_start or length < 10.0 { return :onward }
+  if F64(ahead) > 0.25 * length * further { return :onward }
+  if further < 10.0 { :unsure } else { :turned(mark.stroke_tip, max(tip.ms, latest.ms - 80)) }
 }
 
 spec fn Mark.passes(self, place: Point) -> Bool {
