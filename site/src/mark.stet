@@ -8,9 +8,6 @@ const most_points = 64_535
 // A stroke that's at least this long is a heel stamp.
 pub const heel_length = 110
 
-// A point isn't saved if those either side of it are no further apart than this.
-const frame_ms = 20
-
 pub type Footfall = heel | toe
 
 fn footfall_of(from: Point, to: Point) -> Footfall {
@@ -108,27 +105,6 @@ fn Mark.heed(edit self, sign: Sign) -> ignorable Tap? {
   @taps.push(tap)
   @stroke_start = corner
   tap
-}
-
-// The points that are worth saving, which are the ends, each turn and about one a frame between.
-pub fn Mark.sparse_points(self) -> List<Point> {
-  claim result.size <= @points.size and result.first() == @points[0] and result.has(@last_point())
-  claim every tap in @taps { result.has(@points[tap.corner]) }
-
-  var kept: List<Point> = [@points[0]], tap = 0
-  for i in 1..@points.size {
-    invariant every k in 0..tap { kept.has(@points[@taps[k].corner]) }
-    invariant tap == @taps.size or i <= @taps[tap].corner
-
-    is_corner = @taps.get(tap)?.corner == i
-    if is_corner { tap += 1 }
-
-    // The point before a pause and the one after it both stay, so a rest is as long as it was.
-    is_needed = i == @points.size - 1 or @points[i + 1].ms - kept[kept.size - 1].ms > frame_ms
-    if is_corner or is_needed { kept.push(@points[i]) }
-  }
-
-  kept
 }
 
 // Where the ink lies, with a spot for each point.

@@ -7,6 +7,7 @@ import ./player
 import ./scribble
 import ./speaker { Speaker }
 import ./studio
+import ./thinning
 
 // That's a point for each millisecond. A full plank of such scribbles still fits in the browser's
 // storage, and in the address, where a friend's jig is kept.
@@ -123,8 +124,7 @@ pub fn lose_the_beat() {
 // Puts the mark that's being drawn, if there is one, on the plank.
 pub fn finish() {
   gesture = @current.take() else return
-  thinned = mark.through(gesture.mark.sparse_points()) else panic("its first point is kept")
-  studio.add(thinned, first_tick: gesture.first_tick)
+  studio.add(thinning.thinned(gesture.mark), first_tick: gesture.first_tick)
 }
 
 fn is_too_long(gesture: Gesture, event: PointerEvent) -> Bool {

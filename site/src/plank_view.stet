@@ -8,6 +8,7 @@ import ./player
 import ./retrace { Route }
 import ./scribble { Scribble }
 import ./studio
+import ./thinning { sparse_points }
 
 pub view PlankView() {
   <div class="plank">
@@ -27,7 +28,7 @@ pub view PlankView() {
       for scribble in dragging.plank.scribbles { <ScribbleView scribble={scribble}/> }
       if pen.wet_mark is some(mark) {
         <g class="wet" style.color={studio.plank.free_ink()?.color else "black"}>
-          <polyline class="ink" points={outline(mark.sparse_points())}/>
+          <polyline class="ink" points={outline(sparse_points(mark))}/>
         </g>
       } else if studio.plank.scribbles.is_empty() {
         <Invitation/>

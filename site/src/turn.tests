@@ -78,16 +78,3 @@ test "however short or slow the next stroke, a tap is as the pen turns, or sets 
     if rest_ms > 0 { expect tap.ms >= start_ms - 80 - 5 * ms / length.abs() }
   }
 }
-
-test "a quick mouse's mark keeps its turns and their times when it's thinned" (seed: u32) {
-  var rng = random.new(seed)
-  course = any_course(edit rng)
-  hand = each(Hand.all)
-  whole = through(reports(400, 250, course.strokes, hand, 1000)) else panic("the pen went down")
-  thinned = through(whole.sparse_points()) else panic("the pen went down")
-  expect thinned.points.size <= 2 + whole.last_point().ms / 10 + whole.taps.size
-  expect thinned.taps.size == course.turns.size
-
-  each_ms = reports(400, 250, course.strokes, hand, 1000)
-  for i, tap in thinned.taps { expect each_ms[tap.ms].distance(course.turns[i]) <= 5.0 }
-}

@@ -4,6 +4,7 @@ import test_tabs { BrowserTab, css, open_blank_tab, open_tab }
 import ../mark { through }
 import ../packing
 import ../plank { Plank }
+import ../thinning { thinned }
 import ./marks { reports }
 import ./planks { with_sample }
 
@@ -30,7 +31,7 @@ pub fn open_saved(jig: Str) -> BrowserTab {
 pub fn open_drawn(x: Int, y: Int, strokes: [(Int, Int, Int)]) -> BrowserTab {
   whole = through(reports(x, y, strokes, :steady, 50)) else panic("the pen went down")
   var jig = Plank()
-  jig.add(through(whole.sparse_points()) else panic("its first point is kept"))
+  jig.add(thinned(whole))
   open_saved(packing.pack(jig))
 }
 
