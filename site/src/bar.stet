@@ -22,6 +22,7 @@ pub table Pace | pulse_ticks: Int {
 }
 
 // The pace that keeps a scribble closest to the speed at which it was drawn.
+// Old jigs rely on its answers, so read old_jigs.stet before you change them.
 pub fn pace_for(period_ms: Period, tempo: Tempo) -> Pace {
   pace_near(F64(period_ms * tempo) / 60_000.0)
 }

@@ -26,8 +26,8 @@ pub type Mark {
   pub readonly points: List<Point>,
   pub readonly taps: List<Tap> = [],
   // The stroke that's being drawn runs between these two points.
-  stroke_start: Size = 0,
-  stroke_tip: Size = 0,
+  pub readonly stroke_start: Size = 0,
+  pub readonly stroke_tip: Size = 0,
 }
   claim @stroke_start <= @stroke_tip < @points.size <= most_points
   claim every i in 1..@points.size { @points[i - 1].ms <= @points[i].ms }
@@ -76,8 +76,9 @@ pub fn Mark.extend(edit self, to: Point) -> ignorable Tap? {
   @heed(turn.look(@points, @stroke_start, @stroke_tip))
 }
 
-// Returns false if the pen is there already.
-fn Mark.add_point(edit self, to: Point) -> Bool {
+// Returns false if the pen is there already. This and `heed` are only public so that old_jigs.stet
+// can build a mark by an older rule for turns.
+pub fn Mark.add_point(edit self, to: Point) -> Bool {
   require @points.size < most_points
 
   last = @last_point()
@@ -87,7 +88,7 @@ fn Mark.add_point(edit self, to: Point) -> Bool {
 }
 
 // Takes the stroke on to the last point, or ends it with a tap and starts the next at that corner.
-fn Mark.heed(edit self, sign: Sign) -> ignorable Tap? {
+pub fn Mark.heed(edit self, sign: Sign) -> ignorable Tap? {
   proved require if sign is :turned(corner, ms) {
     @stroke_start < corner < @points.size and @points[corner].ms <= ms <= @last_point().ms
   }
@@ -138,32 +139,6 @@ pub fn through(points: [Point]) -> Mark? {
   for point in points[1..] { mark.extend(point) }
 
   mark
-}
-
-// The taps that an old link's pace and entry were chosen for. There were none at sharp corners as
-// such, so `through` finds a tap wherever this finds its first, if not sooner.
-pub fn through_as_in_version_4(points: [Point]) -> Mark? {
-  require points.size <= most_points
-
-  var mark = Mark(try points.first())
-  for point in points[1..] {
-    if mark.add_point(point) { mark.heed(look_as_in_version_4(mark)) }
-  }
-
-  mark
-}
-
-// Version 4 only knew reversals, of 75 degrees between strokes of 10 units. It timed each at its
-// corner, or 80 ms before it showed if that was later. This is kept apart from turn.stet on
-// purpose.
-fn look_as_in_version_4(mark: Mark) -> Sign {
-  (start, tip) = (mark.points[mark.stroke_start], mark.points[mark.stroke_tip])
-  latest = mark.last_point()
-  (length, further) = (start.distance(tip), tip.distance(latest))
-  ahead = (tip.x - start.x) * (latest.x - tip.x) + (tip.y - start.y) * (latest.y - tip.y)
-  if mark.stroke_tip == mark.stroke_start or length < 10.0 { return :onward }
-  if F64(ahead) > 0.25 * length * further { return :onward }
-  if further < 10.0 { :unsure } else { :turned(mark.stroke_tip, max(tip.ms, latest.ms - 80)) }
 }
 
 spec fn Mark.passes(self, place: Point) -> Bool {

@@ -2,17 +2,12 @@
 import math { tau }
 import random { Rng }
 import test_tabs { css, open_tab, wait }
-import ./bar { Pace, Tempo }
-import ./geometry { Point, Spot }
-import ./mark
+import ./geometry { Spot }
 import ./packing { pack, unpack }
 import ./plank { Plank }
-import ./pulse
 import ./rhythm
 import ./sample { Sample }
-import ./scribble { Ink, Part, Scribble }
 import ./speaker { Speaker }
-import ./triangle { is_triangle }
 import ./helpers/links { Saved, old_link, packed, saved_of }
 import ./helpers/listening { QuietSpeaker, beats_of, heard_since, start_dance }
 import ./helpers/marks { Hand, any_course, heels_and_toes, round_and_round, stroked, tapped_at }
@@ -231,7 +226,7 @@ test "what's remembered of version 4 hears the taps that it did" (seed: u32) {
   var rng = random.new(seed)
   drawing = stroked(400, 250, any_course(edit rng).strokes, each(Hand.all))
   points = (mark.through(drawing.spots().map(it => it)) else panic("the pen went down")).spots()
-  old_mark = mark.through_as_in_version_4(points.map(it => it))
+  old_mark = old_mark_through(points.map(it => it))
   expect old_mark?.taps.map(tap => Int(tap.ms)) == old_times(points)
 }
 
@@ -258,7 +253,7 @@ test "any scribble that opened before still does, with its ink, tempo and part, 
   if times.is_empty() { return }
 
   // This model of the phrase knows nothing of triangles, so they enter on beat one.
-  heard = rhythm.tidy(pulse.guess(tapped_at(times)).positions)
+  heard = rhythm.tidy(old_pulse_of(tapped_at(times)).positions)
   bars = heard.notes[heard.notes.size - 1].step * bar.step_ticks(heard.meter, pace) / 48 + 1
   entry = if is_triangle(drawing) {
     0
@@ -320,12 +315,13 @@ fn any_old_points(edit rng: Rng) -> List<Point> {
 test "the old rules hear a thousand scribbles just as they always have" {
   var rng = random.new(4), digest = 0
   for _ in 0..1000 {
-    old_mark = mark.through_as_in_version_4(any_old_points(edit rng)) else panic("it has points")
+    old_mark = old_mark_through(any_old_points(edit rng)) else panic("it has points")
     if old_mark.taps.is_empty() { continue }
 
-    guessed = pulse.guess(old_mark)
-    pace = bar.pace_for(guessed.period_ms, rng.between(60, 200))
-    var heard: List<Int> = [Int(is_triangle(old_mark)), guessed.period_ms, pace.pulse_ticks]
+    guessed = old_pulse_of(old_mark)
+    pace = old_pace_for(guessed.period_ms, rng.between(60, 200))
+    was_triangle = was_triangle_since_version_2(old_mark)
+    var heard: List<Int> = [Int(was_triangle), guessed.period_ms, pace.pulse_ticks]
     for i, tap in old_mark.taps { heard += [tap.corner, tap.ms, guessed.positions[i]] }
 
     for number in heard { digest = (31 * digest + number) % 1_000_000_007 }

@@ -1,4 +1,6 @@
+import codec
 import test_tabs { css, open_tab }
+import ./geometry { Point }
 import ./mark { through }
 import ./speaker { Speaker }
 import ./helpers/links { packed }

@@ -138,6 +138,7 @@ fn spaced(times: [Elapsed], lengths: [Int]) -> Pulse {
 }
 
 // Follows one pulse through all the taps, which is only a guess if the pace changes much.
+// Old jigs rely on its answers, so read old_jigs.stet before you change them.
 pub fn guess(mark: Mark) -> Pulse {
   require mark.taps.size > 0
   claim never panics

@@ -1,4 +1,5 @@
 // Tells a triangle from every other figure. It's the only shape that changes how taps are heard.
+// Old jigs rely on its answers, so read old_jigs.stet before you change them.
 import ./mark { Mark }
 
 // A round is three strokes, and a fourth to show that the pen has come round again.

@@ -30,6 +30,7 @@ pub type Sign = onward | unsure | turned(corner: Size, ms: Elapsed)
 
 // Looks at the last of these points. The stroke so far runs from the one at `start` to that at
 // `tip`.
+// It has to find a tap wherever the rule in old_jigs.stet finds its first, or an old jig is refused.
 pub fn look(points: [Point], start: Size, tip: Size) -> Sign {
   proved require start <= tip < points.size
   proved require every i in 1..points.size { points[i - 1].ms <= points[i].ms }
