@@ -286,11 +286,10 @@ test "misheard heels and toes open with the heels a beat apart, wherever the tem
   expect opened.tick_of(opened.rhythm.notes[1]) * haste == 12
 }
 
-// A rough zigzag, triangle or box, with bowed sides and uneven times, some of them very quick or
-// slow.
+// A rough zigzag, triangle or box, with bowed sides and uneven times, at any speed.
 fn any_old_points(edit rng: Rng) -> List<Point> {
-  sides = rng.between(2, 4)
-  (slip, bow) = (rng.between(0, 40), rng.between(0, 30))
+  sides = [2, 3, 3, 4][rng.below(4)]
+  (slip, bow) = (rng.between(0, [10, 40][rng.below(2)]), rng.between(0, 40))
   (line_ms, waver_ms) = (rng.between(20, [150, 500, 1400][rng.below(3)]), rng.between(0, 200))
   var points = List<Point>(), ms = 0
   for i in 0..rng.between(3, 16) {
@@ -298,9 +297,9 @@ fn any_old_points(edit rng: Rng) -> List<Point> {
     x = 400.0 + 80.0 * angle.cos() + F64(rng.between(-slip, slip))
     y = 250.0 + 80.0 * angle.sin() + F64(rng.between(-slip, slip))
     if points.last() is some(last) {
-      aside = F64(rng.between(-bow, bow))
-      halfway = Point.near((F64(last.x) + x) / 2.0 + aside, (F64(last.y) + y) / 2.0, F64(ms + 10))
-      points.push(halfway)
+      halfway_x = (F64(last.x) + x) / 2.0 + F64(rng.between(-bow, bow))
+      halfway_y = (F64(last.y) + y) / 2.0 + F64(rng.between(-bow, bow))
+      points.push(Point.near(halfway_x, halfway_y, F64(ms + 10)))
     }
 
     ms += line_ms * [1, 1, 1, 2][rng.below(4)] + rng.between(0, waver_ms)
@@ -312,9 +311,9 @@ fn any_old_points(edit rng: Rng) -> List<Point> {
 
 // If this fails, a change to today's rules has reached the old ones, and old jigs would open
 // differently. Don't record a new number. Give the old rules their own copy of what was changed.
-test "the old rules hear a thousand scribbles just as they always have" {
+test "the old rules hear three thousand scribbles just as they always have" {
   var rng = random.new(4), digest = 0
-  for _ in 0..1000 {
+  for _ in 0..3000 {
     old_mark = old_mark_through(any_old_points(edit rng)) else panic("it has points")
     if old_mark.taps.is_empty() { continue }
 
@@ -327,5 +326,5 @@ test "the old rules hear a thousand scribbles just as they always have" {
     for number in heard { digest = (31 * digest + number) % 1_000_000_007 }
   }
 
-  expect digest == 876_662_909
+  expect digest == 415_974_592
 }

@@ -28,9 +28,8 @@ const longest_turn_ms = 80
 // no more than a tremor.
 pub type Sign = onward | unsure | turned(corner: Size, ms: Elapsed)
 
-// Looks at the last of these points. The stroke so far runs from the one at `start` to that at
-// `tip`.
-// It has to find a tap wherever the rule in old_jigs.stet finds its first, or an old jig is refused.
+// Looks at the last of these points, where the stroke so far runs from `start` to `tip`. This has
+// to find a tap wherever the rule in old_jigs.stet finds its first, or an old jig would be refused.
 pub fn look(points: [Point], start: Size, tip: Size) -> Sign {
   proved require start <= tip < points.size
   proved require every i in 1..points.size { points[i - 1].ms <= points[i].ms }
