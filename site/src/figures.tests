@@ -4,8 +4,8 @@ import math { tau }
 import random { Rng }
 import test_tabs { css, open_tab }
 import ./geometry { Point }
+import ./hearing { find_pulse }
 import ./mark { Mark }
-import ./pulse
 import ./rhythm { Meter }
 import ./speaker { Speaker }
 import ./helpers/gestures { scribble }
@@ -193,11 +193,11 @@ fn by_hand(corners: [Place], lines_ms: [Int], slip: F64, bow: F64, edit rng: Rng
   mark
 }
 
-fn meter_of(mark: Mark) -> Meter { rhythm.tidy(pulse.find(mark).positions).meter }
+fn meter_of(mark: Mark) -> Meter { rhythm.tidy(find_pulse(mark).positions).meter }
 
 // The meter, the tempo and the steps all come from the pulse.
 fn is_heard_as_a_zigzag(mark: Mark) -> Bool {
-  pulse.find(mark) == pulse.find(tapped_at(mark.taps.map(tap => tap.ms)))
+  find_pulse(mark) == find_pulse(tapped_at(mark.taps.map(tap => tap.ms)))
 }
 
 type LineMs = Int where 100 <= it <= 400

@@ -5,6 +5,8 @@
 // to stay fixed. They're all named in this file, and old_jigs.tests pins their answers.
 import ./bar { Pace, Tempo, bar_ticks, beat_ticks }
 import ./geometry { Point }
+import ./guess { guess_pulse }
+import ./hearing { find_pulse }
 import ./link_text { Reader }
 import ./mark { Mark }
 import ./pulse { Period, Pulse }
@@ -34,7 +36,7 @@ fn read_fields(edit reader: Reader, version: Int) -> OldScribble? {
 fn hear_afresh(saved: OldScribble, version: Int, tempo: Tempo) -> Scribble? {
   (old_mark, new_mark) = (try old_mark_through(saved.points), try mark.through(saved.points))
   if old_mark.taps.is_empty() or new_mark.taps.is_empty() { return none }
-  (old_pulse, new_pulse) = (old_pulse_of(old_mark), pulse.find(new_mark))
+  (old_pulse, new_pulse) = (old_pulse_of(old_mark), find_pulse(new_mark))
 
   var pace = saved.pace
   if version == 1 {
@@ -54,7 +56,7 @@ fn hear_afresh(saved: OldScribble, version: Int, tempo: Tempo) -> Scribble? {
 
 // These three old rules are still today's too, so they share its code. Before you change what that
 // code answers, put a copy of it here.
-fn old_pulse_of(old_mark: Mark) -> Pulse { pulse.guess(old_mark) }
+fn old_pulse_of(old_mark: Mark) -> Pulse { guess_pulse(old_mark) }
 
 fn was_triangle_since_version_2(old_mark: Mark) -> Bool { is_triangle(old_mark) }
 

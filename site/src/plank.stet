@@ -1,8 +1,8 @@
 // The plank holds the scribbles, and the tempo that they're all danced to.
 import ./bar { Pace, Tempo }
 import ./geometry { Point }
+import ./hearing { find_pulse }
 import ./mark { Mark }
-import ./pulse
 import ./scribble { Hit, Ink, Part, Scribble, Shift }
 
 // How far from a line the eraser can be and still catch it.
@@ -77,8 +77,8 @@ pub fn Plank.add(edit self, take mark: Mark, first_tick: Size = 0) -> ignorable 
 
   // The new one's speed depends on nothing about it but its pulse.
   claim if succeeds {
-    @scribbles.last()?.pace == bar.pace_for(pulse.find(mark).period_ms, @tempo)
-      and (not (old @scribbles).is_empty() or @tempo == bar.tempo_for(pulse.find(mark).period_ms))
+    @scribbles.last()?.pace == bar.pace_for(find_pulse(mark).period_ms, @tempo)
+      and (not (old @scribbles).is_empty() or @tempo == bar.tempo_for(find_pulse(mark).period_ms))
   }
 
   // It comes round a whole number of phrases after its first tap was made.
@@ -89,7 +89,7 @@ pub fn Plank.add(edit self, take mark: Mark, first_tick: Size = 0) -> ignorable 
 
   if mark.taps.is_empty() { fail Refusal.no_taps }
   ink = @free_ink() else fail Refusal.full
-  period_ms = pulse.find(mark).period_ms
+  period_ms = find_pulse(mark).period_ms
   if @scribbles.is_empty() { @tempo = bar.tempo_for(period_ms) }
   var scribble = Scribble(ink, mark, bar.pace_for(period_ms, @tempo))
   if not @scribbles.is_empty() { scribble.enter_near(first_tick) }

@@ -1,5 +1,6 @@
 import random
 import ./geometry { longest_mark_ms }
+import ./hearing { find_pulse }
 import ./helpers/marks { tapped_at }
 
 fn steps(rhythm: Rhythm) -> List<Int> { rhythm.notes.map(note => note.step) }
@@ -49,7 +50,7 @@ fn by_a_shaky_hand(gaps: [Int], seed: Int) -> Rhythm {
     times.push(times[i - 1] + gap + rng.between(-25, 25))
   }
 
-  tidy(pulse.find(tapped_at(times)).positions)
+  tidy(find_pulse(tapped_at(times)).positions)
 }
 
 test "a shaky hand is still heard as it meant" {
@@ -66,7 +67,7 @@ test "even shading of any length and speed falls in twos" {
   set_time_limit(3m)
   for gap_ms in 1..=longest_mark_ms {
     for taps in 1..=min(longest_mark_ms / gap_ms + 1, 400) {
-      meter = tidy(pulse.find(tapped_at(List.filled_by(taps, i => i * gap_ms))).positions).meter
+      meter = tidy(find_pulse(tapped_at(List.filled_by(taps, i => i * gap_ms))).positions).meter
       expect "{taps} taps, {gap_ms} ms apart: {meter.name}"
         == "{taps} taps, {gap_ms} ms apart: twos"
     }

@@ -3,8 +3,8 @@
 // pass the phrase's end come round to the start. Each time round runs from one entry to the next.
 import ./bar { Pace, bar_ticks }
 import ./geometry { Spot }
+import ./hearing { find_pulse }
 import ./mark { Footfall, Mark }
-import ./pulse
 import ./rhythm { Note, Rhythm, nearest_step }
 import ./triangle { is_triangle }
 
@@ -65,7 +65,7 @@ pub type Scribble {
 }
   claim @rhythm.positions.size == @mark.taps.size and @rhythm.notes.size > 0
   // The rhythm is that of this mark, and of all of it.
-  claim @rhythm.positions == pulse.find(@mark).positions
+  claim @rhythm.positions == find_pulse(@mark).positions
   claim @rhythm.positions == @rhythm.positions.sorted()
   // It enters on a half beat in twos or a third of a beat in threes, within its phrase.
   claim @entry % bar.place_ticks(@rhythm.meter) == 0 and @entry < @phrase_ticks()
@@ -75,7 +75,7 @@ pub fn Scribble.new(ink: Ink, take mark: Mark, pace: Pace) -> Scribble {
   claim result.ink == ink and result.mark == mark and result.pace == pace and result.entry == 0
   claim result.part == :always
 
-  rhythm = rhythm.tidy(pulse.find(mark).positions)
+  rhythm = rhythm.tidy(find_pulse(mark).positions)
   Scribble { ink, mark, rhythm, pace }
 }
 
@@ -98,8 +98,13 @@ pub proof fn uncrowded_tap_is_kept(scribble: Scribble, tap: Size) {
   require tap < scribble.mark.taps.size
   require tap == 0
     or scribble.mark.taps[tap].ms - scribble.mark.taps[tap - 1].ms
-      >= pulse.find(scribble.mark).period_ms
+      >= find_pulse(scribble.mark).period_ms
   claim scribble.rhythm.notes.any(note => note.tap == tap)
+
+  spec times = scribble.mark.taps.map(it => it.ms)
+  if tap > 0 {
+    prove find_pulse(scribble.mark).keeps_pair_apart(times, tap - 1, tap)
+  }
 
   first_tap_on_each_step_is_kept(scribble, tap)
 }
@@ -117,7 +122,7 @@ pub proof fn only_a_triangle_is_danced_by_its_shape(
     one.rhythm == another.rhythm
   }
 
-  pulse.only_a_triangle_is_heard_by_its_shape(figure, other)
+  hearing.only_a_triangle_is_heard_by_its_shape(figure, other)
 }
 
 pub fn Scribble.step_ticks(self) -> Int {

@@ -1,5 +1,8 @@
-// Tells a scribble that keeps a steady pace, or only doubles or halves it, from one that's a guess.
+// A scribble that keeps a steady pace, or only doubles or halves it, falls in twos with every tap.
+// This tells whether taps are like that, and gives them a pulse that does so.
 import ./geometry { Elapsed }
+import ./pulse { Position, Pulse, half_pulse, quickest_pulse_ms, slowest_pulse_ms }
+import ./rhythm { choose_meter, nearest_step }
 
 // A run has at least this many gaps, unless it's the only one.
 const shortest_run = 3
@@ -31,8 +34,20 @@ pub spec fn are_steady_runs(times: [Elapsed]) -> Bool {
     and every tap in 1..times.size - 1 { is_steady_at(times, tap) or doubles_at(times, tap) }
 }
 
+// The pulse for taps at these times, which is the guess unless they're steady and it mishears them.
+//
+// A guess that's already in step is preferred because it knows more. It has where each tap fell
+// between the steps, which the card shows as a nudge, and the period that the hand kept to. Spacing
+// the taps loses both, and would change the tempo or pace that such scribbles have always had.
+pub fn even_out(take guessed: Pulse, times: [Elapsed]) -> Pulse {
+  require times.size > 1 and guessed.positions.size == times.size
+
+  found = lengths(times) else return guessed
+  if is_in_step(guessed.positions, found) { guessed } else { spaced(times, found) }
+}
+
 // How long each gap is danced, if the taps are steady runs. One in the quickest run has length 1.
-pub fn lengths(times: [Elapsed]) -> List<Int>? {
+fn lengths(times: [Elapsed]) -> List<Int>? {
   require times.size > 1
   claim never panics
   claim terminates
@@ -109,4 +124,55 @@ fn doublings(before: Int, after: Int) -> Doublings? {
   way = if after > before { 1 } else { -1 }
   if 16 * quick <= 10 * slow <= 25 * quick { return way }
   if 34 * quick <= 10 * slow <= 50 * quick { 2 * way } else { none }
+}
+
+// Whether these positions are danced in twos, with gaps in proportion to the lengths.
+fn is_in_step(positions: [Position], lengths: [Int]) -> Bool {
+  require positions.size == lengths.size + 1 and lengths.size > 0
+  claim if result {
+    choose_meter(positions) == :twos and every i in 1..positions.size {
+      nearest_step(positions[i - 1], :twos) < nearest_step(positions[i], :twos)
+    }
+  }
+
+  gaps = List.filled_by(
+    lengths.size,
+    i => nearest_step(positions[i + 1], :twos) - nearest_step(positions[i], :twos),
+  )
+
+  for i, gap in gaps {
+    if gap <= 0 or gap * lengths[0] != gaps[0] * lengths[i] { return false }
+  }
+
+  choose_meter(positions) == :twos
+}
+
+// Sets each tap exactly on a step in twos. A pulse is two gaps of the quickest run, unless they're
+// so slow that each takes several half pulses.
+fn spaced(times: [Elapsed], lengths: [Int]) -> Pulse {
+  proved require times.size == lengths.size + 1 and lengths.size > 0
+  proved require every i, length in lengths { 1 <= length <= times[i + 1] - times[i] }
+  claim never panics
+  claim result.positions.size == times.size and result.positions.first() == 0
+  claim every position in result.positions { position % half_pulse == 0 }
+  claim every later in 0..times.size {
+    every earlier in 0..later {
+      result.positions[later] - result.positions[earlier] >= half_pulse
+    }
+  }
+
+  var steps: List<Int> = [0]
+  for i, length in lengths {
+    invariant steps.size == i + 1 and steps[0] == 0 and i <= steps[i] <= times[i] - times[0]
+    invariant every later in 0..steps.size {
+      every earlier in 0..later { steps[earlier] < steps[later] }
+    }
+
+    steps.push(steps[i] + length)
+  }
+
+  pair_ms = 2 * (times[lengths.size] - times[0]) / steps[lengths.size]
+  period_ms = pair_ms.clamp(quickest_pulse_ms, slowest_pulse_ms)
+  halves = max(1, (pair_ms + period_ms / 2) / period_ms)
+  Pulse { period_ms, positions: steps.map(step => step * halves * half_pulse) }
 }

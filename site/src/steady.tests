@@ -1,8 +1,8 @@
 import math
 import random { Rng }
 import ./geometry { longest_mark_ms }
+import ./hearing { find_pulse }
 import ./plank { Plank }
-import ./pulse
 import ./rhythm { tidy }
 import ./helpers/marks { tapped_at }
 
@@ -83,6 +83,6 @@ test "a run that slows may double either its last pace or its average one" {
 test "a hand that halves its gap and drifts back, again and again, keeps every tap in twos" {
   tooth: List<(Int, Int)> = [(3, 20), (1, 25), (1, 31), (1, 38), (3, 40)]
   times = times_of(List.filled(40, tooth).flat_map(it => it))
-  rhythm = tidy(pulse.find(tapped_at(times.map(it => Int(it)))).positions)
+  rhythm = tidy(find_pulse(tapped_at(times.map(it => Int(it)))).positions)
   expect rhythm.meter == :twos and rhythm.notes.size == times.size
 }
