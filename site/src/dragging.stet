@@ -10,7 +10,11 @@ data Grip { pointer: Int, ink: Ink, from_x: F64, place_width: F64, places: Int =
 var current: Grip? = none
 
 // The plank as it would be if the dots were let go now. This is the one that's drawn and danced.
-pub live plank = if @current is some(grip) { dragged(studio.plank, grip) } else { studio.plank }
+pub live plank = if @current is some(grip) {
+  dragged(studio.jigs.shown, grip)
+} else {
+  studio.jigs.shown
+}
 
 fn dragged(take plank: Plank, grip: Grip) -> Plank {
   plank.move(grip.ink, :by_places(grip.places))

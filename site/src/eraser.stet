@@ -10,7 +10,7 @@ pub var target: Ink? = none
 
 pub fn pick_up() {
   pen.finish()
-  @is_held = not studio.plank.scribbles.is_empty()
+  @is_held = not studio.jigs.shown.scribbles.is_empty()
 }
 
 pub fn put_down() {
@@ -24,9 +24,11 @@ pub fn toggle() {
 
 pub fn aim_at(ink: Ink?) { @target = ink }
 
-pub fn hover(event: PointerEvent) { @target = studio.plank.ink_near(pen.point_of(event).spot()) }
+pub fn hover(event: PointerEvent) {
+  @target = studio.jigs.shown.ink_near(pen.point_of(event).spot())
+}
 
 pub fn press(event: PointerEvent) {
   if event.button != 0 { return }
-  if studio.plank.ink_near(pen.point_of(event).spot()) is some(ink) { studio.erase(ink) }
+  if studio.jigs.shown.ink_near(pen.point_of(event).spot()) is some(ink) { studio.erase(ink) }
 }

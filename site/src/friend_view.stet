@@ -2,10 +2,10 @@
 import ./studio
 
 pub view FriendsJig() {
-  if studio.is_friends {
+  if studio.jigs.is_showing_friends() {
     <div class="friend">
       <strong role="status">"A friend's jig"</strong>
-      if studio.has_two_jigs {
+      if studio.jigs.are_two() {
         <div class="row">
           <button class="small" on.click={studio.back_to_own()}>"Back to mine"</button>
           <button class="small" on.click={studio.replace_own()}>"Replace mine with this"</button>

@@ -35,7 +35,7 @@ pub fn press(event: PointerEvent) {
     finish()
   }
 
-  if studio.plank.free_ink() is none { return studio.explain(:full) }
+  if studio.jigs.shown.free_ink() is none { return studio.explain(:full) }
   Speaker.wake()
   @current = Gesture {
     pointer: event.id,
@@ -93,7 +93,7 @@ fn follow(event: PointerEvent) {
     }
 
     // Redo or another tab may have changed the plank since the pen went down, or even filled it.
-    ink = studio.plank.free_ink() else return
+    ink = studio.jigs.shown.free_ink() else return
     player.strike_now(
       scribble.hit_of(gesture.mark, gesture.mark.taps.size - 1, ink),
       event.time_stamp,

@@ -16,7 +16,7 @@ pub view PlankView() {
       id="plank"
       viewBox="0 0 {plank_width} {plank_height}"
       role="img"
-      aria-label="A plank with {studio.plank.scribbles.size.with_noun("scribble", "scribbles")}"
+      aria-label="A plank with {studio.jigs.shown.scribbles.size.with_noun("scribble", "scribbles")}"
       class.erasing={eraser.is_held}
       on.pointerdown={if eraser.is_held { eraser.press(event) } else { pen.press(event) }}
       on.pointermove={if eraser.is_held { eraser.hover(event) } else { pen.move(event) }}
@@ -27,10 +27,10 @@ pub view PlankView() {
       <Gauge/>
       for scribble in dragging.plank.scribbles { <ScribbleView scribble={scribble}/> }
       if pen.wet_mark is some(mark) {
-        <g class="wet" style.color={studio.plank.free_ink()?.color else "black"}>
+        <g class="wet" style.color={studio.jigs.shown.free_ink()?.color else "black"}>
           <polyline class="ink" points={outline(sparse_points(mark))}/>
         </g>
-      } else if studio.plank.scribbles.is_empty() {
+      } else if studio.jigs.shown.scribbles.is_empty() {
         <Invitation/>
       }
       for ripple in player.ripples {

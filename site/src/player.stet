@@ -33,7 +33,7 @@ pub fn is_resting(scribble: Scribble) -> Bool {
 }
 
 // The tick that the dance was on at a recent moment, or 0 if it wasn't going.
-pub fn tick_at(ms: F64) -> Size { @timekeeper?.tick_at(ms, studio.plank.tempo) else 0 }
+pub fn tick_at(ms: F64) -> Size { @timekeeper?.tick_at(ms, studio.jigs.shown.tempo) else 0 }
 
 task run_frames {
   run while @is_playing or not @dancer.is_still()
@@ -59,7 +59,7 @@ fn keep_time(now_ms: F64) {
   if @timekeeper is none { @timekeeper = Conductor(now_ms) }
   edit conductor = @timekeeper else panic("it has just been made")
   for cue in conductor.look_ahead(now_ms, dragging.plank) { Speaker.play(cue.hit, cue.due_ms) }
-  @playhead = conductor.playhead(now_ms, studio.plank.tempo)
+  @playhead = conductor.playhead(now_ms, studio.jigs.shown.tempo)
   for hit in conductor.take_due(now_ms) { show(hit) }
 }
 
@@ -72,7 +72,7 @@ fn show(hit: Hit) {
 // Sounds a tap that the pen has just made.
 pub fn strike_now(hit: Hit, now_ms: F64) {
   // The pen never sounds in a scribble's ink, or erasing that one would silence the pen too.
-  proved require not studio.plank.has(hit.ink)
+  proved require not studio.jigs.shown.has(hit.ink)
 
   Speaker.play(hit, now_ms)
   show(hit)
@@ -81,7 +81,7 @@ pub fn strike_now(hit: Hit, now_ms: F64) {
 // Starts from the top of the bar, unless the dance is already going.
 pub fn play() {
   Speaker.wake()
-  @is_playing = not studio.plank.scribbles.is_empty()
+  @is_playing = not studio.jigs.shown.scribbles.is_empty()
 }
 
 pub fn stop() {

@@ -17,7 +17,7 @@ view SampleButton(sample: Sample) {
   live drawing = sample.mark()
   live points = outline(@drawing.points)
   live box = frame(@drawing)
-  live is_borrowed = studio.plank.scribbles.any(it => it.mark == @drawing)
+  live is_borrowed = studio.jigs.shown.scribbles.any(it => it.mark == @drawing)
 
   <button
     class="plain"

@@ -2,11 +2,12 @@
 import json
 import router
 import storage
-import extra/undo { History }
 import widgets/toasts
 import ./bar { Tempo }
 import ./dragging
 import ./eraser
+import ./history
+import ./jigs { Jigs }
 import ./mark { Mark }
 import ./packing
 import ./pen
@@ -15,28 +16,7 @@ import ./player
 import ./scribble { Ink, Part, Shift }
 import ./speaker { Speaker }
 
-pub var plank = Plank()
-
-// Your own jig, while the plank shows a friend's. Yours is saved in the browser, and theirs is only
-// kept in the address.
-var set_aside: Plank? = none
-
-pub live is_friends = @set_aside is not none
-
-// If your own jig is bare, there's nothing to lose, so a friend's isn't kept apart from it.
-pub live has_two_jigs = @set_aside is some(own) and own.scribbles.size > 0
-
-// Undo and Redo bring back both, so a friend's jig is still theirs when you come back to it.
-pub data Step { plank: Plank, set_aside: Plank? = none }
-
-fn Step.own(self) -> Plank { @set_aside else @plank }
-
-pub var history = History<Step>.new(max_steps: 60)
-
-fn this_step() -> Step { Step { plank: @plank, set_aside: @set_aside } }
-
-// A slide of the tempo is a single step to undo, however many values it passes through.
-var is_sliding_tempo = false
+pub var jigs = Jigs { shown: Plank() }
 
 live saved = storage.slot("plank", "", from_text: readable, on.outside_change: load())
 
@@ -57,30 +37,12 @@ task open { load() }
 // Takes in your own jig as it's now saved. If a friend's is showing, that stays.
 fn load() {
   claim Storage.set never called
-  claim if old @set_aside is not none { show never called }
+  claim if old @jigs.set_aside is not none { show never called }
 
-  is_showing_own = @set_aside is none
+  is_showing_own = @jigs.set_aside is none
   own = packing.unpack(@saved.value) else Plank()
-  forget_older_than(own)
-  if is_showing_own { show(own) } else { @set_aside = own }
-}
-
-// Undo mustn't throw away what was drawn in another tab. So it keeps only the steps to, from and
-// within a friend's jig, and wherever those had your own jig, they now have this one.
-fn forget_older_than(own: Plank) {
-  var step = this_step(), kept = List<Step>()
-  loop {
-    ends_at_friends = step.set_aside is not none
-    if not @history.undo(edit step) { break }
-    if step.set_aside is not none {
-      kept.push(Step { plank: step.plank, set_aside: own })
-    } else if ends_at_friends {
-      kept.push(Step { plank: own })
-    }
-  }
-
-  @history.clear()
-  for earlier in reverse kept { @history.record(earlier) }
+  history.forget_older_than(own, @jigs)
+  if is_showing_own { show(own) } else { @jigs.set_aside = own }
 }
 
 // A tab that was frozen can miss another's save, so each change first looks for one, and loads it.
@@ -91,51 +53,51 @@ task open_link {
   restart on router.fragment()
 
   if router.fragment().is_empty() { return back_to_own() }
-  if @is_friends and router.fragment() == packing.pack(@plank) { return }
+  if @jigs.is_showing_friends() and router.fragment() == packing.pack(@jigs.shown) { return }
   shared = packing.unpack(router.fragment())
     else return toasts.show("That link is damaged, so its jig couldn't be opened.", kind: :error)
 
   catch_up()
-  turn_to(Step { plank: shared, set_aside: this_step().own() })
+  turn_to(Jigs { shown: shared, set_aside: @jigs.own() })
 }
 
 pub fn back_to_own() {
   catch_up()
   finish_friends_scribble()
-  own = @set_aside else return
-  turn_to(Step { plank: own })
+  own = @jigs.set_aside else return
+  turn_to(Jigs { shown: own })
   update_address()
 }
 
 pub fn replace_own() {
   catch_up()
-  @history.record(this_step())
-  keep(Step { plank: @plank })
+  history.record(@jigs)
+  keep(Jigs { shown: @jigs.shown })
 }
 
 // A scribble that's being drawn on a friend's jig mustn't be carried over to your own.
 fn finish_friends_scribble() {
-  if @has_two_jigs { pen.finish() }
+  if @jigs.are_two() { pen.finish() }
 }
 
 // Switches to another jig, and saves nothing.
-fn turn_to(take step: Step) {
+fn turn_to(take next: Jigs) {
   // The jig that's left falls silent, and the other is shown just as it is.
   claim every ink: Ink { Speaker.hush(ink) called }
-  claim @plank == step.plank
+  claim @jigs.shown == next.shown
 
   player.stop()
-  @history.record(this_step())
-  @set_aside = step.set_aside
-  show(step.plank)
+  history.record(@jigs)
+  @jigs.set_aside = next.set_aside
+  show(next.shown)
 }
 
 fn save(own: Plank) { @saved.set(packing.pack(own)) }
 
 // The address has to agree with the plank, or a reload would show another jig.
 fn update_address() {
-  if @is_friends {
-    router.replace("/#{packing.pack(@plank)}")
+  if @jigs.is_showing_friends() {
+    router.replace("/#{packing.pack(@jigs.shown)}")
   } else if not router.fragment().is_empty() {
     router.replace("/")
   }
@@ -143,7 +105,7 @@ fn update_address() {
 
 pub fn add(take mark: Mark, first_tick: Size = 0) {
   catch_up()
-  var next = @plank
+  var next = @jigs.shown
   _ = next.add(mark, first_tick: first_tick) catch refusal { return explain(refusal) }
   change_to(next)
   player.play()
@@ -159,10 +121,10 @@ pub fn erase(ink: Ink) {
 fn take_off(ink: Ink) {
   claim change_to called
   claim before change_to(next) {
-    next.scribbles == (old @plank).scribbles.filter(it => it.ink != ink)
+    next.scribbles == (old @jigs.shown).scribbles.filter(it => it.ink != ink)
   }
 
-  var next = @plank
+  var next = @jigs.shown
   next.erase(ink)
   change_to(next)
 }
@@ -172,7 +134,7 @@ pub fn move(ink: Ink, shift: Shift) {
   claim never uses player.play
 
   catch_up()
-  var next = @plank
+  var next = @jigs.shown
   next.move(ink, shift)
   change_to(next)
 }
@@ -182,7 +144,7 @@ pub fn choose(ink: Ink, part: Part) {
   claim never uses player.play
 
   catch_up()
-  var next = @plank
+  var next = @jigs.shown
   next.choose(ink, part)
   change_to(next)
 }
@@ -194,34 +156,29 @@ pub fn clear() {
 
 pub fn set_tempo(tempo: Tempo) {
   catch_up()
-  if not @is_sliding_tempo { @history.record(this_step()) }
-  @is_sliding_tempo = true
-  @plank.tempo = tempo
+  history.record_slide(@jigs)
+  @jigs.shown.tempo = tempo
   keep_change()
 }
-
-pub fn end_slide() { @is_sliding_tempo = false }
 
 pub fn undo() {
   catch_up()
   finish_friends_scribble()
-  var earlier = this_step()
-  if @history.undo(edit earlier) { keep(earlier) }
+  if history.step_back(@jigs) is some(earlier) { keep(earlier) }
 }
 
 pub fn redo() {
   catch_up()
   finish_friends_scribble()
-  var later = this_step()
-  if @history.redo(edit later) { keep(later) }
+  if history.step_forward(@jigs) is some(later) { keep(later) }
 }
 
 fn change_to(take next: Plank) {
-  claim next == old @plank or show called
+  claim next == old @jigs.shown or show called
   claim before show(shown) { shown == next }
 
-  if next == @plank { return }
-  @history.record(this_step())
+  if next == @jigs.shown { return }
+  history.record(@jigs)
   show(next)
   keep_change()
 }
@@ -229,27 +186,27 @@ fn change_to(take next: Plank) {
 // Keeps what has just been done to the plank, in whichever jig that belongs to.
 fn keep_change() {
   // Changing a friend's jig leaves your own as it was, unless yours is bare.
-  claim if old @set_aside is some(own) and own.scribbles.size > 0 { Storage.set never called }
+  claim if old @jigs.set_aside is some(own) and own.scribbles.size > 0 { Storage.set never called }
   claim before update_address() {
-    if old @set_aside is some(own) and own.scribbles.size > 0 { @set_aside == own }
+    if old @jigs.set_aside is some(own) and own.scribbles.size > 0 { @jigs.set_aside == own }
   }
 
   // Every change to your own is saved, even one that leaves it bare.
-  claim if old @set_aside is none { save(old @plank) called }
+  claim if old @jigs.set_aside is none { save(old @jigs.shown) called }
 
-  if not @has_two_jigs {
-    @set_aside = none
-    save(@plank)
+  if not @jigs.are_two() {
+    @jigs.set_aside = none
+    save(@jigs.shown)
   }
 
   update_address()
 }
 
 // Goes to a step, and only saves if that changes your own jig.
-fn keep(take step: Step) {
-  if step.own() != this_step().own() { save(step.own()) }
-  @set_aside = step.set_aside
-  show(step.plank)
+fn keep(take next: Jigs) {
+  if next.own() != @jigs.own() { save(next.own()) }
+  @jigs.set_aside = next.set_aside
+  show(next.shown)
   update_address()
 }
 
@@ -261,19 +218,19 @@ fn show(take next: Plank) {
     every ink: Ink { Speaker.hush(ink) called }
   } else {
     Speaker.hush.calls.map(call => call.args.ink)
-      == (old @plank).scribbles.filter(it => not next.holds(it)).map(it => it.ink)
+      == (old @jigs.shown).scribbles.filter(it => not next.holds(it)).map(it => it.ink)
   }
 
-  claim @plank == next
+  claim @jigs.shown == next
 
   // It ends any slide of the tempo, so that undoing the next one can't take this change with it.
-  claim not @is_sliding_tempo
+  claim not history.is_sliding_tempo
 
   // A drag that began on one jig mustn't end on another.
   claim dragging.abandon called
 
   is_bare = next.scribbles.is_empty()
-  gone = @plank.scribbles.filter(it => not next.holds(it))
+  gone = @jigs.shown.scribbles.filter(it => not next.holds(it))
   for done, scribble in gone {
     invariant Speaker.hush.calls.map(call => call.args.ink) == gone[..done].map(it => it.ink)
 
@@ -286,9 +243,9 @@ fn show(take next: Plank) {
     eraser.put_down()
   }
 
-  end_slide()
+  history.end_slide()
   dragging.abandon()
-  @plank = next
+  @jigs.shown = next
 }
 
 pub fn explain(refusal: Refusal) {

@@ -4,6 +4,7 @@ import icons { Icon }
 import widgets/toasts
 import ./bar { quickest_tempo, slowest_tempo }
 import ./eraser
+import ./history
 import ./packing
 import ./player
 import ./studio
@@ -11,7 +12,7 @@ import ./studio
 action share() {
   skip if running
 
-  link = "{window.location.origin}{window.location.pathname}#{packing.pack(studio.plank)}"
+  link = "{window.location.origin}{window.location.pathname}#{packing.pack(studio.jigs.shown)}"
   if await Clipboard.write(link) {
     toasts.show("A link to this jig has been copied.", kind: :success)
   } else {
@@ -20,7 +21,7 @@ action share() {
 }
 
 pub view Toolbar() {
-  live is_bare = studio.plank.scribbles.is_empty()
+  live is_bare = studio.jigs.shown.scribbles.is_empty()
 
   <div class="toolbar">
     <button class="primary play" disabled={@is_bare} on.click={player.toggle()}>
@@ -37,14 +38,14 @@ pub view Toolbar() {
         min={slowest_tempo}
         max={quickest_tempo}
         disabled={@is_bare}
-        value={studio.plank.tempo}
+        value={studio.jigs.shown.tempo}
         on.input={studio.set_tempo(value)}
-        on.pointerdown={studio.end_slide()}
-        on.pointerup={studio.end_slide()}
-        on.blur={studio.end_slide()}
+        on.pointerdown={history.end_slide()}
+        on.pointerup={history.end_slide()}
+        on.blur={history.end_slide()}
       />
       <span>
-        if @is_bare { "You set the pace" } else { "{studio.plank.tempo} beats a minute" }
+        if @is_bare { "You set the pace" } else { "{studio.jigs.shown.tempo} beats a minute" }
       </span>
     </div>
     <div class="tools">
@@ -62,7 +63,7 @@ pub view Toolbar() {
         class="ghost icon"
         aria-label="Undo"
         data-tip="Undo"
-        disabled={not studio.history.can_undo()}
+        disabled={not history.can_undo}
         on.click={studio.undo()}
       >
         <Icon name={icons.undo_2}/>
@@ -71,7 +72,7 @@ pub view Toolbar() {
         class="ghost icon"
         aria-label="Redo"
         data-tip="Redo"
-        disabled={not studio.history.can_redo()}
+        disabled={not history.can_redo}
         on.click={studio.redo()}
       >
         <Icon name={icons.redo_2}/>

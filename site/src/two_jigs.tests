@@ -14,12 +14,12 @@ import ./helpers/tabs { has_stored, open_saved, press, share_jig, store_jig }
 
 with test_tabs, Speaker = QuietSpeaker {}
 
-data Jigs { own: Plank, friends: Plank? = none }
+data Pair { own: Plank, friends: Plank? = none }
 
 data Model {
-  now: Jigs,
-  earlier: List<Jigs> = [],
-  later: List<Jigs> = [],
+  now: Pair,
+  earlier: List<Pair> = [],
+  later: List<Pair> = [],
   // The friend's jig, if any, at each address that the browser's Back leads to.
   pages_behind: List<Plank?> = [],
 }
@@ -28,18 +28,18 @@ fn Model.shown(self) -> Plank { @now.friends else @now.own }
 
 fn Model.has_two_jigs(self) -> Bool { @now.friends is not none and @now.own.scribbles.size > 0 }
 
-fn Model.step_to(edit self, take next: Jigs) {
+fn Model.step_to(edit self, take next: Pair) {
   @earlier.push(@now)
   @later.clear()
   @now = next
 }
 
 fn Model.change_to(edit self, take next: Plank) {
-  @step_to(if @has_two_jigs() { Jigs { own: @now.own, friends: next } } else { Jigs { own: next } })
+  @step_to(if @has_two_jigs() { Pair { own: @now.own, friends: next } } else { Pair { own: next } })
 }
 
 fn Model.turn_to(edit self, take friends: Plank?) {
-  if friends != @now.friends { @step_to(Jigs { own: @now.own, friends }) }
+  if friends != @now.friends { @step_to(Pair { own: @now.own, friends }) }
 }
 
 // Undo keeps the friends' jigs and the ways between them and yours, but no older jig of your own.
@@ -48,7 +48,7 @@ fn Model.saved_elsewhere(edit self, own: Plank) {
   @earlier.clear()
   for i in 1..steps.size {
     friends = steps[i - 1].friends
-    if friends is not none or steps[i].friends is not none { @earlier.push(Jigs { own, friends }) }
+    if friends is not none or steps[i].friends is not none { @earlier.push(Pair { own, friends }) }
   }
 
   @later.clear()
@@ -127,7 +127,7 @@ fn make(move: Move, sample: Sample, tab: BrowserTab, edit model: Model) {
     }
     :replace_mine => if model.has_two_jigs() {
       tab.click("Replace mine with this")
-      model.step_to(Jigs { own: jig })
+      model.step_to(Pair { own: jig })
     }
     :undo => {
       tab.press("ctrl+z")
@@ -146,7 +146,7 @@ fn make(move: Move, sample: Sample, tab: BrowserTab, edit model: Model) {
     }
     :reload => {
       tab.reload()
-      model.earlier = if model.now.friends is none { [] } else { [Jigs { own: model.now.own }] }
+      model.earlier = if model.now.friends is none { [] } else { [Pair { own: model.now.own }] }
       model.later.clear()
     }
     :other_tab => {
@@ -174,7 +174,7 @@ fn expect_agreement(tab: BrowserTab, model: Model) {
 fn open_with_model(own: Plank) -> (BrowserTab, Model) {
   tab = open_saved(packing.pack(own))
   tab.set_frame_rate(2)
-  (tab, Model { now: Jigs { own } })
+  (tab, Model { now: Pair { own } })
 }
 
 test "whatever you do, each change goes to the jig that it was made to, and no other" {
