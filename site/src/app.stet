@@ -8,6 +8,7 @@ import ./pen
 import ./player
 import ./plank_view { PlankView }
 import ./sample_view { Samples }
+import ./saving
 import ./score_view { Score }
 import ./speaker { Speaker, WebSpeaker }
 import ./studio
@@ -25,9 +26,9 @@ claim never uses player.silence except [studio.show]
 claim never uses pen.abandon except [cancel, pen.interrupt]
 
 // Your own jig is only saved by a change to the plank or a replacement, or by Undo or Redo.
-claim never uses Storage.set except [studio.save]
+claim never uses Storage.set except [saving.save]
 
-claim never uses studio.save except [
+claim never uses saving.save except [
   studio.keep_change,
   studio.replace_own,
   studio.undo,

@@ -1,6 +1,5 @@
 // Saves your own jig, and opens it after a reload or in another tab.
 import test_tabs { css, open_tab }
-import ./packing
 import ./scribble { Ink }
 import ./speaker { Speaker }
 import ./helpers/links { jig_of }
