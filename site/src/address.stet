@@ -8,7 +8,7 @@ import ./studio
 task follow {
   restart on router.fragment()
 
-  if router.fragment().is_empty() { return studio.back_to_own() }
+  if router.fragment().is_empty() { return studio.perform(:back_to_own) }
   if studio.jigs.is_showing_friends() and router.fragment() == packing.pack(studio.jigs.shown) {
     return
   }
@@ -16,7 +16,7 @@ task follow {
   shared = packing.unpack(router.fragment())
     else return toasts.show("That link is damaged, so its jig couldn't be opened.", kind: :error)
 
-  studio.open_friends(shared)
+  studio.perform(:open_friends(shared))
 }
 
 // The address has to agree with the plank, or a reload would show another jig.

@@ -20,7 +20,7 @@ with Speaker = WebSpeaker {}
 claim never uses Speaker.play except [player.keep_time, player.strike_now]
 claim never uses player.strike_now except [pen.move]
 claim never uses Speaker.hush except [player.silence, player.stop]
-claim never uses player.silence except [studio.show]
+claim never uses player.silence except [studio.show_only]
 
 // A scribble that's being drawn is only abandoned by Escape, or if the browser takes the pointer.
 claim never uses pen.abandon except [cancel, pen.interrupt]
@@ -28,12 +28,7 @@ claim never uses pen.abandon except [cancel, pen.interrupt]
 // Your own jig is only saved by a change to the plank or a replacement, or by Undo or Redo.
 claim never uses Storage.set except [saving.save]
 
-claim never uses saving.save except [
-  studio.keep_change,
-  studio.replace_own,
-  studio.undo,
-  studio.redo,
-]
+claim never uses saving.save except [studio.save_edit, studio.replace_own, studio.undo, studio.redo]
 
 type Shortcut = play | erase | undo | redo | cancel
 
@@ -49,8 +44,8 @@ fn run(shortcut: Shortcut) {
   match shortcut {
     :play => player.toggle()
     :erase => eraser.toggle()
-    :undo => studio.undo()
-    :redo => studio.redo()
+    :undo => studio.perform(:undo)
+    :redo => studio.perform(:redo)
     :cancel => cancel()
   }
 }

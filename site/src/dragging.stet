@@ -46,7 +46,7 @@ pub fn move(event: PointerEvent) {
 pub fn release(event: PointerEvent) {
   if @current?.pointer != event.id { return }
   grip = @current.take() else return
-  studio.move(grip.ink, :by_places(grip.places))
+  studio.perform(:move(grip.ink, :by_places(grip.places)))
 }
 
 // The browser has taken the pointer away, as it does when a finger scrolls the page.

@@ -30,5 +30,7 @@ pub fn hover(event: PointerEvent) {
 
 pub fn press(event: PointerEvent) {
   if event.button != 0 { return }
-  if studio.jigs.shown.ink_near(pen.point_of(event).spot()) is some(ink) { studio.erase(ink) }
+  if studio.jigs.shown.ink_near(pen.point_of(event).spot()) is some(ink) {
+    studio.perform(:erase(ink))
+  }
 }

@@ -7,8 +7,10 @@ pub view FriendsJig() {
       <strong role="status">"A friend's jig"</strong>
       if studio.jigs.are_two() {
         <div class="row">
-          <button class="small" on.click={studio.back_to_own()}>"Back to mine"</button>
-          <button class="small" on.click={studio.replace_own()}>"Replace mine with this"</button>
+          <button class="small" on.click={studio.perform(:back_to_own)}>"Back to mine"</button>
+          <button class="small" on.click={studio.perform(:replace_own)}>
+            "Replace mine with this"
+          </button>
         </div>
       }
     </div>

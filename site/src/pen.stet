@@ -124,7 +124,7 @@ pub fn lose_the_beat() {
 // Puts the mark that's being drawn, if there is one, on the plank.
 pub fn finish() {
   gesture = @current.take() else return
-  studio.add(thinning.thinned(gesture.mark), first_tick: gesture.first_tick)
+  studio.perform(:add(thinning.thinned(gesture.mark), gesture.first_tick))
 }
 
 fn is_too_long(gesture: Gesture, event: PointerEvent) -> Bool {

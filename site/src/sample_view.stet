@@ -23,7 +23,7 @@ view SampleButton(sample: Sample) {
     class="plain"
     aria-label="Borrow {sample.title}"
     disabled={@is_borrowed}
-    on.click={studio.add(@drawing)}
+    on.click={studio.perform(:add(@drawing, 0))}
   >
     <svg viewBox={@box} aria-hidden="true"><polyline points={@points}/></svg>
     <span><strong>{sample.title}</strong><small>{sample.advice}</small></span>

@@ -41,7 +41,7 @@ view Card(scribble: Scribble) {
       <button
         class="ghost icon small"
         aria-label="Erase the {scribble.ink.name} scribble"
-        on.click={studio.erase(scribble.ink)}
+        on.click={studio.perform(:erase(scribble.ink))}
         on.pointerenter={eraser.aim_at(scribble.ink)}
         on.pointerleave={eraser.aim_at(none)}
         on.focus={eraser.aim_at(scribble.ink)}
@@ -67,13 +67,16 @@ view Card(scribble: Scribble) {
     </svg>
     <p class="entry" aria-live="polite">{entry_in_words(scribble)}</p>
     <div class="moves" role="group" aria-label="Move the {scribble.ink.name} scribble">
-      <button on.click={studio.move(scribble.ink, :by_places(-1))}>"Earlier"</button>
-      <button on.click={studio.move(scribble.ink, :by_places(1))}>"Later"</button>
-      <button on.click={studio.move(scribble.ink, :to_beat_one)}>"To beat one"</button>
+      <button on.click={studio.perform(:move(scribble.ink, :by_places(-1)))}>"Earlier"</button>
+      <button on.click={studio.perform(:move(scribble.ink, :by_places(1)))}>"Later"</button>
+      <button on.click={studio.perform(:move(scribble.ink, :to_beat_one))}>"To beat one"</button>
     </div>
     <div class="segmented" role="group" aria-label="When the {scribble.ink.name} scribble plays">
       for part in Part.all {
-        <button aria-pressed={scribble.part == part} on.click={studio.choose(scribble.ink, part)}>
+        <button
+          aria-pressed={scribble.part == part}
+          on.click={studio.perform(:choose(scribble.ink, part))}
+        >
           {part.label}
         </button>
       }

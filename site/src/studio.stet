@@ -1,4 +1,7 @@
-// The plank that's being worked on, and every change that can be made to it.
+// The jigs that are being worked on, and every change that can be made to them.
+//
+// `perform` hands each request to a function of the same name. Those share the helpers below them,
+// whose names say whether they record a step for Undo, save, or only show.
 import widgets/toasts
 import ./address
 import ./bar { Tempo }
@@ -16,33 +19,131 @@ import ./speaker { Speaker }
 
 pub var jigs = Jigs { shown: Plank() }
 
+pub type Request =
+  | add(mark: Mark, first_tick: Size)
+  | erase(Ink)
+  | move(Ink, Shift)
+  | choose(Ink, Part)
+  | clear
+  | set_tempo(Tempo)
+  | open_friends(Plank)
+  | back_to_own
+  | replace_own
+  | undo
+  | redo
+
+// Every request comes through here, so none can act on a jig that another tab has since changed.
+// Catching up may itself show another plank, so the claims about what a request shows are on its
+// own function, which starts after that.
+pub fn perform(take request: Request) {
+  claim if request is :erase(ink) { erase(ink) called }
+  claim if request is :move(ink, shift) { move(ink, shift) called }
+  claim if request is :choose(ink, part) { choose(ink, part) called }
+
+  // Only adding a scribble starts the dance.
+  claim never uses player.play except [add]
+
+  saving.catch_up()
+  match take request {
+    :add(mark, first_tick) => add(mark, first_tick)
+    :erase(ink) => erase(ink)
+    :move(ink, shift) => move(ink, shift)
+    :choose(ink, part) => choose(ink, part)
+    :clear => clear()
+    :set_tempo(tempo) => set_tempo(tempo)
+    :open_friends(shared) => open_friends(shared)
+    :back_to_own => back_to_own()
+    :replace_own => replace_own()
+    :undo => undo()
+    :redo => redo()
+  }
+}
+
 // Takes in your own jig as it's now saved. If a friend's is showing, that stays.
 pub fn take_in_own(take own: Plank) {
   claim Storage.set never called
-  claim if old @jigs.set_aside is not none { show never called }
+  claim if old @jigs.set_aside is not none { show_only never called }
 
   is_showing_own = @jigs.set_aside is none
   history.forget_older_than(own, @jigs)
-  if is_showing_own { show(own) } else { @jigs.set_aside = own }
+  if is_showing_own { show_only(own) } else { @jigs.set_aside = own }
 }
 
-pub fn open_friends(take shared: Plank) {
-  saving.catch_up()
-  turn_to(Jigs { shown: shared, set_aside: @jigs.own() })
+pub fn explain(refusal: Refusal) {
+  toasts.show(match refusal {
+    :no_taps => "That never turned back, so it has no taps. Try going to and fro."
+    :full => "The plank is full. Erase a scribble to make room."
+  })
 }
 
-pub fn back_to_own() {
-  saving.catch_up()
+fn add(take mark: Mark, first_tick: Size) {
+  var next = @jigs.shown
+  _ = next.add(mark, first_tick: first_tick) catch refusal { return explain(refusal) }
+  record_and_save_edit(next)
+  player.play()
+}
+
+fn erase(ink: Ink) {
+  claim record_and_save_edit called
+  claim before record_and_save_edit(next) {
+    next.scribbles == (old @jigs.shown).scribbles.filter(it => it.ink != ink)
+  }
+
+  var next = @jigs.shown
+  next.erase(ink)
+  record_and_save_edit(next)
+}
+
+fn move(ink: Ink, shift: Shift) {
+  // A move never starts the dance.
+  claim never uses player.play
+
+  var next = @jigs.shown
+  next.move(ink, shift)
+  record_and_save_edit(next)
+}
+
+fn choose(ink: Ink, part: Part) {
+  // A choice never starts the dance.
+  claim never uses player.play
+
+  var next = @jigs.shown
+  next.choose(ink, part)
+  record_and_save_edit(next)
+}
+
+fn clear() { record_and_save_edit(Plank()) }
+
+fn set_tempo(tempo: Tempo) {
+  history.record_slide(@jigs)
+  @jigs.shown.tempo = tempo
+  save_edit()
+}
+
+fn open_friends(take shared: Plank) {
+  record_and_switch_to(Jigs { shown: shared, set_aside: @jigs.own() })
+}
+
+fn back_to_own() {
   finish_friends_scribble()
   own = @jigs.set_aside else return
-  turn_to(Jigs { shown: own })
+  record_and_switch_to(Jigs { shown: own })
   address.update()
 }
 
-pub fn replace_own() {
-  saving.catch_up()
+fn replace_own() {
   history.record(@jigs)
-  keep(Jigs { shown: @jigs.shown })
+  save_and_go_to(Jigs { shown: @jigs.shown })
+}
+
+fn undo() {
+  finish_friends_scribble()
+  if history.step_back(@jigs) is some(earlier) { save_and_go_to(earlier) }
+}
+
+fn redo() {
+  finish_friends_scribble()
+  if history.step_forward(@jigs) is some(later) { save_and_go_to(later) }
 }
 
 // A scribble that's being drawn on a friend's jig mustn't be carried over to your own.
@@ -50,100 +151,20 @@ fn finish_friends_scribble() {
   if @jigs.are_two() { pen.finish() }
 }
 
-// Switches to another jig, and saves nothing.
-fn turn_to(take next: Jigs) {
-  // The jig that's left falls silent, and the other is shown just as it is.
-  claim every ink: Ink { Speaker.hush(ink) called }
-  claim @jigs.shown == next.shown
-
-  player.stop()
-  history.record(@jigs)
-  @jigs.set_aside = next.set_aside
-  show(next.shown)
-}
-
-pub fn add(take mark: Mark, first_tick: Size = 0) {
-  saving.catch_up()
-  var next = @jigs.shown
-  _ = next.add(mark, first_tick: first_tick) catch refusal { return explain(refusal) }
-  change_to(next)
-  player.play()
-}
-
-pub fn erase(ink: Ink) {
-  claim take_off(ink) called
-
-  saving.catch_up()
-  take_off(ink)
-}
-
-fn take_off(ink: Ink) {
-  claim change_to called
-  claim before change_to(next) {
-    next.scribbles == (old @jigs.shown).scribbles.filter(it => it.ink != ink)
-  }
-
-  var next = @jigs.shown
-  next.erase(ink)
-  change_to(next)
-}
-
-pub fn move(ink: Ink, shift: Shift) {
-  // A move never starts the dance.
-  claim never uses player.play
-
-  saving.catch_up()
-  var next = @jigs.shown
-  next.move(ink, shift)
-  change_to(next)
-}
-
-pub fn choose(ink: Ink, part: Part) {
-  // A choice never starts the dance.
-  claim never uses player.play
-
-  saving.catch_up()
-  var next = @jigs.shown
-  next.choose(ink, part)
-  change_to(next)
-}
-
-pub fn clear() {
-  saving.catch_up()
-  change_to(Plank())
-}
-
-pub fn set_tempo(tempo: Tempo) {
-  saving.catch_up()
-  history.record_slide(@jigs)
-  @jigs.shown.tempo = tempo
-  keep_change()
-}
-
-pub fn undo() {
-  saving.catch_up()
-  finish_friends_scribble()
-  if history.step_back(@jigs) is some(earlier) { keep(earlier) }
-}
-
-pub fn redo() {
-  saving.catch_up()
-  finish_friends_scribble()
-  if history.step_forward(@jigs) is some(later) { keep(later) }
-}
-
-fn change_to(take next: Plank) {
-  claim next == old @jigs.shown or show called
-  claim before show(shown) { shown == next }
+// Shows an edited plank, unless the edit has changed nothing.
+fn record_and_save_edit(take next: Plank) {
+  claim next == old @jigs.shown or show_only called
+  claim before show_only(shown) { shown == next }
 
   if next == @jigs.shown { return }
   history.record(@jigs)
-  show(next)
-  keep_change()
+  show_only(next)
+  save_edit()
 }
 
-// Keeps what has just been done to the plank, in whichever jig that belongs to.
-fn keep_change() {
+// Keeps what has just been done to the plank. Your own jig is saved, and a friend's only goes in
+// the address.
+fn save_edit() {
   // Changing a friend's jig leaves your own as it was, unless yours is bare.
   claim if old @jigs.set_aside is some(own) and own.scribbles.size > 0 { Storage.set never called }
   claim before address.update() {
@@ -161,16 +182,28 @@ fn keep_change() {
   address.update()
 }
 
-// Goes to a step, and only saves if that changes your own jig.
-fn keep(take next: Jigs) {
+// Switches to another jig, and saves nothing.
+fn record_and_switch_to(take next: Jigs) {
+  // The jig that's left falls silent, and the other is shown just as it is.
+  claim every ink: Ink { Speaker.hush(ink) called }
+  claim @jigs.shown == next.shown
+
+  player.stop()
+  history.record(@jigs)
+  @jigs.set_aside = next.set_aside
+  show_only(next.shown)
+}
+
+// The dance goes on, and your own jig is only saved if this changes it.
+fn save_and_go_to(take next: Jigs) {
   if next.own() != @jigs.own() { saving.save(next.own()) }
   @jigs.set_aside = next.set_aside
-  show(next.shown)
+  show_only(next.shown)
   address.update()
 }
 
 // Every change to the scribbles comes through here, so whatever leaves the plank falls silent.
-fn show(take next: Plank) {
+fn show_only(take next: Plank) {
   // The speaker is hushed for just the scribbles that have gone, unless the whole dance stops.
   // One that has only been moved, or given another part, plays on.
   claim if next.scribbles.is_empty() {
@@ -205,11 +238,4 @@ fn show(take next: Plank) {
   history.end_slide()
   dragging.abandon()
   @jigs.shown = next
-}
-
-pub fn explain(refusal: Refusal) {
-  toasts.show(match refusal {
-    :no_taps => "That never turned back, so it has no taps. Try going to and fro."
-    :full => "The plank is full. Erase a scribble to make room."
-  })
 }

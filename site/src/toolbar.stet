@@ -39,7 +39,7 @@ pub view Toolbar() {
         max={quickest_tempo}
         disabled={@is_bare}
         value={studio.jigs.shown.tempo}
-        on.input={studio.set_tempo(value)}
+        on.input={studio.perform(:set_tempo(value))}
         on.pointerdown={history.end_slide()}
         on.pointerup={history.end_slide()}
         on.blur={history.end_slide()}
@@ -64,7 +64,7 @@ pub view Toolbar() {
         aria-label="Undo"
         data-tip="Undo"
         disabled={not history.can_undo}
-        on.click={studio.undo()}
+        on.click={studio.perform(:undo)}
       >
         <Icon name={icons.undo_2}/>
       </button>
@@ -73,11 +73,11 @@ pub view Toolbar() {
         aria-label="Redo"
         data-tip="Redo"
         disabled={not history.can_redo}
-        on.click={studio.redo()}
+        on.click={studio.perform(:redo)}
       >
         <Icon name={icons.redo_2}/>
       </button>
-      <button class="ghost" disabled={@is_bare} on.click={studio.clear()}>
+      <button class="ghost" disabled={@is_bare} on.click={studio.perform(:clear)}>
         <Icon name={icons.brush_cleaning}/>"Clear"
       </button>
       <button
