@@ -5,9 +5,7 @@ import ./packing
 import ./studio
 
 // Any link opens as a friend's jig, even one that's just like your own.
-task follow {
-  restart on router.fragment()
-
+pub fn follow() {
   if router.fragment().is_empty() { return studio.perform(:back_to_own) }
   if studio.jigs.is_showing_friends() and router.fragment() == packing.pack(studio.jigs.shown) {
     return

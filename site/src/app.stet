@@ -1,6 +1,8 @@
+import router
 import widgets/shortcuts { Command }
 import widgets/toasts
 import widgets/tooltips
+import ./address
 import ./doll_view { Stage }
 import ./eraser
 import ./friend_view { FriendsJig }
@@ -29,6 +31,21 @@ claim never uses pen.abandon except [cancel, pen.interrupt]
 claim never uses Storage.set except [saving.save]
 
 claim never uses saving.save except [studio.save_edit, studio.replace_own, studio.undo, studio.redo]
+
+// These are together so that they start in this order, and a link opens over your own jig.
+task report_unreadable {
+  run while saving.is_unreadable
+
+  toasts.show("Your saved jig couldn't be opened.", kind: :error)
+}
+
+task open_own { saving.load() }
+
+task open_link {
+  restart on router.fragment()
+
+  address.follow()
+}
 
 type Shortcut = play | erase | undo | redo | cancel
 

@@ -1,12 +1,13 @@
 // Keeps your own jig in the browser's storage, which all the page's tabs share.
 import json
 import storage
-import widgets/toasts
 import ./packing
 import ./plank { Plank }
 import ./studio
 
-live saved = storage.slot("plank", "", from_text: readable, on.outside_change: take_in())
+live saved = storage.slot("plank", "", from_text: readable, on.outside_change: load())
+
+pub live is_unreadable = @saved.is_unreadable
 
 // If this refuses what's saved, the slot copies it to "plank.unread" before saving over it.
 fn readable(text: Str) -> Text? {
@@ -14,15 +15,7 @@ fn readable(text: Str) -> Text? {
   if packing.unpack(packed) is none { none } else { packed }
 }
 
-task report_unreadable {
-  run while @saved.is_unreadable
-
-  toasts.show("Your saved jig couldn't be opened.", kind: :error)
-}
-
-task open { take_in() }
-
-fn take_in() {
+pub fn load() {
   studio.take_in_own(packing.unpack(@saved.value) else Plank())
 }
 

@@ -1,5 +1,5 @@
 // Saves your own jig, and opens it after a reload or in another tab.
-import test_tabs { css, open_tab }
+import test_tabs { css, open_blank_tab, open_tab }
 import ./scribble { Ink }
 import ./speaker { Speaker }
 import ./helpers/links { jig_of }
@@ -42,6 +42,17 @@ test "a damaged link says so, and damaged storage gives a bare plank" {
   store_jig(tab, "rubbish")
   tab.reload()
   expect tab.is_visible("Scribble to and fro")
+}
+
+test "an unreadable save is reported before a damaged link" {
+  tab = open_blank_tab()
+  store_jig(tab, "rubbish")
+  tab.visit("/#zzz")
+
+  // The newest notice comes first.
+  notices = tab.texts(css(".toast"))
+  expect notices.size == 2
+  expect notices[0].contains("That link is damaged") and notices[1].contains("Your saved jig")
 }
 
 test "a jig that a later version of the page saved isn't silently written over" {
