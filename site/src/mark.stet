@@ -93,7 +93,7 @@ pub fn Mark.heed(edit self, sign: Sign) -> ignorable Tap? {
     @stroke_start < corner < @points.size and @points[corner].ms <= ms <= @last_point().ms
   }
 
-  if sign == :unsure { return none }
+  if sign is :unsure { return none }
   @stroke_tip = @points.size - 1
   :turned(corner, ms) = sign else return none
 
