@@ -138,6 +138,12 @@ test "a skip of four to one is in threes, but one of six to one is in twos and l
   expect meters_and_counts_in(open_drawn(100, 300, strokes)) == [meter, count]
 }
 
+test "from a hand that slows into its corners, a skip of six to one can be in threes" {
+  strokes = List.filled_by(9, i => [(10, -150, 100), (10, 150, 600)][i % 2])
+  dance = dance_of(stroked(100, 300, strokes, :slowing))
+  expect dance.meter == :threes and dance.taps_ms.size == 8
+}
+
 test "shading that slows down is spaced exactly, so its card shows no nudge"
     with test_tabs, Speaker = QuietSpeaker {} {
   tab = open_drawn(100, 300, List.filled_by(16, i => (10, [-150, 150][i % 2], 160 + 20 * i)))

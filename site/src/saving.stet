@@ -16,6 +16,8 @@ fn readable(text: Str) -> Text? {
 }
 
 pub fn load() {
+  claim Storage.set never called
+
   studio.take_in_own(packing.unpack(@saved.value) else Plank())
 }
 
