@@ -13,7 +13,7 @@ const site = await openSiteOrSkip()
 const [version, quickPace, steadyPace] = [2, 0, 1]
 
 // A link to these scribbles at 100 beats a minute, so a beat lasts 600 ms and a bar 2400. Each is a
-// list of corners, as [x, y, ms]. packing.stet describes the format.
+// list of corners, as [x, y, ms]. It's in version 2, which old_jigs.stet reads.
 function linkTo(...scribbles) { return linkAt(100, steadyPace, scribbles) }
 
 function linkAt(tempo, pace, scribbles) {

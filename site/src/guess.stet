@@ -175,6 +175,7 @@ proof fn later_lies_further(
   prove first_part * first_length <= (earlier_ms - pulses[first]) * pulse_parts
   prove (second_part + 1) * second_length > (later_ms - pulses[second]) * pulse_parts
   if first == second {
+    // Within one pulse, the parts between them cover the time between them.
     prove (second_part + 1 - first_part) * first_length > (later_ms - earlier_ms) * pulse_parts
   } else if first + 1 == second {
     prove (pulse_parts - first_part) * longest >= (pulses[second] - earlier_ms) * pulse_parts

@@ -1,4 +1,4 @@
-// A mark is what the pen leaves between going down and coming up. Each reversal in it is a tap.
+// A mark is what the pen leaves between going down and coming up. Each turn in it is a tap.
 import ./geometry { Elapsed, Point, Spot, bow_of, distance_to_segment }
 import ./turn { Sign }
 
@@ -57,7 +57,7 @@ pub fn Mark.last_point(self) -> Point {
   @points[@points.size - 1]
 }
 
-// Moves the pen, and returns the tap if this move shows that it has reversed.
+// Moves the pen, and returns the tap if this move shows that it has turned.
 pub fn Mark.extend(edit self, to: Point) -> ignorable Tap? {
   require @points.size < most_points
 
